@@ -1,0 +1,50 @@
+part of scan
+
+// The pages that a group's first `word_count` words stand for.
+spec fn group_pages(block: [u64], first_page: Int, word_count: Int) -> [Int] {
+  require word_count <= block.size
+
+  if word_count <= 0 { return [] }
+  index = word_count - 1
+  group_pages(block, first_page, index) + word_pages(block[index], first_page + index * 64, 64)
+}
+
+proof fn empty_words_add_nothing(block: [u64], first_page: Int, from: Int, to: Int) {
+  require 0 <= from <= to <= block.size, every index in from..to { block[index] == 0 }
+  claim group_pages(block, first_page, to) == group_pages(block, first_page, from)
+
+  if from < to {
+    zero_has_no_bits()
+    prove every bit in 0..65 { word_pages(0, first_page + (to - 1) * 64, bit) == [] }
+    empty_words_add_nothing(block, first_page, from, to - 1)
+  }
+}
+
+// What the plain scan adds to its list in the 64 passes that it spends on one word.
+proof fn plain_run_over_word(words: [u64], index: Int) {
+  require is_whole_groups(words), 0 <= index < words.size
+  require plain_scan.given(words).reaches(index * 64)
+  claim plain_scan.given(words).after(index * 64 + 64).pages
+    == plain_scan.given(words).after(index * 64).pages + word_pages(words[index], index * 64, 64)
+
+  prove every bit in 0..65 {
+    plain_scan.given(words).after(index * 64 + bit).pages
+      == plain_scan.given(words).after(index * 64).pages + word_pages(words[index], index * 64, bit)
+  }
+}
+
+proof fn plain_run_over_group(words: [u64], group: Int) {
+  require is_whole_groups(words), 0 <= group < words.size / 64
+  require plain_scan.given(words).reaches(group * 64 * 64)
+  claim plain_scan.given(words).after((group + 1) * 64 * 64).pages
+    == plain_scan.given(words).after(group * 64 * 64).pages
+      + group_pages(words[group * 64..group * 64 + 64], group * 64 * 64, 64)
+
+  prove every count in 0..65 {
+    plain_scan.given(words).after((group * 64 + count) * 64).pages
+      == plain_scan.given(words).after(group * 64 * 64).pages
+        + group_pages(words[group * 64..group * 64 + 64], group * 64 * 64, count)
+  } by {
+    if count > 0 { plain_run_over_word(words, group * 64 + count - 1) }
+  }
+}

@@ -1,0 +1,61 @@
+// The fast scans. Each empties a bitmap into a list, and is proved to give the plain scan's list by
+// following that scan's run. They differ only in how they find the nonzero words of a group.
+part proofs/scan
+
+import masks
+import ./bitmap { Page, is_whole_groups, plain_scan }
+import ./unpack { word_pages }
+
+// Reads every word.
+pub simd fn drain_flat(edit words: [u64], edit pages: List<Page>) {
+  proved require is_whole_groups(words)
+  claim pages == plain_scan(old words)
+  claim every word in words { word == 0 }
+
+  pages.clear()
+  for group in 0..words.size / 64 {
+    invariant pages == plain_scan.given(old words).after(group * 64 * 64).pages
+    invariant every index in 0..words.size {
+      words[index] == if index < group * 64 { 0 } else { (old words)[index] }
+    }
+
+    edit block = words[group * 64..group * 64 + 64]
+    prove block == (old words)[group * 64..group * 64 + 64]
+    proof plain_run_over_group(old words, group)
+    nonzero = masks.bitmask_x64(index => block[index] != 0)
+    drain_group(edit block, nonzero, group * 64 * 64, edit pages)
+  }
+}
+
+// Visits just the words that have a bit in `nonzero`.
+inline fn drain_group(edit block: [u64], nonzero: u64, first_page: Int, edit pages: List<Page>) {
+  require block.size == 64, 0 <= first_page <= bitmap.max_pages - 64 * 64
+  proved require every index in 0..64 { has_bit(nonzero, index) == (block[index] != 0) }
+  claim pages == old pages + group_pages(old block, first_page, 64)
+  claim every word in block { word == 0 }
+
+  var rest = nonzero
+  spec var from = 0
+  while rest != 0 {
+    invariant 0 <= from <= 64
+    invariant every index in 0..64 {
+      has_bit(rest, index) == (index >= from and has_bit(nonzero, index))
+    }
+
+    invariant every index in 0..64 {
+      block[index] == if index < from { 0 } else { (old block)[index] }
+    }
+
+    invariant pages == old pages + group_pages(old block, first_page, from)
+
+    index = masks.first_set_bit(rest)
+    proof empty_words_add_nothing(old block, first_page, from, index)
+    unpack.append_pages(edit pages, block[index], first_page + index * 64)
+    block[index] = 0
+    rest = masks.clear_first_set_bit(rest)
+    spec from = index + 1
+  }
+
+  proof zero_has_no_bits()
+  proof empty_words_add_nothing(old block, first_page, from, 64)
+}
