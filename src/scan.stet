@@ -15,15 +15,58 @@ pub simd fn drain_flat(edit words: [u64], edit pages: List<Page>) {
   pages.clear()
   for group in 0..words.size / 64 {
     invariant pages == plain_scan.given(old words).after(group * 64 * 64).pages
-    invariant every index in 0..words.size {
-      words[index] == if index < group * 64 { 0 } else { (old words)[index] }
-    }
+    invariant is_drained_below(words, old words, group * 64)
 
     edit block = words[group * 64..group * 64 + 64]
     prove block == (old words)[group * 64..group * 64 + 64]
     proof plain_run_over_group(old words, group)
     nonzero = masks.bitmask_x64(index => block[index] != 0)
     drain_group(edit block, nonzero, group * 64 * 64, edit pages)
+  }
+}
+
+// Each word has a bit in the summary, which is set exactly when that word is nonzero.
+pub spec fn summarizes(summary: [u64], words: [u64]) -> Bool {
+  summary.size * 64 == words.size and every group in 0..summary.size {
+    every index in 0..64 {
+      has_bit(summary[group], index) == (words[group * 64 + index] != 0)
+    }
+  }
+}
+
+// Reads the summary, and skips the empty words without touching them.
+pub simd fn drain_with_summary(edit words: [u64], edit summary: [u64], edit pages: List<Page>) {
+  proved require is_whole_groups(words), summarizes(summary, words)
+  claim pages == plain_scan(old words)
+  claim every word in words { word == 0 }
+  claim every word in summary { word == 0 }
+
+  pages.clear()
+  for group in 0..summary.size {
+    invariant pages == plain_scan.given(old words).after(group * 64 * 64).pages
+    invariant is_drained_below(words, old words, group * 64)
+    invariant is_drained_below(summary, old summary, group)
+
+    proof plain_run_over_group(old words, group)
+    if summary[group] == 0 {
+      proof zero_has_no_bits()
+      prove every index in group * 64..group * 64 + 64 { (old words)[index] == 0 } by {
+        prove not has_bit((old summary)[group], index - group * 64)
+      }
+
+      proof empty_words_add_nothing(
+        (old words)[group * 64..group * 64 + 64],
+        group * 64 * 64,
+        0,
+        64,
+      )
+      continue
+    }
+
+    edit block = words[group * 64..group * 64 + 64]
+    prove block == (old words)[group * 64..group * 64 + 64]
+    drain_group(edit block, summary[group], group * 64 * 64, edit pages)
+    summary[group] = 0
   }
 }
 
@@ -42,9 +85,7 @@ inline fn drain_group(edit block: [u64], nonzero: u64, first_page: Int, edit pag
       has_bit(rest, index) == (index >= from and has_bit(nonzero, index))
     }
 
-    invariant every index in 0..64 {
-      block[index] == if index < from { 0 } else { (old block)[index] }
-    }
+    invariant is_drained_below(block, old block, from)
 
     invariant pages == old pages + group_pages(old block, first_page, from)
 

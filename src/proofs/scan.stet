@@ -1,5 +1,12 @@
 part of scan
 
+// The words below `end` have been cleared, and the rest haven't been touched.
+spec fn is_drained_below(words: [u64], original: [u64], end: Int) -> Bool {
+  words.size == original.size and every index in 0..words.size {
+    words[index] == if index < end { 0 } else { original[index] }
+  }
+}
+
 // The pages that a group's first `word_count` words stand for.
 spec fn group_pages(block: [u64], first_page: Int, word_count: Int) -> [Int] {
   require word_count <= block.size

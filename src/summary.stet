@@ -1,0 +1,39 @@
+// The two-level bitmap: one bit for each page, and one summary bit for each word of those. A write
+// sets two bits, so that a harvest can skip the empty words.
+import ./bitmap { Page, PageCount, is_ascending, is_set, is_whole_groups }
+import ./scan
+
+pub type Summary { pub readonly words: List<u64>, pub readonly summary: List<u64> }
+  claim is_whole_groups(@words)
+  claim scan.summarizes(@summary, @words)
+
+pub fn Summary.new(page_count: PageCount) -> Summary {
+  claim every page: Page { not result.is_dirty(page) }
+
+  words = bitmap.new(page_count)
+  proof zero_has_no_bits()
+  Summary { summary: List.filled(words.size / 64, u64(0)), words }
+}
+
+pub spec fn Summary.is_dirty(self, page: Page) -> Bool { is_set(@words, page) }
+
+pub fn Summary.mark(edit self, page: Page) {
+  claim every other: Page {
+    @is_dirty(other) == ((old self).is_dirty(other) or other == page)
+  }
+
+  bitmap.set(edit @words, page)
+  bitmap.set(edit @summary, page / 64)
+}
+
+// Replaces what `pages` holds with the dirty pages.
+pub fn Summary.harvest(edit self, edit pages: List<Page>) {
+  claim pages == bitmap.plain_scan(old @words)
+  claim is_ascending(pages)
+  claim every page: Page { pages.has(page) == (old self).is_dirty(page) }
+  claim every page: Page {
+    @is_dirty(page) == ((old self).is_dirty(page) and not pages.has(page))
+  }
+
+  scan.drain_with_summary(edit @words, edit @summary, edit pages)
+}
