@@ -21,6 +21,20 @@ pub fn Flat.mark(edit self, page: Page) {
   bitmap.set(edit @words, page)
 }
 
+pub fn Flat.mark_all(edit self, writes: [Page]) {
+  claim every page: Page {
+    @is_dirty(page) == ((old self).is_dirty(page) or writes.has(page))
+  }
+
+  for done, write in writes {
+    invariant every page: Page {
+      @is_dirty(page) == ((old self).is_dirty(page) or writes[..done].has(page))
+    }
+
+    @mark(write)
+  }
+}
+
 // Replaces what `pages` holds with the dirty pages.
 pub fn Flat.harvest(edit self, edit pages: List<Page>) {
   claim is_ascending(pages)
