@@ -1,0 +1,114 @@
+// The three trackers behind one interface, and the proof that they agree.
+import ./bitmap { Page, PageCount, is_ascending }
+import ./flat { Flat }
+import ./ring { Ring, SlotCount }
+import ./summary { Summary }
+
+pub type Kind = flat | summary | ring
+
+pub type Tracker = flat(Flat) | summary(Summary) | ring(Ring)
+
+// Only a ring uses `ring_slots`.
+pub fn Tracker.new(kind: Kind, page_count: PageCount, ring_slots: SlotCount) -> Tracker {
+  claim every page: Page { not result.is_dirty(page) }
+
+  match kind {
+    :flat => :flat(Flat(page_count))
+    :summary => :summary(Summary(page_count))
+    :ring => :ring(Ring(page_count, ring_slots))
+  }
+}
+
+pub spec fn Tracker.is_dirty(self, page: Page) -> Bool {
+  match self {
+    :flat(inner) => inner.is_dirty(page)
+    :summary(inner) => inner.is_dirty(page)
+    :ring(inner) => inner.is_dirty(page)
+  }
+}
+
+pub fn Tracker.mark_all(edit self, writes: [Page]) {
+  claim every page: Page {
+    @is_dirty(page) == ((old self).is_dirty(page) or writes.has(page))
+  }
+
+  for done, write in writes {
+    invariant every page: Page {
+      @is_dirty(page) == ((old self).is_dirty(page) or writes[..done].has(page))
+    }
+
+    match edit self {
+      :flat(inner) => inner.mark(write)
+      :summary(inner) => inner.mark(write)
+      :ring(inner) => inner.mark(write)
+    }
+  }
+}
+
+// Replaces what `pages` holds with the dirty pages. The caller keeps the list from pass to pass, so
+// that a harvest needn't allocate.
+pub fn Tracker.harvest(edit self, edit pages: List<Page>) {
+  claim is_ascending(pages)
+  claim every page: Page { pages.has(page) == (old self).is_dirty(page) }
+  claim every page: Page {
+    @is_dirty(page) == ((old self).is_dirty(page) and not pages.has(page))
+  }
+
+  match edit self {
+    :flat(inner) => inner.harvest(edit pages)
+    :summary(inner) => inner.harvest(edit pages)
+    :ring(inner) => inner.harvest(edit pages)
+  }
+}
+
+// Runs the passes through one tracker, and returns the harvest that follows each.
+pub fn replay(
+  kind: Kind,
+  page_count: PageCount,
+  ring_slots: SlotCount,
+  passes: [List<Page>],
+) -> List<List<Page>> {
+  claim result.size == passes.size
+  claim every pass in 0..passes.size { is_harvest_of(result[pass], passes[pass]) }
+
+  var tracker = Tracker(kind, page_count, ring_slots)
+  var pages = List<Page>()
+  var harvests = List<List<Page>>()
+  for done, writes in passes {
+    invariant every page: Page { not tracker.is_dirty(page) }
+    invariant harvests.size == done
+    invariant every pass in 0..done { is_harvest_of(harvests[pass], passes[pass]) }
+
+    tracker.mark_all(writes)
+    tracker.harvest(edit pages)
+    harvests.push(pages)
+  }
+
+  harvests
+}
+
+// No written page is missed, no other page is returned, and none is out of order or repeated.
+pub spec fn is_harvest_of(pages: [Page], writes: [Page]) -> Bool {
+  is_ascending(pages) and every page: Page { pages.has(page) == writes.has(page) }
+}
+
+proof fn only_one_harvest(a: [Page], b: [Page], writes: [Page]) {
+  about is_harvest_of(a, writes), is_harvest_of(b, writes)
+  claim if is_harvest_of(a, writes) and is_harvest_of(b, writes) { a == b }
+
+  if is_harvest_of(a, writes) and is_harvest_of(b, writes) {
+    same_members_sorted(a, b, (x, y) => x < y)
+  }
+}
+
+pub proof fn trackers_agree(
+  a: Kind,
+  b: Kind,
+  page_count: PageCount,
+  ring_slots: SlotCount,
+  passes: [List<Page>],
+) {
+  claim if replay(a, page_count, ring_slots, passes) returns from_a {
+    if replay(b, page_count, ring_slots, passes) returns from_b { from_a == from_b }
+  }
+}

@@ -1,0 +1,32 @@
+import random
+
+// The spec's words, with no bitmap.
+fn model(writes: [Page]) -> List<Page> { Set.of(writes).keys().sorted() }
+
+fn check_all_kinds(page_count: PageCount, ring_slots: SlotCount, passes: [List<Page>]) {
+  expected = passes.map(writes => model(writes))
+  for kind in Kind.all {
+    expect replay(kind, page_count, ring_slots, passes) == expected
+  }
+}
+
+type SmallRing = Int where 1 <= it <= 8
+
+test "every tracker matches the model" (passes: List<List<u16>>, ring_slots: SmallRing) {
+  check_all_kinds(9000, ring_slots, passes.map(writes => writes.map(write => Page(write % 9000))))
+}
+
+test "every tracker matches the model at each density, in memories of awkward sizes" {
+  page_count = each(1, 63, 64, 65, 4095, 4096, 4097, 12_345)
+  var rng = random.new(page_count)
+  passes = [0, 1, 99, 100, 101, 2000, 30_000, 3].map(write_count => {
+    List.filled_by(write_count, _ => Page(rng.below(page_count)))
+  })
+
+  check_all_kinds(page_count, 100, passes)
+}
+
+test "all of memory is dirty, twice over" {
+  writes = List.filled_by(8192, index => Page(8191 - index))
+  check_all_kinds(8192, each(1, 8192), [writes, writes])
+}
