@@ -1,0 +1,34 @@
+// These tests run the real main on a simulated machine.
+import server/scenarios { CommandResult, run_command }
+
+const boot = "pages 10000\n9999\n3\n64\n3\nharvest\nharvest\n3\nharvest\n"
+
+fn with_tool(scene: fn()) {
+  files = [("boot", boot), ("bad", "pages 10\n10\nharvest\n")]
+  scenarios.run(main, autostart: false, files: files.map(x => (x.0, x.1.bytes)), scene)
+}
+
+test "replay prints the same harvests with every tracker" with scenarios {
+  expected = CommandResult { stdout: "3 64 9999\n\n3\n" }
+  with_tool(() => {
+    for kind in Kind.all {
+      expect run_command("replay boot --tracker {kind.name}") == expected
+    }
+
+    expect run_command("replay boot --tracker ring --ring-slots 2") == expected
+    expect run_command("replay -", input: boot) == expected
+  })
+}
+
+test "a trace that can't be used exits with 2" with scenarios {
+  with_tool(() => {
+    expect run_command("replay missing")
+      == CommandResult { exit_code: 2, stderr: "harvest: \"missing\": no such file or folder\n" }
+    expect run_command("replay bad") == CommandResult {
+      exit_code: 2,
+      stderr: "harvest: bad: line 2: this page is past the end of memory\n",
+    }
+
+    expect run_command("replay boot --ring-slots 0").exit_code == 2
+  })
+}
