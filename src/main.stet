@@ -2,15 +2,25 @@
 import cli
 import io
 import system
+import ./bitmap { PageCount }
 import ./ring { SlotCount }
+import ./sweep
 import ./tracker { Kind }
 import ./traces { Trace }
 
+const default_pages = 1 << 20  // 4 GiB, in pages of 4 KiB
+const default_seed = 1
 const default_ring_slots = 4096
 
 // Times three ways of tracking a virtual machine's dirty pages.
 type Command =
+  | generate(Generate)  // print a trace that goes from 4 dirty pages to 90% of memory
   | replay(trace: cli.FileOrDash, Replay)  // print the pages of each harvest, a line for each
+
+data Generate {
+  pages: PageCount = default_pages,  // the size of memory
+  seed: Int = default_seed,          // chooses the pages that are written
+}
 
 data Replay {
   tracker: Kind = :summary,                    // the tracker to use
@@ -18,6 +28,7 @@ data Replay {
 }
 
 Command is cli.Cli
+Generate is cli.Cli { pages as "--pages N", seed as "--seed N" }
 Replay is cli.Cli { tracker as "--tracker", ring_slots as "--ring-slots N" }
 
 // Each case holds the message for the user.
@@ -49,6 +60,7 @@ fn replay(file: cli.FileOrDash, options: Replay) {
 
 fn run(command: Command) {
   match command {
+    :generate(options) => print(add => sweep.generate(options.pages, options.seed).write(add))
     :replay(file, options) => replay(file, options)
   }
 }

@@ -32,3 +32,14 @@ test "a trace that can't be used exits with 2" with scenarios {
     expect run_command("replay boot --ring-slots 0").exit_code == 2
   })
 }
+
+test "generate prints a trace that replay accepts" with scenarios {
+  with_tool(() => {
+    generated = run_command("generate --pages 10 --seed 7")
+    expect traces.parse(generated.stdout) == sweep.generate(10, 7)
+
+    harvests = run_command("replay -", input: generated.stdout).stdout.lines()
+    expect harvests.map(line => line.words().count()).chunks(32).map(sizes => sizes.sum())
+      == [4 * 32, 8 * 32, 9 * 32]
+  })
+}

@@ -74,3 +74,11 @@ fn parse_page(line: [u8], page_count: PageCount) -> Page {
   if number >= page_count { fail Problem.outside_memory }
   Page(number)
 }
+
+pub fn Trace.write<E>(self, add: fn([u8]) fails E) fails E {
+  add("pages {@page_count}\n")
+  for writes in @passes {
+    for page in writes { add("{page}\n") }
+    add("harvest\n")
+  }
+}

@@ -36,3 +36,10 @@ test "a trace that's cut short is refused" {
   expect parse("pages 10\n") fails ParseError { line_number: 1, problem: :unfinished }
   expect parse("pages 10\nharvest\n1\n") fails ParseError { line_number: 3, problem: :unfinished }
 }
+
+test "a trace that's written reads back the same" (first: List<Page>, rest: List<List<Page>>) {
+  original = Trace { page_count: bitmap.max_pages, passes: [first] + rest }
+  var text = List<u8>()
+  original.write(bytes => text.extend(bytes))
+  expect parse(text) == original
+}
