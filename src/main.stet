@@ -2,7 +2,9 @@
 import cli
 import io
 import system
+import ./bench
 import ./bitmap { PageCount }
+import ./report
 import ./ring { SlotCount }
 import ./sweep
 import ./tracker { Kind }
@@ -14,8 +16,15 @@ const default_ring_slots = 4096
 
 // Times three ways of tracking a virtual machine's dirty pages.
 type Command =
+  // time the trackers on traces, or on a generated one
+  | bench(traces: List<cli.FileOrDash>, Bench)
   | generate(Generate)  // print a trace that goes from 4 dirty pages to 90% of memory
   | replay(trace: cli.FileOrDash, Replay)  // print the pages of each harvest, a line for each
+
+data Bench {
+  ring_slots: SlotCount = default_ring_slots,  // how many writes the ring holds
+  time: Duration = 100ms,                      // how long to spend on each tracker at each density
+}
 
 data Generate {
   pages: PageCount = default_pages,  // the size of memory
@@ -28,6 +37,7 @@ data Replay {
 }
 
 Command is cli.Cli
+Bench is cli.Cli { ring_slots as "--ring-slots N" }
 Generate is cli.Cli { pages as "--pages N", seed as "--seed N" }
 Replay is cli.Cli { tracker as "--tracker", ring_slots as "--ring-slots N" }
 
@@ -39,8 +49,30 @@ fn read_trace(file: cli.FileOrDash) -> Trace {
   traces.parse(text) catch e { fail Failure.bad_input("{file.text()}: {e}") }
 }
 
+// Returns the passes of all the files as one trace, or the default sweep if there are no files.
+fn combined_trace(files: [cli.FileOrDash]) -> Trace {
+  first = files.first() else return sweep.generate(default_pages, default_seed)
+  var combined = read_trace(first)
+  for file in files[1..] {
+    next = read_trace(file)
+    if next.page_count != combined.page_count {
+      fail Failure.bad_input("{file.text()} and {first.text()} have different sizes of memory")
+    }
+
+    combined.passes.append(next.passes)
+  }
+
+  combined
+}
+
 fn print(fill: fn(fn([u8]) fails io.Error) fails io.Error) {
   io.with_stdout(fill) catch e { fail Failure.lost_output("the output is incomplete: {e}") }
+}
+
+fn benchmark(files: [cli.FileOrDash], options: Bench) {
+  recorded = combined_trace(files)
+  rows = bench.measure(recorded, options.ring_slots, options.time)
+  print(add => add(report.text(rows, recorded.page_count, options.ring_slots)))
 }
 
 fn replay(file: cli.FileOrDash, options: Replay) {
@@ -60,6 +92,7 @@ fn replay(file: cli.FileOrDash, options: Replay) {
 
 fn run(command: Command) {
   match command {
+    :bench(files, options) => benchmark(files, options)
     :generate(options) => print(add => sweep.generate(options.pages, options.seed).write(add))
     :replay(file, options) => replay(file, options)
   }

@@ -4,7 +4,7 @@ import server/scenarios { CommandResult, run_command }
 const boot = "pages 10000\n9999\n3\n64\n3\nharvest\nharvest\n3\nharvest\n"
 
 fn with_tool(scene: fn()) {
-  files = [("boot", boot), ("bad", "pages 10\n10\nharvest\n")]
+  files = [("boot", boot), ("small", "pages 10\nharvest\n"), ("bad", "pages 10\n10\nharvest\n")]
   scenarios.run(main, autostart: false, files: files.map(x => (x.0, x.1.bytes)), scene)
 }
 
@@ -41,5 +41,32 @@ test "generate prints a trace that replay accepts" with scenarios {
     harvests = run_command("replay -", input: generated.stdout).stdout.lines()
     expect harvests.map(line => line.words().count()).chunks(32).map(sizes => sizes.sum())
       == [4 * 32, 8 * 32, 9 * 32]
+  })
+}
+
+// The simulated clock stands still, so every time is 0.
+test "bench puts the passes of all its traces in one table" with scenarios {
+  with_tool(() => {
+    expect run_command("bench boot - --ring-slots 2", input: "pages 10000\n5\nharvest")
+      == CommandResult {
+        stdout: """
+          Median time of one harvest, with 10,000 pages of memory and a ring of 2 slots
+
+          dirty pages  density  passes     flat  summary     ring
+                    0       0%       1  0.00 us  0.00 us  0.00 us
+                    1   0.010%       2  0.00 us  0.00 us  0.00 us
+                    3   0.030%       1  0.00 us  0.00 us  0.00 us
+
+          """,
+      }
+  })
+}
+
+test "bench refuses traces of different memories" with scenarios {
+  with_tool(() => {
+    expect run_command("bench boot small") == CommandResult {
+      exit_code: 2,
+      stderr: "harvest: small and boot have different sizes of memory\n",
+    }
   })
 }
