@@ -52,10 +52,14 @@ test "bench puts the passes of all its traces in one table" with scenarios {
         stdout: """
           Median time of one harvest, with 10,000 pages of memory and a ring of 2 slots
 
-          dirty pages  density  passes     flat  summary     ring
-                    0       0%       1  0.00 us  0.00 us  0.00 us
-                    1   0.010%       2  0.00 us  0.00 us  0.00 us
-                    3   0.030%       1  0.00 us  0.00 us  0.00 us
+          dirty pages  density  passes     flat  summary     ring  fastest
+                    0       0%       1  0.00 us  0.00 us  0.00 us  flat = summary = ring
+                    1   0.010%       2  0.00 us  0.00 us  0.00 us  flat = summary = ring
+                    3   0.030%       1  0.00 us  0.00 us  0.00 us  flat = summary = ring
+
+          flat never wins; it ties at 0% to 0.030%
+          summary never wins; it ties at 0% to 0.030%
+          ring never wins; it ties at 0% to 0.030%
 
           """,
       }

@@ -4,27 +4,58 @@ import ./bench { Row }
 import ./bitmap { PageCount }
 import ./ring { SlotCount }
 import ./tracker { Kind }
+import ./winners { Outcome }
 
 pub fn text(rows: [Row], page_count: PageCount, ring_slots: SlotCount) -> Text {
   memory = page_count.with_noun("page", "pages")
   slots = ring_slots.with_noun("slot", "slots")
-  "Median time of one harvest, with {memory} of memory and a ring of {slots}\n\n"
-    + times_table(rows, page_count)
+  title = "Median time of one harvest, with {memory} of memory and a ring of {slots}\n"
+  [title, times_table(rows, page_count), verdicts(rows, page_count)].join("\n")
 }
 
 fn times_table(rows: [Row], page_count: PageCount) -> Text {
-  headings: List<Text> = ["dirty pages", "density", "passes"]
-  var lines: List<List<Text>> = [headings + Kind.all.map(kind => "{kind.name}")]
+  var lines: List<List<Text>> = [
+    ["dirty pages", "density", "passes", "flat", "summary", "ring", "fastest"],
+  ]
   for row in rows {
-    labels: List<Text> = [
+    lines.push([
       dirty_text(row),
       density_text(row, page_count),
       row.pass_count.with_commas(),
-    ]
-    lines.push(labels + Kind.all.map(kind => time_text(row.case(kind).median())))
+      time_text(row.case(:flat).median()),
+      time_text(row.case(:summary).median()),
+      time_text(row.case(:ring).median()),
+      winners.fastest(row).map(kind => kind.name).join(" = "),
+    ])
   }
 
   unicode.format_table(lines, List.filled(6, unicode.Align.right))
+}
+
+// Says where each tracker wins, and where it ties for first place.
+fn verdicts(rows: [Row], page_count: PageCount) -> Text {
+  var lines = ""
+  for kind in Kind.all {
+    wins = ranges_text(rows, page_count, kind, :wins)
+    ties = ranges_text(rows, page_count, kind, :ties)
+    lines.add(if wins.is_empty() { "{kind.name} never wins" } else { "{kind.name} wins at {wins}" })
+    lines.add(if ties.is_empty() { "\n" } else { "; it ties at {ties}\n" })
+  }
+
+  lines
+}
+
+// Lists each run of neighboring rows in which the tracker has this outcome.
+fn ranges_text(rows: [Row], page_count: PageCount, kind: Kind, outcome: Outcome) -> Text {
+  var ranges = List<Text>()
+  for run in rows.chunks_by(row => winners.outcome(row, kind)) {
+    if winners.outcome(run[0], kind) != outcome { continue }
+    low = density_text(run[0], page_count)
+    high = density_text(run[run.size - 1], page_count)
+    ranges.push(if run.size == 1 { low } else { "{low} to {high}" })
+  }
+
+  ranges.join(", ")
 }
 
 fn dirty_text(row: Row) -> Text {

@@ -1,14 +1,4 @@
-import extra/timing
-
-// A row in which each tracker took the same time in all of its rounds.
-fn steady_row(dirty_pages: F64, times: [F64; 3]) -> Row {
-  cases = Kind.all.map(kind => timing.Case {
-    name: kind.name,
-    samples_ns: List.filled(20, times[Int(kind)]),
-  })
-
-  Row { dirty_pages, pass_count: 32, cases }
-}
+import ./rows { steady_row }
 
 test "a density has two significant digits" {
   densities = [0.0, 4.0, 9999.0, 12_600.0, 900_000.0, 1e6].map(
@@ -20,14 +10,25 @@ test "a density has two significant digits" {
 test "the whole report" {
   rows = [
     steady_row(3.6, [2000.0, 300.0, 40.0]),
+    steady_row(8.0, [2000.0, 400.0, 80.0]),
+    steady_row(64.0, [3000.0, 900.0, 1500.0]),
+    steady_row(500.0, [9000.0, 9000.0, 8000.0]),
     steady_row(9000.0, [90_000.0, 91_000.0, 120_000.0]),
   ]
+
   expect text(rows, 10_000, 4096) == """
     Median time of one harvest, with 10,000 pages of memory and a ring of 4,096 slots
 
-    dirty pages  density  passes      flat   summary       ring
-              4   0.036%      32   2.00 us   0.30 us    0.04 us
-          9,000      90%      32  90.00 us  91.00 us  120.00 us
+    dirty pages  density  passes      flat   summary       ring  fastest
+              4   0.036%      32   2.00 us   0.30 us    0.04 us  ring
+              8   0.080%      32   2.00 us   0.40 us    0.08 us  ring
+             64    0.64%      32   3.00 us   0.90 us    1.50 us  summary
+            500     5.0%      32   9.00 us   9.00 us    8.00 us  ring
+          9,000      90%      32  90.00 us  91.00 us  120.00 us  flat = summary
+
+    flat never wins; it ties at 90%
+    summary wins at 0.64%; it ties at 90%
+    ring wins at 0.036% to 0.080%, 5.0%
 
     """
 }
