@@ -3,6 +3,7 @@
 part proofs/scan
 
 import masks
+import cpu/simd512
 import ./bitmap { Page, is_whole_groups, plain_scan }
 import ./unpack { word_pages }
 
@@ -12,6 +13,7 @@ pub simd fn drain_flat(edit words: [u64], edit pages: List<Page>) {
   claim pages == plain_scan(old words)
   claim every word in words { word == 0 }
 
+  simd512.enable()
   pages.clear()
   for group in 0..words.size / 64 {
     invariant pages == plain_scan.given(old words).after(group * 64 * 64).pages
@@ -41,32 +43,25 @@ pub simd fn drain_with_summary(edit words: [u64], edit summary: [u64], edit page
   claim every word in words { word == 0 }
   claim every word in summary { word == 0 }
 
+  simd512.enable()
   pages.clear()
-  for group in 0..summary.size {
-    invariant pages == plain_scan.given(old words).after(group * 64 * 64).pages
-    invariant is_drained_below(words, old words, group * 64)
-    invariant is_drained_below(summary, old summary, group)
+  var from: Size = 0
+  loop {
+    invariant from <= summary.size
+    invariant pages == plain_scan.given(old words).after(from * 64 * 64).pages
+    invariant is_drained_below(words, old words, from * 64)
+    invariant is_drained_below(summary, old summary, from)
 
-    proof plain_run_over_group(old words, group)
-    if summary[group] == 0 {
-      proof zero_has_no_bits()
-      prove every index in group * 64..group * 64 + 64 { (old words)[index] == 0 } by {
-        prove not has_bit((old summary)[group], index - group * 64)
-      }
-
-      proof empty_words_add_nothing(
-        (old words)[group * 64..group * 64 + 64],
-        group * 64 * 64,
-        0,
-        64,
-      )
-      continue
-    }
+    group = from + (summary[from..].find_where(word => word != 0) else summary.size - from)
+    proof plain_run_over_empty_groups(old words, old summary, from, group)
+    if group == summary.size { return }
 
     edit block = words[group * 64..group * 64 + 64]
     prove block == (old words)[group * 64..group * 64 + 64]
+    proof plain_run_over_group(old words, group)
     drain_group(edit block, summary[group], group * 64 * 64, edit pages)
     summary[group] = 0
+    from = group + 1
   }
 }
 

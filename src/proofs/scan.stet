@@ -55,3 +55,25 @@ proof fn plain_run_over_group(words: [u64], group: Int) {
     if count > 0 { plain_run_over_word(words, group * 64 + count - 1) }
   }
 }
+
+// The plain scan adds nothing in the groups that the summary scan skips.
+proof fn plain_run_over_empty_groups(words: [u64], summary: [u64], from: Int, to: Int) {
+  require is_whole_groups(words), summarizes(summary, words), 0 <= from <= to <= summary.size
+  require every group in from..to { summary[group] == 0 }
+  require plain_scan.given(words).reaches(from * 64 * 64)
+  claim plain_scan.given(words).after(to * 64 * 64).pages
+    == plain_scan.given(words).after(from * 64 * 64).pages
+  claim every index in from * 64..to * 64 { words[index] == 0 }
+
+  if from < to {
+    last = to - 1
+    plain_run_over_empty_groups(words, summary, from, last)
+    zero_has_no_bits()
+    prove every index in last * 64..to * 64 { words[index] == 0 } by {
+      prove not has_bit(summary[last], index - last * 64)
+    }
+
+    empty_words_add_nothing(words[last * 64..to * 64], last * 64 * 64, 0, 64)
+    plain_run_over_group(words, last)
+  }
+}
