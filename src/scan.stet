@@ -72,6 +72,10 @@ inline fn drain_group(edit block: [u64], nonzero: u64, first_page: Int, edit pag
   claim pages == old pages + group_pages(old block, first_page, 64)
   claim every word in block { word == 0 }
 
+  // Where few words are dirty, nearly all of them have one bit, so a test for that is well
+  // predicted. Elsewhere it costs more than it saves.
+  is_scattered = nonzero.count_ones() <= 20
+
   var rest = nonzero
   spec var from = 0
   while rest != 0 {
@@ -86,7 +90,13 @@ inline fn drain_group(edit block: [u64], nonzero: u64, first_page: Int, edit pag
 
     index = masks.first_set_bit(rest)
     proof empty_words_add_nothing(old block, first_page, from, index)
-    unpack.append_pages(edit pages, block[index], first_page + index * 64)
+    word = block[index]
+    if is_scattered and word.count_ones() == 1 {
+      unpack.append_only_page(edit pages, word, first_page + index * 64)
+    } else {
+      unpack.append_pages(edit pages, word, first_page + index * 64)
+    }
+
     block[index] = 0
     rest = masks.clear_first_set_bit(rest)
     spec from = index + 1

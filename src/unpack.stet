@@ -25,6 +25,21 @@ pub inline fn append_pages(edit pages: List<Page>, word: u64, first_page: Int) {
   }
 }
 
+pub inline fn append_only_page(edit pages: List<Page>, word: u64, first_page: Int) {
+  require 0 <= first_page <= max_pages - 64
+  proved require word.count_ones() == 1
+  claim pages == old pages + word_pages(word, first_page, 64)
+
+  bit = masks.first_set_bit(word)
+  proof counting_bits(word)
+  proof counting_bits(masks.clear_first_set_bit(word))
+  prove every n in 0..65 {
+    word_pages(word, first_page, n) == if n <= bit { [] } else { [first_page + bit] }
+  }
+
+  pages.push(Page(first_page + bit))
+}
+
 inline fn append_sparse(edit pages: List<Page>, word: u64, first_page: Int) {
   require 0 <= first_page <= max_pages - 64
   proved require word.count_ones() <= 8

@@ -27,3 +27,11 @@ test "the last word of the largest memory" (word: u64) {
   append_pages(edit pages, word, max_pages - 64)
   expect pages.map(page => Page(page - (max_pages - 64))) == bitmap.plain_scan([word])
 }
+
+test "a word with one bit, in each position" {
+  for bit in 0..64 {
+    var pages: List<Page> = [7]
+    append_only_page(edit pages, u64(1) << bit, 128)
+    expect pages == [7, Page(128 + bit)]
+  }
+}
