@@ -65,12 +65,13 @@ fn time_harvests(
   time_per_case: Duration,
 ) -> List<timing.Case> {
   passes = timing.inputs(band)
+  blanks = Kind.all.map(kind => (kind, Tracker(kind, recorded.page_count, ring_slots)))
   report = timing.run(timing.Options { time_per_case, rounds }, (edit bench) => {
-    for kind in Kind.all {
+    for (kind, blank) in blanks {
       bench.time_with_setup(
         kind.name,
         passes,
-        pass => prepare(kind, recorded.page_count, ring_slots, recorded.passes[pass]),
+        pass => prepare(blank, recorded.passes[pass]),
         (take harvest) => finish(harvest),
       )
     }
@@ -79,14 +80,11 @@ fn time_harvests(
   report.cases
 }
 
-fn prepare(kind: Kind, page_count: PageCount, ring_slots: SlotCount, writes: [Page]) -> Harvest {
-  // The list has room for the result and a spare row of eight, so the harvest never has to grow it.
-  // It's filled with ones because the system may only map zeroed memory when it's first written.
-  var harvest = Harvest {
-    pages: List.filled(writes.size + 8, Page(1)),
-    tracker: Tracker(kind, page_count, ring_slots),
-  }
-
+// The system doesn't map a large block of zeros until it's used, and a harvest mustn't be timed
+// waiting for that. So the list is filled with ones, and the tracker is a copy and not a new one.
+fn prepare(blank: Tracker, writes: [Page]) -> Harvest {
+  // There's room for the result and a spare row of eight, so the harvest never grows the list.
+  var harvest = Harvest { pages: List.filled(writes.size + 8, Page(1)), tracker: copy blank }
   harvest.tracker.mark_all(writes)
   harvest
 }

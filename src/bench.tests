@@ -3,7 +3,7 @@ test "passes are grouped by powers of two, from the sparsest" {
 }
 
 test "the timed call harvests the pass, and leaves a clean tracker" {
-  var harvest = finish(prepare(each(Kind.all), 100, 2, [9, 3, 9]))
+  var harvest = finish(prepare(Tracker(each(Kind.all), 100, 2), [9, 3, 9]))
   expect harvest.pages == [3, 9]
   expect finish(harvest).pages == []
 }
