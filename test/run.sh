@@ -1,0 +1,44 @@
+#!/bin/sh
+# Runs the built program, $PROGRAM, at its real sizes. It starts in an empty folder.
+set -eu
+
+# The harvests that a trace should give, worked out with no bitmap.
+expected_harvests() {
+  awk '$1 == "harvest" { print ++pass, -1 } /^[0-9]/ { print pass + 1, $1 }' "$1" |
+    LC_ALL=C sort -u -k1,1n -k2,2n |
+    awk '$2 < 0 { if (NR > 1) print ""; gap = ""; next } { printf "%s%s", gap, $2; gap = " " }
+         END { print "" }'
+}
+
+check_trackers() {
+  expected_harvests "$1" > expected
+  for tracker in flat summary ring; do
+    "$PROGRAM" replay "$1" --tracker "$tracker" --ring-slots "$2" > harvests
+    cmp expected harvests
+  done
+}
+
+# The default sweep, from 4 pages to 90% of 4 GiB.
+"$PROGRAM" generate > sweep
+check_trackers sweep 4096
+
+# Both ends of the largest memory, in a ring that overflows on the first pass.
+printf '%s\n' 'pages 4294967296' 4294967295 0 4294967294 2147483648 0 harvest \
+  harvest 4294967295 harvest > largest
+check_trackers largest 2
+
+# Who wins depends on the machine, but at 4 pages in a million the flat bitmap loses tenfold.
+"$PROGRAM" bench > report
+cat report
+test "$(grep -c ' us ' report)" = 19
+grep -Eq '^ +4 +0\.00038% .* us  (ring|summary|summary = ring)$' report
+grep -Eq '^ +943,719 +90% ' report
+test "$(grep -Ec '^(flat|summary|ring) (wins at|never wins)' report)" = 3
+
+# Output that can't be written is reported.
+if [ -w /dev/full ]; then
+  code=0
+  "$PROGRAM" generate --pages 10 > /dev/full 2> error || code=$?
+  test "$code" = 3
+  grep -q 'the output is incomplete' error
+fi
