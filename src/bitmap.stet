@@ -50,7 +50,6 @@ pub fn plain_scan(words: [u64]) -> List<Page> {
 
   var pages = List<Page>()
   for page in 0..words.size * 64 {
-    invariant pages.size <= page and is_ascending(pages)
     invariant every other: Page { pages.has(other) == (other < page and is_set(words, other)) }
 
     if (words[page / 64] >> (page % 64)) & 1 == 1 { pages.push(Page(page)) }

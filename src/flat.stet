@@ -26,13 +26,7 @@ pub fn Flat.mark_all(edit self, writes: [Page]) {
     @is_dirty(page) == ((old self).is_dirty(page) or writes.has(page))
   }
 
-  for done, write in writes {
-    invariant every page: Page {
-      @is_dirty(page) == ((old self).is_dirty(page) or writes[..done].has(page))
-    }
-
-    @mark(write)
-  }
+  for write in writes { @mark(write) }
 }
 
 // Replaces what `pages` holds with the dirty pages.

@@ -20,7 +20,6 @@ pub simd fn drain_flat(edit words: [u64], edit pages: List<Page>) {
     invariant is_drained_below(words, old words, group * 64)
 
     edit block = words[group * 64..group * 64 + 64]
-    prove block == (old words)[group * 64..group * 64 + 64]
     proof plain_run_over_group(old words, group)
     nonzero = masks.bitmask_x64(index => block[index] != 0)
     drain_group(edit block, nonzero, group * 64 * 64, edit pages)
@@ -47,7 +46,6 @@ pub simd fn drain_with_summary(edit words: [u64], edit summary: [u64], edit page
   pages.clear()
   var from: Size = 0
   loop {
-    invariant from <= summary.size
     invariant pages == plain_scan.given(old words).after(from * 64 * 64).pages
     invariant is_drained_below(words, old words, from * 64)
     invariant is_drained_below(summary, old summary, from)
@@ -57,7 +55,6 @@ pub simd fn drain_with_summary(edit words: [u64], edit summary: [u64], edit page
     if group == summary.size { return }
 
     edit block = words[group * 64..group * 64 + 64]
-    prove block == (old words)[group * 64..group * 64 + 64]
     proof plain_run_over_group(old words, group)
     drain_group(edit block, summary[group], group * 64 * 64, edit pages)
     summary[group] = 0
@@ -102,6 +99,5 @@ inline fn drain_group(edit block: [u64], nonzero: u64, first_page: Int, edit pag
     spec from = index + 1
   }
 
-  proof zero_has_no_bits()
   proof empty_words_add_nothing(old block, first_page, from, 64)
 }

@@ -11,7 +11,6 @@ pub fn Summary.new(page_count: PageCount) -> Summary {
   claim every page: Page { not result.is_dirty(page) }
 
   words = bitmap.new(page_count)
-  proof zero_has_no_bits()
   Summary { summary: List.filled(words.size / 64, u64(0)), words }
 }
 

@@ -32,11 +32,7 @@ pub fn Tracker.mark_all(edit self, writes: [Page]) {
     @is_dirty(page) == ((old self).is_dirty(page) or writes.has(page))
   }
 
-  for done, write in writes {
-    invariant every page: Page {
-      @is_dirty(page) == ((old self).is_dirty(page) or writes[..done].has(page))
-    }
-
+  for write in writes {
     match edit self {
       :flat(inner) => inner.mark(write)
       :summary(inner) => inner.mark(write)
@@ -74,10 +70,8 @@ pub fn replay(
   var tracker = Tracker(kind, page_count, ring_slots)
   var pages = List<Page>()
   var harvests = List<List<Page>>()
-  for done, writes in passes {
+  for writes in passes {
     invariant every page: Page { not tracker.is_dirty(page) }
-    invariant harvests.size == done
-    invariant every pass in 0..done { is_harvest_of(harvests[pass], passes[pass]) }
 
     tracker.mark_all(writes)
     tracker.harvest(edit pages)

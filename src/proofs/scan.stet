@@ -20,11 +20,7 @@ proof fn empty_words_add_nothing(block: [u64], first_page: Int, from: Int, to: I
   require 0 <= from <= to <= block.size, every index in from..to { block[index] == 0 }
   claim group_pages(block, first_page, to) == group_pages(block, first_page, from)
 
-  if from < to {
-    zero_has_no_bits()
-    prove every bit in 0..65 { word_pages(0, first_page + (to - 1) * 64, bit) == [] }
-    empty_words_add_nothing(block, first_page, from, to - 1)
-  }
+  if from < to { empty_words_add_nothing(block, first_page, from, to - 1) }
 }
 
 // What the plain scan adds to its list in the 64 passes that it spends on one word.
@@ -68,7 +64,6 @@ proof fn plain_run_over_empty_groups(words: [u64], summary: [u64], from: Int, to
   if from < to {
     last = to - 1
     plain_run_over_empty_groups(words, summary, from, last)
-    zero_has_no_bits()
     prove every index in last * 64..to * 64 { words[index] == 0 } by {
       prove not has_bit(summary[last], index - last * 64)
     }

@@ -36,13 +36,10 @@ proof fn row_continues_word(word: u64, first_page: Int, index: Int, byte: u8, ro
   claim word_pages(word, first_page, 8 * index + 8)
     == word_pages(word, first_page, 8 * index) + row[..byte.count_ones()]
 
-  prove every bit in 0..8 { has_bit(byte, bit) == has_bit(word, 8 * index + bit) } by bits
   prove every bit in 0..8 {
     rank(byte, bit + 1) == rank(byte, bit) + Int(has_bit(byte, bit))
   } by bits
 
-  prove rank(byte, 0) == 0 and rank(byte, 8) == byte.count_ones() by bits
-  prove every bit in 0..9 { 0 <= rank(byte, bit) <= bit } by bits
   prove every bit in 0..8 {
     if has_bit(byte, bit) { row[rank(byte, bit)] == first_page + 8 * index + bit }
   } by {
