@@ -17,3 +17,18 @@
 4. A summary bit is set exactly when its word is nonzero.
 5. The summary scan, which skips empty words, gives the same list as a plain bit-by-bit scan.
 6. A tracker is only named as the winner if it was clearly faster than the others.
+
+## Other rules
+- `bench` groups passes by their number of dirty pages: 0, 1, 2, 3 to 4, 5 to 8 and so on. A row
+  shows the group's mean, and its times are the median of up to 20 rounds over all of its passes.
+- The tracker with the lowest median wins only if it beats each other one by more than 5%, in enough
+  rounds to rule out chance. Those that it doesn't beat tie with it. A harvest that's too short to
+  measure only beats one that always took over twice as long as it could have.
+- Each timed harvest runs on a fresh copy of a tracker, soon after its writes, and fills a list that
+  already has room. So a small memory's bitmap is in the processor's cache.
+- Traces that are benchmarked together must have the same size of memory.
+- A trace needs at least one pass, and is refused if any write follows its last `harvest`.
+- `replay` prints an empty line for a pass with no writes.
+- A generated trace dirties 4, 8, 16 and so on pages, and last 90% of memory. The pages are chosen
+  uniformly at random, and a fifth of the writes are repeats. A seed always gives the same trace.
+- A whole trace is held in memory. The sweep for 2^26 pages (256 GiB) takes about 2 GB to benchmark.
