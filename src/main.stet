@@ -4,6 +4,7 @@ import io
 import system
 import ./bench
 import ./bitmap { PageCount }
+import ./decimal
 import ./report
 import ./ring { SlotCount }
 import ./sweep
@@ -81,8 +82,8 @@ fn replay(file: cli.FileOrDash, options: Replay) {
     tracker.replay(options.tracker, recorded.page_count, options.ring_slots, recorded.passes)
   print(
     add => for pages in harvests {
-      for index, page in pages {
-        add(if index == 0 { "{page}" } else { " {page}" })
+      for index, piece in pages.chunks(1 << 14).list() {
+        add(decimal.text(piece, ' ')[if index == 0 { 1 } else { 0 }..])
       }
 
       add("\n")

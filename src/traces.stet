@@ -2,6 +2,7 @@
 must only panic explicitly
 
 import ./bitmap { Page, PageCount }
+import ./decimal
 
 // Each pass holds the writes between two harvests, in the order that they happened.
 pub data Trace { page_count: PageCount, passes: List<List<Page>> }
@@ -76,9 +77,11 @@ fn parse_page(line: [u8], page_count: PageCount) -> Page {
 }
 
 pub fn Trace.write<E>(self, add: fn([u8]) fails E) fails E {
-  add("pages {@page_count}\n")
+  add("pages {@page_count}")
   for writes in @passes {
-    for page in writes { add("{page}\n") }
-    add("harvest\n")
+    for piece in writes.chunks(1 << 14) { add(decimal.text(piece, '\n')) }
+    add("\nharvest")
   }
+
+  add("\n")
 }

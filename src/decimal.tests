@@ -1,0 +1,20 @@
+fn check(pages: [Page]) {
+  expect text(pages, ' ') == pages.map(page => " {page}").join("").bytes
+}
+
+test "any pages print as they do one at a time" (pages: List<Page>) {
+  check(pages)
+  check(pages.sorted())
+}
+
+test "runs that cross each power of ten, in both directions" {
+  power = 10.pow(each(1..10))
+  run = List.filled_by(20, offset => Page(power - 10 + offset))
+  check(run)
+  check(run.reversed())
+}
+
+test "nothing but the longest pages" {
+  check([])
+  check([Page.max_value(); 5])
+}
