@@ -1,10 +1,11 @@
-// The command line. Only this file reads or prints.
+// The command line. Only this file opens files or prints.
 import cli
 import io
 import system
 import ./bench
 import ./bitmap { PageCount }
 import ./decimal
+import ./reading
 import ./report
 import ./ring { SlotCount }
 import ./sweep
@@ -46,8 +47,17 @@ Replay is cli.Cli { tracker as "--tracker", ring_slots as "--ring-slots N" }
 type Failure = bad_input(Text) | lost_output(Text)
 
 fn read_trace(file: cli.FileOrDash) -> Trace {
-  text = io.reader_or_stdin(file.path()).read_all() catch e { fail Failure.bad_input("{e}") }
-  traces.parse(text) catch e { fail Failure.bad_input("{file.text()}: {e}") }
+  collector = reading.read(
+    io.reader_or_stdin(file.path()),
+    count => traces.Collector(count),
+  ) catch e {
+    fail Failure.bad_input(match e {
+      io.Error(error) => "{error}"
+      traces.ParseError(error) => "{file.text()}: {error}"
+    })
+  }
+
+  collector.trace
 }
 
 // Returns the passes of all the files as one trace, or the default sweep if there are no files.

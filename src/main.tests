@@ -1,5 +1,6 @@
 // These tests run the real main on a simulated machine.
 import server/scenarios { CommandResult, run_command }
+import ./plain_parser
 
 const boot = "pages 10000\n9999\n3\n64\n3\nharvest\nharvest\n3\nharvest\n"
 
@@ -36,7 +37,7 @@ test "a trace that can't be used exits with 2" with scenarios {
 test "generate prints a trace that replay accepts" with scenarios {
   with_tool(() => {
     generated = run_command("generate --pages 10 --seed 7")
-    expect traces.parse(generated.stdout) == sweep.generate(10, 7)
+    expect plain_parser.parse(generated.stdout) == sweep.generate(10, 7)
 
     harvests = run_command("replay -", input: generated.stdout).stdout.lines()
     expect harvests.map(line => line.words().count()).chunks(32).map(sizes => sizes.sum())
@@ -71,6 +72,17 @@ test "bench refuses traces of different memories" with scenarios {
     expect run_command("bench boot small") == CommandResult {
       exit_code: 2,
       stderr: "harvest: small and boot have different sizes of memory\n",
+    }
+  })
+}
+
+test "a pass, a line and the count of lines all carry on from block to block" with scenarios {
+  text = "pages 100\n#{"-".repeat(600_000)}\n{"42\n".repeat(100_000)}7\nharvest\n"
+  with_tool(() => {
+    expect run_command("replay -", input: text) == CommandResult { stdout: "7 42\n" }
+    expect run_command("replay -", input: text + "x") == CommandResult {
+      exit_code: 2,
+      stderr: "harvest: -: line 100005: expected a page number or `harvest`\n",
     }
   })
 }

@@ -1,71 +1,98 @@
 // A recorded write trace, and its text format, which README.md describes.
-must only panic explicitly
-
+//
+// The text is parsed in blocks of whole lines. Any core can parse a block, and a `Parser` then puts
+// the blocks together in order. It passes their writes on, so a trace needn't be held in memory.
 import ./bitmap { Page, PageCount }
 import ./decimal
+import ./number_lines
 
 // Each pass holds the writes between two harvests, in the order that they happened.
 pub data Trace { page_count: PageCount, passes: List<List<Page>> }
 
-table Problem    | message: LogLine {
-  no_header      | "expected `pages N`, with N from 1 to 4294967296"
-  bad_line       | "expected a page number or `harvest`"
-  outside_memory | "this page is past the end of memory"
-  unfinished     | "the trace has to end with `harvest`"
+// Is told what a trace holds. A pass's writes may come in any number of pieces.
+pub trait Listener {
+  add_writes(edit self, writes: [Page])
+  end_pass(edit self)
 }
 
-pub type ParseError { line_number: Int, problem: Problem }
+pub table Problem | message: LogLine {
+  no_header       | "expected `pages N`, with N from 1 to 4294967296"
+  bad_line        | "expected a page number or `harvest`"
+  outside_memory  | "this page is past the end of memory"
+  unfinished      | "the trace has to end with `harvest`"
+}
+
+pub data ParseError { line_number: Int, problem: Problem }
 
 pub ParseError is Shown {
   fn text(self) -> LogLine { "line {@line_number}: {@problem.message}" }
 }
 
-spec fn is_inside(writes: [Page], page_count: Int) -> Bool {
-  every page in writes { page < page_count }
-}
+// What's left of a line without its comment and spaces.
+fn content(line: [u8]) -> [u8] { line.cut('#').0.trim() }
 
-pub fn parse(text: [u8]) -> Trace {
-  claim if succeeds {
-    every writes in result.passes { is_inside(writes, result.page_count) }
-  }
+pub data Header { page_count: PageCount, line_number: Int }
 
-  var page_count: PageCount? = none, passes = List<List<Page>>(), writes = List<Page>()
-  var line_number = 0, last_used_line = 1
-  for raw_line in text.split('\n') {
-    invariant if page_count is some(limit) {
-      is_inside(writes, limit) and every pass in passes { is_inside(pass, limit) }
-    } else {
-      writes.is_empty() and passes.is_empty()
-    }
-
+// Reads lines up to the first that isn't blank.
+pub fn read_header<E>(next_line: fn() -> List<u8>? fails E | ParseError) -> Header {
+  var line_number = 0
+  while next_line() is some(raw_line) {
     line_number += 1
-    line = raw_line.cut('#').0.trim()
+    line = content(raw_line)
     if line.is_empty() { continue }
-    last_used_line = line_number
-
-    if page_count is not some(limit) {
-      page_count = parse_header(line) else fail ParseError { line_number, problem: :no_header }
-    } else if line == "harvest" {
-      passes.push(replace(edit writes, []))
-    } else {
-      writes.push(parse_page(line, limit) catch problem {
-        fail ParseError { line_number, problem }
-      })
-    }
+    page_count = parse_header(line) else fail ParseError { line_number, problem: :no_header }
+    return Header { page_count, line_number }
   }
 
-  // A trace that was cut short in a pass would otherwise lose those writes without a word.
-  count = page_count else fail ParseError { line_number: last_used_line, problem: :no_header }
-  if passes.is_empty() or not writes.is_empty() {
-    fail ParseError { line_number: last_used_line, problem: :unfinished }
-  }
-
-  Trace { page_count: count, passes }
+  fail ParseError { line_number: 1, problem: :no_header }
 }
 
 fn parse_header(line: [u8]) -> PageCount? {
   digits = try line.strip_prefix("pages ")
   PageCount.of(try digits.trim().parse_digits(10))
+}
+
+// Some lines from after the header. Its line numbers count from its own start.
+pub type Block {
+  writes: List<Page>,
+  pass_ends: List<Size> = [],  // how many of the writes come before each `harvest`
+  line_count: Int = 0,
+  last_write_line: Int = 0,
+  problem: Problem? = none,  // what's wrong with the last line that was counted
+}
+
+pub fn parse_block(text: [u8], page_count: PageCount) -> Block {
+  tested claim every page in result.writes { page < page_count }
+
+  var block = Block { writes: List.filled(number_lines.count_newlines(text) + 1, Page(0)) }
+  var at: Size = 0, write_count: Size = 0
+  while at < text.size {
+    (count, size) = number_lines.read(text[at..], page_count, edit block.writes[write_count..])
+    at += size
+    write_count += count
+    block.line_count += count
+    if count > 0 { block.last_write_line = block.line_count }
+
+    // The fast path always leaves a line.
+    raw_line = text[at..].cut('\n').0
+    at += raw_line.size + 1
+    block.line_count += 1
+    line = content(raw_line)
+    if line == "harvest" {
+      block.pass_ends.push(write_count)
+    } else if not line.is_empty() {
+      block.writes[write_count] = parse_page(line, page_count) catch problem {
+        block.problem = problem
+        break
+      }
+
+      write_count += 1
+      block.last_write_line = block.line_count
+    }
+  }
+
+  block.writes.truncate(write_count)
+  block
 }
 
 fn parse_page(line: [u8], page_count: PageCount) -> Page {
@@ -74,6 +101,52 @@ fn parse_page(line: [u8], page_count: PageCount) -> Page {
   number = line.parse_digits(10) else fail Problem.bad_line
   if number >= page_count { fail Problem.outside_memory }
   Page(number)
+}
+
+// `unfinished_line` is the line to blame if the trace ends here, or none if it may.
+pub type Parser<L> { listener: L, line_count: Int, unfinished_line: Int? }
+
+pub fn Parser.new<L>(header: Header, take listener: L) -> Parser<L> {
+  Parser { listener, line_count: header.line_number, unfinished_line: header.line_number }
+}
+
+pub fn Parser.add<L: Listener>(edit self, block: Block) {
+  if block.problem is some(problem) {
+    fail ParseError { line_number: @line_count + block.line_count, problem }
+  }
+
+  var start: Size = 0
+  for end in block.pass_ends {
+    @listener.add_writes(block.writes[start..end])
+    @listener.end_pass()
+    @unfinished_line = none
+    start = end
+  }
+
+  if start < block.writes.size {
+    @listener.add_writes(block.writes[start..])
+    @unfinished_line = @line_count + block.last_write_line
+  }
+
+  @line_count += block.line_count
+}
+
+pub fn Parser.finish<L>(take self) -> L {
+  // A trace that was cut short in a pass would otherwise lose those writes without a word.
+  if @unfinished_line is some(line_number) { fail ParseError { line_number, problem: :unfinished } }
+  @listener
+}
+
+// Keeps a whole trace.
+pub data Collector { trace: Trace, writes: List<Page> = [] }
+
+pub fn Collector.new(page_count: PageCount) -> Collector {
+  Collector { trace: Trace { page_count, passes: [] } }
+}
+
+pub Collector is Listener {
+  fn add_writes(edit self, writes: [Page]) { @writes.extend(writes) }
+  fn end_pass(edit self) { @trace.passes.push(@writes.take()) }
 }
 
 pub fn Trace.write<E>(self, add: fn([u8]) fails E) fails E {

@@ -1,3 +1,24 @@
+import sim
+import ./plain_parser
+
+// Parses the lines after the header in blocks of `block_lines`.
+fn parse(text: [u8], block_lines: Size = 1000) -> Trace {
+  lines = text.split_inclusive('\n')
+  var used = 0
+  header = read_header(() => {
+    line = try lines.get(used)
+    used += 1
+    copy line
+  })
+
+  var parser = Parser(header, Collector(header.page_count))
+  for block in lines[used..].chunks(block_lines) {
+    parser.add(parse_block(concat(block), header.page_count))
+  }
+
+  parser.finish().trace
+}
+
 test "a trace keeps the order of its writes, its repeats and its empty passes" {
   expect parse("pages 10\n9\n0\n9\nharvest\nharvest\n4\nharvest\n")
     == Trace { page_count: 10, passes: [[9, 0, 9], [], [4]] }
@@ -42,4 +63,49 @@ test "a trace that's written reads back the same" (first: List<Page>, rest: List
   var text = List<u8>()
   original.write(bytes => text.extend(bytes))
   expect parse(text) == original
+}
+
+type Outcome = accepted(Trace) | refused(ParseError)
+
+fn check_against_plain(text: [u8], block_lines: Size) {
+  outcome = Outcome.accepted(parse(text, block_lines)) catch e { :refused(e) }
+  expect outcome == (Outcome.accepted(plain_parser.parse(text)) catch e { :refused(e) })
+}
+
+const odd_lines: List<Text> = [
+  "harvest", "harvest # done", "", " ", "# 12", "7\r", " 7", "7 ", "7#8", "0000000000000007",
+  "00000000000000007", "1/", "1:", "1 2", "4294967296", "9999999999999999", "99999999999999999999",
+]
+
+test "long traces with odd lines in them parse as the plain parser has it" (size: u8) {
+  page_count = sim.one_of([10, 12_345, 1 << 24, 100_000_001, 1 << 32])
+  var text = "{sim.one_of(["", "#\n\n"])}pages {page_count}\n"
+  for _ in 0..size {
+    if Sim.below(30) == 0 { text.add("{sim.one_of(odd_lines)}\n") }
+    text.add("{Sim.below(page_count) >> sim.one_of([0, 0, 4, 12, 28])}\n")
+  }
+
+  text.add(sim.one_of(["harvest\n", "harvest", "harvest\n\n#", "", "\n\n"]))
+  trace(text)
+  check_against_plain(text, sim.one_of([1, 25, 1000]))
+}
+
+test "each odd line, at each place in the fast path's window" {
+  odd = each(odd_lines)
+  for place in 0..35 {
+    before = "{if place % 2 == 0 { "1" } else { "11" }}\n{"2\n".repeat(place)}"
+    check_against_plain("pages 4294967296\n{before}{odd}\n{"1234567\n".repeat(20)}harvest", 1000)
+  }
+}
+
+test "the fast path takes pages of every length, up to the first that's outside memory" {
+  page_count = each(1, 10, 100_000_000, 100_000_001, 1 << 32)
+  text = "{"{page_count - 1}\n".repeat(40)}{page_count}\n{"0\n".repeat(80)}"
+  var pages = List.filled(200, Page(0))
+  (count, _) = number_lines.read(text, page_count, edit pages)
+  expect pages[..count] == List.filled(40, Page(page_count - 1))
+}
+
+test "any bytes after a header" (bytes: List<u8>) {
+  check_against_plain(concat(["pages 1000\n", bytes, "\nharvest"]), 1000)
 }

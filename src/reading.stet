@@ -1,0 +1,40 @@
+// Reads a trace from a file or a pipe, and parses it on all cores as it comes.
+import cores
+import io
+import ./bitmap { PageCount }
+import ./traces { Listener, Parser }
+
+// A block's text and its writes fit in one core's cache.
+const block_bytes = 1 << 18
+
+// Tells the whole trace to the listener that `start` makes for its size of memory.
+pub fn read<L: Listener + Owned>(take input: io.Reader, start: fn(PageCount) -> L) -> L {
+  header = traces.read_header(() => input.read_until('\n'))
+  (parser, _) = cores.fold_stream(
+    input,
+    next_lines,
+    :in_order,
+    Parser(header, start(header.page_count)),
+    (take text) => traces.parse_block(text, header.page_count),
+    (edit parser, take block) => parser.add(block),
+  )
+
+  parser.finish()
+}
+
+// Returns some whole lines, or none at the end of the input.
+fn next_lines(edit input: io.Reader) -> List<u8>? {
+  var wanted = block_bytes
+  loop {
+    size = input.fill(wanted)
+    if size == 0 { return none }
+    last = if size < wanted { size - 1 } else { input.buffered().find_last('\n') else -1 }
+    if last >= 0 {
+      lines = copy input.buffered()[..=last]
+      input.skip(lines.size)
+      return lines
+    }
+
+    wanted = 2 * size
+  }
+}
