@@ -4,13 +4,13 @@ import io
 import system
 import ./bench
 import ./bitmap { PageCount }
-import ./decimal
 import ./reading
+import ./replay
 import ./report
 import ./ring { SlotCount }
 import ./sweep
 import ./tracker { Kind }
-import ./traces { Trace }
+import ./traces { Listener, Trace }
 
 const default_pages = 1 << 20  // 4 GiB, in pages of 4 KiB
 const default_seed = 1
@@ -46,18 +46,17 @@ Replay is cli.Cli { tracker as "--tracker", ring_slots as "--ring-slots N" }
 // Each case holds the message for the user.
 type Failure = bad_input(Text) | lost_output(Text)
 
-fn read_trace(file: cli.FileOrDash) -> Trace {
-  collector = reading.read(
-    io.reader_or_stdin(file.path()),
-    count => traces.Collector(count),
-  ) catch e {
+fn read_file<L: Listener + Owned>(file: cli.FileOrDash, start: fn(PageCount) -> L) -> L {
+  reading.read(io.reader_or_stdin(file.path()), start) catch e {
     fail Failure.bad_input(match e {
       io.Error(error) => "{error}"
       traces.ParseError(error) => "{file.text()}: {error}"
     })
   }
+}
 
-  collector.trace
+fn read_trace(file: cli.FileOrDash) -> Trace {
+  read_file(file, page_count => traces.Collector(page_count)).trace
 }
 
 // Returns the passes of all the files as one trace, or the default sweep if there are no files.
@@ -86,26 +85,17 @@ fn benchmark(files: [cli.FileOrDash], options: Bench) {
   print(add => add(report.text(rows, recorded.page_count, options.ring_slots)))
 }
 
-fn replay(file: cli.FileOrDash, options: Replay) {
-  recorded = read_trace(file)
-  harvests =
-    tracker.replay(options.tracker, recorded.page_count, options.ring_slots, recorded.passes)
-  print(
-    add => for pages in harvests {
-      for index, piece in pages.chunks(1 << 14).list() {
-        add(decimal.text(piece, ' ')[if index == 0 { 1 } else { 0 }..])
-      }
-
-      add("\n")
-    }
-  )
+fn print_harvests(file: cli.FileOrDash, options: Replay) {
+  replayed =
+    read_file(file, page_count => replay.Replay(options.tracker, page_count, options.ring_slots))
+  print(add => replayed.write(add))
 }
 
 fn run(command: Command) {
   match command {
     :bench(files, options) => benchmark(files, options)
     :generate(options) => print(add => sweep.generate(options.pages, options.seed).write(add))
-    :replay(file, options) => replay(file, options)
+    :replay(file, options) => print_harvests(file, options)
   }
 }
 
