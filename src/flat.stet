@@ -21,7 +21,7 @@ pub fn Flat.mark(edit self, page: Page) {
   bitmap.set(edit @words, page)
 }
 
-pub fn Flat.mark_all(edit self, writes: [Page]) {
+pub simd fn Flat.mark_all(edit self, writes: [Page]) {
   claim every page: Page {
     @is_dirty(page) == ((old self).is_dirty(page) or writes.has(page))
   }

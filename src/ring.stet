@@ -1,49 +1,58 @@
 // A fixed ring of page numbers, which logs every write. Once it's full, each write pushes the
-// oldest entry out into a flat bitmap. A harvest only reads that bitmap if this has happened.
+// oldest entry out into a summary bitmap. A harvest only reads that bitmap if this has happened.
 import sorted/numbers
 import ./bitmap { Page, PageCount, is_ascending }
-import ./flat { Flat }
+import ./summary { Summary }
 
 pub type SlotCount = Int where 1 <= it <= bitmap.max_pages
 
-pub type Ring { slots: List<Page>, next_slot: Size, has_overflowed: Bool, overflow: Flat }
-  claim @slots.size > 0 and @next_slot <= @slots.size
-  claim @has_overflowed or every page: Page { not @overflow.is_dirty(page) }
+pub type Ring {
+  page_count: PageCount,
+  slot_count: SlotCount,
+  slots: List<Page> = [],  // those that are in use
+  oldest: Size = 0,
+  has_overflowed: Bool = false,
+  overflow: Summary? = none,  // made the first time that it's needed, and then kept
+}
+  claim @slots.size <= @slot_count and @oldest < @slot_count
+  claim @has_overflowed or every page: Page { not @has_spilled(page) }
 
 pub fn Ring.new(page_count: PageCount, slot_count: SlotCount) -> Ring {
   claim every page: Page { not result.is_dirty(page) }
 
-  Ring {
-    slots: List.filled(slot_count, Page(0)),
-    next_slot: 0,
-    has_overflowed: false,
-    overflow: Flat(page_count),
+  Ring { page_count, slot_count }
+}
+
+spec fn Ring.has_spilled(self, page: Page) -> Bool {
+  @overflow is some(bits) and bits.is_dirty(page)
+}
+
+pub spec fn Ring.is_dirty(self, page: Page) -> Bool { @slots.has(page) or @has_spilled(page) }
+
+pub fn Ring.mark_all(edit self, writes: [Page]) {
+  claim every page: Page {
+    @is_dirty(page) == ((old self).is_dirty(page) or writes.has(page))
+  }
+
+  fitting = min(writes.size, @slot_count - @slots.size)
+  @slots.extend(writes[..fitting])
+  if fitting == writes.size { return }
+
+  @start_overflow()
+  edit overflow = @overflow else panic("the bitmap has just been made")
+
+  // All but the last ringful would be pushed out again before this call ends.
+  first_kept = max(fitting, writes.size - @slot_count)
+  overflow.mark_all(writes[fitting..first_kept])
+  for page in writes[first_kept..] {
+    overflow.mark(replace(edit @slots[@oldest], page))
+    @oldest = if @oldest + 1 == @slot_count { 0 } else { @oldest + 1 }
   }
 }
 
-pub spec fn Ring.is_dirty(self, page: Page) -> Bool {
-  if @has_overflowed {
-    @slots.has(page) or @overflow.is_dirty(page)
-  } else {
-    @slots[..@next_slot].has(page)
-  }
-}
-
-pub fn Ring.mark(edit self, page: Page) {
-  // The page may have to go into the bitmap later.
-  require page / 64 < @overflow.words.size
-  claim every other: Page {
-    @is_dirty(other) == ((old self).is_dirty(other) or other == page)
-  }
-
-  if @next_slot == @slots.size {
-    @next_slot = 0
-    @has_overflowed = true
-  }
-
-  if @has_overflowed { @overflow.mark(@slots[@next_slot]) }
-  @slots[@next_slot] = page
-  @next_slot += 1
+fn Ring.start_overflow(edit self) {
+  @has_overflowed = true
+  if @overflow is none { @overflow = Summary(@page_count) }
 }
 
 // Replaces what `pages` holds with the dirty pages.
@@ -54,16 +63,17 @@ pub fn Ring.harvest(edit self, edit pages: List<Page>) {
     @is_dirty(page) == ((old self).is_dirty(page) and not pages.has(page))
   }
 
-  if @has_overflowed {
-    @overflow.mark_all(@slots)
-    @overflow.harvest(edit pages)
+  if @has_overflowed and edit @overflow is some(overflow) {
+    overflow.mark_all(@slots)
+    overflow.harvest(edit pages)
   } else {
     pages.clear()
-    pages.extend(@slots[..@next_slot])
+    pages.extend(@slots)
     numbers.sort_u32s(edit pages)
     pages.dedup()
   }
 
-  @next_slot = 0
+  @slots.clear()
+  @oldest = 0
   @has_overflowed = false
 }

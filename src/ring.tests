@@ -1,23 +1,39 @@
 fn harvest_after(edit ring: Ring, writes: [Page]) -> List<Page> {
-  for page in writes { ring.mark(page) }
+  ring.mark_all(writes)
   var pages: List<Page> = [77]
   ring.harvest(edit pages)
   pages
 }
 
+fn spilled_pages(ring: Ring) -> List<Page> {
+  if ring.overflow is some(bits) { bitmap.plain_scan(bits.words) } else { [] }
+}
+
+test "however the writes are split up, the ring holds the latest and the bitmap the rest" (
+  pieces: List<List<u8>>,
+) {
+  var ring = Ring(256, 5), writes = List<Page>()
+  for piece in pieces {
+    ring.mark_all(piece.map(page => Page(page)))
+    writes.append(piece.map(page => Page(page)))
+    expect ring.slots[ring.oldest..] + ring.slots[..ring.oldest] == writes.last_items(5)
+    expect spilled_pages(ring) == Set.of(writes[..max(writes.size - 5, 0)]).keys().sorted()
+  }
+}
+
 test "a ring that's exactly full hasn't touched the bitmap" {
   var ring = Ring(100, 4)
-  for page in [9, 3, 9, 5] { ring.mark(Page(page)) }
-  expect not ring.has_overflowed and ring.overflow == Flat(100)
+  ring.mark_all([9, 3, 9, 5])
+  expect not ring.has_overflowed and ring.overflow is none
   expect harvest_after(edit ring, []) == [3, 5, 9]
 }
 
 test "one more write pushes the oldest page into the bitmap" {
   var ring = Ring(100, 4)
-  for page in [8, 3, 9, 5, 1] { ring.mark(Page(page)) }
-  expect bitmap.plain_scan(ring.overflow.words) == [8]
+  ring.mark_all([8, 3, 9, 5, 1])
+  expect spilled_pages(ring) == [8]
   expect harvest_after(edit ring, []) == [1, 3, 5, 8, 9]
-  expect not ring.has_overflowed and ring.overflow == Flat(100)
+  expect not ring.has_overflowed and ring.overflow == Summary(100)
 }
 
 test "a page that's in both the ring and the bitmap is returned once" {

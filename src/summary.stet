@@ -25,6 +25,14 @@ pub fn Summary.mark(edit self, page: Page) {
   bitmap.set(edit @summary, page / 64)
 }
 
+pub simd fn Summary.mark_all(edit self, writes: [Page]) {
+  claim every page: Page {
+    @is_dirty(page) == ((old self).is_dirty(page) or writes.has(page))
+  }
+
+  for write in writes { @mark(write) }
+}
+
 // Replaces what `pages` holds with the dirty pages.
 pub fn Summary.harvest(edit self, edit pages: List<Page>) {
   claim pages == bitmap.plain_scan(old @words)

@@ -32,12 +32,10 @@ pub fn Tracker.mark_all(edit self, writes: [Page]) {
     @is_dirty(page) == ((old self).is_dirty(page) or writes.has(page))
   }
 
-  for write in writes {
-    match edit self {
-      :flat(inner) => inner.mark(write)
-      :summary(inner) => inner.mark(write)
-      :ring(inner) => inner.mark(write)
-    }
+  match edit self {
+    :flat(inner) => inner.mark_all(writes)
+    :summary(inner) => inner.mark_all(writes)
+    :ring(inner) => inner.mark_all(writes)
   }
 }
 
