@@ -1,5 +1,6 @@
 // The flat bitmap: one bit for each page. A harvest reads all of it, however little is dirty.
 import ./bitmap { Page, PageCount, is_ascending, is_set, is_whole_groups }
+import ./packed { Packed }
 import ./scan
 
 pub type Flat { pub readonly words: List<u64> }
@@ -27,6 +28,10 @@ pub simd fn Flat.mark_all(edit self, writes: [Page]) {
   }
 
   for write in writes { @mark(write) }
+}
+
+pub fn Flat.mark_packed(edit self, pages: Packed) {
+  for at, word in pages.words { @words[pages.indexes[at]] |= word }
 }
 
 // Replaces what `pages` holds with the dirty pages.

@@ -5,12 +5,13 @@ import system
 import ./bench
 import ./bitmap { PageCount }
 import ./reading
+import ./recorder { Recorder, Recording }
 import ./replay
 import ./report
 import ./ring { SlotCount }
 import ./sweep
 import ./tracker { Kind }
-import ./traces { Listener, Trace }
+import ./traces { Listener }
 
 const default_pages = 1 << 20  // 4 GiB, in pages of 4 KiB
 const default_seed = 1
@@ -55,16 +56,17 @@ fn read_file<L: Listener + Owned>(file: cli.FileOrDash, start: fn(PageCount) -> 
   }
 }
 
-fn read_trace(file: cli.FileOrDash) -> Trace {
-  read_file(file, page_count => traces.Collector(page_count)).trace
-}
+// Returns the passes of all the files together, or of the default sweep if there are no files.
+fn record(files: [cli.FileOrDash], ring_slots: SlotCount) -> Recording {
+  first = files.first() else {
+    var recorder = Recorder(default_pages, ring_slots)
+    sweep.generate(default_pages, default_seed).tell(edit recorder)
+    return recorder.finish()
+  }
 
-// Returns the passes of all the files as one trace, or the default sweep if there are no files.
-fn combined_trace(files: [cli.FileOrDash]) -> Trace {
-  first = files.first() else return sweep.generate(default_pages, default_seed)
-  var combined = read_trace(first)
+  var combined = record_file(first, ring_slots)
   for file in files[1..] {
-    next = read_trace(file)
+    next = record_file(file, ring_slots)
     if next.page_count != combined.page_count {
       fail Failure.bad_input("{file.text()} and {first.text()} have different sizes of memory")
     }
@@ -75,13 +77,17 @@ fn combined_trace(files: [cli.FileOrDash]) -> Trace {
   combined
 }
 
+fn record_file(file: cli.FileOrDash, ring_slots: SlotCount) -> Recording {
+  read_file(file, page_count => Recorder(page_count, ring_slots)).finish()
+}
+
 fn print(fill: fn(fn([u8]) fails io.Error) fails io.Error) {
   io.with_stdout(fill) catch e { fail Failure.lost_output("the output is incomplete: {e}") }
 }
 
 fn benchmark(files: [cli.FileOrDash], options: Bench) {
-  recorded = combined_trace(files)
-  rows = bench.measure(recorded, options.ring_slots, options.time)
+  recorded = record(files, options.ring_slots)
+  rows = bench.measure(recorded, options.time)
   print(add => add(report.text(rows, recorded.page_count, options.ring_slots)))
 }
 

@@ -4,8 +4,7 @@ import ./bitmap { Page }
 import ./unpack
 
 // `indexes` says where each word belongs in the bitmap, and is ascending.
-pub type Packed { pub readonly indexes: List<u32>, pub readonly words: List<u64> }
-  where indexes.size == words.size
+pub data Packed { indexes: List<u32> = [], words: List<u64> = [] } where indexes.size == words.size
 
 // The pages have to be ascending.
 pub fn Packed.of(pages: [Page]) -> Packed {

@@ -2,6 +2,7 @@
 // oldest entry out into a summary bitmap. A harvest only reads that bitmap if this has happened.
 import sorted/numbers
 import ./bitmap { Page, PageCount, is_ascending }
+import ./packed { Packed }
 import ./summary { Summary }
 
 pub type SlotCount = Int where 1 <= it <= bitmap.max_pages
@@ -50,6 +51,14 @@ pub fn Ring.mark_all(edit self, writes: [Page]) {
   }
 }
 
+// Puts pages straight into the bitmap, as if they'd been pushed out of the ring.
+pub fn Ring.mark_packed(edit self, pages: Packed) {
+  if pages.words.is_empty() { return }
+  @start_overflow()
+  edit overflow = @overflow else panic("the bitmap has just been made")
+  overflow.mark_packed(pages)
+}
+
 fn Ring.start_overflow(edit self) {
   @has_overflowed = true
   if @overflow is none { @overflow = Summary(@page_count) }
@@ -73,6 +82,23 @@ pub fn Ring.harvest(edit self, edit pages: List<Page>) {
     pages.dedup()
   }
 
+  @empty_slots()
+}
+
+// Empties the ring. Returns the pages that it had pushed out, and its entries from the oldest on.
+pub fn Ring.take_contents(edit self) -> (Packed, List<Page>) {
+  spilled = if @has_overflowed and edit @overflow is some(bits) {
+    bits.take_packed()
+  } else {
+    Packed {}
+  }
+
+  entries = @slots[@oldest..] + @slots[..@oldest]
+  @empty_slots()
+  (spilled, entries)
+}
+
+inline fn Ring.empty_slots(edit self) {
   @slots.clear()
   @oldest = 0
   @has_overflowed = false

@@ -137,16 +137,11 @@ pub fn Parser.finish<L>(take self) -> L {
   @listener
 }
 
-// Keeps a whole trace.
-pub data Collector { trace: Trace, writes: List<Page> = [] }
-
-pub fn Collector.new(page_count: PageCount) -> Collector {
-  Collector { trace: Trace { page_count, passes: [] } }
-}
-
-pub Collector is Listener {
-  fn add_writes(edit self, writes: [Page]) { @writes.extend(writes) }
-  fn end_pass(edit self) { @trace.passes.push(@writes.take()) }
+pub fn Trace.tell<L: Listener>(self, edit listener: L) {
+  for writes in @passes {
+    listener.add_writes(writes)
+    listener.end_pass()
+  }
 }
 
 pub fn Trace.write<E>(self, add: fn([u8]) fails E) fails E {

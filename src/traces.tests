@@ -1,6 +1,18 @@
 import sim
 import ./plain_parser
 
+// Keeps a whole trace.
+data Collector { trace: Trace, writes: List<Page> = [] }
+
+fn Collector.new(page_count: PageCount) -> Collector {
+  Collector { trace: Trace { page_count, passes: [] } }
+}
+
+Collector is Listener {
+  fn add_writes(edit self, writes: [Page]) { @writes.extend(writes) }
+  fn end_pass(edit self) { @trace.passes.push(@writes.take()) }
+}
+
 // Parses the lines after the header in blocks of `block_lines`.
 fn parse(text: [u8], block_lines: Size = 1000) -> Trace {
   lines = text.split_inclusive('\n')

@@ -1,6 +1,7 @@
 // The three trackers behind one interface, and the proof that they agree.
 import ./bitmap { Page, PageCount, is_ascending }
 import ./flat { Flat }
+import ./packed { Packed }
 import ./ring { Ring, SlotCount }
 import ./summary { Summary }
 
@@ -36,6 +37,14 @@ pub fn Tracker.mark_all(edit self, writes: [Page]) {
     :flat(inner) => inner.mark_all(writes)
     :summary(inner) => inner.mark_all(writes)
     :ring(inner) => inner.mark_all(writes)
+  }
+}
+
+pub fn Tracker.mark_packed(edit self, pages: Packed) {
+  match edit self {
+    :flat(inner) => inner.mark_packed(pages)
+    :summary(inner) => inner.mark_packed(pages)
+    :ring(inner) => inner.mark_packed(pages)
   }
 }
 

@@ -1,0 +1,43 @@
+import ./traces { Trace }
+
+test "a recorded pass leaves each tracker as its writes would" (
+  kind: Kind,
+  numbers: List<List<u8>>,
+) {
+  passes = numbers.map(writes => writes.map(write => Page(write) * 33))
+  var recorder = Recorder(9000, 4)
+  Trace { page_count: 9000, passes }.tell(edit recorder)
+  recording = recorder.finish()
+
+  expect recording.passes.size == passes.size
+  for index, pass in recording.passes {
+    var restored = Tracker(kind, 9000, 4), marked = Tracker(kind, 9000, 4)
+    pass.mark(edit restored)
+    marked.mark_all(passes[index])
+    expect pass.dirty_count == Set.of(passes[index]).size
+    if (restored, marked) is (:ring(a), :ring(b)) {
+      // Two rings may hold the same entries from different slots on.
+      var ring = copy a, expected = copy b
+      expect ring.take_contents() == expected.take_contents()
+    } else {
+      expect restored == marked
+    }
+  }
+}
+
+test "the check notices a page that's missing, wrong, repeated or out of order" {
+  var written = Written { bits: List.filled(4, u32(0)) }
+  written.add([70, 3, 70, 9])
+  expect written.matches([3, 9, 70])
+  wrong: List<List<Page>> = [[], [3, 9], [3, 9, 71], [3, 9, 9], [3, 70, 9], [3, 9, 70, 71]]
+  for pages in wrong { expect not written.matches(pages) }
+}
+
+test "and two that are swapped where its jobs meet" {
+  var pages = List.filled_by(pages_per_job + 2, page => Page(page))
+  var written = Written { bits: List.filled(4096, u32(0)) }
+  written.add(pages)
+  expect written.matches(pages)
+  pages.swap(pages_per_job - 1, pages_per_job)
+  expect not written.matches(pages)
+}
