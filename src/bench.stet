@@ -1,8 +1,8 @@
 // Times each tracker's harvest on a trace's passes, grouped by how many pages they dirty.
 import extra/timing
-import ./bitmap { Page }
-import ./recorder { Pass, Recording }
-import ./tracker { Kind, Tracker }
+import ./recorder { Recording }
+import ./stations { Stations }
+import ./tracker { Kind }
 
 const rounds = 20
 
@@ -35,36 +35,23 @@ fn band_of(dirty_count: Size) -> Int {
   if dirty_count == 0 { 0 } else { 1 + (dirty_count - 1).bit_width() }
 }
 
-// All that a timed call needs. It's returned too, so that freeing it isn't timed.
-type Harvest { tracker: Tracker, pages: List<Page> }
+// The setup and the timed call both change the stations.
+port Timed = Stations { prepare, harvest }
 
 fn time_harvests(recorded: Recording, band: [Size], time_per_case: Duration) -> List<timing.Case> {
   passes = timing.inputs(band)
-  blanks = Kind.all.map(kind => (kind, Tracker(kind, recorded.page_count, recorded.ring_slots)))
-  report = timing.run(timing.Options { time_per_case, rounds }, (edit bench) => {
-    for (kind, blank) in blanks {
-      bench.time_with_setup(
-        kind.name,
-        passes,
-        pass => prepare(blank, recorded.passes[pass]),
-        (take harvest) => finish(harvest),
-      )
-    }
-  })
+  with Timed = Stations(recorded.page_count, recorded.ring_slots) {
+    report = timing.run(timing.Options { time_per_case, rounds }, (edit bench) => {
+      for kind in Kind.all {
+        bench.time_with_setup(
+          kind.name,
+          passes,
+          pass => Timed.prepare(kind, recorded.passes[pass]),
+          (take ticket) => Timed.harvest(ticket),
+        )
+      }
+    })
 
-  report.cases
-}
-
-// The system doesn't map a large block of zeros until it's used, and a harvest mustn't be timed
-// waiting for that. So the list is filled with ones, and the tracker is a copy and not a new one.
-fn prepare(blank: Tracker, pass: Pass) -> Harvest {
-  // There's room for the result and a spare row of eight, so the harvest never grows the list.
-  var harvest = Harvest { pages: List.filled(pass.dirty_count + 8, Page(1)), tracker: copy blank }
-  pass.mark(edit harvest.tracker)
-  harvest
-}
-
-fn finish(take harvest: Harvest) -> Harvest {
-  harvest.tracker.harvest(edit harvest.pages)
-  harvest
+    report.cases
+  }
 }

@@ -1,3 +1,4 @@
+import ./bitmap { Page }
 import ./recorder { Recorder }
 import ./traces { Trace }
 
@@ -9,12 +10,6 @@ fn record(passes: List<List<Page>>) -> Recording {
 
 test "passes are grouped by powers of two, from the sparsest" {
   expect density_bands([9, 0, 4, 3, 8, 5, 1, 2, 0]) == [[1, 8], [6], [7], [2, 3], [4, 5], [0]]
-}
-
-test "the timed call harvests the pass, and leaves a clean tracker" {
-  var harvest = finish(prepare(Tracker(each(Kind.all), 100, 2), record([[9, 3, 9]]).passes[0]))
-  expect harvest.pages == [3, 9]
-  expect finish(harvest).pages == []
 }
 
 test "a row counts dirty pages and not writes, and has a case for each tracker" {
