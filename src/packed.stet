@@ -1,10 +1,13 @@
 // A set of pages, kept as the nonzero words of its bitmap. Where dirty pages have dirty neighbors,
 // that takes a small part of the memory that their numbers would.
+import parallel
 import ./bitmap { Page }
 import ./unpack
 
-// `indexes` says where each word belongs in the bitmap, and is ascending.
-pub data Packed { indexes: List<u32> = [], words: List<u64> = [] } where indexes.size == words.size
+// `indexes` says where each word belongs in the bitmap, and is ascending. A few words may be zero.
+// `page_count` is the number of set bits.
+pub data Packed { indexes: List<u32> = [], words: List<u64> = [], page_count: Size = 0 }
+  where indexes.size == words.size
 
 // The pages have to be ascending.
 pub fn Packed.of(pages: [Page]) -> Packed {
@@ -23,15 +26,48 @@ pub fn Packed.of(pages: [Page]) -> Packed {
     words[last] = word
   }
 
-  Packed { indexes, words }
+  Packed { indexes, words, page_count: pages.size }
 }
 
-pub simd fn Packed.pages(self) -> List<Page> {
+pub fn Packed.pages(self) -> List<Page> {
   var pages = List<Page>()
-  pages.reserve(@words.sum(word => word.count_ones()) + 8)
-  for at, word in @words {
-    unpack.append_pages(edit pages, word, Int(@indexes[at]) * 64)
+  @list(edit pages)
+  pages
+}
+
+// Replaces what `pages` holds with these pages.
+pub fn Packed.list(self, edit pages: List<Page>) {
+  resize(edit pages, @page_count)
+  @fill(edit pages)
+}
+
+fn Packed.fill(self, edit pages: [Page]) { unpack.fill(@indexes, @words, edit pages) }
+
+// Unpacking a word takes about as long as storing this many pages.
+const pages_per_word_of_work = 8
+const min_shared_words = 1 << 14
+
+// Replaces what `pages` holds with the pages of each part in turn.
+pub fn list_all(parts: [Packed], edit pages: List<Page>) {
+  var bounds = List.filled(parts.size + 1, 0)
+  for index, part in parts { bounds[index + 1] = bounds[index] + part.page_count }
+  resize(edit pages, bounds[parts.size])
+
+  if parts.sum(part => part.words.size) + pages.size / pages_per_word_of_work < min_shared_words {
+    for index, part in parts { part.fill(edit pages[bounds[index]..bounds[index + 1]]) }
+  } else {
+    parallel.parts(edit pages, bounds, (index, edit room) => parts[index].fill(edit room))
+  }
+}
+
+// What the list held doesn't matter. So one that has to grow a lot is replaced, which saves moving
+// its items, and leaves its new memory for all the cores to map.
+inline fn resize(edit pages: List<Page>, size: Size) {
+  if size - pages.size > 1 << 18 {
+    pages = []
+    pages = List.filled(size, Page(0))
   }
 
-  pages
+  pages.grow_to(size, 0)
+  pages.truncate(size)
 }

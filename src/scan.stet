@@ -1,29 +1,36 @@
-// The fast scans. Each empties a bitmap into a list, and is proved to give the plain scan's list by
-// following that scan's run. They differ only in how they find the nonzero words of a group.
-part proofs/scan
-
-import masks
+// The fast scans. Each finds a bitmap's nonzero words, moves them into a `Packed`, and unpacks that
+// into a list. No step has a branch for each word that would be hard to predict.
+//
+// The flat scan finds the words by reading them all. The summary scan runs the flat scan on the
+// summary, whose "pages" are the places of the nonzero words.
+import parallel
 import cpu/simd512
-import ./bitmap { Page, is_whole_groups, plain_scan }
-import ./unpack { word_pages }
+import ./bitmap { Page, max_words, plain_scan }
+import ./packed { Packed }
+import ./unpack
+
+// A large scan is shared among the cores, in parts of this many words.
+const part_words = 1 << 15
+
+// Other cores have to be woken, and have to fetch the dirty words from this one's cache. That only
+// pays with this many words to read in a row, or this many scattered ones.
+const min_shared_words = 1 << 16
+const min_shared_scattered_words = 1 << 15
 
 // Reads every word.
-pub simd fn drain_flat(edit words: [u64], edit pages: List<Page>) {
-  proved require is_whole_groups(words)
-  claim pages == plain_scan(old words)
-  claim every word in words { word == 0 }
+pub fn drain_flat(edit words: [u64], edit pages: List<Page>) {
+  require words.size <= max_words
+  tested claim pages == plain_scan(old words)
+  tested claim every word in words { word == 0 }
 
-  simd512.enable()
-  pages.clear()
-  for group in 0..words.size / 64 {
-    invariant pages == plain_scan.given(old words).after(group * 64 * 64).pages
-    invariant is_drained_below(words, old words, group * 64)
+  if words.size < min_shared_words { return take_nonzero(edit words, 0).list(edit pages) }
 
-    edit block = words[group * 64..group * 64 + 64]
-    proof plain_run_over_group(old words, group)
-    nonzero = masks.bitmask_x64(index => block[index] != 0)
-    drain_group(edit block, nonzero, group * 64 * 64, edit pages)
-  }
+  var parts = List.filled(words.size.ceil_div(part_words), Packed {})
+  parallel.each_index(parts.size, part => {
+    parts[part] = take_nonzero(edit words.chunk_up_to(part, part_words), part * part_words)
+  })
+
+  packed.list_all(parts, edit pages)
 }
 
 // Each word has a bit in the summary, which is set exactly when that word is nonzero.
@@ -35,69 +42,109 @@ pub spec fn summarizes(summary: [u64], words: [u64]) -> Bool {
   }
 }
 
-// Reads the summary, and skips the empty words without touching them.
-pub simd fn drain_with_summary(edit words: [u64], edit summary: [u64], edit pages: List<Page>) {
-  proved require is_whole_groups(words), summarizes(summary, words)
-  claim pages == plain_scan(old words)
-  claim every word in words { word == 0 }
-  claim every word in summary { word == 0 }
-
-  simd512.enable()
-  pages.clear()
-  var from: Size = 0
-  loop {
-    invariant pages == plain_scan.given(old words).after(from * 64 * 64).pages
-    invariant is_drained_below(words, old words, from * 64)
-    invariant is_drained_below(summary, old summary, from)
-
-    group = from + (summary[from..].find_where(word => word != 0) else summary.size - from)
-    proof plain_run_over_empty_groups(old words, old summary, from, group)
-    if group == summary.size { return }
-
-    edit block = words[group * 64..group * 64 + 64]
-    proof plain_run_over_group(old words, group)
-    drain_group(edit block, summary[group], group * 64 * 64, edit pages)
-    summary[group] = 0
-    from = group + 1
+// Reads the summary, and skips the empty words.
+pub fn drain_with_summary(edit words: [u64], edit summary: [u64], edit pages: List<Page>) {
+  require words.size <= max_words, summary.size * 64 == words.size
+  tested claim if summarizes(old summary, old words) { pages == plain_scan(old words) }
+  tested claim if summarizes(old summary, old words) {
+    every word in words { word == 0 }
   }
+
+  tested claim every word in summary { word == 0 }
+
+  groups = take_nonzero(edit summary, 0)
+  if groups.page_count < min_shared_scattered_words {
+    return take_marked(edit words, 0, groups.indexes, groups.words).list(edit pages)
+  }
+
+  var parts = List.filled(words.size.ceil_div(part_words), Packed {})
+  parallel.each_index(parts.size, part => {
+    first = part * part_words
+    from = groups.indexes.partition_point(group => group < first / 64)
+    to = groups.indexes.partition_point(group => group < (first + part_words) / 64)
+    edit part_of_words = words.chunk_up_to(part, part_words)
+    parts[part] =
+      take_marked(edit part_of_words, first, groups.indexes[from..to], groups.words[from..to])
+  })
+
+  packed.list_all(parts, edit pages)
 }
 
-// Visits just the words that have a bit in `nonzero`.
-inline fn drain_group(edit block: [u64], nonzero: u64, first_page: Int, edit pages: List<Page>) {
-  require block.size == 64, 0 <= first_page <= bitmap.max_pages - 64 * 64
-  proved require every index in 0..64 { has_bit(nonzero, index) == (block[index] != 0) }
-  claim pages == old pages + group_pages(old block, first_page, 64)
-  claim every word in block { word == 0 }
+// Like `drain_with_summary`, but leaves the words packed.
+pub fn take_with_summary(edit words: [u64], edit summary: [u64]) -> Packed {
+  groups = take_nonzero(edit summary, 0)
+  take_marked(edit words, 0, groups.indexes, groups.words)
+}
 
-  // Where few words are dirty, nearly all of them have one bit, so a test for that is well
-  // predicted. Elsewhere it costs more than it saves.
-  is_scattered = nonzero.count_ones() <= 20
+// Empties `words`, which is the part of a bitmap that begins at word `first`.
+simd fn take_nonzero(edit words: [u64], first: Size) -> Packed {
+  require first + words.size <= max_words
 
-  var rest = nonzero
-  spec var from = 0
-  while rest != 0 {
-    invariant 0 <= from <= 64
-    invariant every index in 0..64 {
-      has_bit(rest, index) == (index >= from and has_bit(nonzero, index))
-    }
-
-    invariant is_drained_below(block, old block, from)
-
-    invariant pages == old pages + group_pages(old block, first_page, from)
-
-    index = masks.first_set_bit(rest)
-    proof empty_words_add_nothing(old block, first_page, from, index)
-    word = block[index]
-    if is_scattered and word.count_ones() == 1 {
-      unpack.append_only_page(edit pages, word, first_page + index * 64)
-    } else {
-      unpack.append_pages(edit pages, word, first_page + index * 64)
-    }
-
-    block[index] = 0
-    rest = masks.clear_first_set_bit(rest)
-    spec from = index + 1
+  // Each group goes into the list, and only stays there if it's dirty.
+  simd512.enable()
+  var groups = List.filled(words.size / 64 + 1, u32(0)), count: Size = 0
+  for group in 0..words.size / 64 {
+    groups[count] = u32(first / 64 + group)
+    count += Int(has_nonzero(words[group * 64..group * 64 + 64]))
   }
 
-  proof empty_words_add_nothing(old block, first_page, from, 64)
+  var nonzero = List.filled(count + 1, u64(0))
+  for at, group in groups[..count] {
+    start = Int(group) * 64 - first
+    nonzero[at] = nonzero_mask(words[start..start + 64])
+  }
+
+  // A summary needn't end on a whole group.
+  for index, word in words.last_items(words.size % 64) { nonzero[count] |= u64(word != 0) << index }
+  groups[count] = u32((first + words.size) / 64)
+  count += Int(nonzero[count] != 0)
+
+  take_marked(edit words, first, groups[..count], nonzero[..count])
+}
+
+inline fn has_nonzero(block: [u64]) -> Bool {
+  require block.size == 64
+
+  var merged = [u64(0); 8]
+  for line in 0..8 {
+    for k in 0..8 { merged[k] |= block[8 * line + k] }
+  }
+
+  unpack.lanes_where(k => merged[k] != 0) != 0
+}
+
+// This takes half the instructions that `masks.bitmask_x64` does on words.
+inline fn nonzero_mask(block: [u64]) -> u64 {
+  require block.size == 64
+
+  var bits = [u64(0); 8], mask: u64 = 0
+  for line in 0..8 {
+    for k in 0..8 {
+      bits[k] |= if block[8 * line + k] != 0 { u64(1) << (8 * line + k) } else { 0 }
+    }
+  }
+
+  for k in 0..8 { mask |= bits[k] }
+  mask
+}
+
+// The same, given the groups that are dirty, and a mask of each one's nonzero words.
+simd fn take_marked(edit words: [u64], first: Size, groups: [u32], nonzero: [u64]) -> Packed {
+  require first + words.size <= max_words
+
+  simd512.enable()
+  word_count = nonzero.sum(mask => mask.count_ones())
+  var indexes = List<u32>(), taken = List<u64>()
+  if 8 * word_count > 7 * words.size {
+    // With so few empty words, it's quicker to take them too.
+    indexes = List.filled_by(words.size, index => u32(first + index))
+    taken = copy words
+    words.fill(0)
+  } else {
+    indexes = List.filled(word_count, u32(0))
+    unpack.fill(groups, nonzero, edit indexes)
+    taken = indexes.map(index => replace(edit words[index - first], 0))
+  }
+
+  Packed { indexes, page_count: taken.sum(word => word.count_ones()), words: taken }
 }

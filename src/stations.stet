@@ -37,8 +37,8 @@ pub fn Stations.prepare(edit self, kind: Kind, pass: Pass) -> Ticket {
     station.trackers[Int(kind)] = copy blank
   }
 
-  // There's room for the result and a spare row of eight, so the harvest never grows the list.
-  station.pages.grow_to(pass.dirty_count + 8, 1)
+  // There's room for the result, so the harvest never grows the list.
+  station.pages.grow_to(pass.dirty_count, 1)
 
   edit tracker = station.trackers[Int(kind)] else panic("the tracker has just been made")
   pass.mark(edit tracker)

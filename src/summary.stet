@@ -1,6 +1,5 @@
 // The two-level bitmap: one bit for each page, and one summary bit for each word of those. A write
 // sets two bits, so that a harvest can skip the empty words.
-import masks
 import ./bitmap { Page, PageCount, is_ascending, is_set, is_whole_groups }
 import ./packed { Packed }
 import ./scan
@@ -44,21 +43,8 @@ pub fn Summary.mark_packed(edit self, pages: Packed) {
 }
 
 // Like a harvest, but doesn't turn the words into page numbers.
-pub simd fn Summary.take_packed(edit self) -> Packed {
-  count = @summary.sum(word => word.count_ones())
-  var indexes = List<u32>(), words = List<u64>()
-  indexes.reserve_exact(count)
-  words.reserve_exact(count)
-  for group in 0..@summary.size {
-    while @summary[group] != 0 {
-      index = group * 64 + masks.first_set_bit(@summary[group])
-      indexes.push(u32(index))
-      words.push(replace(edit @words[index], 0))
-      @summary[group] = masks.clear_first_set_bit(@summary[group])
-    }
-  }
-
-  Packed { indexes, words }
+pub fn Summary.take_packed(edit self) -> Packed {
+  scan.take_with_summary(edit @words, edit @summary)
 }
 
 // Replaces what `pages` holds with the dirty pages.

@@ -1,123 +1,230 @@
-// Turns one word of a bitmap into page numbers, which is most of the work of a dense harvest.
+// Turns the words of a bitmap into page numbers, which is most of the work of a dense harvest.
 //
-// A loop that stops at the word's last set bit mispredicts a branch on nearly every word. So this
-// code always writes eight pages at a time, and then cuts off those that it didn't need.
-part proofs/unpack
-
+// A loop that stops at a word's last set bit mispredicts a branch on nearly every word. So this
+// code stores a whole row of pages at a time, and the next row covers those that weren't real. Only
+// those can wrap: a word that has run out of bits has 64 leading zeros.
+import hint
 import masks
-import ./bitmap { Page, max_pages }
+import cpu/simd512
+import ./bitmap { Page, max_words }
 
-// The pages that a word's lowest `bit_count` bits stand for, if its bit 0 is `first_page`.
-pub spec fn word_pages(word: u64, first_page: Int, bit_count: Int) -> [Int] {
-  if bit_count <= 0 { return [] }
-  bit = bit_count - 1
-  word_pages(word, first_page, bit) + if has_bit(word, bit) { [first_page + bit] } else { [] }
-}
+type WordIndex = u32 where it < max_words
 
-pub inline fn append_pages(edit pages: List<Page>, word: u64, first_page: Int) {
-  require 0 <= first_page <= max_pages - 64
-  claim pages == old pages + word_pages(word, first_page, 64)
+// Fills `pages`, which must have a place for each set bit. `indexes` says where each of the words
+// is in its bitmap.
+pub simd fn fill(indexes: [u32], words: [u64], edit pages: [Page]) {
+  require indexes.size == words.size
 
-  if word.count_ones() <= 8 {
-    append_sparse(edit pages, word, first_page)
+  // Chooses the shortest row that's nearly always long enough.
+  simd512.enable()
+  bits_in_16_words = 16 * pages.size / max(words.size, 1)
+  if words.size < 4 or bits_in_16_words > 180 {
+    var at: Size = 0
+    for position, word in words {
+      fill_word(indexes[position], word, edit pages[at..])
+      at += word.count_ones()
+    }
+  } else if bits_in_16_words <= 19 {
+    fill_pairs(indexes, words, edit pages)
+  } else if bits_in_16_words <= 28 {
+    fill_rows<4>(indexes, words, edit pages)
+  } else if bits_in_16_words <= 72 {
+    fill_rows<8>(indexes, words, edit pages)
   } else {
-    append_dense(edit pages, word, first_page)
+    fill_rows<16>(indexes, words, edit pages)
   }
 }
 
-pub inline fn append_only_page(edit pages: List<Page>, word: u64, first_page: Int) {
-  require 0 <= first_page <= max_pages - 64
-  proved require word.count_ones() == 1
-  claim pages == old pages + word_pages(word, first_page, 64)
+inline fn lowest_bit(word: u64) -> u64 { word & (0 -% word) }
 
-  bit = masks.first_set_bit(word)
-  proof counting_bits(word)
-  proof counting_bits(masks.clear_first_set_bit(word))
-  prove every n in 0..65 {
-    word_pages(word, first_page, n) == if n <= bit { [] } else { [first_page + bit] }
-  }
+// For words that nearly all have one bit or two. One row does for eight of them.
+simd fn fill_pairs(indexes: [u32], words: [u64], edit pages: [Page]) {
+  require indexes.size == words.size
 
-  pages.push(Page(first_page + bit))
-}
+  simd512.enable()
+  orders = pair_orders[..256]
+  var at: Size = 0
+  for start in 0..words.size by 8 {
+    if start + 8 <= words.size and at + 16 <= pages.size {
+      eight = words[start..start + 8]
+      eight_indexes = indexes[start..start + 8]
+      var low = [u64(0); 8], high = [u64(0); 8], last = [Page(0); 8], found = [Page(0); 16]
+      for k in 0..8 { low[k] = lowest_bit(eight[k]) }
+      for k in 0..8 { high[k] = eight[k] ^ low[k] }
+      for k in 0..8 { last[k] = (eight_indexes[k] * 64) | 63 }
+      for k in 0..8 { found[k] = last[k] -% Page(low[k].leading_zeros()) }
+      for k in 0..8 { found[8 + k] = last[k] -% Page(high[k].leading_zeros()) }
 
-inline fn append_sparse(edit pages: List<Page>, word: u64, first_page: Int) {
-  require 0 <= first_page <= max_pages - 64
-  proved require word.count_ones() <= 8
-  claim pages == old pages + word_pages(word, first_page, 64)
-
-  var row = [Page(0); 8], rest = word
-  spec var from = 0
-  for slot in 0..8 {
-    spec found = min(slot, word.count_ones())
-
-    invariant 0 <= from <= 64
-    invariant every bit in 0..64 { has_bit(rest, bit) == (bit >= from and has_bit(word, bit)) }
-    invariant rest.count_ones() == word.count_ones() - found
-    invariant row[..found] == word_pages(word, first_page, from)
-
-    bit = masks.first_set_bit(rest)
-    prove every n in from..bit + 1 {
-      word_pages(word, first_page, n) == word_pages(word, first_page, from)
+      has_two = lanes_where(k => high[k] != 0)
+      if lanes_where(k => low[k] == 0) | lanes_where(k => high[k] & (high[k] -% 1) != 0) == 0 {
+        order = orders[has_two]
+        var row = [Page(0); 16]
+        for slot in 0..16 { row[slot] = found[order[slot]] }
+        pages[at..at + 16].copy_from(row)
+        at += 8 + has_two.count_ones()
+        continue
+      }
     }
 
-    proof counting_bits(rest)
+    for position in start..min(start + 8, words.size) {
+      word = words[position]
+      count = word.count_ones()
+      if 1 <= count <= 2 {
+        first = indexes[position] * 64
+        pages[at] = first + Page(masks.first_set_bit(word))
+        pages[at + count - 1] = first + Page(63 - word.leading_zeros())
+      } else {
+        fill_rare_word(indexes[position], word, edit pages[at..])
+      }
 
-    // This only wraps once the bits have run out, in a slot that's cut off.
-    row[slot] = Page.wrap(first_page + bit)
-    rest = masks.clear_first_set_bit(rest)
-    spec from = min(bit + 1, 64)
-  }
-
-  proof counting_bits(rest)
-  prove every n in from..65 {
-    word_pages(word, first_page, n) == word_pages(word, first_page, from)
-  }
-
-  append_first(edit pages, row, word.count_ones())
-}
-
-inline fn append_dense(edit pages: List<Page>, word: u64, first_page: Int) {
-  require 0 <= first_page <= max_pages - 64
-  claim pages == old pages + word_pages(word, first_page, 64)
-
-  for index in 0..8 {
-    invariant pages == old pages + word_pages(word, first_page, 8 * index)
-
-    byte = u8.wrap(word >> (8 * index))
-    bits = set_bits_of_byte[byte]
-    var row = [Page(0); 8]
-    for slot in 0..8 { row[slot] = Page(first_page + 8 * index) + Page(bits[slot]) }
-    proof row_continues_word(word, first_page, index, byte, row)
-    append_first(edit pages, row, byte.count_ones())
+      at += count
+    }
   }
 }
 
-inline fn append_first(edit pages: List<Page>, row: [Page; 8], count: Int) {
+pub type Lane = Int where 0 <= it < 8
+
+// Like `masks.bitmask_x16`, for a row of eight words.
+pub inline fn lanes_where(is_set: fn(Lane) -> Bool) -> u8 {
+  var mask: u8 = 0
+  for k in 0..8 {
+    mask |= if is_set(k) { u8(1) << k } else { 0 }
+  }
+
+  mask
+}
+
+type Slot = u8 where it < 16
+
+// For each set of words that have a second bit, the order in which to take eight first pages and
+// eight second ones.
+const pair_orders: List<[Slot; 16]> = List.filled_by(256, has_two => pair_order(u8(has_two)))
+
+fn pair_order(has_two: u8) -> [Slot; 16] {
+  var order: [Slot; 16] = [0; 16], count = 0
+  for k in 0..8 {
+    order[count] = u8(k)
+    order[count + 1] = u8(8 + k)
+    count += 1 + Int((has_two >> k) & 1)
+  }
+
+  order
+}
+
+// The compiler would unroll a loop over a batch of 64 or fewer.
+const batch_words = 128
+
+// For words that nearly all have at most n bits. It finds the bits of a batch of words side by
+// side, and then stores a row for each word.
+simd fn fill_rows<n>(indexes: [u32], words: [u64], edit pages: [Page]) {
+  require indexes.size == words.size
+
+  simd512.enable()
+  var first_eight = [u8(0); 8 * batch_words], second_eight = [u8(0); 8 * batch_words]
+  var last = [Page(0); batch_words], at: Size = 0
+  for start in 0..words.size by batch_words {
+    size = min(words.size - start, batch_words)
+    batch = words[start..start + size]
+    batch_indexes = indexes[start..start + size]
+    for k in 0..size { last[k] = (batch_indexes[k] * 64) | 63 }
+    for k in 0..size {
+      var rest = batch[k]
+      first_eight.store_le64(8 * k, take_bits(edit rest, min(n, 8)))
+      if n > 8 { second_eight.store_le64(8 * k, take_bits(edit rest, 8)) }
+    }
+
+    for k in 0..size {
+      count = batch[k].count_ones()
+      if count > n or at + n > pages.size {
+        hint.cold_path()
+        fill_rare_word(batch_indexes[k], batch[k], edit pages[at..])
+      } else if n == 4 {
+        store_row<4>(last[k], first_eight[8 * k..], edit pages[at..])
+      } else {
+        store_row<8>(last[k], first_eight[8 * k..], edit pages[at..])
+        if n > 8 {
+          store_row<8>(last[k], second_eight[8 * k..], edit pages[at + 8..])
+        }
+      }
+
+      at += count
+    }
+  }
+}
+
+// Clears the word's lowest `count` set bits. Returns a byte for each, with its distance from the
+// top bit, since vectors can count leading zeros but not trailing ones.
+inline fn take_bits(edit word: u64, count: Int) -> u64 {
   require 0 <= count <= 8
-  claim pages == old pages + row[..count]
 
-  size = pages.size + count
-  pages.extend(row)
-  pages.truncate(size)
+  var distances: u64 = 0
+  for slot in 0..count {
+    lowest = lowest_bit(word)
+    distances |= u64(lowest.leading_zeros()) << (8 * slot)
+    word ^= lowest
+  }
+
+  distances
 }
 
-type BitInByte = u8 where it < 8
+inline fn store_row<n>(last_page: Page, distances: [u8], edit pages: [Page]) {
+  require distances.size >= n, pages.size >= n
+
+  var row = [Page(0); n]
+  for slot in 0..n { row[slot] = last_page -% Page(distances[slot]) }
+  pages[..n].copy_from(row)
+}
+
+simd fn fill_rare_word(index: WordIndex, word: u64, edit pages: [Page]) {
+  hint.no_inline()
+  simd512.enable()
+  fill_word(index, word, edit pages)
+}
+
+// For any word.
+inline fn fill_word(index: WordIndex, word: u64, edit pages: [Page]) {
+  first = index * 64
+  if pages.size < 64 {
+    var rest = word
+    for edit page in pages[..word.count_ones()] {
+      page = first + Page(masks.first_set_bit(rest))
+      rest = masks.clear_first_set_bit(rest)
+    }
+  } else if (word +% lowest_bit(word)) & word == 0 {
+    // The bits are one run, as they often are, since guests write to neighboring pages.
+    start = first +% Page(masks.first_set_bit(word))
+    for quarter in 0..4 {
+      var row = [Page(0); 16]
+      for slot in 0..16 { row[slot] = start +% Page(16 * quarter + slot) }
+      pages[16 * quarter..16 * quarter + 16].copy_from(row)
+    }
+  } else {
+    var at = 0, firsts = [first; 8]
+    for position in 0..8 {
+      byte = u8.wrap(word >> (8 * position))
+      bits = set_bits_of_byte[byte]
+      var row = [Page(0); 8]
+      for slot in 0..8 { row[slot] = firsts[slot] | bits[slot] }
+      pages[at..at + 8].copy_from(row)
+      at += byte.count_ones()
+
+      // This can only wrap after the last byte.
+      for slot in 0..8 { firsts[slot] +%= 8 }
+    }
+  }
+}
 
 // For each byte, the positions of its set bits, and then zeros.
-const set_bits_of_byte: List<[BitInByte; 8]> = List.filled_by(256, byte => set_bits(u8(byte)))
+const set_bits_of_byte: List<[u32; 8]> = List.filled_by(256, byte => set_bits(u8(byte)))
 
-fn set_bits(byte: u8) -> [BitInByte; 8] {
-  var bits: [BitInByte; 8] = [0; 8]
+fn set_bits(byte: u8) -> [u32; 8] {
+  var bits = [u32(0); 8], count = 0
   for bit in 0..8 {
-    if (byte >> bit) & 1 == 1 { bits[rank(byte, bit)] = u8(bit) }
+    if (byte >> bit) & 1 == 1 {
+      bits[count] = u32(bit)
+      count += 1
+    }
   }
 
   bits
-}
-
-// The number of set bits below `bit`.
-fn rank(byte: u8, bit: Int) -> Int {
-  require 0 <= bit <= 8
-
-  (u16(byte) & ((u16(1) << bit) - 1)).count_ones()
 }

@@ -1,0 +1,44 @@
+import random
+
+fn check_both_scans(words: [u64]) {
+  expected = plain_scan(words)
+  var flat = copy words, pages: List<Page> = [7]
+  drain_flat(edit flat, edit pages)
+  expect pages == expected and flat.all(word => word == 0)
+
+  var summarized = copy words, summary = List.filled(words.size / 64, u64(0))
+  for index, word in words {
+    if word != 0 { bitmap.set(edit summary, Page(index)) }
+  }
+
+  pages = [7]
+  drain_with_summary(edit summarized, edit summary, edit pages)
+  expect pages == expected and (summarized + summary).all(word => word == 0)
+}
+
+// Sets `count` runs of pages, each up to `longest` long.
+fn with_runs(word_count: Size, count: Size, longest: Size, seed: Int) -> List<u64> {
+  var rng = random.new(seed), words = List.filled(word_count, u64(0))
+  for _ in 0..count {
+    start = rng.below(word_count * 64)
+    for page in start..min(start + 1 + rng.below(longest), word_count * 64) {
+      bitmap.set(edit words, Page(page))
+    }
+  }
+
+  words
+}
+
+test "small bitmaps, with scattered pages or runs" (count: u8, has_runs: Bool, seed: Int) {
+  check_both_scans(with_runs(128, Int(count) * 3, if has_runs { 200 } else { 1 }, seed))
+}
+
+test "a summary with a whole group of its own, and a few words more" {
+  check_both_scans(with_runs(64 * 67, each(0, 3, 2000), 1, 1))
+}
+
+test "a bitmap that's shared among the cores, and ends partway through a part" {
+  set_time_limit(120s)
+  (count, longest) = each((50, 512), (60_000, 1), (300_000, 1))
+  check_both_scans(with_runs(min_shared_words + 64, count, longest, 1))
+}
