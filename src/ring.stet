@@ -1,7 +1,7 @@
 // A fixed ring of page numbers, which logs every write. Once it's full, each write pushes the
 // oldest entry out into a summary bitmap. A harvest only reads that bitmap if this has happened.
-import sorted/numbers
 import ./bitmap { Page, PageCount, is_ascending }
+import ./distinct
 import ./packed { Packed }
 import ./summary { Summary }
 
@@ -76,10 +76,7 @@ pub fn Ring.harvest(edit self, edit pages: List<Page>) {
     overflow.mark_all(@slots)
     overflow.harvest(edit pages)
   } else {
-    pages.clear()
-    pages.extend(@slots)
-    numbers.sort_u32s(edit pages)
-    pages.dedup()
+    distinct.sort_into(edit @slots, edit pages)
   }
 
   @empty_slots()

@@ -214,11 +214,13 @@ inline fn fill_word(index: WordIndex, word: u64, edit pages: [Page]) {
   }
 }
 
-// For each byte, the positions of its set bits, and then zeros.
-const set_bits_of_byte: List<[u32; 8]> = List.filled_by(256, byte => set_bits(u8(byte)))
+pub type BitInByte = u32 where it < 8
 
-fn set_bits(byte: u8) -> [u32; 8] {
-  var bits = [u32(0); 8], count = 0
+// For each byte, the positions of its set bits, and then zeros.
+pub const set_bits_of_byte: List<[BitInByte; 8]> = List.filled_by(256, byte => set_bits(u8(byte)))
+
+fn set_bits(byte: u8) -> [BitInByte; 8] {
+  var bits: [BitInByte; 8] = [0; 8], count = 0
   for bit in 0..8 {
     if (byte >> bit) & 1 == 1 {
       bits[count] = u32(bit)
