@@ -34,6 +34,9 @@ pub fn Flat.mark_packed(edit self, pages: Packed) {
   for at, word in pages.words { @words[pages.indexes[at]] |= word }
 }
 
+// A harvest that leaves its pages packed.
+pub fn Flat.harvest_packed(edit self) -> List<Packed> { scan.take_flat(edit @words) }
+
 // Replaces what `pages` holds with the dirty pages.
 pub fn Flat.harvest(edit self, edit pages: List<Page>) {
   claim is_ascending(pages)

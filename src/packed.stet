@@ -29,18 +29,6 @@ pub fn Packed.of(pages: [Page]) -> Packed {
   Packed { indexes, words, page_count: pages.size }
 }
 
-pub fn Packed.pages(self) -> List<Page> {
-  var pages = List<Page>()
-  @list(edit pages)
-  pages
-}
-
-// Replaces what `pages` holds with these pages.
-pub fn Packed.list(self, edit pages: List<Page>) {
-  resize(edit pages, @page_count)
-  @fill(edit pages)
-}
-
 fn Packed.fill(self, edit pages: [Page]) { unpack.fill(@indexes, @words, edit pages) }
 
 // Unpacking a word takes about as long as storing this many pages.
@@ -49,6 +37,11 @@ const min_shared_words = 1 << 14
 
 // Replaces what `pages` holds with the pages of each part in turn.
 pub fn list_all(parts: [Packed], edit pages: List<Page>) {
+  if parts is [only] {
+    resize(edit pages, only.page_count)
+    return only.fill(edit pages)
+  }
+
   var bounds = List.filled(parts.size + 1, 0)
   for index, part in parts { bounds[index + 1] = bounds[index] + part.page_count }
   resize(edit pages, bounds[parts.size])

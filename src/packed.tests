@@ -1,6 +1,10 @@
 fn check(pages: [Page]) {
   packed = Packed.of(pages)
-  expect packed.pages() == pages
+  var listed: List<Page> = [7]
+  list_all([packed], edit listed)
+  expect listed == pages
+  list_all([packed, Packed {}, packed], edit listed)
+  expect listed == pages + pages
   expect packed.words.size == Set.of(pages.map(page => page / 64)).size
 }
 

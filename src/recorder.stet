@@ -8,10 +8,10 @@ import ./traces { Listener }
 import ./tracker { Kind, Tracker }
 
 // Only the ring cares about the order of writes, and only for those that are still in its slots.
-pub type Pass { pub readonly dirty_count: Size, earlier: Packed, latest: List<Page> }
+pub type Pass { pub readonly dirty_count: Size, earlier: List<Packed>, latest: List<Page> }
 
 pub fn Pass.mark(self, edit tracker: Tracker) {
-  tracker.mark_packed(@earlier)
+  for part in @earlier { tracker.mark_packed(part) }
   tracker.mark_all(@latest)
 }
 

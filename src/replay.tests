@@ -23,12 +23,17 @@ test "each pass prints its sorted pages" (kind: Kind, numbers: List<List<u16>>) 
 }
 
 test "a harvest of several pieces is still one line" {
-  size = each(piece_pages, piece_pages + 1, 2 * piece_pages)
-  passes = [List.filled_by(size, index => Page(2 * index)), [], [5]]
-  expect printed(:summary, 1 << 16, passes) == plain_text(passes)
+  size = each(piece_words, piece_words + 1, 3 * pieces_in_batch * piece_words)
+  passes = [List.filled_by(size, index => Page(64 * index)), [], [5]]
+  expect printed(each(Kind.all), 1 << 21, passes) == plain_text(passes)
+}
+
+test "a line whose first piece has no pages doesn't begin with a space" {
+  passes = [List.filled_by(4096 - piece_words, index => Page(64 * (piece_words + index)))]
+  expect printed(each(Kind.all), 4096 * 64, passes) == plain_text(passes)
 }
 
 test "more passes than are turned into text at once" {
-  passes = List.filled_by(2 * pieces_at_once + 1, pass => List.filled(1, Page(pass)))
+  passes = List.filled_by(2 * pieces_in_batch + 1, pass => List.filled(1, Page(pass)))
   expect printed(:ring, 1000, passes) == plain_text(passes)
 }

@@ -82,12 +82,27 @@ pub fn Ring.harvest(edit self, edit pages: List<Page>) {
   @empty_slots()
 }
 
+// A harvest that leaves its pages packed.
+pub fn Ring.harvest_packed(edit self) -> List<Packed> {
+  if not @has_overflowed {
+    var pages = List<Page>()
+    @harvest(edit pages)
+    return [Packed.of(pages)]
+  }
+
+  edit overflow = @overflow else panic("a ring that has overflowed has a bitmap")
+  overflow.mark_all(@slots)
+  parts = overflow.harvest_packed()
+  @empty_slots()
+  parts
+}
+
 // Empties the ring. Returns the pages that it had pushed out, and its entries from the oldest on.
-pub fn Ring.take_contents(edit self) -> (Packed, List<Page>) {
+pub fn Ring.take_contents(edit self) -> (List<Packed>, List<Page>) {
   spilled = if @has_overflowed and edit @overflow is some(bits) {
-    bits.take_packed()
+    bits.harvest_packed()
   } else {
-    Packed {}
+    []
   }
 
   entries = @slots[@oldest..] + @slots[..@oldest]

@@ -23,14 +23,19 @@ pub fn drain_flat(edit words: [u64], edit pages: List<Page>) {
   tested claim pages == plain_scan(old words)
   tested claim every word in words { word == 0 }
 
-  if words.size < min_shared_words { return take_nonzero(edit words, 0).list(edit pages) }
+  packed.list_all(take_flat(edit words), edit pages)
+}
+
+// The first half of `drain_flat`, which leaves the pages packed.
+pub fn take_flat(edit words: [u64]) -> List<Packed> {
+  if words.size < min_shared_words { return [take_nonzero(edit words, 0)] }
 
   var parts = List.filled(words.size.ceil_div(part_words), Packed {})
   parallel.each_index(parts.size, part => {
     parts[part] = take_nonzero(edit words.chunk_up_to(part, part_words), part * part_words)
   })
 
-  packed.list_all(parts, edit pages)
+  parts
 }
 
 // Each word has a bit in the summary, which is set exactly when that word is nonzero.
@@ -52,9 +57,14 @@ pub fn drain_with_summary(edit words: [u64], edit summary: [u64], edit pages: Li
 
   tested claim every word in summary { word == 0 }
 
+  packed.list_all(take_with_summary(edit words, edit summary), edit pages)
+}
+
+// The first half of `drain_with_summary`, which leaves the pages packed.
+pub fn take_with_summary(edit words: [u64], edit summary: [u64]) -> List<Packed> {
   groups = take_nonzero(edit summary, 0)
   if groups.page_count < min_shared_scattered_words {
-    return take_marked(edit words, 0, groups.indexes, groups.words).list(edit pages)
+    return [take_marked(edit words, 0, groups.indexes, groups.words)]
   }
 
   var parts = List.filled(words.size.ceil_div(part_words), Packed {})
@@ -67,13 +77,7 @@ pub fn drain_with_summary(edit words: [u64], edit summary: [u64], edit pages: Li
       take_marked(edit part_of_words, first, groups.indexes[from..to], groups.words[from..to])
   })
 
-  packed.list_all(parts, edit pages)
-}
-
-// Like `drain_with_summary`, but leaves the words packed.
-pub fn take_with_summary(edit words: [u64], edit summary: [u64]) -> Packed {
-  groups = take_nonzero(edit summary, 0)
-  take_marked(edit words, 0, groups.indexes, groups.words)
+  parts
 }
 
 // Empties `words`, which is the part of a bitmap that begins at word `first`.

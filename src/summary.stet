@@ -42,8 +42,8 @@ pub fn Summary.mark_packed(edit self, pages: Packed) {
   }
 }
 
-// Like a harvest, but doesn't turn the words into page numbers.
-pub fn Summary.take_packed(edit self) -> Packed {
+// A harvest that leaves its pages packed.
+pub fn Summary.harvest_packed(edit self) -> List<Packed> {
   scan.take_with_summary(edit @words, edit @summary)
 }
 

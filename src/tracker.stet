@@ -64,6 +64,15 @@ pub fn Tracker.harvest(edit self, edit pages: List<Page>) {
   }
 }
 
+// A harvest that leaves its pages packed, in parts that follow each other.
+pub fn Tracker.harvest_packed(edit self) -> List<Packed> {
+  match edit self {
+    :flat(inner) => inner.harvest_packed()
+    :summary(inner) => inner.harvest_packed()
+    :ring(inner) => inner.harvest_packed()
+  }
+}
+
 // Runs the passes through one tracker, and returns the harvest that follows each.
 pub fn replay(
   kind: Kind,
