@@ -40,6 +40,14 @@ pub inline fn set(edit words: [u64], page: Page) {
   words[page / 64] |= u64(1) << Int(page % 64)
 }
 
+pub const prefetch_distance = 48
+
+// For a loop over `writes`, whose words are often out of the cache.
+pub inline fn prefetch_ahead(words: [u64], writes: [Page], at: Int) {
+  ahead = at + prefetch_distance
+  if ahead < writes.size { words.prefetch(writes[ahead] / 64) }
+}
+
 // Tests one bit at a time. This defines the right answer, and the trackers' scans are proved to
 // give the same list.
 pub fn plain_scan(words: [u64]) -> List<Page> {

@@ -27,7 +27,10 @@ pub simd fn Flat.mark_all(edit self, writes: [Page]) {
     @is_dirty(page) == ((old self).is_dirty(page) or writes.has(page))
   }
 
-  for write in writes { @mark(write) }
+  for at, write in writes {
+    bitmap.prefetch_ahead(@words, writes, at)
+    @mark(write)
+  }
 }
 
 pub fn Flat.mark_packed(edit self, pages: Packed) {

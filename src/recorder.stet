@@ -64,7 +64,8 @@ type Written { bits: List<u32>, count: Size = 0 }
 
 simd fn Written.add(edit self, writes: [Page]) {
   var added: Size = 0
-  for page in writes {
+  for at, page in writes {
+    if writes.get(at + bitmap.prefetch_distance) is some(ahead) { @bits.prefetch(ahead / 32) }
     edit word = @bits[page / 32]
     added += Int((~word >> Int(page % 32)) & 1)
     word |= u32(1) << Int(page % 32)

@@ -26,12 +26,20 @@ pub fn Summary.mark(edit self, page: Page) {
   bitmap.set(edit @summary, page / 64)
 }
 
+// Most of a long run of writes go to words that are already dirty, and can leave the summary alone.
+// In a short one, a test for that is too hard to predict.
+const min_long_writes = 1 << 13
+
 pub simd fn Summary.mark_all(edit self, writes: [Page]) {
   claim every page: Page {
     @is_dirty(page) == ((old self).is_dirty(page) or writes.has(page))
   }
 
-  for write in writes { @mark(write) }
+  is_long = writes.size >= min_long_writes
+  for at, write in writes {
+    bitmap.prefetch_ahead(@words, writes, at)
+    if is_long and @words[write / 64] != 0 { bitmap.set(edit @words, write) } else { @mark(write) }
+  }
 }
 
 pub fn Summary.mark_packed(edit self, pages: Packed) {

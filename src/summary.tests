@@ -22,3 +22,11 @@ test "a harvest gives the plain scan's list" (writes: List<u16>) {
   tracker.harvest(edit pages)
   expect pages == expected
 }
+
+test "a long run of writes leaves what they would one at a time" {
+  writes = List.filled_by(min_long_writes, index => Page(index * index % 300_000))
+  var together = Summary(300_000), singly = Summary(300_000)
+  together.mark_all(writes)
+  for write in writes { singly.mark(write) }
+  expect together == singly
+}
