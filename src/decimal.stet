@@ -9,15 +9,19 @@ const max_page_bytes = 11
 // The text of 0000 to 9999, with the first digit in the lowest byte.
 const digits_of: List<u32> = List.filled_by(four_digits, n => n.zero_pad(4).bytes.load_le32(0))
 
-// Returns the pages as text, with `separator` before each.
-pub fn text(pages: [Page], separator: u8) -> List<u8> {
-  // A store may reach up to 8 bytes past the text so far.
-  var out = List.filled(pages.size * max_page_bytes + 8, u8(0))
-  size = write(pages, separator, edit out)
-  out.truncate(size)
-  out
+// Appends the pages, with `separator` between them.
+pub fn append(edit text: List<u8>, pages: [Page], separator: u8) {
+  [first, ..] = pages else return
+  text.extend_number(Int(first), 10)
+
+  // The first page's share of the room is for stores that reach past the end of the text.
+  start = text.size
+  text.grow_by(pages.size * max_page_bytes, 0)
+  size = write(pages[1..], separator, edit text[start..])
+  text.truncate(start + size)
 }
 
+// Puts the separator before each page, and returns the size of the text.
 fn write(pages: [Page], separator: u8, edit out: [u8]) -> Size {
   table = digits_of[..four_digits]
   var at: Size = 0, index: Size = 0

@@ -1,5 +1,7 @@
 fn check(pages: [Page]) {
-  expect text(pages, ' ') == pages.map(page => " {page}").join("").bytes
+  var text: List<u8> = ['>']
+  append(edit text, pages, ' ')
+  expect text == ">{pages.map(page => "{page}").join(" ")}".bytes
 }
 
 test "any pages print as they do one at a time" (pages: List<Page>) {

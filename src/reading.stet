@@ -10,16 +10,24 @@ const block_bytes = 1 << 18
 // Tells the whole trace to the listener that `start` makes for its size of memory.
 pub fn read<L: Listener + Owned>(take input: io.Reader, start: fn(PageCount) -> L) -> L {
   header = traces.read_header(() => input.read_until('\n'))
-  (parser, _) = cores.fold_stream(
+  var parser = Parser(header, start(header.page_count))
+
+  // One block isn't worth starting threads for.
+  if input.fill(block_bytes) < block_bytes {
+    parser.add(traces.parse_block(input.buffered(), header.page_count))
+    return parser.finish()
+  }
+
+  (finished, _) = cores.fold_stream(
     input,
     next_lines,
     :in_order,
-    Parser(header, start(header.page_count)),
+    parser,
     (take text) => traces.parse_block(text, header.page_count),
-    (edit parser, take block) => parser.add(block),
+    (edit so_far, take block) => so_far.add(block),
   )
 
-  parser.finish()
+  finished.finish()
 }
 
 // Returns some whole lines, or none at the end of the input.

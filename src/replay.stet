@@ -4,13 +4,18 @@ import parallel
 import cpu/simd512
 import ./bitmap { Page, PageCount }
 import ./decimal
-import ./packed { Packed }
 import ./ring { SlotCount }
 import ./traces { Listener }
 import ./tracker { Kind, Tracker }
 import ./unpack
 
-pub type Replay { tracker: Tracker, harvests: List<List<Packed>> = [] }
+// The words of all the harvests are in one pair of lists, so that a short pass costs little.
+pub type Replay {
+  tracker: Tracker,
+  indexes: List<u32> = [],
+  words: List<u64> = [],
+  harvest_ends: List<Size> = [],
+}
 
 pub fn Replay.new(kind: Kind, page_count: PageCount, ring_slots: SlotCount) -> Replay {
   Replay { tracker: Tracker(kind, page_count, ring_slots) }
@@ -18,51 +23,57 @@ pub fn Replay.new(kind: Kind, page_count: PageCount, ring_slots: SlotCount) -> R
 
 pub Replay is Listener {
   fn add_writes(edit self, writes: [Page]) { @tracker.mark_all(writes) }
-  fn end_pass(edit self) { @harvests.push(@tracker.harvest_packed()) }
+
+  fn end_pass(edit self) {
+    for part in @tracker.harvest_packed() {
+      @indexes.extend(part.indexes)
+      @words.extend(part.words)
+    }
+
+    @harvest_ends.push(@words.size)
+  }
 }
 
-// The harvests are cut into pieces, which all the cores turn into text. A batch of them fits in the
+// The words are cut into pieces, which all the cores turn into text. A batch of them fits in the
 // cores' caches.
 const piece_words = 256
-const pieces_in_batch = 32
-
-type Piece = words(indexes: [u32], words: [u64]) | line_end
+const pieces_in_batch = 48
 
 // Writes a line for each harvest.
 pub fn Replay.write<E>(self, add: fn([u8]) fails E) fails E {
-  var batch = List<Piece>(), is_line_empty = true
-  for pass, parts in @harvests {
-    for part in parts {
-      for start in 0..part.words.size by piece_words {
-        end = min(start + piece_words, part.words.size)
-        batch.push(:words(part.indexes[start..end], part.words[start..end]))
-      }
-    }
-
-    batch.push(:line_end)
-    if batch.size >= pieces_in_batch or pass == @harvests.size - 1 {
-      for pieces in batch.chunks(2 * pieces_in_batch) {
-        write_pieces(pieces, edit is_line_empty, add)
-      }
-
-      batch.clear()
+  // The last piece may have no words, and only the ends of harvests.
+  piece_count = @words.size / piece_words + 1
+  for first in 0..piece_count by pieces_in_batch {
+    count = min(piece_count - first, pieces_in_batch)
+    for text in parallel.filled_by(count, piece => @text((first + piece) * piece_words)) {
+      add(text)
     }
   }
 }
 
-fn write_pieces<E>(pieces: [Piece], edit is_line_empty: Bool, add: fn([u8]) fails E) fails E {
-  for text in parallel.map(pieces, piece => piece.text()) {
-    if text.is_empty() { continue }
-    add(if is_line_empty { text.strip_prefix(" ") else text } else { text })
-    is_line_empty = text == "\n"
-  }
-}
-
-// There's a space before each page.
-simd fn Piece.text(self) -> List<u8> {
+// The text of the piece that begins at word `from`, with the ends of the lines before its words.
+simd fn Replay.text(self, from: Size) -> List<u8> {
   simd512.enable()
-  :words(indexes, words) = self else return ['\n']
-  var pages = List.filled(words.sum(word => word.count_ones()), Page(0))
-  unpack.fill(indexes, words, edit pages)
-  decimal.text(pages, ' ')
+  to = min(from + piece_words, @words.size)
+  var pages = List.filled(@words[from..to].sum(word => word.count_ones()), Page(0))
+  unpack.fill(@indexes[from..to], @words[from..to], edit pages)
+
+  var text = List<u8>(), at = from, printed: Size = 0
+  var harvest = @harvest_ends.partition_point(end => end < from)
+  while harvest < @harvest_ends.size {
+    end = min(@harvest_ends[harvest], to)
+    count = @words[at..end].sum(word => word.count_ones())
+    if count > 0 {
+      start = if harvest == 0 { 0 } else { @harvest_ends[harvest - 1] }
+      if @words[start..at].any(word => word != 0) { text.push(' ') }
+      decimal.append(edit text, pages[printed..printed + count], ' ')
+    }
+
+    if @harvest_ends[harvest] >= from + piece_words { break }
+    text.push('\n')
+    (at, printed) = (end, printed + count)
+    harvest += 1
+  }
+
+  text
 }

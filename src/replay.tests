@@ -25,7 +25,7 @@ test "each pass prints its sorted pages" (kind: Kind, numbers: List<List<u16>>) 
 test "a harvest of several pieces is still one line" {
   size = each(piece_words, piece_words + 1, 3 * pieces_in_batch * piece_words)
   passes = [List.filled_by(size, index => Page(64 * index)), [], [5]]
-  expect printed(each(Kind.all), 1 << 21, passes) == plain_text(passes)
+  expect printed(each(Kind.all), 1 << 22, passes) == plain_text(passes)
 }
 
 test "a line whose first piece has no pages doesn't begin with a space" {
@@ -33,7 +33,14 @@ test "a line whose first piece has no pages doesn't begin with a space" {
   expect printed(each(Kind.all), 4096 * 64, passes) == plain_text(passes)
 }
 
-test "more passes than are turned into text at once" {
-  passes = List.filled_by(2 * pieces_in_batch + 1, pass => List.filled(1, Page(pass)))
-  expect printed(:ring, 1000, passes) == plain_text(passes)
+test "harvests that end all over their pieces, with empty ones where pieces meet" {
+  size = each(0, 1, 3, piece_words)
+  passes = List.filled_by(600, pass => {
+    List.filled_by(
+      if (pass % 3 == 1 and pass < 40) or size < 4 { size } else { 0 },
+      index => Page(64 * index),
+    )
+  })
+
+  expect printed(:ring, 1 << 14, passes) == plain_text(passes)
 }

@@ -3,6 +3,7 @@
 //
 // The flat scan finds the words by reading them all. The summary scan runs the flat scan on the
 // summary, whose "pages" are the places of the nonzero words.
+import masks
 import parallel
 import cpu/simd512
 import ./bitmap { Page, max_words, plain_scan }
@@ -17,13 +18,37 @@ const part_words = 1 << 15
 const min_shared_words = 1 << 16
 const min_shared_scattered_words = 1 << 15
 
+// The stages make several lists, which takes longer than a plain loop does for a handful of bits in
+// a short bitmap.
+inline fn is_short_and_sparse(words: [u64]) -> Bool {
+  words.size <= 256 and words.sum(word => word.count_ones()) <= 8
+}
+
+// Calls `found` for each set bit, and clears it. `first` is the place of `words` in its bitmap.
+inline fn drain_bits(edit words: [u64], first: Size, found: fn(Int)) {
+  var index: Size = 0
+  while words[index..].find_where(word => word != 0) is some(skipped) {
+    index += skipped
+    var rest = replace(edit words[index], 0)
+    while rest != 0 {
+      found((first + index) * 64 + masks.first_set_bit(rest))
+      rest = masks.clear_first_set_bit(rest)
+    }
+
+    index += 1
+  }
+}
+
 // Reads every word.
-pub fn drain_flat(edit words: [u64], edit pages: List<Page>) {
+pub simd fn drain_flat(edit words: [u64], edit pages: List<Page>) {
   require words.size <= max_words
   tested claim pages == plain_scan(old words)
   tested claim every word in words { word == 0 }
 
-  packed.list_all(take_flat(edit words), edit pages)
+  simd512.enable()
+  if not is_short_and_sparse(words) { return packed.list_all(take_flat(edit words), edit pages) }
+  pages.clear()
+  drain_bits(edit words, 0, page => pages.push(Page(page)))
 }
 
 // The first half of `drain_flat`, which leaves the pages packed.
@@ -48,7 +73,7 @@ pub spec fn summarizes(summary: [u64], words: [u64]) -> Bool {
 }
 
 // Reads the summary, and skips the empty words.
-pub fn drain_with_summary(edit words: [u64], edit summary: [u64], edit pages: List<Page>) {
+pub simd fn drain_with_summary(edit words: [u64], edit summary: [u64], edit pages: List<Page>) {
   require words.size <= max_words, summary.size * 64 == words.size
   tested claim if summarizes(old summary, old words) { pages == plain_scan(old words) }
   tested claim if summarizes(old summary, old words) {
@@ -57,7 +82,15 @@ pub fn drain_with_summary(edit words: [u64], edit summary: [u64], edit pages: Li
 
   tested claim every word in summary { word == 0 }
 
-  packed.list_all(take_with_summary(edit words, edit summary), edit pages)
+  simd512.enable()
+  if not is_short_and_sparse(summary) {
+    return packed.list_all(take_with_summary(edit words, edit summary), edit pages)
+  }
+
+  pages.clear()
+  drain_bits(edit summary, 0, index => {
+    drain_bits(edit words[index..index + 1], index, page => pages.push(Page(page)))
+  })
 }
 
 // The first half of `drain_with_summary`, which leaves the pages packed.

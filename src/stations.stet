@@ -29,12 +29,12 @@ pub fn Stations.prepare(edit self, kind: Kind, pass: Pass) -> Ticket {
   if @prepared == @all.size { @all.push(Station {}) }
 
   // The system doesn't map a large block of zeros until it's written. A harvest mustn't be timed
-  // waiting for that, or reading one shared page of zeros. So the list is filled with ones, and the
-  // tracker is a copy and not a new one.
+  // waiting for that, or reading one shared page of zeros. So the list is filled with ones, and a
+  // flat tracker, which reads words that were never marked, is a copy and not a new one.
   edit station = @all[@prepared]
   if station.trackers[Int(kind)] is none {
     blank = Tracker(kind, @page_count, @ring_slots)
-    station.trackers[Int(kind)] = copy blank
+    station.trackers[Int(kind)] = if kind is :flat { copy blank } else { blank }
   }
 
   // There's room for the result, so the harvest never grows the list.

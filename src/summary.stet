@@ -12,7 +12,10 @@ pub fn Summary.new(page_count: PageCount) -> Summary {
   claim every page: Page { not result.is_dirty(page) }
 
   words = bitmap.new(page_count)
-  Summary { summary: List.filled(words.size / 64, u64(0)), words }
+
+  // Every harvest reads the whole summary. A copy is in real memory, which new zeros may not be.
+  zeros = List.filled(words.size / 64, u64(0))
+  Summary { summary: copy zeros, words }
 }
 
 pub spec fn Summary.is_dirty(self, page: Page) -> Bool { is_set(@words, page) }

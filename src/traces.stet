@@ -145,11 +145,16 @@ pub fn Trace.tell<L: Listener>(self, edit listener: L) {
 }
 
 pub fn Trace.write<E>(self, add: fn([u8]) fails E) fails E {
-  add("pages {@page_count}")
+  add("pages {@page_count}\n")
+  var text = List<u8>()
   for writes in @passes {
-    for piece in writes.chunks(1 << 14) { add(decimal.text(piece, '\n')) }
-    add("\nharvest")
-  }
+    for piece in writes.chunks(1 << 14) {
+      text.clear()
+      decimal.append(edit text, piece, '\n')
+      text.push('\n')
+      add(text)
+    }
 
-  add("\n")
+    add("harvest\n")
+  }
 }
