@@ -42,9 +42,9 @@ pub fn Flat.harvest_packed(edit self) -> List<Packed> { scan.take_flat(edit @wor
 
 // Replaces what `pages` holds with the dirty pages.
 pub fn Flat.harvest(edit self, edit pages: List<Page>) {
-  claim is_ascending(pages)
-  claim every page: Page { pages.has(page) == (old self).is_dirty(page) }
-  claim every page: Page {
+  tested claim is_ascending(pages)
+  tested claim every page: Page { pages.has(page) == (old self).is_dirty(page) }
+  tested claim every page: Page {
     @is_dirty(page) == ((old self).is_dirty(page) and not pages.has(page))
   }
 

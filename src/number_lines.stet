@@ -25,9 +25,15 @@ const window_indexes: List<u32> = List.filled_by(max_windows, window => u32(wind
 // It stops at the first line that isn't a page inside memory, and some way short of the text's end.
 // So it never refuses a line, but only leaves it to the plain parser.
 pub fn read(text: [u8], page_count: PageCount, edit pages: [Page]) -> (Size, Size) {
+  claim result.0 <= pages.size
+  claim every line in 0..result.0 { pages[line] < page_count }
+
   // The batches start small, so that a line which stops one can't waste more work than was done.
   var count: Size = 0, size: Size = 0, windows = 1
   loop {
+    invariant count <= pages.size
+    invariant every line in 0..count { pages[line] < page_count }
+
     (lines, bytes) = read_batch(text[size..], windows, page_count, edit pages[count..])
     if lines == 0 { return (count, size) }
     count += lines
@@ -42,6 +48,9 @@ fn read_batch(
   page_count: PageCount,
   edit pages: [Page],
 ) -> (Size, Size) {
+  claim result.0 <= pages.size
+  claim every line in 0..result.0 { pages[line] < page_count }
+
   // A line is loaded as 8 bytes, so those at the very end are left.
   ends = line_ends(text, min(windows, max(text.size - 8, 0) / 64))
   size = 1 + Int(ends.last() else return (0, 0))
@@ -52,6 +61,8 @@ fn read_batch(
 
   var start: Size = 0
   for line, end in ends {
+    invariant every before in 0..line { pages[before] < page_count }
+
     number = text[start..end].parse_digits(10) else return (line, start)
     if number >= page_count { return (line, start) }
     pages[line] = Page(number)
@@ -88,6 +99,7 @@ simd fn line_ends(text: [u8], windows: Size) -> List<u32> {
 // Reads up to 8 digits from each line. Returns the number of digits and the largest page.
 simd fn read_short_lines(text: [u8], ends: [u32], edit pages: [Page]) -> (Int, Page) {
   require 1 <= ends.size <= 64 * max_windows, pages.size == ends.size
+  claim every page in pages { page <= result.1 }
 
   simd512.enable()
   var lines = List.filled(ends.size, u64(0))
@@ -96,6 +108,8 @@ simd fn read_short_lines(text: [u8], ends: [u32], edit pages: [Page]) -> (Int, P
 
   var unused_bits = 0, largest: Page = 0
   for line, bytes in lines {
+    invariant every before in 0..line { pages[before] <= largest }
+
     // Every digit has bit 4 set, and a newline doesn't. Without one, the shift comes out as 0.
     others = ~bytes & 0x1010_1010_1010_1010
     shift = ((others & (0 -% others)).leading_zeros() + 5) & 56

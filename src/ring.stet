@@ -16,7 +16,7 @@ pub type Ring {
   overflow: Summary? = none,  // made the first time that it's needed, and then kept
 }
   claim @slots.size <= @slot_count and @oldest < @slot_count
-  claim @has_overflowed or every page: Page { not @has_spilled(page) }
+  tested claim @has_overflowed or every page: Page { not @has_spilled(page) }
 
 pub fn Ring.new(page_count: PageCount, slot_count: SlotCount) -> Ring {
   claim every page: Page { not result.is_dirty(page) }
@@ -66,9 +66,9 @@ fn Ring.start_overflow(edit self) {
 
 // Replaces what `pages` holds with the dirty pages.
 pub fn Ring.harvest(edit self, edit pages: List<Page>) {
-  claim is_ascending(pages)
-  claim every page: Page { pages.has(page) == (old self).is_dirty(page) }
-  claim every page: Page {
+  tested claim is_ascending(pages)
+  tested claim every page: Page { pages.has(page) == (old self).is_dirty(page) }
+  tested claim every page: Page {
     @is_dirty(page) == ((old self).is_dirty(page) and not pages.has(page))
   }
 

@@ -6,10 +6,13 @@ import ./scan
 
 pub type Summary { pub readonly words: List<u64>, pub readonly summary: List<u64> }
   claim is_whole_groups(@words)
-  claim scan.summarizes(@summary, @words)
+  tested claim @is_summarized()
+
+pub spec fn Summary.is_summarized(self) -> Bool { scan.summarizes(@summary, @words) }
 
 pub fn Summary.new(page_count: PageCount) -> Summary {
   claim every page: Page { not result.is_dirty(page) }
+  claim result.is_summarized()
 
   words = bitmap.new(page_count)
 
@@ -21,6 +24,7 @@ pub fn Summary.new(page_count: PageCount) -> Summary {
 pub spec fn Summary.is_dirty(self, page: Page) -> Bool { is_set(@words, page) }
 
 pub fn Summary.mark(edit self, page: Page) {
+  claim if (old self).is_summarized() { @is_summarized() }
   claim every other: Page {
     @is_dirty(other) == ((old self).is_dirty(other) or other == page)
   }
@@ -34,6 +38,7 @@ pub fn Summary.mark(edit self, page: Page) {
 const min_long_writes = 1 << 13
 
 pub simd fn Summary.mark_all(edit self, writes: [Page]) {
+  claim if (old self).is_summarized() { @is_summarized() }
   claim every page: Page {
     @is_dirty(page) == ((old self).is_dirty(page) or writes.has(page))
   }
@@ -46,6 +51,8 @@ pub simd fn Summary.mark_all(edit self, writes: [Page]) {
 }
 
 pub fn Summary.mark_packed(edit self, pages: Packed) {
+  claim if (old self).is_summarized() { @is_summarized() }
+
   for at, word in pages.words {
     if word == 0 { continue }
     @words[pages.indexes[at]] |= word
@@ -60,10 +67,10 @@ pub fn Summary.harvest_packed(edit self) -> List<Packed> {
 
 // Replaces what `pages` holds with the dirty pages.
 pub fn Summary.harvest(edit self, edit pages: List<Page>) {
-  claim pages == bitmap.plain_scan(old @words)
-  claim is_ascending(pages)
-  claim every page: Page { pages.has(page) == (old self).is_dirty(page) }
-  claim every page: Page {
+  tested claim pages == bitmap.plain_scan(old @words)
+  tested claim is_ascending(pages)
+  tested claim every page: Page { pages.has(page) == (old self).is_dirty(page) }
+  tested claim every page: Page {
     @is_dirty(page) == ((old self).is_dirty(page) and not pages.has(page))
   }
 

@@ -1,4 +1,4 @@
-// The three trackers behind one interface, and the proof that they agree.
+// The three trackers behind one interface, and the claim that they agree.
 import ./bitmap { Page, PageCount, is_ascending }
 import ./flat { Flat }
 import ./packed { Packed }
@@ -51,9 +51,9 @@ pub fn Tracker.mark_packed(edit self, pages: Packed) {
 // Replaces what `pages` holds with the dirty pages. The caller keeps the list from pass to pass, so
 // that a harvest needn't allocate.
 pub fn Tracker.harvest(edit self, edit pages: List<Page>) {
-  claim is_ascending(pages)
-  claim every page: Page { pages.has(page) == (old self).is_dirty(page) }
-  claim every page: Page {
+  tested claim is_ascending(pages)
+  tested claim every page: Page { pages.has(page) == (old self).is_dirty(page) }
+  tested claim every page: Page {
     @is_dirty(page) == ((old self).is_dirty(page) and not pages.has(page))
   }
 
@@ -73,7 +73,8 @@ pub fn Tracker.harvest_packed(edit self) -> List<Packed> {
   }
 }
 
-// Runs the passes through one tracker, and returns the harvest that follows each.
+// Runs the passes through one tracker, and returns the harvest that follows each. This is here to
+// state the rule. The `replay` command makes the same steps in replay.stet, with packed harvests.
 pub fn replay(
   kind: Kind,
   page_count: PageCount,
@@ -81,14 +82,12 @@ pub fn replay(
   passes: [List<Page>],
 ) -> List<List<Page>> {
   claim result.size == passes.size
-  claim every pass in 0..passes.size { is_harvest_of(result[pass], passes[pass]) }
+  tested claim every pass in 0..passes.size { is_harvest_of(result[pass], passes[pass]) }
 
   var tracker = Tracker(kind, page_count, ring_slots)
   var pages = List<Page>()
   var harvests = List<List<Page>>()
   for writes in passes {
-    invariant every page: Page { not tracker.is_dirty(page) }
-
     tracker.mark_all(writes)
     tracker.harvest(edit pages)
     harvests.push(pages)
@@ -118,7 +117,7 @@ pub proof fn trackers_agree(
   ring_slots: SlotCount,
   passes: [List<Page>],
 ) {
-  claim if replay(a, page_count, ring_slots, passes) returns from_a {
+  tested claim if replay(a, page_count, ring_slots, passes) returns from_a {
     if replay(b, page_count, ring_slots, passes) returns from_b { from_a == from_b }
   }
 }

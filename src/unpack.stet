@@ -3,7 +3,6 @@
 // A loop that stops at a word's last set bit mispredicts a branch on nearly every word. So this
 // code stores a whole row of pages at a time, and the next row covers those that weren't real. Only
 // those can wrap: a word that has run out of bits has 64 leading zeros.
-import hint
 import masks
 import cpu/simd512
 import ./bitmap { Page, max_words }
@@ -136,7 +135,6 @@ simd fn fill_rows<n>(indexes: [u32], words: [u64], edit pages: [Page]) {
     for k in 0..size {
       count = batch[k].count_ones()
       if count > n or at + n > pages.size {
-        hint.cold_path()
         fill_rare_word(batch_indexes[k], batch[k], edit pages[at..])
       } else if n == 4 {
         store_row<4>(last[k], first_eight[8 * k..], edit pages[at..])
@@ -175,8 +173,8 @@ inline fn store_row<n>(last_page: Page, distances: [u8], edit pages: [Page]) {
   pages[..n].copy_from(row)
 }
 
+// Keeps this long code out of the loops that seldom need it.
 simd fn fill_rare_word(index: WordIndex, word: u64, edit pages: [Page]) {
-  hint.no_inline()
   simd512.enable()
   fill_word(index, word, edit pages)
 }
