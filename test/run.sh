@@ -22,6 +22,28 @@ check_trackers() {
 "$PROGRAM" generate > sweep
 check_trackers sweep 4096
 
+# 64 GiB is enough for a harvest to be shared among threads, which only the built program has. The
+# passes have runs and hot pages, then scattered pages, and last a stretch with few empty words.
+awk 'BEGIN {
+  srand(1); pages = 16777216; print "pages", pages
+  for (runs = 1; runs <= 1024; runs *= 2) {
+    for (run = 0; run < runs; run++) {
+      start = int(rand() * (pages - 512)); size = 1 + int(rand() * 512)
+      for (page = start; page < start + size; page++) print page "\n" int(rand() * 300) * 50021
+    }
+    print "harvest"
+  }
+  for (count = 40000; count <= 640000; count *= 4) {
+    for (write = 0; write < count; write++) print int(rand() * pages)
+    print "harvest"
+  }
+  for (write = 0; write < 600000; write++) print pages - 1 - int(rand() * 2500000)
+  print "harvest"
+}' > busy
+check_trackers busy 4096
+cat busy | "$PROGRAM" replay - | cmp expected -
+"$PROGRAM" bench busy --time 1ms > /dev/null  # This panics if a tracker returns the wrong pages.
+
 # Both ends of the largest memory, in a ring that overflows on the first pass.
 printf '%s\n' 'pages 4294967296' 4294967295 0 4294967294 2147483648 0 harvest \
   harvest 4294967295 harvest > largest
