@@ -9,6 +9,12 @@
 - **Does a page that's written twice take two slots of the ring?** Here it does, since finding the
   repeat would need a bitmap lookup on every write. A trace with a few very hot pages can therefore
   overflow the ring at a low density.
+- **Which bitmap does the ring overflow into?** The spec says "the bitmap", having named two. Here
+  it's the one with a summary, which is the faster. So a ring that has overflowed takes the summary
+  tracker's time, and that of marking what's still in its slots.
+- **May a harvest use several cores?** The spec doesn't say. Here a large one does, with any tracker.
+  That helps the flat bitmap most, and only fully while the other cores are still awake from the
+  last harvest, as they are in the benchmark.
 
 ## Rules that must always hold
 1. No written page is missed, and no other page is returned.
@@ -24,11 +30,15 @@
 - The tracker with the lowest median wins only if it beats each other one by more than 5%, in enough
   rounds to rule out chance. Those that it doesn't beat tie with it. A harvest that's too short to
   measure only beats one that always took over twice as long as it could have.
-- Each timed harvest runs on a fresh copy of a tracker, soon after its writes, and fills a list that
-  already has room. So a small memory's bitmap is in the processor's cache.
+- Each timed harvest runs on a tracker that's new or that an earlier harvest left clean, soon after
+  it's set up as the pass's writes would leave it, and fills a list that already has room. So a small
+  memory's bitmap is in the processor's cache.
+- Where over seven eighths of the words in a part of memory are dirty, the summary scan takes that
+  whole part, and doesn't skip its few empty words.
 - Traces that are benchmarked together must have the same size of memory.
 - A trace needs at least one pass, and is refused if any write follows its last `harvest`.
-- `replay` prints an empty line for a pass with no writes.
+- `replay` prints an empty line for a pass with no writes, and nothing at all for a bad trace.
 - A generated trace dirties 4, 8, 16 and so on pages, and last 90% of memory. The pages are chosen
   uniformly at random, and a fifth of the writes are repeats. A seed always gives the same trace.
-- A whole trace is held in memory. The sweep for 2^26 pages (256 GiB) takes about 2 GB to benchmark.
+- A trace's writes aren't held in memory, but each pass's dirty words are. The sweep for 2^26 pages
+  (256 GiB) takes about 400 MB to benchmark. `generate` does hold its whole trace.
