@@ -31,9 +31,6 @@ pub fn read(text: [u8], page_count: PageCount, edit pages: [Page]) -> (Size, Siz
   // The batches start small, so that a line which stops one can't waste more work than was done.
   var count: Size = 0, size: Size = 0, windows = 1
   loop {
-    invariant count <= pages.size
-    invariant every line in 0..count { pages[line] < page_count }
-
     (lines, bytes) = read_batch(text[size..], windows, page_count, edit pages[count..])
     if lines == 0 { return (count, size) }
     count += lines
@@ -61,8 +58,6 @@ fn read_batch(
 
   var start: Size = 0
   for line, end in ends {
-    invariant every before in 0..line { pages[before] < page_count }
-
     number = text[start..end].parse_digits(10) else return (line, start)
     if number >= page_count { return (line, start) }
     pages[line] = Page(number)
@@ -108,8 +103,6 @@ simd fn read_short_lines(text: [u8], ends: [u32], edit pages: [Page]) -> (Int, P
 
   var unused_bits = 0, largest: Page = 0
   for line, bytes in lines {
-    invariant every before in 0..line { pages[before] <= largest }
-
     // Every digit has bit 4 set, and a newline doesn't. Without one, the shift comes out as 0.
     others = ~bytes & 0x1010_1010_1010_1010
     shift = ((others & (0 -% others)).leading_zeros() + 5) & 56

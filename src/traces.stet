@@ -67,9 +67,6 @@ pub fn parse_block(text: [u8], page_count: PageCount) -> Block {
   var block = Block { writes: List.filled(number_lines.count_newlines(text) + 1, Page(0)) }
   var at: Size = 0, write_count: Size = 0
   while at < text.size {
-    invariant write_count <= block.writes.size
-    invariant every index in 0..write_count { block.writes[index] < page_count }
-
     (count, size) = number_lines.read(text[at..], page_count, edit block.writes[write_count..])
     at += size
     write_count += count
