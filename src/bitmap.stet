@@ -13,7 +13,7 @@ pub spec fn is_set(words: [u64], page: Int) -> Bool {
 }
 
 // Sorted, with no duplicates.
-pub spec fn is_ascending(pages: [Page]) -> Bool {
+pub spec fn is_ascending(pages: [Int]) -> Bool {
   every j in 0..pages.size {
     every i in 0..j { pages[i] < pages[j] }
   }

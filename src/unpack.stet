@@ -3,9 +3,14 @@
 // A loop that stops at a word's last set bit mispredicts a branch on nearly every word. So this
 // code stores a whole row of pages at a time, and the next row covers those that weren't real. Only
 // those can wrap: a word that has run out of bits has 64 leading zeros.
+must only panic explicitly
+
+part proofs/unpack
+
 import masks
 import cpu/simd512
 import ./bitmap { Page, max_words }
+import ./bits { bit_count, nth_bit, unpacked, without_bits }
 
 type WordIndex = u32 where it < max_words
 
@@ -13,6 +18,8 @@ type WordIndex = u32 where it < max_words
 // is in its bitmap.
 pub simd fn fill(indexes: [u32], words: [u64], edit pages: [Page]) {
   require indexes.size == words.size
+  proved require pages.size == bit_count(words), every index in indexes { index < max_words }
+  claim pages == unpacked(indexes, words)
 
   // Chooses the shortest row that's nearly always long enough.
   simd512.enable()
@@ -20,6 +27,9 @@ pub simd fn fill(indexes: [u32], words: [u64], edit pages: [Page]) {
   if words.size < 4 or bits_in_16_words > 180 {
     var at: Size = 0
     for position, word in words {
+      invariant is_filled(pages, at, indexes, words, position)
+
+      proof bits.place_of_word(indexes, words, position)
       fill_word(indexes[position], word, edit pages[at..])
       at += word.count_ones()
     }
@@ -39,11 +49,15 @@ inline fn lowest_bit(word: u64) -> u64 { word & (0 -% word) }
 // For words that nearly all have one bit or two. One row does for eight of them.
 simd fn fill_pairs(indexes: [u32], words: [u64], edit pages: [Page]) {
   require indexes.size == words.size
+  proved require pages.size == bit_count(words), every index in indexes { index < max_words }
+  claim pages == unpacked(indexes, words)
 
   simd512.enable()
   orders = pair_orders[..256]
   var at: Size = 0
   for start in 0..words.size by 8 {
+    invariant is_filled(pages, at, indexes, words, min(start, words.size))
+
     if start + 8 <= words.size and at + 16 <= pages.size {
       eight = words[start..start + 8]
       eight_indexes = indexes[start..start + 8]
@@ -59,6 +73,27 @@ simd fn fill_pairs(indexes: [u32], words: [u64], edit pages: [Page]) {
         order = orders[has_two]
         var row = [Page(0); 16]
         for slot in 0..16 { row[slot] = found[order[slot]] }
+        prove every k in 0..8 { is_pair(eight[k], has_bit(has_two, k)) } by {
+          pair_of_bits(eight[k])
+        }
+
+        prove every k in 0..8 {
+          found[k] == indexes[start + k] * 64 + nth_bit(words[start + k], 0)
+        } by {
+          pair_of_bits(eight[k])
+          last_page_of(eight_indexes[k])
+        }
+
+        prove every k in 0..8 {
+          if has_bit(has_two, k) {
+            found[8 + k] == indexes[start + k] * 64 + nth_bit(words[start + k], 1)
+          }
+        } by {
+          pair_of_bits(eight[k])
+          last_page_of(eight_indexes[k])
+        }
+
+        proof row_of_pairs(indexes, words, start, has_two, found, row, 8)
         pages[at..at + 16].copy_from(row)
         at += 8 + has_two.count_ones()
         continue
@@ -66,7 +101,11 @@ simd fn fill_pairs(indexes: [u32], words: [u64], edit pages: [Page]) {
     }
 
     for position in start..min(start + 8, words.size) {
+      invariant is_filled(pages, at, indexes, words, position)
+
       word = words[position]
+      proof bits.place_of_word(indexes, words, position)
+      proof ends_of_word(word)
       count = word.count_ones()
       if 1 <= count <= 2 {
         first = indexes[position] * 64
@@ -85,8 +124,12 @@ pub type Lane = Int where 0 <= it < 8
 
 // Like `masks.bitmask_x16`, for a row of eight words.
 pub inline fn lanes_where(is_set: fn(Lane) -> Bool) -> u8 {
+  claim every k in 0..8 { has_bit(result, k) == is_set(k) }
+
   var mask: u8 = 0
   for k in 0..8 {
+    invariant every j in 0..8 { has_bit(mask, j) == (j < k and is_set(j)) }
+
     mask |= if is_set(k) { u8(1) << k } else { 0 }
   }
 
@@ -117,23 +160,51 @@ const batch_words = 128
 // side, and then stores a row for each word.
 simd fn fill_rows<n>(indexes: [u32], words: [u64], edit pages: [Page]) {
   require indexes.size == words.size
+  require n == 4 or n == 8 or n == 16
+  proved require pages.size == bit_count(words), every index in indexes { index < max_words }
+  claim pages == unpacked(indexes, words)
 
   simd512.enable()
   var first_eight = [u8(0); 8 * batch_words], second_eight = [u8(0); 8 * batch_words]
   var last = [Page(0); batch_words], at: Size = 0
   for start in 0..words.size by batch_words {
+    invariant is_filled(pages, at, indexes, words, min(start, words.size))
+
     size = min(words.size - start, batch_words)
     batch = words[start..start + size]
     batch_indexes = indexes[start..start + size]
-    for k in 0..size { last[k] = (batch_indexes[k] * 64) | 63 }
     for k in 0..size {
-      var rest = batch[k]
-      first_eight.store_le64(8 * k, take_bits(edit rest, min(n, 8)))
-      if n > 8 { second_eight.store_le64(8 * k, take_bits(edit rest, 8)) }
+      invariant every j in 0..k { last[j] == batch_indexes[j] * 64 + 63 }
+
+      proof last_page_of(batch_indexes[k])
+      last[k] = (batch_indexes[k] * 64) | 63
     }
 
     for k in 0..size {
+      invariant has_distances(first_eight, batch, k, 0, min(n, 8))
+      invariant n <= 8 or has_distances(second_eight, batch, k, 8, 8)
+
+      var rest = batch[k]
+      first_eight.store_le64(8 * k, take_bits(edit rest, min(n, 8)))
+      if n > 8 {
+        second_eight.store_le64(8 * k, take_bits(edit rest, 8))
+        prove every slot in 0..8 {
+          nth_bit(without_bits(batch[k], 8), slot) == nth_bit(batch[k], 8 + slot)
+        } by {
+          bits.without_more(batch[k], 8, slot)
+        }
+      }
+    }
+
+    for k in 0..size {
+      invariant is_filled(pages, at, indexes, words, start + k)
+
       count = batch[k].count_ones()
+      proof bits.place_of_word(indexes, words, start + k)
+      prove every slot in 0..count { 0 <= nth_bit(batch[k], slot) < 64 } by {
+        bits.bits_left(batch[k], slot)
+      }
+
       if count > n or at + n > pages.size {
         fill_rare_word(batch_indexes[k], batch[k], edit pages[at..])
       } else if n == 4 {
@@ -145,6 +216,10 @@ simd fn fill_rows<n>(indexes: [u32], words: [u64], edit pages: [Page]) {
         }
       }
 
+      prove every slot in 0..count {
+        pages[at + slot] == batch_indexes[k] * 64 + nth_bit(batch[k], slot)
+      }
+
       at += count
     }
   }
@@ -154,9 +229,17 @@ simd fn fill_rows<n>(indexes: [u32], words: [u64], edit pages: [Page]) {
 // top bit, since vectors can count leading zeros but not trailing ones.
 inline fn take_bits(edit word: u64, count: Int) -> u64 {
   require 0 <= count <= 8
+  claim word == without_bits(old word, count)
+  claim every slot in 0..count { is_distance(byte_of(result, slot), old word, slot) }
 
   var distances: u64 = 0
   for slot in 0..count {
+    invariant word == without_bits(old word, slot)
+    invariant every n in 0..slot { is_distance(byte_of(distances, n), old word, n) }
+    invariant every n in slot..8 { byte_of(distances, n) == 0 }
+
+    proof lowest_bit_is_first(word)
+    proof byte_goes_in(distances, slot, u64(lowest_bit(word).leading_zeros()))
     lowest = lowest_bit(word)
     distances |= u64(lowest.leading_zeros()) << (8 * slot)
     word ^= lowest
@@ -167,6 +250,7 @@ inline fn take_bits(edit word: u64, count: Int) -> u64 {
 
 inline fn store_row<n>(last_page: Page, distances: [u8], edit pages: [Page]) {
   require distances.size >= n, pages.size >= n
+  claim every slot in 0..n { pages[slot] == last_page -% Page(distances[slot]) }
 
   var row = [Page(0); n]
   for slot in 0..n { row[slot] = last_page -% Page(distances[slot]) }
@@ -175,23 +259,36 @@ inline fn store_row<n>(last_page: Page, distances: [u8], edit pages: [Page]) {
 
 // Keeps this long code out of the loops that seldom need it.
 simd fn fill_rare_word(index: WordIndex, word: u64, edit pages: [Page]) {
+  proved require word.count_ones() <= pages.size
+  claim every n in 0..word.count_ones() { pages[n] == index * 64 + nth_bit(word, n) }
+
   simd512.enable()
   fill_word(index, word, edit pages)
 }
 
 // For any word.
 inline fn fill_word(index: WordIndex, word: u64, edit pages: [Page]) {
+  proved require word.count_ones() <= pages.size
+  claim every n in 0..word.count_ones() { pages[n] == index * 64 + nth_bit(word, n) }
+
   first = index * 64
   if pages.size < 64 {
     var rest = word
-    for edit page in pages[..word.count_ones()] {
+    for slot, edit page in pages[..word.count_ones()] {
+      invariant rest == without_bits(word, slot)
+      invariant every n in 0..slot { pages[n] == first + nth_bit(word, n) }
+
+      proof bits.bits_left(word, slot)
       page = first + Page(masks.first_set_bit(rest))
       rest = masks.clear_first_set_bit(rest)
     }
   } else if (word +% lowest_bit(word)) & word == 0 {
     // The bits are one run, as they often are, since guests write to neighboring pages.
     start = first +% Page(masks.first_set_bit(word))
+    proof bits_of_run(word, word.count_ones())
     for quarter in 0..4 {
+      invariant every n in 0..min(16 * quarter, word.count_ones()) { pages[n] == start + n }
+
       var row = [Page(0); 16]
       for slot in 0..16 { row[slot] = start +% Page(16 * quarter + slot) }
       pages[16 * quarter..16 * quarter + 16].copy_from(row)
@@ -199,16 +296,36 @@ inline fn fill_word(index: WordIndex, word: u64, edit pages: [Page]) {
   } else {
     var at = 0, firsts = [first; 8]
     for position in 0..8 {
+      invariant 0 <= at <= 8 * position
+      invariant without_bits(word, at) == from_byte(word, position)
+      invariant at <= word.count_ones()
+      invariant position == 8 or every slot in 0..8 { firsts[slot] == first + 8 * position }
+      invariant every n in 0..at { pages[n] == first + nth_bit(word, n) }
+
       byte = u8.wrap(word >> (8 * position))
-      bits = set_bits_of_byte[byte]
+      proof bits_of_byte(word, position, at)
+      offsets = set_bits_of_byte[byte]
       var row = [Page(0); 8]
-      for slot in 0..8 { row[slot] = firsts[slot] | bits[slot] }
+      for slot in 0..8 {
+        invariant every n in 0..slot { row[n] == first + 8 * position + offsets[n] }
+
+        proof or_adds(firsts[slot], offsets[slot])
+        row[slot] = firsts[slot] | offsets[slot]
+      }
+
       pages[at..at + 8].copy_from(row)
+      prove every n in at..at + byte.count_ones() {
+        pages[n] == row[n - at] == first + nth_bit(word, n)
+      }
+
       at += byte.count_ones()
 
       // This can only wrap after the last byte.
       for slot in 0..8 { firsts[slot] +%= 8 }
     }
+
+    proof bits.bits_left(word, at)
+    prove at == word.count_ones()
   }
 }
 
@@ -218,13 +335,13 @@ pub type BitInByte = u32 where it < 8
 pub const set_bits_of_byte: List<[BitInByte; 8]> = List.filled_by(256, byte => set_bits(u8(byte)))
 
 fn set_bits(byte: u8) -> [BitInByte; 8] {
-  var bits: [BitInByte; 8] = [0; 8], count = 0
+  var offsets: [BitInByte; 8] = [0; 8], count = 0
   for bit in 0..8 {
     if (byte >> bit) & 1 == 1 {
-      bits[count] = u32(bit)
+      offsets[count] = u32(bit)
       count += 1
     }
   }
 
-  bits
+  offsets
 }
