@@ -97,3 +97,86 @@ pub proof fn place_of_word(indexes: [u32], words: [u64], position: Int) {
   last = words.size - 1
   if position < last { place_of_word(indexes[..last], words[..last], position) }
 }
+
+pub proof fn unpacked_join(indexes: [u32], words: [u64], more_indexes: [u32], more: [u64]) {
+  require indexes.size == words.size, more_indexes.size == more.size
+  claim unpacked(indexes + more_indexes, words + more)
+    == unpacked(indexes, words) + unpacked(more_indexes, more)
+
+  if more.size > 0 {
+    last = more.size - 1
+    unpacked_join(indexes, words, more_indexes[..last], more[..last])
+    prove (indexes + more_indexes)[..words.size + last] == indexes + more_indexes[..last]
+    prove (words + more)[..words.size + last] == words + more[..last]
+  }
+}
+
+// Whether one of the words has this page's bit.
+pub spec fn has_page(indexes: [u32], words: [u64], page: Int) -> Bool {
+  require indexes.size == words.size
+
+  any at in 0..words.size { has_bit(words[at], page - indexes[at] * 64) }
+}
+
+pub proof fn unpacked_has(indexes: [u32], words: [u64], page: Int) {
+  require indexes.size == words.size
+  claim unpacked(indexes, words).has(page) == has_page(indexes, words, page)
+
+  if words.size > 0 {
+    last = words.size - 1
+    unpacked_has(indexes[..last], words[..last], page)
+    word_has(indexes[last], words[last], page)
+    prove has_page(indexes, words, page)
+      == (has_page(indexes[..last], words[..last], page)
+        or has_bit(words[last], page - indexes[last] * 64))
+  }
+}
+
+pub proof fn word_has(index: Int, word: u64, page: Int) {
+  claim word_pages(index, word, word.count_ones()).has(page) == has_bit(word, page - index * 64)
+
+  word_pages_are_its_bits(index, word, word.count_ones())
+  bits_left(word, word.count_ones())
+  prove if has_bit(word, page - index * 64) {
+    word_pages(index, word, word.count_ones()).has(index * 64 + (page - index * 64))
+  }
+}
+
+pub proof fn unpacked_ascends(indexes: [u32], words: [u64]) {
+  require indexes.size == words.size, is_ascending(indexes)
+  claim is_ascending(unpacked(indexes, words))
+  claim every page in unpacked(indexes, words) { 0 <= page < indexes[indexes.size - 1] * 64 + 64 }
+
+  if words.size > 0 {
+    last = words.size - 1
+    unpacked_ascends(indexes[..last], words[..last])
+    word_pages_are_its_bits(indexes[last], words[last], words[last].count_ones())
+    ascending_join(
+      unpacked(indexes[..last], words[..last]),
+      word_pages(indexes[last], words[last], words[last].count_ones()),
+      indexes[last] * 64,
+    )
+  }
+}
+
+pub proof fn ascending_join(low: [Int], high: [Int], split: Int) {
+  require is_ascending(low), every page in low { page < split }
+  require is_ascending(high), every page in high { page >= split }
+  claim is_ascending(low + high)
+}
+
+// A set of pages has only one ascending list.
+pub proof fn same_pages(a: [Int], b: [Int]) {
+  require is_ascending(a), every page in a { b.has(page) }
+  require is_ascending(b), every page in b { a.has(page) }
+  claim a == b
+
+  same_members_sorted(a, b, (x, y) => x < y)
+}
+
+pub proof fn few_enough(pages: [Int], limit: Int) {
+  require is_ascending(pages), limit >= 0, every page in pages { 0 <= page < limit }
+  claim pages.size <= limit
+
+  if pages.size > 0 { few_enough(pages[..pages.size - 1], pages[pages.size - 1]) }
+}

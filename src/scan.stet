@@ -55,7 +55,7 @@ pub simd fn drain_flat(edit words: [u64], edit pages: List<Page>) {
 pub fn take_flat(edit words: [u64]) -> List<Packed> {
   if words.size < min_shared_words { return [take_nonzero(edit words, 0)] }
 
-  var parts = List.filled(words.size.ceil_div(part_words), Packed {})
+  var parts = List.filled(words.size.ceil_div(part_words), Packed.empty())
   parallel.each_index(parts.size, part => {
     parts[part] = take_nonzero(edit words.chunk_up_to(part, part_words), part * part_words)
   })
@@ -100,7 +100,7 @@ pub fn take_with_summary(edit words: [u64], edit summary: [u64]) -> List<Packed>
     return [take_marked(edit words, 0, groups.indexes, groups.words)]
   }
 
-  var parts = List.filled(words.size.ceil_div(part_words), Packed {})
+  var parts = List.filled(words.size.ceil_div(part_words), Packed.empty())
   parallel.each_index(parts.size, part => {
     first = part * part_words
     from = groups.indexes.partition_point(group => group < first / 64)
@@ -183,5 +183,5 @@ simd fn take_marked(edit words: [u64], first: Size, groups: [u32], nonzero: [u64
     taken = indexes.map(index => replace(edit words[index - first], 0))
   }
 
-  Packed { indexes, page_count: taken.sum(word => word.count_ones()), words: taken }
+  Packed(indexes, taken)
 }
