@@ -1,5 +1,6 @@
 // The layout that all three trackers share. Page p is bit p % 64 of word p / 64, and the words come
 // in whole groups of 64, so that one summary word describes one group.
+must only panic explicitly
 
 pub type Page = u32
 
@@ -23,9 +24,17 @@ pub spec fn is_whole_groups(words: [u64]) -> Bool {
   words.size % 64 == 0 and words.size <= max_words
 }
 
+pub spec fn words_for(page_count: Int) -> Int { (page_count + 4095) / 4096 * 64 }
+
+// Whether a bitmap of this many words has a bit for each of the pages.
+pub spec fn all_fit(pages: [Page], word_count: Int) -> Bool {
+  every page in pages { page < word_count * 64 }
+}
+
 // Returns a bitmap with no bit set.
 pub fn new(page_count: PageCount) -> List<u64> {
   claim is_whole_groups(result) and result.size * 64 >= page_count
+  claim result.size == words_for(page_count)
   claim every word in result { word == 0 }
 
   List.filled(page_count.ceil_div(64 * 64) * 64, u64(0))

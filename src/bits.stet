@@ -1,4 +1,4 @@
-// What a word's set bits stand for. This is only for proofs, and none of it is built.
+// What a word's set bits stand for. This is only for claims and proofs.
 import masks
 import ./bitmap { is_ascending }
 
@@ -179,4 +179,23 @@ pub proof fn few_enough(pages: [Int], limit: Int) {
   claim pages.size <= limit
 
   if pages.size > 0 { few_enough(pages[..pages.size - 1], pages[pages.size - 1]) }
+}
+
+// The number of set bits below `bit`.
+pub fn rank(byte: u8, bit: Int) -> Int {
+  require 0 <= bit <= 8
+
+  (u16(byte) & ((u16(1) << bit) - 1)).count_ones()
+}
+
+pub proof fn rank_grows(byte: u8, bit: Int) {
+  require 0 <= bit < 8
+  claim rank(byte, bit + 1) == rank(byte, bit) + Int(has_bit(byte, bit)) by bits
+  claim 0 <= rank(byte, bit) <= bit by bits
+  claim rank(byte, 0) == 0 and rank(byte, 8) == byte.count_ones() by bits
+  claim has_bit(byte, bit) == ((Int(byte) >> bit) & 1 != 0) by bits
+}
+
+pub proof fn bits_of_or(a: u64, b: u64) {
+  claim every bit in 0..64 { has_bit(a | b, bit) == (has_bit(a, bit) or has_bit(b, bit)) } by bits
 }

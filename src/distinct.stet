@@ -1,41 +1,56 @@
 // Sorts the ring's entries, and drops the repeats.
+must only panic explicitly
+
+part proofs/distinct
+
 import cpu/simd512
 import sorted/numbers
-import ./bitmap { Page }
+import ./bitmap { Page, is_ascending }
+import ./bits { rank }
 import ./unpack
 
 // Replaces what `pages` holds with the entries, sorted and with no repeats.
 pub fn sort_into(edit entries: [Page], edit pages: List<Page>) {
-  tested claim pages == Set.of(old entries).keys().sorted()
+  claim is_ascending(pages)
+  claim every page: Page { pages.has(page) == (old entries).has(page) }
+  claim is_permutation(entries, old entries)
 
   numbers.sort_u32s(edit entries)
   pages.grow_to(entries.size, 0)
   count = copy_distinct(entries, edit pages)
   pages.truncate(count)
+  proof keeps_one_of_each(entries, entries.size)
 }
 
 // Where a repeat comes is hard to predict. So this tests eight pages at once, and moves the new
 // ones to the front of a row, whose other pages the next row covers.
 simd fn copy_distinct(sorted: [Page], edit pages: [Page]) -> Size {
   require sorted.size <= pages.size
+  claim result <= pages.size and pages[..result] == without_repeats(sorted, sorted.size)
 
   simd512.enable()
   if sorted.is_empty() { return 0 }
   pages[0] = sorted[0]
   var at: Size = 1, count: Size = 1
   while at + 8 <= sorted.size {
+    invariant 1 <= count <= at <= sorted.size and pages[..count] == without_repeats(sorted, at)
+
     nine = sorted[at - 1..at + 8]
     is_new = unpack.lanes_where(k => nine[k + 1] != nine[k])
     order = unpack.set_bits_of_byte[is_new]
     var eight = [Page(0); 8], row = [Page(0); 8]
     for k in 0..8 { eight[k] = nine[k + 1] }
     for k in 0..8 { row[k] = eight[order[k]] }
+    prove every k in 0..8 { eight[k] == sorted[at + k] }
+    proof row_of_new_pages(sorted, at, is_new, row, 8)
     pages[count..count + 8].copy_from(row)
     count += is_new.count_ones()
     at += 8
   }
 
   for index in at..sorted.size {
+    invariant count <= index and pages[..count] == without_repeats(sorted, index)
+
     pages[count] = sorted[index]
     count += Int(sorted[index] != sorted[index - 1])
   }

@@ -1,13 +1,17 @@
 // The flat bitmap: one bit for each page. A harvest reads all of it, however little is dirty.
-import ./bitmap { Page, PageCount, is_ascending, is_set, is_whole_groups }
-import ./packed { Packed }
+must only panic explicitly
+
+import ./bitmap { Page, PageCount, all_fit, is_ascending, is_set, is_whole_groups, words_for }
+import ./packed { Packed, listed }
 import ./scan
 
 pub type Flat { pub readonly words: List<u64> }
   claim is_whole_groups(@words)
+  claim every method { @words.size == old @words.size }
 
 pub fn Flat.new(page_count: PageCount) -> Flat {
   claim every page: Page { not result.is_dirty(page) }
+  claim result.words.size == words_for(page_count)
 
   Flat { words: bitmap.new(page_count) }
 }
@@ -15,6 +19,7 @@ pub fn Flat.new(page_count: PageCount) -> Flat {
 pub spec fn Flat.is_dirty(self, page: Page) -> Bool { is_set(@words, page) }
 
 pub fn Flat.mark(edit self, page: Page) {
+  proved require page < @words.size * 64
   claim every other: Page {
     @is_dirty(other) == ((old self).is_dirty(other) or other == page)
   }
@@ -23,6 +28,7 @@ pub fn Flat.mark(edit self, page: Page) {
 }
 
 pub simd fn Flat.mark_all(edit self, writes: [Page]) {
+  proved require all_fit(writes, @words.size)
   claim every page: Page {
     @is_dirty(page) == ((old self).is_dirty(page) or writes.has(page))
   }
@@ -34,17 +40,36 @@ pub simd fn Flat.mark_all(edit self, writes: [Page]) {
 }
 
 pub fn Flat.mark_packed(edit self, pages: Packed) {
-  for at, word in pages.words { @words[pages.indexes[at]] |= word }
+  proved require pages.is_below(@words.size)
+  claim every page: Page {
+    @is_dirty(page) == ((old self).is_dirty(page) or pages.has(page))
+  }
+
+  for at, word in pages.words {
+    invariant packed.is_merged(@words, old @words, pages, at)
+
+    proof packed.merges_word(@words, old @words, pages, at)
+    @words[pages.indexes[at]] |= word
+  }
+
+  proof packed.merged_in_full(@words, old @words, pages)
 }
 
 // A harvest that leaves its pages packed.
-pub fn Flat.harvest_packed(edit self) -> List<Packed> { scan.take_flat(edit @words) }
+pub fn Flat.harvest_packed(edit self) -> List<Packed> {
+  claim is_ascending(listed(result))
+  claim every page: Page { listed(result).has(page) == (old self).is_dirty(page) }
+  claim every page: Page { not @is_dirty(page) }
+  claim every part in result { part.is_below(@words.size) }
+
+  scan.take_flat(edit @words)
+}
 
 // Replaces what `pages` holds with the dirty pages.
 pub fn Flat.harvest(edit self, edit pages: List<Page>) {
-  tested claim is_ascending(pages)
-  tested claim every page: Page { pages.has(page) == (old self).is_dirty(page) }
-  tested claim every page: Page {
+  claim is_ascending(pages)
+  claim every page: Page { pages.has(page) == (old self).is_dirty(page) }
+  claim every page: Page {
     @is_dirty(page) == ((old self).is_dirty(page) and not pages.has(page))
   }
 

@@ -5,7 +5,7 @@ must only panic explicitly
 part proofs/packed
 
 import parallel
-import ./bitmap { Page, is_ascending, max_pages, max_words }
+import ./bitmap { Page, is_ascending, is_set, max_pages, max_words }
 import ./bits { bit_count, has_page, unpacked }
 import ./unpack
 

@@ -330,7 +330,7 @@ inline fn nonzero_mask(block: [u64]) -> u64 {
       has_bit(mask, index) == (index % 8 < k and block[index] != 0)
     }
 
-    proof bits_of_or(mask, lanes[k])
+    proof bits.bits_of_or(mask, lanes[k])
     mask |= lanes[k]
   }
 

@@ -1,18 +1,19 @@
 // The two-level bitmap: one bit for each page, and one summary bit for each word of those. A write
 // sets two bits, so that a harvest can skip the empty words.
-import ./bitmap { Page, PageCount, is_ascending, is_set, is_whole_groups }
-import ./packed { Packed }
+must only panic explicitly
+
+import ./bitmap { Page, PageCount, all_fit, is_ascending, is_set, is_whole_groups, words_for }
+import ./packed { Packed, listed }
 import ./scan
 
 pub type Summary { pub readonly words: List<u64>, pub readonly summary: List<u64> }
   claim is_whole_groups(@words)
-  tested claim @is_summarized()
-
-pub spec fn Summary.is_summarized(self) -> Bool { scan.summarizes(@summary, @words) }
+  claim scan.summarizes(@summary, @words)
+  claim every method { @words.size == old @words.size }
 
 pub fn Summary.new(page_count: PageCount) -> Summary {
   claim every page: Page { not result.is_dirty(page) }
-  claim result.is_summarized()
+  claim result.words.size == words_for(page_count)
 
   words = bitmap.new(page_count)
 
@@ -24,7 +25,7 @@ pub fn Summary.new(page_count: PageCount) -> Summary {
 pub spec fn Summary.is_dirty(self, page: Page) -> Bool { is_set(@words, page) }
 
 pub fn Summary.mark(edit self, page: Page) {
-  claim if (old self).is_summarized() { @is_summarized() }
+  proved require page < @words.size * 64
   claim every other: Page {
     @is_dirty(other) == ((old self).is_dirty(other) or other == page)
   }
@@ -38,7 +39,7 @@ pub fn Summary.mark(edit self, page: Page) {
 const min_long_writes = 1 << 13
 
 pub simd fn Summary.mark_all(edit self, writes: [Page]) {
-  claim if (old self).is_summarized() { @is_summarized() }
+  proved require all_fit(writes, @words.size)
   claim every page: Page {
     @is_dirty(page) == ((old self).is_dirty(page) or writes.has(page))
   }
@@ -51,26 +52,40 @@ pub simd fn Summary.mark_all(edit self, writes: [Page]) {
 }
 
 pub fn Summary.mark_packed(edit self, pages: Packed) {
-  claim if (old self).is_summarized() { @is_summarized() }
+  proved require pages.is_below(@words.size)
+  claim every page: Page {
+    @is_dirty(page) == ((old self).is_dirty(page) or pages.has(page))
+  }
 
   for at, word in pages.words {
+    invariant packed.is_merged(@words, old @words, pages, at)
+    invariant scan.summarizes(@summary, @words)
+
+    proof packed.merges_word(@words, old @words, pages, at)
     if word == 0 { continue }
     @words[pages.indexes[at]] |= word
     bitmap.set(edit @summary, pages.indexes[at])
   }
+
+  proof packed.merged_in_full(@words, old @words, pages)
 }
 
 // A harvest that leaves its pages packed.
 pub fn Summary.harvest_packed(edit self) -> List<Packed> {
+  claim is_ascending(listed(result))
+  claim every page: Page { listed(result).has(page) == (old self).is_dirty(page) }
+  claim every page: Page { not @is_dirty(page) }
+  claim every part in result { part.is_below(@words.size) }
+
   scan.take_with_summary(edit @words, edit @summary)
 }
 
 // Replaces what `pages` holds with the dirty pages.
 pub fn Summary.harvest(edit self, edit pages: List<Page>) {
-  tested claim pages == bitmap.plain_scan(old @words)
-  tested claim is_ascending(pages)
-  tested claim every page: Page { pages.has(page) == (old self).is_dirty(page) }
-  tested claim every page: Page {
+  claim pages == bitmap.plain_scan(old @words)
+  claim is_ascending(pages)
+  claim every page: Page { pages.has(page) == (old self).is_dirty(page) }
+  claim every page: Page {
     @is_dirty(page) == ((old self).is_dirty(page) and not pages.has(page))
   }
 

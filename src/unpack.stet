@@ -10,7 +10,7 @@ part proofs/unpack
 import masks
 import cpu/simd512
 import ./bitmap { Page, max_words }
-import ./bits { bit_count, nth_bit, unpacked, without_bits }
+import ./bits { bit_count, nth_bit, rank, unpacked, without_bits }
 
 type WordIndex = u32 where it < max_words
 

@@ -100,3 +100,40 @@ proof fn place_of_part(parts: [Packed], index: Int) {
   last = parts.size - 1
   if index < last { place_of_part(parts[..last], index) }
 }
+
+// `words` has the bits of `original`, and those of the first `done` words of `pages`.
+pub spec fn is_merged(words: [u64], original: [u64], pages: Packed, done: Int) -> Bool {
+  words.size == original.size and 0 <= done <= pages.words.size and every page: Page {
+    is_set(words, page)
+      == (is_set(original, page) or has_page(pages.indexes[..done], pages.words[..done], page))
+  }
+}
+
+pub proof fn merges_word(words: [u64], original: [u64], pages: Packed, at: Int) {
+  require 0 <= at < pages.words.size,
+    pages.is_below(words.size),
+    is_merged(words, original, pages, at)
+
+  spec index = pages.indexes[at]
+  spec merged = words.with_item_at(index, words[index] | pages.words[at])
+  claim is_merged(merged, original, pages, at + 1)
+  claim if pages.words[at] == 0 { is_merged(words, original, pages, at + 1) }
+
+  bits.bits_of_or(words[index], pages.words[at])
+  prove every page: Page {
+    has_page(pages.indexes[..at + 1], pages.words[..at + 1], page)
+      == (has_page(pages.indexes[..at], pages.words[..at], page)
+        or has_bit(pages.words[at], page - index * 64))
+  }
+
+  prove every page: Page {
+    is_set(merged, page) == (is_set(words, page) or has_bit(pages.words[at], page - index * 64))
+  }
+}
+
+pub proof fn merged_in_full(words: [u64], original: [u64], pages: Packed) {
+  require is_merged(words, original, pages, pages.words.size)
+  claim every page: Page {
+    is_set(words, page) == (is_set(original, page) or pages.has(page))
+  }
+}

@@ -247,7 +247,3 @@ proof fn bit_goes_in(mask: u64, bit: Int, is_set: Bool) {
       == (has_bit(mask, other) or (is_set and other == bit))
   } by bits
 }
-
-proof fn bits_of_or(a: u64, b: u64) {
-  claim every bit in 0..64 { has_bit(a | b, bit) == (has_bit(a, bit) or has_bit(b, bit)) } by bits
-}

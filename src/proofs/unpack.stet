@@ -66,21 +66,6 @@ proof fn ends_of_word(word: u64) {
   } by bits
 }
 
-// The number of set bits below `bit`.
-pub fn rank(byte: u8, bit: Int) -> Int {
-  require 0 <= bit <= 8
-
-  (u16(byte) & ((u16(1) << bit) - 1)).count_ones()
-}
-
-pub proof fn rank_grows(byte: u8, bit: Int) {
-  require 0 <= bit < 8
-  claim rank(byte, bit + 1) == rank(byte, bit) + Int(has_bit(byte, bit)) by bits
-  claim 0 <= rank(byte, bit) <= bit by bits
-  claim rank(byte, 0) == 0 and rank(byte, 8) == byte.count_ones() by bits
-  claim has_bit(byte, bit) == ((Int(byte) >> bit) & 1 != 0) by bits
-}
-
 const is_pair_table_right: Bool = orders_pairs(pair_orders)
 
 fn orders_pairs(orders: [[Slot; 16]]) -> Bool {
@@ -100,7 +85,7 @@ proof fn order_of_pair(has_two: u8, k: Int) {
 
   prove is_pair_table_right
 
-  rank_grows(has_two, k)
+  bits.rank_grows(has_two, k)
 }
 
 // The row that `fill_pairs` makes of eight words begins with the pages of the first `done`.
@@ -135,7 +120,7 @@ proof fn row_of_pairs(
   decreases done
 
   k = max(done - 1, 0)
-  rank_grows(has_two, k)
+  bits.rank_grows(has_two, k)
   bits.place_of_word(indexes, words, start + k)
   if done > 0 {
     row_of_pairs(indexes, words, start, has_two, found, row, k)
@@ -200,7 +185,7 @@ fn lists_set_bits(rows: [[BitInByte; 8]]) -> Bool {
   }
 }
 
-pub proof fn row_of_byte(byte: u8, slot: Int) {
+proof fn row_of_byte(byte: u8, slot: Int) {
   require 0 <= slot < byte.count_ones()
   claim set_bits_of_byte[byte][slot] == nth_bit(byte, slot)
   decreases slot
