@@ -1,7 +1,9 @@
 // The three trackers behind one interface, and the claim that they agree.
-import ./bitmap { Page, PageCount, is_ascending }
+must only panic explicitly
+
+import ./bitmap { Page, PageCount, all_fit, is_ascending, words_for }
 import ./flat { Flat }
-import ./packed { Packed }
+import ./packed { Packed, listed }
 import ./ring { Ring, SlotCount }
 import ./summary { Summary }
 
@@ -12,11 +14,21 @@ pub type Tracker = flat(Flat) | summary(Summary) | ring(Ring)
 // Only a ring uses `ring_slots`.
 pub fn Tracker.new(kind: Kind, page_count: PageCount, ring_slots: SlotCount) -> Tracker {
   claim every page: Page { not result.is_dirty(page) }
+  claim result.word_count() == words_for(page_count)
 
   match kind {
     :flat => :flat(Flat(page_count))
     :summary => :summary(Summary(page_count))
     :ring => :ring(Ring(page_count, ring_slots))
+  }
+}
+
+// The size of its bitmap.
+pub spec fn Tracker.word_count(self) -> Int {
+  match self {
+    :flat(inner) => inner.words.size
+    :summary(inner) => inner.words.size
+    :ring(inner) => inner.word_count()
   }
 }
 
@@ -29,6 +41,8 @@ pub spec fn Tracker.is_dirty(self, page: Page) -> Bool {
 }
 
 pub fn Tracker.mark_all(edit self, writes: [Page]) {
+  proved require all_fit(writes, @word_count())
+  claim @word_count() == (old self).word_count()
   claim every page: Page {
     @is_dirty(page) == ((old self).is_dirty(page) or writes.has(page))
   }
@@ -41,6 +55,13 @@ pub fn Tracker.mark_all(edit self, writes: [Page]) {
 }
 
 pub fn Tracker.mark_packed(edit self, pages: Packed) {
+  proved require pages.is_below(@word_count())
+  claim every page: Page {
+    @is_dirty(page) == ((old self).is_dirty(page) or pages.has(page))
+  }
+
+  claim @word_count() == (old self).word_count()
+
   match edit self {
     :flat(inner) => inner.mark_packed(pages)
     :summary(inner) => inner.mark_packed(pages)
@@ -51,9 +72,10 @@ pub fn Tracker.mark_packed(edit self, pages: Packed) {
 // Replaces what `pages` holds with the dirty pages. The caller keeps the list from pass to pass, so
 // that a harvest needn't allocate.
 pub fn Tracker.harvest(edit self, edit pages: List<Page>) {
-  tested claim is_ascending(pages)
-  tested claim every page: Page { pages.has(page) == (old self).is_dirty(page) }
-  tested claim every page: Page {
+  claim @word_count() == (old self).word_count()
+  claim is_ascending(pages)
+  claim every page: Page { pages.has(page) == (old self).is_dirty(page) }
+  claim every page: Page {
     @is_dirty(page) == ((old self).is_dirty(page) and not pages.has(page))
   }
 
@@ -66,6 +88,12 @@ pub fn Tracker.harvest(edit self, edit pages: List<Page>) {
 
 // A harvest that leaves its pages packed, in parts that follow each other.
 pub fn Tracker.harvest_packed(edit self) -> List<Packed> {
+  claim is_ascending(listed(result))
+  claim every page: Page { listed(result).has(page) == (old self).is_dirty(page) }
+  claim every page: Page { not @is_dirty(page) }
+  claim every part in result { part.is_below(@word_count()) }
+  claim @word_count() == (old self).word_count()
+
   match edit self {
     :flat(inner) => inner.harvest_packed()
     :summary(inner) => inner.harvest_packed()
@@ -81,13 +109,17 @@ pub fn replay(
   ring_slots: SlotCount,
   passes: [List<Page>],
 ) -> List<List<Page>> {
+  proved require every writes in passes { all_fit(writes, words_for(page_count)) }
   claim result.size == passes.size
-  tested claim every pass in 0..passes.size { is_harvest_of(result[pass], passes[pass]) }
+  claim every pass in 0..passes.size { is_harvest_of(result[pass], passes[pass]) }
 
   var tracker = Tracker(kind, page_count, ring_slots)
   var pages = List<Page>()
   var harvests = List<List<Page>>()
   for writes in passes {
+    invariant every page: Page { not tracker.is_dirty(page) }
+    invariant tracker.word_count() == words_for(page_count)
+
     tracker.mark_all(writes)
     tracker.harvest(edit pages)
     harvests.push(pages)
@@ -117,7 +149,8 @@ pub proof fn trackers_agree(
   ring_slots: SlotCount,
   passes: [List<Page>],
 ) {
-  tested claim if replay(a, page_count, ring_slots, passes) returns from_a {
+  require every writes in passes { all_fit(writes, words_for(page_count)) }
+  claim if replay(a, page_count, ring_slots, passes) returns from_a {
     if replay(b, page_count, ring_slots, passes) returns from_b { from_a == from_b }
   }
 }
