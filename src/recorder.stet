@@ -2,6 +2,7 @@
 // takes much less memory than the writes, and much less time than making them again in each round.
 import parallel
 import ./bitmap { Page, PageCount }
+import ./history { History }
 import ./packed { Packed }
 import ./ring { Ring, SlotCount }
 import ./traces { Listener }
@@ -25,6 +26,7 @@ pub type Recorder {
   written: Written,
   trackers: List<Tracker>,
   pages: List<Page> = [],
+  told: ProofOnly<History> = proof_only(History {}),
 }
 
 pub fn Recorder.new(page_count: PageCount, ring_slots: SlotCount) -> Recorder {
@@ -37,9 +39,13 @@ pub fn Recorder.new(page_count: PageCount, ring_slots: SlotCount) -> Recorder {
 }
 
 pub Recorder is Listener {
+  spec fn page_count(self) -> Int { @recording.page_count }
+  spec fn history(self) -> History { @told }
+
   fn add_writes(edit self, writes: [Page]) {
     @ring.mark_all(writes)
     @written.add(writes)
+    @told = proof_only(@told.with_writes(writes))
   }
 
   fn end_pass(edit self) {
@@ -54,6 +60,7 @@ pub Recorder is Listener {
 
     @written.clear(@pages)
     @recording.passes.push(pass)
+    @told = proof_only(@told.with_harvest())
   }
 }
 

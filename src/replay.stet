@@ -1,79 +1,53 @@
 // Runs a trace through one tracker as it's read. Nothing may be printed until the whole trace is
 // known to be good, so the harvests are kept, packed, until then.
-import parallel
-import cpu/simd512
-import ./bitmap { Page, PageCount }
-import ./decimal
+must only panic explicitly
+
+import ./bitmap { Page, PageCount, words_for }
+import ./harvests { Harvests }
+import ./history { History, harvest_of }
+import ./packed { listed }
 import ./ring { SlotCount }
 import ./traces { Listener }
 import ./tracker { Kind, Tracker }
-import ./unpack
 
-// The words of all the harvests are in one pair of lists, so that a short pass costs little.
 pub type Replay {
   tracker: Tracker,
-  indexes: List<u32> = [],
-  words: List<u64> = [],
-  harvest_ends: List<Size> = [],
+  harvests: Harvests = Harvests(),
+  memory: ProofOnly<Int>,
+  told: ProofOnly<History> = proof_only(History {}),
 }
+  claim @tracker.word_count() == words_for(@memory)
+  claim every page: Page { @tracker.is_dirty(page) == @told.pending.has(page) }
+  claim @harvests.all() == @told.passes.map(writes => harvest_of(writes))
 
 pub fn Replay.new(kind: Kind, page_count: PageCount, ring_slots: SlotCount) -> Replay {
-  Replay { tracker: Tracker(kind, page_count, ring_slots) }
+  claim result.page_count() == page_count and result.history() == History {}
+
+  Replay { tracker: Tracker(kind, page_count, ring_slots), memory: proof_only(page_count) }
 }
 
 pub Replay is Listener {
-  fn add_writes(edit self, writes: [Page]) { @tracker.mark_all(writes) }
+  spec fn page_count(self) -> Int { @memory }
+  spec fn history(self) -> History { @told }
+
+  fn add_writes(edit self, writes: [Page]) {
+    @tracker.mark_all(writes)
+    @told = proof_only(@told.with_writes(writes))
+  }
 
   fn end_pass(edit self) {
-    for part in @tracker.harvest_packed() {
-      @indexes.extend(part.indexes)
-      @words.extend(part.words)
-    }
-
-    @harvest_ends.push(@words.size)
+    parts = @tracker.harvest_packed()
+    proof history.only_one_harvest(listed(parts), @told.pending)
+    @harvests.push(parts)
+    @told = proof_only(@told.with_harvest())
   }
 }
-
-// The words are cut into pieces, which all the cores turn into text. A batch of them fits in the
-// cores' caches.
-const piece_words = 256
-const pieces_in_batch = 48
 
 // Writes a line for each harvest.
-pub fn Replay.write<E>(self, add: fn([u8]) fails E) fails E {
-  // The last piece may have no words, and only the ends of harvests.
-  piece_count = @words.size / piece_words + 1
-  for first in 0..piece_count by pieces_in_batch {
-    count = min(piece_count - first, pieces_in_batch)
-    for text in parallel.filled_by(count, piece => @text((first + piece) * piece_words)) {
-      add(text)
-    }
-  }
-}
+pub fn Replay.write<E>(self, add: fn([u8]) fails E) fails E { @harvests.write(add) }
 
-// The text of the piece that begins at word `from`, with the ends of the lines before its words.
-simd fn Replay.text(self, from: Size) -> List<u8> {
-  simd512.enable()
-  to = min(from + piece_words, @words.size)
-  var pages = List.filled(@words[from..to].sum(word => word.count_ones()), Page(0))
-  unpack.fill(@indexes[from..to], @words[from..to], edit pages)
-
-  var text = List<u8>(), at = from, printed: Size = 0
-  var harvest = @harvest_ends.partition_point(end => end < from)
-  while harvest < @harvest_ends.size {
-    end = min(@harvest_ends[harvest], to)
-    count = @words[at..end].sum(word => word.count_ones())
-    if count > 0 {
-      start = if harvest == 0 { 0 } else { @harvest_ends[harvest - 1] }
-      if @words[start..at].any(word => word != 0) { text.push(' ') }
-      decimal.append(edit text, pages[printed..printed + count], ' ')
-    }
-
-    if @harvest_ends[harvest] >= from + piece_words { break }
-    text.push('\n')
-    (at, printed) = (end, printed + count)
-    harvest += 1
-  }
-
-  text
+// Two replays of one trace keep the same lists, whichever trackers they use.
+pub proof fn trackers_agree(a: Replay, b: Replay) {
+  require a.history() == b.history()
+  claim a.harvests.all() == b.harvests.all()
 }

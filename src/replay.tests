@@ -1,3 +1,5 @@
+import ./harvests { piece_words, pieces_in_batch }
+
 // Gives each pass's writes in two pieces.
 fn printed(kind: Kind, page_count: PageCount, passes: [List<Page>]) -> List<u8> {
   var replay = Replay(kind, page_count, 4), text = List<u8>()

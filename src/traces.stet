@@ -4,6 +4,7 @@
 // the blocks together in order. It passes their writes on, so a trace needn't be held in memory.
 import ./bitmap { Page, PageCount }
 import ./decimal
+import ./history { History }
 import ./number_lines
 
 // Each pass holds the writes between two harvests, in the order that they happened.
@@ -11,8 +12,17 @@ pub data Trace { page_count: PageCount, passes: List<List<Page>> }
 
 // Is told what a trace holds. A pass's writes may come in any number of pieces.
 pub trait Listener {
+  spec page_count(self) -> Int
+  spec history(self) -> History
+
   add_writes(edit self, writes: [Page])
+    proved require every page in writes { page < @page_count() }
+    claim @history() == (old self).history().with_writes(writes)
+    claim @page_count() == (old self).page_count()
+
   end_pass(edit self)
+    claim @history() == (old self).history().with_harvest()
+    claim @page_count() == (old self).page_count()
 }
 
 pub table Problem | message: LogLine {

@@ -9,6 +9,8 @@ fn Collector.new(page_count: PageCount) -> Collector {
 }
 
 Collector is Listener {
+  spec fn page_count(self) -> Int { @trace.page_count }
+  spec fn history(self) -> History { History { passes: @trace.passes, pending: @writes } }
   fn add_writes(edit self, writes: [Page]) { @writes.extend(writes) }
   fn end_pass(edit self) { @trace.passes.push(@writes.take()) }
 }

@@ -1,4 +1,4 @@
-// The three trackers behind one interface, and the claim that they agree.
+// The three trackers behind one interface.
 must only panic explicitly
 
 import ./bitmap { Page, PageCount, all_fit, is_ascending, words_for }
@@ -98,59 +98,5 @@ pub fn Tracker.harvest_packed(edit self) -> List<Packed> {
     :flat(inner) => inner.harvest_packed()
     :summary(inner) => inner.harvest_packed()
     :ring(inner) => inner.harvest_packed()
-  }
-}
-
-// Runs the passes through one tracker, and returns the harvest that follows each. This is here to
-// state the rule. The `replay` command makes the same steps in replay.stet, with packed harvests.
-pub fn replay(
-  kind: Kind,
-  page_count: PageCount,
-  ring_slots: SlotCount,
-  passes: [List<Page>],
-) -> List<List<Page>> {
-  proved require every writes in passes { all_fit(writes, words_for(page_count)) }
-  claim result.size == passes.size
-  claim every pass in 0..passes.size { is_harvest_of(result[pass], passes[pass]) }
-
-  var tracker = Tracker(kind, page_count, ring_slots)
-  var pages = List<Page>()
-  var harvests = List<List<Page>>()
-  for writes in passes {
-    invariant every page: Page { not tracker.is_dirty(page) }
-    invariant tracker.word_count() == words_for(page_count)
-
-    tracker.mark_all(writes)
-    tracker.harvest(edit pages)
-    harvests.push(pages)
-  }
-
-  harvests
-}
-
-// No written page is missed, no other page is returned, and none is out of order or repeated.
-pub spec fn is_harvest_of(pages: [Page], writes: [Page]) -> Bool {
-  is_ascending(pages) and every page: Page { pages.has(page) == writes.has(page) }
-}
-
-proof fn only_one_harvest(a: [Page], b: [Page], writes: [Page]) {
-  about is_harvest_of(a, writes), is_harvest_of(b, writes)
-  claim if is_harvest_of(a, writes) and is_harvest_of(b, writes) { a == b }
-
-  if is_harvest_of(a, writes) and is_harvest_of(b, writes) {
-    same_members_sorted(a, b, (x, y) => x < y)
-  }
-}
-
-pub proof fn trackers_agree(
-  a: Kind,
-  b: Kind,
-  page_count: PageCount,
-  ring_slots: SlotCount,
-  passes: [List<Page>],
-) {
-  require every writes in passes { all_fit(writes, words_for(page_count)) }
-  claim if replay(a, page_count, ring_slots, passes) returns from_a {
-    if replay(b, page_count, ring_slots, passes) returns from_b { from_a == from_b }
   }
 }

@@ -3,6 +3,21 @@ import random
 // The spec's words, with no bitmap.
 fn model(writes: [Page]) -> List<Page> { Set.of(writes).keys().sorted() }
 
+// Runs the passes through one tracker, and returns the harvest that follows each.
+fn replay(
+  kind: Kind,
+  page_count: PageCount,
+  ring_slots: SlotCount,
+  passes: [List<Page>],
+) -> List<List<Page>> {
+  var tracker = Tracker(kind, page_count, ring_slots), pages = List<Page>()
+  passes.map(writes => {
+    tracker.mark_all(writes)
+    tracker.harvest(edit pages)
+    copy pages
+  })
+}
+
 fn check_all_kinds(page_count: PageCount, ring_slots: SlotCount, passes: [List<Page>]) {
   expected = passes.map(writes => model(writes))
   for kind in Kind.all {

@@ -1,0 +1,108 @@
+// Keeps harvests as packed words, and prints them.
+part proofs/harvests
+
+import parallel
+import cpu/simd512
+import ./bitmap { Page, max_words }
+import ./bits { bit_count, unpacked }
+import ./decimal
+import ./packed { Packed, listed }
+import ./unpack
+
+// The words of all the harvests are in one pair of lists, so that a short pass costs little.
+pub type Harvests { indexes: List<u32> = [], words: List<u64> = [], ends: List<Size> = [] }
+  where indexes.size == words.size
+  claim every index in @indexes { index < max_words }
+  claim every later in 0..@ends.size {
+    every at in 0..later + 1 { @ends[at] <= @ends[later] <= @words.size }
+  }
+  claim (@ends.last() else 0) == @words.size
+
+// Where a harvest's words begin.
+spec fn Harvests.start(self, harvest: Int) -> Int {
+  require 0 <= harvest <= @ends.size
+
+  if harvest == 0 { 0 } else { @ends[harvest - 1] }
+}
+
+spec fn Harvests.pages(self, from: Int, to: Int) -> [Int] {
+  if 0 <= from <= to <= @words.size { unpacked(@indexes[from..to], @words[from..to]) } else { [] }
+}
+
+// The pages of each harvest.
+pub spec fn Harvests.all(self) -> [[Int]] {
+  range_list(0, @ends.size).map(harvest => @pages(@start(harvest), @ends[harvest]))
+}
+
+pub fn Harvests.new() -> Harvests {
+  claim result.all() == []
+
+  Harvests {}
+}
+
+// Adds one harvest.
+pub fn Harvests.push(edit self, parts: [Packed]) {
+  claim @all() == (old self).all() + [listed(parts)]
+
+  spec start = @words.size
+  for done, part in parts {
+    invariant @words.size >= start
+      and @indexes[..start] == old @indexes
+      and @words[..start] == old @words
+    invariant unpacked(@indexes[start..], @words[start..]) == listed(parts[..done])
+    invariant every index in @indexes { index < max_words }
+
+    proof bits.unpacked_join(@indexes[start..], @words[start..], part.indexes, part.words)
+    prove (@indexes + part.indexes)[start..] == @indexes[start..] + part.indexes
+    prove (@words + part.words)[start..] == @words[start..] + part.words
+    @indexes.extend(part.indexes)
+    @words.extend(part.words)
+  }
+
+  @ends.push(@words.size)
+  proof keeps_harvests(old self, self)
+}
+
+// The words are cut into pieces, which all the cores turn into text. A batch of them fits in the
+// cores' caches.
+pub const piece_words = 256
+pub const pieces_in_batch = 48
+
+// Writes a line for each harvest.
+pub fn Harvests.write<E>(self, add: fn([u8]) fails E) fails E {
+  // The last piece may have no words, and only the ends of harvests.
+  piece_count = @words.size / piece_words + 1
+  for first in 0..piece_count by pieces_in_batch {
+    count = min(piece_count - first, pieces_in_batch)
+    for text in parallel.filled_by(count, piece => @text((first + piece) * piece_words)) {
+      add(text)
+    }
+  }
+}
+
+// The text of the piece that begins at word `from`, with the ends of the lines before its words.
+simd fn Harvests.text(self, from: Size) -> List<u8> {
+  simd512.enable()
+  to = min(from + piece_words, @words.size)
+  var pages = List.filled(@words[from..to].sum(word => word.count_ones()), Page(0))
+  unpack.fill(@indexes[from..to], @words[from..to], edit pages)
+
+  var text = List<u8>(), at = from, printed: Size = 0
+  var harvest = @ends.partition_point(end => end < from)
+  while harvest < @ends.size {
+    end = min(@ends[harvest], to)
+    count = @words[at..end].sum(word => word.count_ones())
+    if count > 0 {
+      start = if harvest == 0 { 0 } else { @ends[harvest - 1] }
+      if @words[start..at].any(word => word != 0) { text.push(' ') }
+      decimal.append(edit text, pages[printed..printed + count], ' ')
+    }
+
+    if @ends[harvest] >= from + piece_words { break }
+    text.push('\n')
+    (at, printed) = (end, printed + count)
+    harvest += 1
+  }
+
+  text
+}

@@ -1,0 +1,46 @@
+// What a trace says, and what its harvests should be. This is only for claims and proofs.
+import ./bitmap { Page, is_ascending, max_pages }
+import ./bits
+
+// The writes of each pass that has ended, and those since the last harvest.
+pub spec data History { passes: List<List<Page>> = [], pending: List<Page> = [] }
+
+pub spec fn History.with_writes(self, writes: [Page]) -> History {
+  History { passes: @passes, pending: @pending + writes }
+}
+
+pub spec fn History.with_harvest(self) -> History { History { passes: @passes + [@pending] } }
+
+// The right answer for a pass. No written page is missed, no other page is returned, and none is
+// out of order or repeated.
+pub spec fn harvest_of(writes: [Page]) -> [Int] {
+  opaque
+
+  claim is_ascending(result)
+  claim every page in result { 0 <= page < max_pages and writes.has(page) }
+  claim every page in writes { result.has(page) }
+
+  written_below(writes, max_pages)
+}
+
+spec fn written_below(writes: [Page], limit: Int) -> [Int] {
+  opaque
+
+  claim is_ascending(result)
+  claim every page in result { 0 <= page < limit and writes.has(page) }
+  claim every page in writes { page >= limit or result.has(page) }
+  decreases limit
+
+  if limit <= 0 { return [] }
+  written_below(writes, limit - 1) + if writes.has(limit - 1) { [limit - 1] } else { [] }
+}
+
+pub proof fn only_one_harvest(pages: [Int], writes: [Page]) {
+  require is_ascending(pages), every page in pages { 0 <= page < max_pages }
+  require every page: Page { pages.has(page) == writes.has(page) }
+  claim pages == harvest_of(writes)
+
+  prove every page in pages { writes.has(Page(page)) }
+
+  bits.same_pages(pages, harvest_of(writes))
+}
