@@ -1,11 +1,13 @@
 // Keeps harvests as packed words, and prints them.
+must only panic explicitly
+
 part proofs/harvests
 
 import parallel
 import cpu/simd512
 import ./bitmap { Page, max_words }
 import ./bits { bit_count, unpacked }
-import ./decimal
+import ./decimal { joined }
 import ./packed { Packed, listed }
 import ./unpack
 
@@ -68,41 +70,76 @@ pub fn Harvests.push(edit self, parts: [Packed]) {
 pub const piece_words = 256
 pub const pieces_in_batch = 48
 
-// Writes a line for each harvest.
-pub fn Harvests.write<E>(self, add: fn([u8]) fails E) fails E {
+// A line for each harvest, with spaces between its pages.
+pub spec fn lines(harvests: [[Int]]) -> [u8] {
+  harvests.flat_map(pages => joined(pages, ' ') + ['\n'])
+}
+
+// Returns all that it has passed to `add`, which only claims can read.
+pub fn Harvests.write<E>(self, add: fn([u8]) fails E) -> ProofOnly<List<u8>> fails E {
+  claim if succeeds { result == lines(@all()) }
+
   // The last piece may have no words, and only the ends of harvests.
   piece_count = @words.size / piece_words + 1
+  proof text_at_both_ends(self, piece_count * piece_words)
+  spec var written: [u8] = []
   for first in 0..piece_count by pieces_in_batch {
+    invariant written == @text_before(min(first, piece_count) * piece_words)
+
     count = min(piece_count - first, pieces_in_batch)
-    for text in parallel.filled_by(count, piece => @text((first + piece) * piece_words)) {
+    texts = parallel.filled_by(count, piece => @text((first + piece) * piece_words))
+    for piece, text in texts {
+      invariant written == @text_before((first + piece) * piece_words)
+
       add(text)
+      spec written += text
     }
   }
+
+  proof_only(written)
 }
 
 // The text of the piece that begins at word `from`, with the ends of the lines before its words.
 simd fn Harvests.text(self, from: Size) -> List<u8> {
+  require from <= @words.size
+  claim @text_before(from) + result == @text_before(from + piece_words)
+
   simd512.enable()
   to = min(from + piece_words, @words.size)
+  proof sum_bounds(@words[from..to], word => word.count_ones(), 0, 64)
   var pages = List.filled(@words[from..to].sum(word => word.count_ones()), Page(0))
   unpack.fill(@indexes[from..to], @words[from..to], edit pages)
 
   var text = List<u8>(), at = from, printed: Size = 0
   var harvest = @ends.partition_point(end => end < from)
+  proof is_open_at(self, harvest, from)
   while harvest < @ends.size {
+    invariant 0 <= harvest <= @ends.size and from <= at <= to
+    invariant harvest == @ends.size or @start(harvest) <= at <= @ends[harvest]
+    invariant harvest == 0 or @ends[harvest - 1] < from + piece_words
+    invariant printed == @pages(from, at).size
+    invariant @text_before(from) + text == @text_up_to(harvest, at)
+
     end = min(@ends[harvest], to)
+    proof pages_join(self, from, at, end)
+    proof pages_join(self, from, end, to)
+    proof prints_more(self, harvest, at, end)
     count = @words[at..end].sum(word => word.count_ones())
     if count > 0 {
       start = if harvest == 0 { 0 } else { @ends[harvest - 1] }
       if @words[start..at].any(word => word != 0) { text.push(' ') }
+      prove pages[printed..printed + count] == @pages(at, end)
       decimal.append(edit text, pages[printed..printed + count], ' ')
     }
 
+    prove @text_before(from) + text == @text_up_to(harvest, end)
     if @ends[harvest] >= from + piece_words { break }
+    proof ends_line(self, harvest)
     text.push('\n')
     (at, printed) = (end, printed + count)
     harvest += 1
   }
 
+  proof is_open_at(self, harvest, from + piece_words)
   text
 }

@@ -94,7 +94,7 @@ fn benchmark(files: [cli.FileOrDash], options: Bench) {
 fn print_harvests(file: cli.FileOrDash, options: Replay) {
   replayed =
     read_file(file, page_count => replay.Replay(options.tracker, page_count, options.ring_slots))
-  print(add => replayed.write(add))
+  print(add => { _ = replayed.write(add) })
 }
 
 fn run(command: Command) {

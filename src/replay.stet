@@ -43,8 +43,14 @@ pub Replay is Listener {
   }
 }
 
-// Writes a line for each harvest.
-pub fn Replay.write<E>(self, add: fn([u8]) fails E) fails E { @harvests.write(add) }
+// Returns all that it has passed to `add`, which only claims can read.
+pub fn Replay.write<E>(self, add: fn([u8]) fails E) -> ProofOnly<List<u8>> fails E {
+  claim if succeeds {
+    result == harvests.lines(@told.passes.map(writes => harvest_of(writes)))
+  }
+
+  @harvests.write(add)
+}
 
 // Two replays of one trace keep the same lists, whichever trackers they use.
 pub proof fn trackers_agree(a: Replay, b: Replay) {

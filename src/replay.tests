@@ -9,7 +9,7 @@ fn printed(kind: Kind, page_count: PageCount, passes: [List<Page>]) -> List<u8> 
     replay.end_pass()
   }
 
-  replay.write(bytes => text.extend(bytes))
+  _ = replay.write(bytes => text.extend(bytes))
   text
 }
 
