@@ -2,6 +2,8 @@
 // oldest entry out into a summary bitmap. A harvest only reads that bitmap if this has happened.
 must only panic explicitly
 
+part proofs/ring
+
 import ./bitmap { Page, PageCount, all_fit, is_ascending, words_for }
 import ./distinct
 import ./packed { Packed, listed }
@@ -14,7 +16,7 @@ pub type Ring {
   pub readonly slot_count: SlotCount,
   slots: List<Page> = [],  // those that are in use
   oldest: Size = 0,
-  has_overflowed: Bool = false,
+  pub readonly has_overflowed: Bool = false,
   overflow: Summary? = none,  // made the first time that it's needed, and then kept
 }
   claim @slots.size <= @slot_count and @oldest < @slot_count
@@ -33,17 +35,58 @@ pub type Ring {
 pub fn Ring.new(page_count: PageCount, slot_count: SlotCount) -> Ring {
   claim every page: Page { not result.is_dirty(page) }
   claim result.page_count == page_count and result.slot_count == slot_count
+  claim result.is_after([])
 
   Ring { page_count, slot_count }
 }
 
 pub spec fn Ring.word_count(self) -> Int { words_for(@page_count) }
 
-spec fn Ring.has_spilled(self, page: Page) -> Bool {
+pub spec fn Ring.has_spilled(self, page: Page) -> Bool {
   @overflow is some(bits) and bits.is_dirty(page)
 }
 
 pub spec fn Ring.is_dirty(self, page: Page) -> Bool { @slots.has(page) or @has_spilled(page) }
+
+// What's in the slots, from the oldest on.
+pub spec fn Ring.entries(self) -> [Page] { rotated(@slots, @oldest) }
+
+// How many of these writes a ring has no slot for.
+pub spec fn pushed_out(writes: [Page], slot_count: Int) -> Int {
+  min(max(writes.size - slot_count, 0), writes.size)
+}
+
+// The ring is as these writes leave an empty one. It holds the latest, and its bitmap has the rest.
+pub spec fn Ring.is_after(self, writes: [Page]) -> Bool {
+  count = pushed_out(writes, @slot_count)
+  @entries() == writes[count..]
+    and @has_overflowed == (count > 0)
+    and every page: Page { @has_spilled(page) == writes[..count].has(page) }
+}
+
+// What `take_contents` returns for such a ring.
+pub spec fn are_contents(
+  spilled: [Packed],
+  entries: [Page],
+  writes: [Page],
+  slot_count: Int,
+) -> Bool {
+  count = pushed_out(writes, slot_count)
+  entries == writes[count..]
+    and (count > 0 or spilled.is_empty())
+    and every page: Page { listed(spilled).has(page) == writes[..count].has(page) }
+}
+
+// `after` is `before` with these writes added.
+pub spec fn adds_writes(before: Ring, after: Ring, writes: [Page]) -> Bool {
+  all = before.entries() + writes
+  count = pushed_out(all, before.slot_count)
+  after.entries() == all[count..]
+    and after.has_overflowed == (before.has_overflowed or count > 0)
+    and every page: Page {
+      after.has_spilled(page) == (before.has_spilled(page) or all[..count].has(page))
+    }
+}
 
 pub fn Ring.mark_all(edit self, writes: [Page]) {
   proved require all_fit(writes, @word_count())
@@ -51,8 +94,12 @@ pub fn Ring.mark_all(edit self, writes: [Page]) {
     @is_dirty(page) == ((old self).is_dirty(page) or writes.has(page))
   }
 
+  claim adds_writes(old self, self, writes)
+
   fitting = min(writes.size, @slot_count - @slots.size)
   @slots.extend(writes[..fitting])
+  spec full = rotated(@slots, @oldest)
+  prove full == (old self).entries() + writes[..fitting]
   if fitting == writes.size { return }
 
   @start_overflow()
@@ -61,10 +108,26 @@ pub fn Ring.mark_all(edit self, writes: [Page]) {
   // All but the last ringful would be pushed out again before this call ends.
   first_kept = max(fitting, writes.size - @slot_count)
   overflow.mark_all(writes[fitting..first_kept])
-  for page in writes[first_kept..] {
+  spec before = overflow
+  spec queue = full + writes[first_kept..]
+  for done, page in writes[first_kept..] {
+    invariant @oldest < @slots.size == @slot_count
+      and rotated(@slots, @oldest) == queue[done..done + @slot_count]
+    invariant overflow.words.size == before.words.size and all_fit(@slots, before.words.size)
+    invariant every other: Page {
+      overflow.is_dirty(other) == (before.is_dirty(other) or queue[..done].has(other))
+    }
+
+    proof turns_once(@slots, @oldest, page)
+    prove @slots[@oldest] == queue[done] and queue[..done + 1] == queue[..done] + [queue[done]]
+    prove queue[done + 1..done + 1 + @slot_count] == queue[done..done + @slot_count][1..] + [page]
     overflow.mark(replace(edit @slots[@oldest], page))
     @oldest = if @oldest + 1 == @slot_count { 0 } else { @oldest + 1 }
   }
+
+  proof skips_the_middle((old self).entries(), writes, fitting, first_kept, @slot_count)
+  proof same_entries(@slots, @oldest)
+  proof same_entries(old @slots, old @oldest)
 }
 
 // Puts pages straight into the bitmap, as if they'd been pushed out of the ring.
@@ -73,6 +136,12 @@ pub fn Ring.mark_packed(edit self, pages: Packed) {
   claim every page: Page {
     @is_dirty(page) == ((old self).is_dirty(page) or pages.has(page))
   }
+
+  claim every page: Page {
+    @has_spilled(page) == ((old self).has_spilled(page) or pages.has(page))
+  }
+
+  claim @entries() == (old self).entries()
 
   if pages.words.is_empty() { return }
   @start_overflow()
@@ -87,6 +156,7 @@ fn Ring.start_overflow(edit self) {
 
 // Replaces what `pages` holds with the dirty pages.
 pub fn Ring.harvest(edit self, edit pages: List<Page>) {
+  claim @is_after([])
   claim is_ascending(pages)
   claim every page: Page { pages.has(page) == (old self).is_dirty(page) }
   claim every page: Page {
@@ -127,6 +197,12 @@ pub fn Ring.harvest_packed(edit self) -> List<Packed> {
 
 // Empties the ring. Returns the pages that it had pushed out, and its entries from the oldest on.
 pub fn Ring.take_contents(edit self) -> (List<Packed>, List<Page>) {
+  claim @is_after([])
+  claim every page: Page { listed(result.0).has(page) == (old self).has_spilled(page) }
+  claim every part in result.0 { part.is_below(@word_count()) }
+  claim old @has_overflowed or result.0.is_empty()
+  claim result.1 == (old self).entries()
+
   spilled = if @has_overflowed and edit @overflow is some(bits) {
     bits.harvest_packed()
   } else {

@@ -14,7 +14,7 @@ pub type Tracker = flat(Flat) | summary(Summary) | ring(Ring)
 // Only a ring uses `ring_slots`.
 pub fn Tracker.new(kind: Kind, page_count: PageCount, ring_slots: SlotCount) -> Tracker {
   claim every page: Page { not result.is_dirty(page) }
-  claim result.word_count() == words_for(page_count)
+  claim result.shape() == shape_for(kind, page_count, ring_slots) and result.is_after([])
 
   match kind {
     :flat => :flat(Flat(page_count))
@@ -23,13 +23,31 @@ pub fn Tracker.new(kind: Kind, page_count: PageCount, ring_slots: SlotCount) -> 
   }
 }
 
-// The size of its bitmap.
-pub spec fn Tracker.word_count(self) -> Int {
-  match self {
-    :flat(inner) => inner.words.size
-    :summary(inner) => inner.words.size
-    :ring(inner) => inner.word_count()
+// What never changes in a tracker.
+pub spec data Shape { kind: Kind, word_count: Int, ring_slots: Int }
+
+pub spec fn shape_for(kind: Kind, page_count: Int, ring_slots: Int) -> Shape {
+  Shape {
+    kind,
+    word_count: words_for(page_count),
+    ring_slots: if kind is :ring { ring_slots } else { 0 },
   }
+}
+
+pub spec fn Tracker.shape(self) -> Shape {
+  match self {
+    :flat(inner) => Shape { kind: :flat, word_count: inner.words.size, ring_slots: 0 }
+    :summary(inner) => Shape { kind: :summary, word_count: inner.words.size, ring_slots: 0 }
+    :ring(inner) => shape_for(:ring, inner.page_count, inner.slot_count)
+  }
+}
+
+pub spec fn Tracker.word_count(self) -> Int { @shape().word_count }
+
+// The tracker is as these writes leave a clean one. Only a ring cares about their order.
+pub spec fn Tracker.is_after(self, writes: [Page]) -> Bool {
+  (every page: Page { @is_dirty(page) == writes.has(page) })
+    and if self is :ring(inner) { inner.is_after(writes) } else { true }
 }
 
 pub spec fn Tracker.is_dirty(self, page: Page) -> Bool {
@@ -42,9 +60,14 @@ pub spec fn Tracker.is_dirty(self, page: Page) -> Bool {
 
 pub fn Tracker.mark_all(edit self, writes: [Page]) {
   proved require all_fit(writes, @word_count())
-  claim @word_count() == (old self).word_count()
+  claim @shape() == (old self).shape()
   claim every page: Page {
     @is_dirty(page) == ((old self).is_dirty(page) or writes.has(page))
+  }
+
+  claim if (old self).is_after([]) { @is_after(writes) }
+  claim if old self is :ring(before) and self is :ring(after) {
+    ring.adds_writes(before, after, writes)
   }
 
   match edit self {
@@ -60,7 +83,11 @@ pub fn Tracker.mark_packed(edit self, pages: Packed) {
     @is_dirty(page) == ((old self).is_dirty(page) or pages.has(page))
   }
 
-  claim @word_count() == (old self).word_count()
+  claim @shape() == (old self).shape()
+
+  claim if old self is :ring(before) and self is :ring(after) {
+    after.entries() == before.entries()
+  }
 
   match edit self {
     :flat(inner) => inner.mark_packed(pages)
@@ -72,7 +99,8 @@ pub fn Tracker.mark_packed(edit self, pages: Packed) {
 // Replaces what `pages` holds with the dirty pages. The caller keeps the list from pass to pass, so
 // that a harvest needn't allocate.
 pub fn Tracker.harvest(edit self, edit pages: List<Page>) {
-  claim @word_count() == (old self).word_count()
+  claim @is_after([])
+  claim @shape() == (old self).shape()
   claim is_ascending(pages)
   claim every page: Page { pages.has(page) == (old self).is_dirty(page) }
   claim every page: Page {
@@ -92,7 +120,7 @@ pub fn Tracker.harvest_packed(edit self) -> List<Packed> {
   claim every page: Page { listed(result).has(page) == (old self).is_dirty(page) }
   claim every page: Page { not @is_dirty(page) }
   claim every part in result { part.is_below(@word_count()) }
-  claim @word_count() == (old self).word_count()
+  claim @shape() == (old self).shape()
 
   match edit self {
     :flat(inner) => inner.harvest_packed()

@@ -1,0 +1,88 @@
+part of ring
+
+spec fn rotated(slots: [Page], oldest: Int) -> [Page] {
+  if 0 <= oldest <= slots.size { slots[oldest..] + slots[..oldest] } else { slots }
+}
+
+proof fn same_entries(slots: [Page], oldest: Int) {
+  claim every page: Page { rotated(slots, oldest).has(page) == slots.has(page) }
+}
+
+proof fn turns_once(slots: [Page], oldest: Int, page: Page) {
+  require 0 <= oldest < slots.size
+
+  spec next = if oldest + 1 == slots.size { 0 } else { oldest + 1 }
+  claim rotated(slots, oldest)[0] == slots[oldest]
+  claim rotated(slots.with_item_at(oldest, page), next) == rotated(slots, oldest)[1..] + [page]
+}
+
+// `mark_all` puts the writes from `fitting` to `first_kept` straight into the bitmap. That ends the
+// same as passing them through the slots.
+proof fn skips_the_middle(
+  entries: [Page],
+  writes: [Page],
+  fitting: Int,
+  first_kept: Int,
+  slot_count: Int,
+) {
+  require 0 <= fitting < writes.size, entries.size + fitting == slot_count, slot_count >= 1
+  require first_kept == max(fitting, writes.size - slot_count)
+
+  spec all = entries + writes
+  spec count = pushed_out(all, slot_count)
+  spec queue = entries + writes[..fitting] + writes[first_kept..]
+  spec turns = writes.size - first_kept
+  claim count > 0 and queue[turns..turns + slot_count] == all[count..]
+  claim every page: Page {
+    all[..count].has(page) == (writes[fitting..first_kept].has(page) or queue[..turns].has(page))
+  }
+
+  claim every page: Page {
+    (entries.has(page) or writes.has(page)) == (all[..count].has(page) or all[count..].has(page))
+  }
+
+  prove all[..count] == queue[..turns] + writes[fitting..first_kept]
+  prove all == all[..count] + all[count..]
+}
+
+pub proof fn after_more(before: Ring, after: Ring, earlier: [Page], writes: [Page]) {
+  require before.is_after(earlier),
+    adds_writes(before, after, writes),
+    after.slot_count == before.slot_count
+  claim after.is_after(earlier + writes)
+
+  was = pushed_out(earlier, before.slot_count)
+  all = before.entries() + writes
+  count = pushed_out(all, before.slot_count)
+  prove pushed_out(earlier + writes, before.slot_count) == was + count
+  prove (earlier + writes)[..was + count] == earlier[..was] + all[..count]
+}
+
+// A ring that's given its spilled pages, and then its entries, is as it was.
+pub proof fn restored(
+  before: Ring,
+  after: Ring,
+  spilled: [Packed],
+  entries: [Page],
+  writes: [Page],
+) {
+  require are_contents(spilled, entries, writes, before.slot_count), before.entries().is_empty()
+  require every page: Page { before.has_spilled(page) == listed(spilled).has(page) }
+  require not (spilled.is_empty() and before.has_overflowed)
+  require adds_writes(before, after, entries), after.slot_count == before.slot_count
+  claim after.is_after(writes)
+
+  count = pushed_out(writes, before.slot_count)
+  if count > 0 {
+    prove writes[..count].has(writes[0]) and before.has_spilled(writes[0])
+  }
+}
+
+pub proof fn dirty_after(ring: Ring, writes: [Page]) {
+  require ring.is_after(writes)
+  claim every page: Page { ring.is_dirty(page) == writes.has(page) }
+
+  count = pushed_out(writes, ring.slot_count)
+  same_entries(ring.slots, ring.oldest)
+  prove writes == writes[..count] + writes[count..]
+}
