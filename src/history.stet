@@ -44,3 +44,19 @@ pub proof fn only_one_harvest(pages: [Int], writes: [Page]) {
 
   bits.same_pages(pages, harvest_of(writes))
 }
+
+pub proof fn one_more_write(writes: [Page], page: Page) {
+  claim harvest_of(writes + [page]).size == harvest_of(writes).size + Int(not writes.has(page))
+  claim harvest_of(writes + [page]).size <= max_pages
+
+  one_more_below(writes, page, max_pages)
+  bits.few_enough(harvest_of(writes + [page]), max_pages)
+}
+
+proof fn one_more_below(writes: [Page], page: Page, limit: Int) {
+  claim written_below(writes + [page], limit).size
+    == written_below(writes, limit).size + Int(page < limit and not writes.has(page))
+  decreases limit
+
+  if limit > 0 { one_more_below(writes, page, limit - 1) }
+}

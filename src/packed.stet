@@ -104,7 +104,7 @@ const min_shared_words = 1 << 14
 
 // Replaces what `pages` holds with the pages of each part in turn.
 pub fn list_all(parts: [Packed], edit pages: List<Page>) {
-  proved require listed(parts).size <= max_pages
+  proved require listed(parts).size <= max_pages, parts.size <= max_words
   claim pages == listed(parts)
 
   if parts is [only] {
@@ -131,6 +131,11 @@ pub fn list_all(parts: [Packed], edit pages: List<Page>) {
 
   resize(edit pages, bounds[parts.size])
 
+  prove every part in parts { part.words.size <= max_words } by {
+    bits.few_enough(part.indexes, max_words)
+  }
+
+  proof sum_bounds(parts, part => part.words.size, 0, max_words)
   if parts.sum(part => part.words.size) + pages.size / pages_per_word_of_work < min_shared_words {
     for index, part in parts {
       invariant every at in 0..bounds[index] { pages[at] == listed(parts)[at] }

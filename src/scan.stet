@@ -105,7 +105,7 @@ inline fn drain_few(edit words: [u64], edit pages: List<Page>) {
 pub fn take_flat(edit words: [u64]) -> List<Packed> {
   require words.size <= max_words
   claim lists_bits(listed(result), old words, words.size) and is_clear(words)
-  claim every part in result { part.is_below(words.size) }
+  claim result.size <= max_words and every part in result { part.is_below(words.size) }
 
   if words.size < min_shared_words {
     only = take_nonzero(edit words, 0)
@@ -206,7 +206,7 @@ pub fn take_with_summary(edit words: [u64], edit summary: [u64]) -> List<Packed>
   require words.size <= max_words, summary.size * 64 == words.size
   proved require summarizes(summary, words)
   claim lists_bits(listed(result), old words, words.size) and is_clear(words) and is_clear(summary)
-  claim every part in result { part.is_below(words.size) }
+  claim result.size <= max_words and every part in result { part.is_below(words.size) }
 
   groups = take_nonzero(edit summary, 0)
   proof summary_marks(groups, old summary, words)
