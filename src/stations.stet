@@ -1,13 +1,29 @@
 // The trackers and lists that the timed harvests use. A harvest leaves its tracker clean, so they
 // are used again, as a snapshot tool's would be.
+must only panic explicitly
+
 import ./bitmap { Page, PageCount }
 import ./recorder { Pass }
 import ./ring { SlotCount }
-import ./tracker { Kind, Tracker }
+import ./tracker { Kind, Tracker, shape_for }
 
 // Short calls are timed in batches that are all set up first, so each needs a station of its own.
 // A station only makes the kinds of tracker that it's asked for.
-type Station { trackers: [Tracker?; 3] = [none; 3], pages: List<Page> = [] }
+type Station {
+  trackers: [Tracker?; 3] = [none; 3],
+  is_set_up: [Bool; 3] = [false; 3],
+  pages: List<Page> = [],
+}
+
+// Each tracker is of the right kind and size, and is clean unless it's waiting for its harvest.
+spec fn Station.is_sound(self, page_count: Int, ring_slots: Int) -> Bool {
+  every kind: Kind {
+    if @trackers[Int(kind)] is some(tracker) {
+      tracker.shape() == shape_for(kind, page_count, ring_slots)
+        and (@is_set_up[Int(kind)] or tracker.is_after([]))
+    }
+  }
+}
 
 pub type Stations {
   page_count: PageCount,
@@ -16,6 +32,8 @@ pub type Stations {
   prepared: Size = 0,   // how many this batch has set up
   harvested: Size = 0,  // and how many of those it has finished with
 }
+  claim @prepared <= @all.size
+  claim every station in @all { station.is_sound(@page_count, @ring_slots) }
 
 pub fn Stations.new(page_count: PageCount, ring_slots: SlotCount) -> Stations {
   Stations { page_count, ring_slots }
@@ -24,7 +42,21 @@ pub fn Stations.new(page_count: PageCount, ring_slots: SlotCount) -> Stations {
 // A harvest that's ready to be timed.
 pub type Ticket { station: Size, kind: Kind }
 
+// The tracker that a ticket's harvest will empty.
+spec fn Stations.tracker(self, ticket: Ticket) -> Tracker? {
+  if ticket.station < @all.size { @all[ticket.station].trackers[Int(ticket.kind)] } else { none }
+}
+
 pub fn Stations.prepare(edit self, kind: Kind, pass: Pass) -> Ticket {
+  claim @tracker(result) is some(tracker)
+    and tracker.is_after(pass.writes)
+    and tracker.shape() == shape_for(kind, pass.page_count, pass.ring_slots)
+
+  // The timer makes these calls, so no proof sees them.
+  if (pass.page_count, pass.ring_slots) != (@page_count, @ring_slots) {
+    panic("the pass was recorded for other trackers")
+  }
+
   if @harvested == @prepared { (@prepared, @harvested) = (0, 0) }
   if @prepared == @all.size { @all.push(Station {}) }
 
@@ -32,6 +64,7 @@ pub fn Stations.prepare(edit self, kind: Kind, pass: Pass) -> Ticket {
   // waiting for that, or reading one shared page of zeros. So the list is filled with ones, and a
   // flat tracker, which reads words that were never marked, is a copy and not a new one.
   edit station = @all[@prepared]
+  if replace(edit station.is_set_up[Int(kind)], true) { panic("the station is still in use") }
   if station.trackers[Int(kind)] is none {
     blank = Tracker(kind, @page_count, @ring_slots)
     station.trackers[Int(kind)] = if kind is :flat { copy blank } else { blank }
@@ -40,7 +73,7 @@ pub fn Stations.prepare(edit self, kind: Kind, pass: Pass) -> Ticket {
   // There's room for the result, so the harvest never grows the list.
   station.pages.grow_to(pass.dirty_count, 1)
 
-  edit tracker = station.trackers[Int(kind)] else panic("the tracker has just been made")
+  edit tracker = station.trackers[Int(kind)] else never
   pass.mark(edit tracker)
   @prepared += 1
   Ticket { station: @prepared - 1, kind }
@@ -48,9 +81,16 @@ pub fn Stations.prepare(edit self, kind: Kind, pass: Pass) -> Ticket {
 
 // Returns the number of pages.
 pub fn Stations.harvest(edit self, ticket: Ticket) -> Size {
-  edit station = @all[ticket.station]
+  claim (old self).tracker(ticket) is some(tracker)
+    and result == @all[ticket.station].pages.size
+    and every page: Page {
+      @all[ticket.station].pages.has(page) == tracker.is_dirty(page)
+    }
+
+  edit station = @all.get(ticket.station) else panic("its ticket made the station")
   edit tracker = station.trackers[Int(ticket.kind)] else panic("its ticket made the tracker")
   tracker.harvest(edit station.pages)
+  station.is_set_up[Int(ticket.kind)] = false
   @harvested += 1
   station.pages.size
 }
