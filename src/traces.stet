@@ -2,9 +2,13 @@
 //
 // The text is parsed in blocks of whole lines. Any core can parse a block, and a `Parser` then puts
 // the blocks together in order. It passes their writes on, so a trace needn't be held in memory.
+part proofs/traces
+
 import ./bitmap { Page, PageCount }
 import ./decimal
+import ./grammar { Reading }
 import ./history { History }
+import ./lines { is_whole_lines, lines_of, newline_count }
 import ./number_lines
 
 // Each pass holds the writes between two harvests, in the order that they happened.
@@ -64,31 +68,70 @@ fn parse_header(line: [u8]) -> PageCount? {
 
 // Some lines from after the header. Its line numbers count from its own start.
 pub type Block {
+  pub readonly page_count: PageCount,
+  pub readonly lines: ProofOnly<List<List<u8>>>,
   writes: List<Page>,
   pass_ends: List<Size> = [],  // how many of the writes come before each `harvest`
   line_count: Int = 0,
   last_write_line: Int = 0,
   problem: Problem? = none,  // what's wrong with the last line that was counted
 }
+  claim @holds(@writes, grammar.read(@lines, @page_count))
+
+spec fn Block.holds(self, writes: [Page], reading: Reading) -> Bool {
+  lays_out(writes, @pass_ends, reading.history)
+    and @problem == reading.problem
+    and @line_count == reading.line_count
+    and @last_write_line == reading.last_write_line
+}
 
 pub fn parse_block(text: [u8], page_count: PageCount) -> Block {
+  claim result.lines == lines_of(text) and result.page_count == page_count
   claim every page in result.writes { page < page_count }
 
-  var block = Block { writes: List.filled(number_lines.count_newlines(text) + 1, Page(0)) }
+  var block = Block {
+    page_count,
+    lines: proof_only(lines_of(text)),
+    writes: List.filled(number_lines.count_newlines(text) + 1, Page(0)),
+  }
+
   var at: Size = 0, write_count: Size = 0
   while at < text.size {
+    invariant at <= text.size + 1 and (at > text.size or is_whole_lines(text[..at]))
+    invariant write_count <= block.line_count
+      and write_count <= block.writes.size == newline_count(text) + 1
+    invariant block.problem is none
+    invariant block.holds(
+      block.writes[..write_count],
+      grammar.read(lines_of(text[..min(at, text.size)]), page_count),
+    )
+    invariant every write in 0..write_count { block.writes[write] < page_count }
+
+    spec before = grammar.read(lines_of(text[..at]), page_count).history
+    spec earlier = block.writes[..write_count]
+    proof counts_lines(text, at)
     (count, size) = number_lines.read(text[at..], page_count, edit block.writes[write_count..])
+    spec fast = block.writes[write_count..][..count]
+    proof reads_fast_lines(text, at, size, fast, page_count)
+    proof lays_out_writes(earlier, block.pass_ends, before, fast)
+    prove earlier + fast == block.writes[..write_count + count]
     at += size
     write_count += count
     block.line_count += count
     if count > 0 { block.last_write_line = block.line_count }
 
     // The fast path always leaves a line.
+    spec so_far = grammar.read(lines_of(text[..at]), page_count)
+    spec writes = block.writes[..write_count]
+    prove block.holds(writes, so_far)
+    proof counts_lines(text, at)
+    proof reads_slow_line(text, at, page_count)
     raw_line = text[at..].cut('\n').0
     at += raw_line.size + 1
     block.line_count += 1
     line = content(raw_line)
     if line == "harvest" {
+      proof lays_out_harvest(writes, block.pass_ends, so_far.history, write_count)
       block.pass_ends.push(write_count)
     } else if not line.is_empty() {
       block.writes[write_count] = parse_page(line, page_count) catch problem {
@@ -96,11 +139,15 @@ pub fn parse_block(text: [u8], page_count: PageCount) -> Block {
         break
       }
 
+      proof lays_out_writes(writes, block.pass_ends, so_far.history, [block.writes[write_count]])
+      prove block.writes[..write_count + 1] == writes + [block.writes[write_count]]
       write_count += 1
       block.last_write_line = block.line_count
     }
   }
 
+  prove text[..text.size] == text
+  prove block.holds(block.writes[..write_count], grammar.read(lines_of(text), page_count))
   block.writes.truncate(write_count)
   block
 }

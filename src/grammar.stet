@@ -1,0 +1,90 @@
+// What the lines after a trace's header mean, one at a time. This is only for claims and proofs.
+import ./bitmap { Page, PageCount }
+import ./history { History }
+import ./traces { Problem }
+
+// Reading stops at the first problem, whose line is the last that's counted.
+pub spec data Reading {
+  history: History = History {},
+  line_count: Int = 0,
+  last_write_line: Int = 0,
+  problem: Problem? = none,
+}
+
+pub spec fn read(lines: [[u8]], page_count: PageCount) -> Reading {
+  claim 0 <= result.last_write_line <= result.line_count <= lines.size
+  claim result.problem is not none or result.line_count == lines.size
+
+  last = lines.last() else return Reading {}
+  before = read(lines[..lines.size - 1], page_count)
+  if before.problem is none { before.with_line(last, page_count) } else { before }
+}
+
+pub spec fn Reading.with_line(self, raw_line: [u8], page_count: PageCount) -> Reading {
+  line = raw_line.cut('#').0.trim()
+  next = Reading { ..self, line_count: @line_count + 1 }
+  if line.is_empty() { return next }
+  if line == "harvest" { return Reading { ..next, history: @history.with_harvest() } }
+  number = line.parse_digits(10) else return Reading { ..next, problem: :bad_line }
+  if number >= page_count { return Reading { ..next, problem: :outside_memory } }
+  Reading {
+    ..next,
+    history: @history.with_writes([Page(number)]),
+    last_write_line: next.line_count,
+  }
+}
+
+// No page of a trace is outside memory.
+pub proof fn stays_in_memory(lines: [[u8]], page_count: PageCount) {
+  spec history = read(lines, page_count).history
+  claim every page in history.pending { page < page_count }
+  claim every writes in history.passes {
+    every page in writes { page < page_count }
+  }
+
+  if lines.size > 0 { stays_in_memory(lines[..lines.size - 1], page_count) }
+}
+
+// Nothing after a problem matters.
+pub proof fn stops_at_problem(lines: [[u8]], more: [[u8]], page_count: PageCount) {
+  require read(lines, page_count).problem is not none
+  claim read(lines + more, page_count) == read(lines, page_count)
+
+  if more.size > 0 {
+    stops_at_problem(lines, more[..more.size - 1], page_count)
+    prove (lines + more)[..lines.size + more.size - 1] == lines + more[..more.size - 1]
+  }
+}
+
+proof fn digits_are_a_write(line: [u8]) {
+  require line.parse_digits(10) is not none
+  claim line.cut('#').0.trim() == line and not line.is_empty() and line != "harvest"
+
+  prove every byte in line { '0' <= byte <= '9' }
+  prove line.cut('#').0 == line
+  prove '0' <= line[0] <= '9' and '0' <= line[line.size - 1] <= '9'
+}
+
+// Lines that are only digits add just their numbers.
+pub proof fn reads_numbers(lines: [[u8]], more: [[u8]], pages: [Page], page_count: PageCount) {
+  require more.size == pages.size, read(lines, page_count).problem is none
+  require every at, page in pages { more[at].parse_digits(10) == Int(page) and page < page_count }
+
+  spec before = read(lines, page_count)
+  claim read(lines + more, page_count) == Reading {
+    history: before.history.with_writes(pages),
+    line_count: lines.size + more.size,
+    last_write_line: if more.is_empty() { before.last_write_line } else { lines.size + more.size },
+  }
+
+  if more.size > 0 {
+    last = more.size - 1
+    reads_numbers(lines, more[..last], pages[..last], page_count)
+    prove (lines + more)[..lines.size + last] == lines + more[..last]
+    prove more[last].parse_digits(10) == Int(pages[last])
+    digits_are_a_write(more[last])
+    prove before.history.pending + pages[..last] + [pages[last]] == before.history.pending + pages
+  } else {
+    prove lines + more == lines
+  }
+}
