@@ -14,6 +14,8 @@ pub spec data Reading {
 pub spec fn read(lines: [[u8]], page_count: PageCount) -> Reading {
   claim 0 <= result.last_write_line <= result.line_count <= lines.size
   claim result.problem is not none or result.line_count == lines.size
+  claim result.history.pending.is_empty() or result.last_write_line > 0
+  claim result.history != History {} or result.last_write_line == 0
 
   last = lines.last() else return Reading {}
   before = read(lines[..lines.size - 1], page_count)
@@ -53,6 +55,39 @@ pub proof fn stops_at_problem(lines: [[u8]], more: [[u8]], page_count: PageCount
   if more.size > 0 {
     stops_at_problem(lines, more[..more.size - 1], page_count)
     prove (lines + more)[..lines.size + more.size - 1] == lines + more[..more.size - 1]
+  }
+}
+
+// Some later lines can be read by themselves, and joined on afterward.
+pub proof fn reads_apart(lines: [[u8]], more: [[u8]], page_count: PageCount) {
+  spec first = read(lines, page_count)
+  spec later = read(more, page_count)
+
+  require first.problem is none
+
+  claim read(lines + more, page_count) == Reading {
+    history: first.history.then(later.history),
+    line_count: first.line_count + later.line_count,
+    last_write_line: if later.last_write_line == 0 {
+      first.last_write_line
+    } else {
+      first.line_count + later.last_write_line
+    },
+    problem: later.problem,
+  }
+
+  if more.size > 0 {
+    last = more.size - 1
+    reads_apart(lines, more[..last], page_count)
+    prove (lines + more)[..lines.size + last] == lines + more[..last]
+    so_far = read(more[..last], page_count).history
+    prove first.history.then(so_far.with_harvest()) == first.history.then(so_far).with_harvest()
+    prove every page: Page {
+      first.history.then(so_far.with_writes([page]))
+        == first.history.then(so_far).with_writes([page])
+    }
+  } else {
+    prove lines + more == lines
   }
 }
 

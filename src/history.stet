@@ -11,6 +11,21 @@ pub spec fn History.with_writes(self, writes: [Page]) -> History {
 
 pub spec fn History.with_harvest(self) -> History { History { passes: @passes + [@pending] } }
 
+pub spec fn History.with_passes(self, passes: [List<Page>]) -> History {
+  claim result.passes.size == @passes.size + passes.size
+  claim passes.is_empty() or result.pending.is_empty()
+
+  last = passes.last() else return self
+  @with_passes(passes[..passes.size - 1]).with_writes(last).with_harvest()
+}
+
+pub spec fn History.then(self, later: History) -> History {
+  @with_passes(later.passes).with_writes(later.pending)
+}
+
+// A trace needs a pass, and can't end in the middle of one.
+pub spec fn History.is_finished(self) -> Bool { not @passes.is_empty() and @pending.is_empty() }
+
 // The right answer for a pass. No written page is missed, no other page is returned, and none is
 // out of order or repeated.
 pub spec fn harvest_of(writes: [Page]) -> [Int] {

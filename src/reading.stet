@@ -24,7 +24,10 @@ pub fn read<L: Listener + Owned>(take input: io.Reader, start: fn(PageCount) -> 
     :in_order,
     parser,
     (take text) => traces.parse_block(text, header.page_count),
-    (edit so_far, take block) => so_far.add(block),
+    (edit so_far, take block) => {
+      if block.page_count != so_far.header.page_count { panic("one header is used throughout") }
+      so_far.add(block)
+    },
   )
 
   finished.finish()

@@ -4,6 +4,11 @@ import ./bitmap { Page, PageCount }
 import ./traces { Trace }
 
 pub fn generate(page_count: PageCount, seed: Int) -> Trace {
+  claim result.page_count == page_count
+  claim every writes in result.passes {
+    every page in writes { page < page_count }
+  }
+
   var rng = random.new(seed), passes = List<List<Page>>()
   for dirty_count in dirty_counts(page_count) {
     for _ in 0..pass_count(dirty_count) {
@@ -33,6 +38,7 @@ fn pass_count(dirty_count: PageCount) -> Int { min(32, (1 << 16).ceil_div(dirty_
 // Writes to exactly `dirty_count` pages, spread evenly. A fifth of the writes are repeats.
 fn random_pass(edit rng: random.Rng, page_count: PageCount, dirty_count: PageCount) -> List<Page> {
   require dirty_count <= page_count
+  claim every page in result { page < page_count }
 
   var is_chosen = List.filled(page_count, false), writes = List<Page>()
   while writes.size < dirty_count {

@@ -2,6 +2,8 @@
 //
 // The text is parsed in blocks of whole lines. Any core can parse a block, and a `Parser` then puts
 // the blocks together in order. It passes their writes on, so a trace needn't be held in memory.
+must only panic explicitly
+
 part proofs/traces
 
 import ./bitmap { Page, PageCount }
@@ -45,13 +47,13 @@ pub ParseError is Shown {
 // What's left of a line without its comment and spaces.
 fn content(line: [u8]) -> [u8] { line.cut('#').0.trim() }
 
-pub data Header { page_count: PageCount, line_number: Int }
+pub data Header { page_count: PageCount, line_number: Size }
 
 // Reads lines up to the first that isn't blank.
 pub fn read_header<E>(next_line: fn() -> List<u8>? fails E | ParseError) -> Header {
-  var line_number = 0
+  var line_number: Size = 0
   while next_line() is some(raw_line) {
-    line_number += 1
+    line_number = add_lines(line_number, 1)
     line = content(raw_line)
     if line.is_empty() { continue }
     page_count = parse_header(line) else fail ParseError { line_number, problem: :no_header }
@@ -72,11 +74,12 @@ pub type Block {
   pub readonly lines: ProofOnly<List<List<u8>>>,
   writes: List<Page>,
   pass_ends: List<Size> = [],  // how many of the writes come before each `harvest`
-  line_count: Int = 0,
-  last_write_line: Int = 0,
+  line_count: Size = 0,
+  last_write_line: Size = 0,
   problem: Problem? = none,  // what's wrong with the last line that was counted
 }
   claim @holds(@writes, grammar.read(@lines, @page_count))
+  claim every page in @writes { page < @page_count }
 
 spec fn Block.holds(self, writes: [Page], reading: Reading) -> Bool {
   lays_out(writes, @pass_ends, reading.history)
@@ -87,7 +90,6 @@ spec fn Block.holds(self, writes: [Page], reading: Reading) -> Bool {
 
 pub fn parse_block(text: [u8], page_count: PageCount) -> Block {
   claim result.lines == lines_of(text) and result.page_count == page_count
-  claim every page in result.writes { page < page_count }
 
   var block = Block {
     page_count,
@@ -161,41 +163,100 @@ fn parse_page(line: [u8], page_count: PageCount) -> Page {
 }
 
 // `unfinished_line` is the line to blame if the trace ends here, or none if it may.
-pub type Parser<L> { listener: L, line_count: Int, unfinished_line: Int? }
+pub type Parser<L: Listener> {
+  pub readonly header: Header,
+  listener: L,
+  line_count: Size,
+  unfinished_line: Int?,
+  lines: ProofOnly<List<List<u8>>> = proof_only([]),  // those of all the blocks so far
+}
+  claim @reading().problem is none and @listener.history() == @reading().history
+  claim @listener.page_count() == @header.page_count
+  claim @line_count == @header.line_number + @lines.size
+  claim (@unfinished_line is none) == @reading().history.is_finished()
+  claim if @unfinished_line is some(line) {
+    line == @header.line_number + @reading().last_write_line
+  }
 
-pub fn Parser.new<L>(header: Header, take listener: L) -> Parser<L> {
-  Parser { listener, line_count: header.line_number, unfinished_line: header.line_number }
+spec fn Parser.reading<L: Listener>(self) -> Reading { grammar.read(@lines, @header.page_count) }
+
+pub fn Parser.new<L: Listener>(header: Header, take listener: L) -> Parser<L> {
+  proved require listener.page_count() == header.page_count, listener.history() == History {}
+  claim result.header == header and result.lines == []
+
+  Parser { header, listener, line_count: header.line_number, unfinished_line: header.line_number }
 }
 
 pub fn Parser.add<L: Listener>(edit self, block: Block) {
-  if block.problem is some(problem) {
-    fail ParseError { line_number: @line_count + block.line_count, problem }
+  proved require block.page_count == @header.page_count
+  spec whole = grammar.read(old @lines + block.lines, block.page_count)
+  claim @header == old @header
+  claim if whole.problem is some(problem) {
+    fails error
+      and error.problem == problem
+      and error.line_number == @header.line_number + whole.line_count
+  } else {
+    succeeds and @lines == old @lines + block.lines
   }
 
+  spec told = grammar.read(block.lines, block.page_count).history
+  proof grammar.reads_apart(@lines, block.lines, block.page_count)
+  line_count = add_lines(@line_count, block.line_count)
+  if block.problem is some(problem) { fail ParseError { line_number: line_count, problem } }
+
   var start: Size = 0
-  for end in block.pass_ends {
+  for pass, end in block.pass_ends {
+    invariant start == start_of(block.pass_ends, pass)
+      and @listener.page_count() == @header.page_count
+    invariant @listener.history() == (old @listener).history().with_passes(told.passes[..pass])
+    invariant @unfinished_line == if pass == 0 { old @unfinished_line } else { none }
+
     @listener.add_writes(block.writes[start..end])
     @listener.end_pass()
     @unfinished_line = none
     start = end
   }
 
+  prove told.passes[..told.passes.size] == told.passes
   if start < block.writes.size {
     @listener.add_writes(block.writes[start..])
     @unfinished_line = @line_count + block.last_write_line
   }
 
-  @line_count += block.line_count
+  @line_count = line_count
+  @lines = proof_only(@lines + block.lines)
 }
 
-pub fn Parser.finish<L>(take self) -> L {
+fn add_lines(count: Size, more: Size) -> Size {
+  Size.of(count + more) else panic("no trace has 2^56 lines")
+}
+
+pub fn Parser.finish<L: Listener>(take self) -> L {
+  claim if @reading().history.is_finished() {
+    succeeds and result.history() == @reading().history
+  } else {
+    fails error
+      and error.problem is :unfinished
+      and error.line_number == @header.line_number + @reading().last_write_line
+  }
+
   // A trace that was cut short in a pass would otherwise lose those writes without a word.
   if @unfinished_line is some(line_number) { fail ParseError { line_number, problem: :unfinished } }
   @listener
 }
 
 pub fn Trace.tell<L: Listener>(self, edit listener: L) {
-  for writes in @passes {
+  proved require listener.page_count() == @page_count
+  proved require every writes in @passes {
+    every page in writes { page < @page_count }
+  }
+
+  claim listener.history() == (old listener).history().with_passes(@passes)
+
+  for pass, writes in @passes {
+    invariant listener.page_count() == @page_count
+    invariant listener.history() == (old listener).history().with_passes(@passes[..pass])
+
     listener.add_writes(writes)
     listener.end_pass()
   }
