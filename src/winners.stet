@@ -3,10 +3,31 @@ import extra/timing
 import ./bench { Row }
 import ./tracker { Kind }
 
+// The timer finds it over 5% faster, in enough rounds to rule out chance. Or else it's too short to
+// measure, and the other always took over twice as long as it could have.
+spec fn is_clearly_faster(row: Row, kind: Kind, other: Kind) -> Bool {
+  (mine, theirs) = (row.case(kind), row.case(other))
+  mine.compare(theirs) is :faster(_)
+    or (mine.compare(theirs) is :too_short
+      and mine.is_too_short()
+      and not theirs.is_too_short()
+      and theirs.best() > 4.0 * mine.overhead_ns)
+}
+
+spec fn beats_all(row: Row, kind: Kind) -> Bool {
+  every other: Kind { other == kind or is_clearly_faster(row, kind, other) }
+}
+
 // Returns the tracker with the lowest median, and any that it didn't clearly beat, which tie with
 // it.
 pub fn fastest(row: Row) -> List<Kind> {
-  leader = Kind.all.min_by(kind => row.case(kind).median()) else panic("there are three trackers")
+  claim not result.is_empty()
+  claim if result.size == 1 { beats_all(row, result[0]) }
+  claim every kind: Kind {
+    result.has(kind) or any other in result { is_clearly_faster(row, other, kind) }
+  }
+
+  leader = Kind.all.min_by(kind => row.case(kind).median()) else never
   Kind.all.filter(kind => kind == leader or not clearly_beats(row.case(leader), row.case(kind)))
 }
 
@@ -25,6 +46,22 @@ fn clearly_beats(case: timing.Case, other: timing.Case) -> Bool {
 pub type Outcome = wins | ties | loses
 
 pub fn outcome(row: Row, kind: Kind) -> Outcome {
+  claim if result is :wins { beats_all(row, kind) }
+  claim if result is :loses {
+    any other: Kind { is_clearly_faster(row, other, kind) }
+  }
+
+  // The report never names a winner beside a lower time, and a clear win is never called a tie.
+  claim if result is :wins {
+    every other: Kind { not (row.case(other).median() < row.case(kind).median()) }
+  }
+
+  claim if beats_all(row, kind) and every other: Kind {
+    other == kind or row.case(kind).median() < row.case(other).median()
+  } {
+    result is :wins
+  }
+
   kinds = fastest(row)
   if not kinds.has(kind) { :loses } else if kinds.size == 1 { :wins } else { :ties }
 }
