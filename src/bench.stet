@@ -16,7 +16,7 @@ pub fn Row.case(self, kind: Kind) -> read timing.Case { @cases[Int(kind)] }
 pub fn measure(recorded: Recording, time_per_case: Duration) -> List<Row> {
   dirty_counts = recorded.passes.map(pass => pass.dirty_count)
   density_bands(dirty_counts).map(band => Row {
-    dirty_pages: F64(band.sum(pass => dirty_counts[pass])) / F64(band.size),
+    dirty_pages: band.sum(pass => F64(dirty_counts[pass])) / F64(band.size),
     pass_count: band.size,
     cases: time_harvests(recorded, band, time_per_case),
   })
@@ -24,6 +24,10 @@ pub fn measure(recorded: Recording, time_per_case: Duration) -> List<Row> {
 
 // Groups the passes' positions into bands of 0, 1, 2, 3 to 4, 5 to 8 dirty pages and so on.
 fn density_bands(dirty_counts: [Size]) -> List<List<Size>> {
+  claim every band in result {
+    not band.is_empty() and every pass in band { pass < dirty_counts.size }
+  }
+
   List
     .filled_by(dirty_counts.size, pass => Size(pass))
     .sorted_by(pass => band_of(dirty_counts[pass]))
@@ -39,6 +43,9 @@ fn band_of(dirty_count: Size) -> Int {
 port Timed = Stations { prepare, harvest }
 
 fn time_harvests(recorded: Recording, band: [Size], time_per_case: Duration) -> List<timing.Case> {
+  require not band.is_empty()
+  claim result.size == Kind.all.size
+
   passes = timing.inputs(band)
   with Timed = Stations(recorded.page_count, recorded.ring_slots) {
     report = timing.run(timing.Options { time_per_case, rounds }, (edit bench) => {
@@ -46,12 +53,16 @@ fn time_harvests(recorded: Recording, band: [Size], time_per_case: Duration) -> 
         bench.time_with_setup(
           kind.name,
           passes,
-          pass => Timed.prepare(kind, recorded.passes[pass]),
+          pass => Timed.prepare(
+            kind,
+            recorded.passes.get(pass) else panic("it's one of the inputs"),
+          ),
           (take ticket) => Timed.harvest(ticket),
         )
       }
     })
 
+    if report.cases.size != Kind.all.size { panic("the timer reports each case once") }
     report.cases
   }
 }

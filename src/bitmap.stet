@@ -1,7 +1,5 @@
 // The layout that all three trackers share. Page p is bit p % 64 of word p / 64, and the words come
 // in whole groups of 64, so that one summary word describes one group.
-must only panic explicitly
-
 pub type Page = u32
 
 pub const max_pages = 1 << 32

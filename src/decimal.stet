@@ -1,6 +1,4 @@
 // Prints page numbers in decimal, four digits at a time.
-must only panic explicitly
-
 part proofs/decimal
 
 import ./bitmap { Page }

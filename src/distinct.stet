@@ -1,6 +1,4 @@
 // Sorts the ring's entries, and drops the repeats.
-must only panic explicitly
-
 part proofs/distinct
 
 import cpu/simd512

@@ -1,6 +1,4 @@
 // The flat bitmap: one bit for each page. A harvest reads all of it, however little is dirty.
-must only panic explicitly
-
 import ./bitmap { Page, PageCount, all_fit, is_ascending, is_set, is_whole_groups, words_for }
 import ./packed { Packed, listed }
 import ./scan

@@ -1,6 +1,4 @@
 // Keeps harvests as packed words, and prints them.
-must only panic explicitly
-
 part proofs/harvests
 
 import parallel
@@ -103,6 +101,8 @@ pub fn Harvests.write<E>(self, add: fn([u8]) fails E) -> ProofOnly<List<u8>> fai
 simd fn Harvests.text(self, from: Size) -> List<u8> {
   require from <= @words.size
   claim @text_before(from) + result == @text_before(from + piece_words)
+  claim never panics
+  claim terminates
 
   simd512.enable()
   to = min(from + piece_words, @words.size)

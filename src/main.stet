@@ -1,4 +1,6 @@
 // The command line. Only this file opens files or prints.
+must only panic explicitly
+
 import cli
 import io
 import system

@@ -1,6 +1,4 @@
 // The trace parser's fast path, for lines that hold a page number and nothing else.
-must only panic explicitly
-
 part proofs/number_lines
 
 import masks

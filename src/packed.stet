@@ -1,7 +1,5 @@
 // A set of pages, kept as the nonzero words of its bitmap. Where dirty pages have dirty neighbors,
 // that takes a small part of the memory that their numbers would.
-must only panic explicitly
-
 part proofs/packed
 
 import parallel

@@ -1,7 +1,5 @@
 // Boils each pass of a trace down to what's needed to set a tracker up as the pass left it. That
 // takes much less memory than the writes, and much less time than making them again in each round.
-must only panic explicitly
-
 part proofs/recorder
 
 import parallel
@@ -99,6 +97,9 @@ pub Recorder is Listener {
   spec fn history(self) -> History { @told }
 
   fn add_writes(edit self, writes: [Page]) {
+    claim never panics
+    claim terminates
+
     @ring.mark_all(writes)
     proof ring.after_more(old @ring, @ring, @told.pending, writes)
     @written.add(writes)
@@ -107,6 +108,7 @@ pub Recorder is Listener {
 
   fn end_pass(edit self) {
     claim never panics
+    claim terminates
 
     (earlier, latest) = @ring.take_contents()
     pass = Pass {

@@ -1,7 +1,5 @@
 // Runs a trace through one tracker as it's read. Nothing may be printed until the whole trace is
 // known to be good, so the harvests are kept, packed, until then.
-must only panic explicitly
-
 import ./bitmap { Page, PageCount, words_for }
 import ./harvests { Harvests }
 import ./history { History, harvest_of }
@@ -31,11 +29,17 @@ pub Replay is Listener {
   spec fn history(self) -> History { @told }
 
   fn add_writes(edit self, writes: [Page]) {
+    claim never panics
+    claim terminates
+
     @tracker.mark_all(writes)
     @told = proof_only(@told.with_writes(writes))
   }
 
   fn end_pass(edit self) {
+    claim never panics
+    claim terminates
+
     parts = @tracker.harvest_packed()
     proof history.only_one_harvest(listed(parts), @told.pending)
     @harvests.push(parts)

@@ -68,6 +68,10 @@ fn density_text(row: Row, page_count: PageCount) -> Text {
   percent = 100.0 * row.dirty_pages / F64(page_count)
   var places = 0
   while percent > 0.0 and percent * F64(10).powi(places) < 9.95 { places += 1 }
+  if places > 100 {
+    panic("one page in the largest memory only needs nine places")
+  }
+
   "{percent.to_fixed(places)}%"
 }
 

@@ -1,7 +1,5 @@
 // A fixed ring of page numbers, which logs every write. Once it's full, each write pushes the
 // oldest entry out into a summary bitmap. A harvest only reads that bitmap if this has happened.
-must only panic explicitly
-
 part proofs/ring
 
 import ./bitmap { Page, PageCount, all_fit, is_ascending, words_for }

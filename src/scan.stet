@@ -3,8 +3,6 @@
 //
 // The flat scan finds the words by reading them all. The summary scan runs the flat scan on the
 // summary, whose "pages" are the places of the nonzero words.
-must only panic explicitly
-
 part proofs/scan
 
 import masks

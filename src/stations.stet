@@ -1,7 +1,5 @@
 // The trackers and lists that the timed harvests use. A harvest leaves its tracker clean, so they
 // are used again, as a snapshot tool's would be.
-must only panic explicitly
-
 import ./bitmap { Page, PageCount }
 import ./recorder { Pass }
 import ./ring { SlotCount }

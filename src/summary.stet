@@ -1,7 +1,5 @@
 // The two-level bitmap: one bit for each page, and one summary bit for each word of those. A write
 // sets two bits, so that a harvest can skip the empty words.
-must only panic explicitly
-
 import ./bitmap { Page, PageCount, all_fit, is_ascending, is_set, is_whole_groups, words_for }
 import ./packed { Packed, listed }
 import ./scan

@@ -2,8 +2,6 @@
 //
 // The text is parsed in blocks of whole lines. Any core can parse a block, and a `Parser` then puts
 // the blocks together in order. It passes their writes on, so a trace needn't be held in memory.
-must only panic explicitly
-
 part proofs/traces
 
 import ./bitmap { Page, PageCount }
@@ -90,6 +88,8 @@ spec fn Block.holds(self, writes: [Page], reading: Reading) -> Bool {
 
 pub fn parse_block(text: [u8], page_count: PageCount) -> Block {
   claim result.lines == lines_of(text) and result.page_count == page_count
+  claim never panics
+  claim terminates
 
   var block = Block {
     page_count,

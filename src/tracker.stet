@@ -1,6 +1,4 @@
 // The three trackers behind one interface.
-must only panic explicitly
-
 import ./bitmap { Page, PageCount, all_fit, is_ascending, words_for }
 import ./flat { Flat }
 import ./packed { Packed, listed }

@@ -3,8 +3,6 @@
 // A loop that stops at a word's last set bit mispredicts a branch on nearly every word. So this
 // code stores a whole row of pages at a time, and the next row covers those that weren't real. Only
 // those can wrap: a word that has run out of bits has 64 leading zeros.
-must only panic explicitly
-
 part proofs/unpack
 
 import masks
