@@ -88,12 +88,19 @@ fn print(fill: fn(fn([u8]) fails io.Error) fails io.Error) {
 }
 
 fn benchmark(files: [cli.FileOrDash], options: Bench) {
+  claim before Recorder.new(_, ring_slots) { ring_slots == options.ring_slots }
+
   recorded = record(files, options.ring_slots)
   rows = bench.measure(recorded, options.time)
   print(add => add(report.text(rows, recorded.page_count, options.ring_slots)))
 }
 
 fn print_harvests(file: cli.FileOrDash, options: Replay) {
+  // Every tracker prints the same, so no test could tell if an option were ignored.
+  claim before replay.Replay.new(kind, _, ring_slots) {
+    kind == options.tracker and ring_slots == options.ring_slots
+  }
+
   replayed =
     read_file(file, page_count => replay.Replay(options.tracker, page_count, options.ring_slots))
   print(add => { _ = replayed.write(add) })

@@ -5,10 +5,16 @@ import ./bitmap { PageCount }
 import ./traces { Listener, Parser }
 
 // A block's text and its writes fit in one core's cache.
-const block_bytes = 1 << 18
+const default_block_bytes = 1 << 18
+
+type BlockBytes = Int where 1 <= it <= default_block_bytes
 
 // Tells the whole trace to the listener that `start` makes for its size of memory.
-pub fn read<L: Listener + Owned>(take input: io.Reader, start: fn(PageCount) -> L) -> L {
+pub fn read<L: Listener + Owned>(
+  take input: io.Reader,
+  start: fn(PageCount) -> L,
+  block_bytes: BlockBytes = default_block_bytes,
+) -> L {
   header = traces.read_header(() => input.read_until('\n'))
   var parser = Parser(header, start(header.page_count))
 
@@ -20,7 +26,7 @@ pub fn read<L: Listener + Owned>(take input: io.Reader, start: fn(PageCount) -> 
 
   (finished, _) = cores.fold_stream(
     input,
-    next_lines,
+    (edit source) => next_lines(edit source, block_bytes),
     :in_order,
     parser,
     (take text) => traces.parse_block(text, header.page_count),
@@ -34,8 +40,8 @@ pub fn read<L: Listener + Owned>(take input: io.Reader, start: fn(PageCount) -> 
 }
 
 // Returns some whole lines, or none at the end of the input.
-fn next_lines(edit input: io.Reader) -> List<u8>? {
-  var wanted = block_bytes
+fn next_lines(edit input: io.Reader, block_bytes: BlockBytes) -> List<u8>? {
+  var wanted: Int = block_bytes
   loop {
     size = input.fill(wanted)
     if size == 0 { return none }

@@ -20,6 +20,7 @@ pub type Replay {
 
 pub fn Replay.new(kind: Kind, page_count: PageCount, ring_slots: SlotCount) -> Replay {
   claim result.page_count() == page_count and result.history() == History {}
+  claim result.tracker.shape() == tracker.shape_for(kind, page_count, ring_slots)
 
   Replay { tracker: Tracker(kind, page_count, ring_slots), memory: proof_only(page_count) }
 }

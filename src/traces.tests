@@ -1,19 +1,6 @@
 import sim
+import ./collector { Collector, Outcome }
 import ./plain_parser
-
-// Keeps a whole trace.
-data Collector { trace: Trace, writes: List<Page> = [] }
-
-fn Collector.new(page_count: PageCount) -> Collector {
-  Collector { trace: Trace { page_count, passes: [] } }
-}
-
-Collector is Listener {
-  spec fn page_count(self) -> Int { @trace.page_count }
-  spec fn history(self) -> History { History { passes: @trace.passes, pending: @writes } }
-  fn add_writes(edit self, writes: [Page]) { @writes.extend(writes) }
-  fn end_pass(edit self) { @trace.passes.push(@writes.take()) }
-}
 
 // Parses the lines after the header in blocks of `block_lines`.
 fn parse(text: [u8], block_lines: Size = 1000) -> Trace {
@@ -78,8 +65,6 @@ test "a trace that's written reads back the same" (first: List<Page>, rest: List
   original.write(bytes => text.extend(bytes))
   expect parse(text) == original
 }
-
-type Outcome = accepted(Trace) | refused(ParseError)
 
 fn check_against_plain(text: [u8], block_lines: Size) {
   outcome = Outcome.accepted(parse(text, block_lines)) catch e { :refused(e) }
