@@ -73,6 +73,7 @@ pub type Recorder {
   claim @written.bits.size * 32 >= @recording.page_count
   claim every page in @told.pending { page < @recording.page_count }
   claim are_clean(@trackers, @recording.page_count, @recording.ring_slots)
+  claim every method { @recording.ring_slots == old @recording.ring_slots }
 
 spec fn are_clean(trackers: [Tracker], page_count: Int, ring_slots: Int) -> Bool {
   trackers.size == Kind.all.size and every kind: Kind {
@@ -83,6 +84,7 @@ spec fn are_clean(trackers: [Tracker], page_count: Int, ring_slots: Int) -> Bool
 
 pub fn Recorder.new(page_count: PageCount, ring_slots: SlotCount) -> Recorder {
   claim result.page_count() == page_count and result.history() == History {}
+  claim result.recording.ring_slots == ring_slots
 
   Recorder {
     recording: Recording { page_count, ring_slots, passes: [] },
