@@ -106,8 +106,6 @@ pub proof fn unpacked_join(indexes: [u32], words: [u64], more_indexes: [u32], mo
   if more.size > 0 {
     last = more.size - 1
     unpacked_join(indexes, words, more_indexes[..last], more[..last])
-    prove (indexes + more_indexes)[..words.size + last] == indexes + more_indexes[..last]
-    prove (words + more)[..words.size + last] == words + more[..last]
   }
 }
 
@@ -126,9 +124,6 @@ pub proof fn unpacked_has(indexes: [u32], words: [u64], page: Int) {
     last = words.size - 1
     unpacked_has(indexes[..last], words[..last], page)
     word_has(indexes[last], words[last], page)
-    prove has_page(indexes, words, page)
-      == (has_page(indexes[..last], words[..last], page)
-        or has_bit(words[last], page - indexes[last] * 64))
   }
 }
 
@@ -137,9 +132,6 @@ pub proof fn word_has(index: Int, word: u64, page: Int) {
 
   word_pages_are_its_bits(index, word, word.count_ones())
   bits_left(word, word.count_ones())
-  prove if has_bit(word, page - index * 64) {
-    word_pages(index, word, word.count_ones()).has(index * 64 + (page - index * 64))
-  }
 }
 
 pub proof fn unpacked_ascends(indexes: [u32], words: [u64]) {
@@ -151,18 +143,7 @@ pub proof fn unpacked_ascends(indexes: [u32], words: [u64]) {
     last = words.size - 1
     unpacked_ascends(indexes[..last], words[..last])
     word_pages_are_its_bits(indexes[last], words[last], words[last].count_ones())
-    ascending_join(
-      unpacked(indexes[..last], words[..last]),
-      word_pages(indexes[last], words[last], words[last].count_ones()),
-      indexes[last] * 64,
-    )
   }
-}
-
-pub proof fn ascending_join(low: [Int], high: [Int], split: Int) {
-  require is_ascending(low), every page in low { page < split }
-  require is_ascending(high), every page in high { page >= split }
-  claim is_ascending(low + high)
 }
 
 // A set of pages has only one ascending list.
@@ -170,8 +151,6 @@ pub proof fn same_pages(a: [Int], b: [Int]) {
   require is_ascending(a), every page in a { b.has(page) }
   require is_ascending(b), every page in b { a.has(page) }
   claim a == b
-
-  same_members_sorted(a, b, (x, y) => x < y)
 }
 
 pub proof fn few_enough(pages: [Int], limit: Int) {
@@ -194,8 +173,4 @@ pub proof fn rank_grows(byte: u8, bit: Int) {
   claim 0 <= rank(byte, bit) <= bit by bits
   claim rank(byte, 0) == 0 and rank(byte, 8) == byte.count_ones() by bits
   claim has_bit(byte, bit) == ((Int(byte) >> bit) & 1 != 0) by bits
-}
-
-pub proof fn bits_of_or(a: u64, b: u64) {
-  claim every bit in 0..64 { has_bit(a | b, bit) == (has_bit(a, bit) or has_bit(b, bit)) } by bits
 }

@@ -34,7 +34,6 @@ pub fn append(edit text: List<u8>, pages: [Page], separator: u8) {
   size = write(pages[1..], separator, edit text[start..])
   text.truncate(start + size)
   proof joins_more(pages[..1], pages[1..], separator)
-  prove pages[..1] + pages[1..] == pages
 }
 
 // Puts the separator before each page, and returns the size of the text.
@@ -53,12 +52,8 @@ fn write(pages: [Page], separator: u8, edit out: [u8]) -> Size {
       (digits, count) = significant_digits(first)
       proof after_separator(separator, digits)
       out.store_le64(at, u64(separator) | (digits << 8))
-      prove every k in 0..count {
-        out[at + 1 + k] == byte_of(u64(separator) | (digits << 8), k + 1)
-      }
 
       prove out[at..at + 1 + count] == [separator] + signed_decimal(first)
-      prove out[..at + 1 + count] == out[..at] + out[at..at + 1 + count]
       at += 1 + count
       index += 1
       continue
@@ -70,7 +65,6 @@ fn write(pages: [Page], separator: u8, edit out: [u8]) -> Size {
     proof after_separator(separator, digits)
     base = Int(first - first % four_digits)
     while index < pages.size {
-      invariant index <= pages.size and at <= index * max_page_bytes
       invariant out[..at] == separated(pages[..index], separator)
 
       rest = pages[index] - base
@@ -85,9 +79,6 @@ fn write(pages: [Page], separator: u8, edit out: [u8]) -> Size {
       }
 
       prove every k in 0..4 { room[1 + count + k] == padded(rest, 4)[k] }
-      prove room[..5 + count] == [separator] + signed_decimal(first / four_digits) + padded(rest, 4)
-      prove out[at..at + 5 + count] == [separator] + signed_decimal(pages[index])
-      prove out[..at + 5 + count] == out[..at] + out[at..at + 5 + count]
       at += 5 + count
       index += 1
     }

@@ -39,7 +39,6 @@ simd fn copy_distinct(sorted: [Page], edit pages: [Page]) -> Size {
     var eight = [Page(0); 8], row = [Page(0); 8]
     for k in 0..8 { eight[k] = nine[k + 1] }
     for k in 0..8 { row[k] = eight[order[k]] }
-    prove every k in 0..8 { eight[k] == sorted[at + k] }
     proof row_of_new_pages(sorted, at, is_new, row, 8)
     pages[count..count + 8].copy_from(row)
     count += is_new.count_ones()

@@ -44,13 +44,9 @@ pub fn Flat.mark_packed(edit self, pages: Packed) {
   }
 
   for at, word in pages.words {
-    invariant packed.is_merged(@words, old @words, pages, at)
-
     proof packed.merges_word(@words, old @words, pages, at)
     @words[pages.indexes[at]] |= word
   }
-
-  proof packed.merged_in_full(@words, old @words, pages)
 }
 
 // A harvest that leaves its pages packed.

@@ -52,10 +52,7 @@ pub proof fn stops_at_problem(lines: [[u8]], more: [[u8]], page_count: PageCount
   require read(lines, page_count).problem is not none
   claim read(lines + more, page_count) == read(lines, page_count)
 
-  if more.size > 0 {
-    stops_at_problem(lines, more[..more.size - 1], page_count)
-    prove (lines + more)[..lines.size + more.size - 1] == lines + more[..more.size - 1]
-  }
+  if more.size > 0 { stops_at_problem(lines, more[..more.size - 1], page_count) }
 }
 
 // Some later lines can be read by themselves, and joined on afterward.
@@ -94,10 +91,6 @@ pub proof fn reads_apart(lines: [[u8]], more: [[u8]], page_count: PageCount) {
 proof fn digits_are_a_write(line: [u8]) {
   require line.parse_digits(10) is not none
   claim line.cut('#').0.trim() == line and not line.is_empty() and line != "harvest"
-
-  prove every byte in line { '0' <= byte <= '9' }
-  prove line.cut('#').0 == line
-  prove '0' <= line[0] <= '9' and '0' <= line[line.size - 1] <= '9'
 }
 
 // Lines that are only digits add just their numbers.
@@ -116,10 +109,7 @@ pub proof fn reads_numbers(lines: [[u8]], more: [[u8]], pages: [Page], page_coun
     last = more.size - 1
     reads_numbers(lines, more[..last], pages[..last], page_count)
     prove (lines + more)[..lines.size + last] == lines + more[..last]
-    prove more[last].parse_digits(10) == Int(pages[last])
     digits_are_a_write(more[last])
     prove before.history.pending + pages[..last] + [pages[last]] == before.history.pending + pages
-  } else {
-    prove lines + more == lines
   }
 }

@@ -46,14 +46,9 @@ pub fn Harvests.push(edit self, parts: [Packed]) {
 
   spec start = @words.size
   for done, part in parts {
-    invariant @words.size >= start
-      and @indexes[..start] == old @indexes
-      and @words[..start] == old @words
     invariant unpacked(@indexes[start..], @words[start..]) == listed(parts[..done])
-    invariant every index in @indexes { index < max_words }
 
     proof bits.unpacked_join(@indexes[start..], @words[start..], part.indexes, part.words)
-    prove (@indexes + part.indexes)[start..] == @indexes[start..] + part.indexes
     prove (@words + part.words)[start..] == @words[start..] + part.words
     @indexes.extend(part.indexes)
     @words.extend(part.words)

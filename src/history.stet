@@ -55,8 +55,6 @@ pub proof fn only_one_harvest(pages: [Int], writes: [Page]) {
   require every page: Page { pages.has(page) == writes.has(page) }
   claim pages == harvest_of(writes)
 
-  prove every page in pages { writes.has(Page(page)) }
-
   bits.same_pages(pages, harvest_of(writes))
 }
 

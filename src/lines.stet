@@ -22,9 +22,6 @@ pub proof fn blocks_join(first: [u8], rest: [u8]) {
 
   if first.size > 0 {
     end = first.find_or_end('\n')
-    prove end < first.size and (first + rest).find_or_end('\n') == end
-    prove (first + rest)[end + 1..] == first[end + 1..] + rest
-    prove first == first[..end] + ['\n'] + first[end + 1..]
     prove newline_count(first[..end]) == 0
     blocks_join(first[end + 1..], rest)
   }
@@ -39,7 +36,4 @@ pub proof fn one_more_line(text: [u8], start: Int, end: Int) {
   claim lines_of(text[..next]) == lines_of(text[..start]) + [text[start..end]]
 
   blocks_join(text[..start], text[start..next])
-  prove text[..start] + text[start..next] == text[..next]
-  prove text[start..next].find_or_end('\n') == end - start
-  prove lines_of(text[start..next]) == [text[start..end]]
 }

@@ -3,8 +3,8 @@ part proofs/number_lines
 
 import masks
 import cpu/simd512
-import ./bitmap { Page, PageCount, is_ascending }
-import ./bits { bit_count, has_page, unpacked }
+import ./bitmap { Page, PageCount }
+import ./bits { bit_count, unpacked }
 import ./lines { is_whole_lines, lines_of, newline_count }
 import ./unpack
 
@@ -26,11 +26,9 @@ pub simd fn count_newlines(text: [u8]) -> Size {
     window = text[index * 64..index * 64 + 64]
     newlines = masks.bitmask_x64(k => window[k] == '\n')
     proof counts_newlines(newlines, window, 0)
-    prove text[..index * 64 + 64] == text[..index * 64] + window
     count += newlines.count_ones()
   }
 
-  prove text == text[..text.size / 64 * 64] + text[text.size - text.size % 64..]
   count + text.last_items(text.size % 64).count(byte => byte == '\n')
 }
 
@@ -52,19 +50,12 @@ pub fn read(text: [u8], page_count: PageCount, edit pages: [Page]) -> (Size, Siz
   // The batches start small, so that a line which stops one can't waste more work than was done.
   var count: Size = 0, size: Size = 0, windows = 1
   loop {
-    invariant 1 <= windows <= max_windows
-      and count <= pages.size
-      and (size == 0 or size < text.size)
     invariant are_numbers(text[..size], pages[..count])
-    invariant every line in 0..count { pages[line] < page_count }
 
     proof lines.blocks_join(text[..size], text[size..])
-    prove text == text[..size] + text[size..]
     (taken, bytes) = read_batch(text[size..], windows, page_count, edit pages[count..])
     if taken == 0 { return (count, size) }
     proof numbers_join(text[..size], pages[..count], text[size..][..bytes], pages[count..][..taken])
-    prove text[..size] + text[size..][..bytes] == text[..size + bytes]
-    prove pages[..count] + pages[count..][..taken] == pages[..count + taken]
     count += taken
     size += bytes
     windows = min(4 * windows, max_windows)
@@ -88,7 +79,6 @@ fn read_batch(
   size = 1 + Int(ends.last() else return (0, 0))
 
   proof lines_of_digits(text, ends, ends.size)
-  prove text == text[..size] + text[size..]
 
   // If the digits add up, no line had more than the 8 that were read.
   (digit_count, largest) = read_short_lines(text, ends, edit pages[..ends.size])
@@ -100,16 +90,13 @@ fn read_batch(
   var start: Size = 0
   for line, end in ends {
     invariant start == start_of(ends, line) and are_read(text, ends, pages, line)
-    invariant every before in 0..line { pages[before] < page_count }
 
-    proof numbers_read(text, ends, pages, line)
     number = text[start..end].parse_digits(10) else return (line, start)
     if number >= page_count { return (line, start) }
     pages[line] = Page(number)
     start = Int(end) + 1
   }
 
-  proof numbers_read(text, ends, pages, ends.size)
   (ends.size, size)
 }
 
@@ -167,21 +154,14 @@ simd fn read_short_lines(text: [u8], ends: [u32], edit pages: [Page]) -> (Int, P
   simd512.enable()
   var loaded = List.filled(ends.size, u64(0))
   loaded[0] = text.load_le64(0)
-  for line in 1..ends.size {
-    invariant every before in 0..line { loaded[before] == text.load_le64(start_of(ends, before)) }
-
-    loaded[line] = text.load_le64(Int(ends[line - 1]) + 1)
-  }
+  for line in 1..ends.size { loaded[line] = text.load_le64(Int(ends[line - 1]) + 1) }
 
   var unused_bits = 0, largest: Page = 0
   for line, bytes in loaded {
-    invariant unused_bits % 8 == 0 and 0 <= unused_bits <= 56 * line
     invariant 9 * line - unused_bits / 8 <= start_of(ends, line)
     invariant if 9 * line - unused_bits / 8 == start_of(ends, line) {
       are_read(text, ends, pages, line)
     }
-
-    invariant every before in 0..line { pages[before] <= largest }
 
     // Every digit has bit 4 set, and a newline doesn't. Without one, the shift comes out as 0.
     others = ~bytes & 0x1010_1010_1010_1010

@@ -32,8 +32,6 @@ pub inline fn Packed.new(take indexes: List<u32>, take words: List<u64>) -> Pack
   proved require is_ascending(indexes), every index in indexes { index < max_words }
   claim result.indexes == indexes and result.words == words
 
-  proof bits.few_enough(indexes, max_words)
-  proof sum_bounds(words, word => word.count_ones(), 0, 64)
   Packed { indexes, page_count: words.sum(word => word.count_ones()), words }
 }
 
@@ -133,18 +131,13 @@ pub fn list_all(parts: [Packed], edit pages: List<Page>) {
     bits.few_enough(part.indexes, max_words)
   }
 
-  proof sum_bounds(parts, part => part.words.size, 0, max_words)
   if parts.sum(part => part.words.size) + pages.size / pages_per_word_of_work < min_shared_words {
     for index, part in parts {
-      invariant every at in 0..bounds[index] { pages[at] == listed(parts)[at] }
-
       proof place_of_part(parts, index)
       part.fill(edit pages[bounds[index]..bounds[index + 1]])
     }
   } else {
     parallel.parts(edit pages, bounds, (index, edit room) => {
-      invariant every at in 0..bounds[index] { pages[at] == listed(parts)[at] }
-
       proof place_of_part(parts, index)
       parts[index].fill(edit room)
     })

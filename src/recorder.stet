@@ -123,7 +123,6 @@ pub Recorder is Listener {
     }
 
     for done, kind in Kind.all {
-      invariant are_clean(@trackers, @recording.page_count, @recording.ring_slots)
       invariant done == 0 or @pages == harvest_of(@told.pending)
 
       edit tracker = @trackers[Int(kind)]
@@ -156,12 +155,10 @@ simd fn Written.add(edit self, writes: [Page]) {
 
   var added: Size = 0
   for at, page in writes {
-    invariant has_bits_of(@bits, @writes + writes[..at])
     invariant @count + added == harvest_of(@writes + writes[..at]).size
 
     proof history.one_more_write(@writes + writes[..at], page)
     proof sets_one_more(@bits, @writes + writes[..at], page)
-    prove @writes + writes[..at + 1] == @writes + writes[..at] + [page]
     if writes.get(at + bitmap.prefetch_distance) is some(ahead) { @bits.prefetch(ahead / 32) }
     edit word = @bits[page / 32]
     added += Int((~word >> Int(page % 32)) & 1)
@@ -195,17 +192,9 @@ simd fn Written.has_ascending(self, pages: [Page]) -> Bool {
   claim if is_ascending(pages) and every page in pages { @writes.has(page) } { result }
 
   var is_in_order = true, found: u32 = 1
-  for at in 1..pages.size {
-    invariant if is_ascending(pages) { is_in_order }
+  for at in 1..pages.size { is_in_order &= pages[at - 1] < pages[at] }
 
-    is_in_order &= pages[at - 1] < pages[at]
-  }
-
-  for page in pages {
-    invariant if every each in pages { @writes.has(each) } { found == 1 }
-
-    found &= @bits[page / 32] >> Int(page % 32)
-  }
+  for page in pages { found &= @bits[page / 32] >> Int(page % 32) }
 
   is_in_order and found == 1
 }

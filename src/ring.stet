@@ -49,6 +49,10 @@ pub spec fn Ring.is_dirty(self, page: Page) -> Bool { @slots.has(page) or @has_s
 // What's in the slots, from the oldest on.
 pub spec fn Ring.entries(self) -> [Page] { rotated(@slots, @oldest) }
 
+spec fn rotated(slots: [Page], oldest: Int) -> [Page] {
+  if 0 <= oldest <= slots.size { slots[oldest..] + slots[..oldest] } else { slots }
+}
+
 // How many of these writes a ring has no slot for.
 pub spec fn pushed_out(writes: [Page], slot_count: Int) -> Int {
   min(max(writes.size - slot_count, 0), writes.size)
@@ -116,9 +120,6 @@ pub fn Ring.mark_all(edit self, writes: [Page]) {
       overflow.is_dirty(other) == (before.is_dirty(other) or queue[..done].has(other))
     }
 
-    proof turns_once(@slots, @oldest, page)
-    prove @slots[@oldest] == queue[done] and queue[..done + 1] == queue[..done] + [queue[done]]
-    prove queue[done + 1..done + 1 + @slot_count] == queue[done..done + @slot_count][1..] + [page]
     overflow.mark(replace(edit @slots[@oldest], page))
     @oldest = if @oldest + 1 == @slot_count { 0 } else { @oldest + 1 }
   }
@@ -181,9 +182,7 @@ pub fn Ring.harvest_packed(edit self) -> List<Packed> {
   if not @has_overflowed {
     var pages = List<Page>()
     @harvest(edit pages)
-    only = Packed.of(pages)
-    prove listed([only]) == pages
-    return [only]
+    return [Packed.of(pages)]
   }
 
   edit overflow = @overflow else never

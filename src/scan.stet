@@ -9,7 +9,7 @@ import masks
 import parallel
 import cpu/simd512
 import ./bitmap { Page, is_ascending, is_set, max_pages, max_words, plain_scan }
-import ./bits { bit_count, has_page, nth_bit, unpacked, without_bits, word_pages }
+import ./bits { bit_count, has_page, unpacked, without_bits, word_pages }
 import ./packed { Packed, listed }
 import ./unpack
 
@@ -86,17 +86,15 @@ inline fn drain_few(edit words: [u64], edit pages: List<Page>) {
   var index: Size = 0
   while words[index..].find_where(word => word != 0) is some(skipped) {
     invariant index <= words.size and is_drained_below(words, old words, index)
+
+    // The list is the plain scan's, as far as this word.
     invariant lists_bits(pages, old words, index)
 
-    prove every at in index..index + skipped { words[index..][at - index] == (old words)[at] == 0 }
     proof lists_next_word(pages, old words, index, index + skipped)
     index += skipped
     push_pages(index, replace(edit words[index], 0), edit pages)
     index += 1
   }
-
-  prove every at in index..words.size { words[index..][at - index] == (old words)[at] == 0 }
-  proof lists_empty_words(pages, old words, index, words.size)
 }
 
 // The first half of `drain_flat`, which leaves the pages packed.
@@ -162,12 +160,7 @@ inline fn drain_few_with_summary(edit words: [u64], edit summary: [u64], edit pa
     invariant is_drained_below(words, old words, group * 64)
     invariant lists_bits(pages, old words, group * 64)
 
-    prove every at in group..group + skipped {
-      summary[group..][at - group] == (old summary)[at] == 0
-    }
-
     proof empty_groups(old summary, old words, group, group + skipped)
-    proof lists_empty_words(pages, old words, group * 64, (group + skipped) * 64)
     group += skipped
     var rest = replace(edit summary[group], 0)
     spec var from = group * 64
@@ -179,24 +172,16 @@ inline fn drain_few_with_summary(edit words: [u64], edit summary: [u64], edit pa
       }
 
       index = group * 64 + masks.first_set_bit(rest)
-      prove every at in from..index { not has_bit(rest, at - group * 64) and (old words)[at] == 0 }
       proof lists_next_word(pages, old words, from, index)
       push_pages(index, replace(edit words[index], 0), edit pages)
       rest = masks.clear_first_set_bit(rest)
       spec from = index + 1
     }
 
-    prove every at in from..group * 64 + 64 {
-      not has_bit(rest, at - group * 64) and (old words)[at] == 0
-    }
-
-    proof lists_empty_words(pages, old words, from, group * 64 + 64)
     group += 1
   }
 
-  prove every at in group..summary.size { summary[group..][at - group] == (old summary)[at] == 0 }
   proof empty_groups(old summary, old words, group, summary.size)
-  proof lists_empty_words(pages, old words, group * 64, words.size)
 }
 
 // The first half of `drain_with_summary`, which leaves the pages packed.
@@ -250,10 +235,6 @@ simd fn take_nonzero(edit words: [u64], first: Size) -> Packed {
 
     groups[count] = u32(first / 64 + group)
     count += Int(has_nonzero(words[group * 64..group * 64 + 64]))
-    prove every index in group * 64..group * 64 + 64 {
-      words[group * 64..group * 64 + 64][index - group * 64] == 0
-        or (count > 0 and groups[count - 1] == first / 64 + group)
-    }
   }
 
   var nonzero = List.filled(count + 1, u64(0))
@@ -268,19 +249,14 @@ simd fn take_nonzero(edit words: [u64], first: Size) -> Packed {
   // A summary needn't end on a whole group.
   spec tail = words.size / 64 * 64
   for index, word in words.last_items(words.size % 64) {
-    invariant every done in 0..count { is_mask(nonzero[done], words, groups[done] * 64 - first) }
     invariant every bit in 0..64 {
       has_bit(nonzero[count], bit) == (bit < index and words[tail + bit] != 0)
     }
 
-    proof bit_goes_in(nonzero[count], index, word != 0)
     nonzero[count] |= u64(word != 0) << index
   }
 
-  spec whole = groups
   groups[count] = u32((first + words.size) / 64)
-  prove every at in 0..count { groups[at] == whole[at] }
-  prove is_mask(nonzero[count], words, tail)
   proof masks_mark(groups, nonzero, count, words, first)
   count += Int(nonzero[count] != 0)
 
@@ -295,11 +271,7 @@ inline fn has_nonzero(block: [u64]) -> Bool {
   for line in 0..8 {
     invariant every index in 0..8 * line { block[index] == 0 or merged[index % 8] != 0 }
 
-    for k in 0..8 {
-      invariant every index in 0..8 * line + k { block[index] == 0 or merged[index % 8] != 0 }
-
-      merged[k] |= block[8 * line + k]
-    }
+    for k in 0..8 { merged[k] |= block[8 * line + k] }
   }
 
   unpack.lanes_where(k => merged[k] != 0) != 0
@@ -313,12 +285,9 @@ inline fn nonzero_mask(block: [u64]) -> u64 {
 
   var lanes = [u64(0); 8], mask: u64 = 0
   for line in 0..8 {
-    invariant are_lane_masks(lanes, block, 8 * line)
-
     for k in 0..8 {
       invariant are_lane_masks(lanes, block, 8 * line + k)
 
-      proof set_bit_if(lanes[k], 8 * line + k, block[8 * line + k] != 0)
       lanes[k] |= if block[8 * line + k] != 0 { u64(1) << (8 * line + k) } else { 0 }
     }
   }
@@ -328,7 +297,6 @@ inline fn nonzero_mask(block: [u64]) -> u64 {
       has_bit(mask, index) == (index % 8 < k and block[index] != 0)
     }
 
-    proof bits.bits_of_or(mask, lanes[k])
     mask |= lanes[k]
   }
 

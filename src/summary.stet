@@ -59,13 +59,10 @@ pub fn Summary.mark_packed(edit self, pages: Packed) {
     invariant packed.is_merged(@words, old @words, pages, at)
     invariant scan.summarizes(@summary, @words)
 
-    proof packed.merges_word(@words, old @words, pages, at)
     if word == 0 { continue }
     @words[pages.indexes[at]] |= word
     bitmap.set(edit @summary, pages.indexes[at])
   }
-
-  proof packed.merged_in_full(@words, old @words, pages)
 }
 
 // A harvest that leaves its pages packed.

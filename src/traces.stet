@@ -102,7 +102,6 @@ pub fn parse_block(text: [u8], page_count: PageCount) -> Block {
     invariant at <= text.size + 1 and (at > text.size or is_whole_lines(text[..at]))
     invariant write_count <= block.line_count
       and write_count <= block.writes.size == newline_count(text) + 1
-    invariant block.problem is none
     invariant block.holds(
       block.writes[..write_count],
       grammar.read(lines_of(text[..min(at, text.size)]), page_count),
@@ -148,7 +147,6 @@ pub fn parse_block(text: [u8], page_count: PageCount) -> Block {
     }
   }
 
-  prove text[..text.size] == text
   prove block.holds(block.writes[..write_count], grammar.read(lines_of(text), page_count))
   block.writes.truncate(write_count)
   block
@@ -217,7 +215,6 @@ pub fn Parser.add<L: Listener>(edit self, block: Block) {
     start = end
   }
 
-  prove told.passes[..told.passes.size] == told.passes
   if start < block.writes.size {
     @listener.add_writes(block.writes[start..])
     @unfinished_line = @line_count + block.last_write_line
@@ -253,10 +250,7 @@ pub fn Trace.tell<L: Listener>(self, edit listener: L) {
 
   claim listener.history() == (old listener).history().with_passes(@passes)
 
-  for pass, writes in @passes {
-    invariant listener.page_count() == @page_count
-    invariant listener.history() == (old listener).history().with_passes(@passes[..pass])
-
+  for writes in @passes {
     listener.add_writes(writes)
     listener.end_pass()
   }

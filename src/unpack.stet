@@ -166,8 +166,6 @@ simd fn fill_rows<n>(indexes: [u32], words: [u64], edit pages: [Page]) {
   var first_eight = [u8(0); 8 * batch_words], second_eight = [u8(0); 8 * batch_words]
   var last = [Page(0); batch_words], at: Size = 0
   for start in 0..words.size by batch_words {
-    invariant is_filled(pages, at, indexes, words, min(start, words.size))
-
     size = min(words.size - start, batch_words)
     batch = words[start..start + size]
     batch_indexes = indexes[start..start + size]
@@ -188,8 +186,6 @@ simd fn fill_rows<n>(indexes: [u32], words: [u64], edit pages: [Page]) {
         second_eight.store_le64(8 * k, take_bits(edit rest, 8))
         prove every slot in 0..8 {
           nth_bit(without_bits(batch[k], 8), slot) == nth_bit(batch[k], 8 + slot)
-        } by {
-          bits.without_more(batch[k], 8, slot)
         }
       }
     }
@@ -233,7 +229,6 @@ inline fn take_bits(edit word: u64, count: Int) -> u64 {
   var distances: u64 = 0
   for slot in 0..count {
     invariant word == without_bits(old word, slot)
-    invariant every n in 0..slot { is_distance(byte_of(distances, n), old word, n) }
     invariant every n in slot..8 { byte_of(distances, n) == 0 }
 
     proof lowest_bit_is_first(word)
@@ -274,7 +269,6 @@ inline fn fill_word(index: WordIndex, word: u64, edit pages: [Page]) {
     var rest = word
     for slot, edit page in pages[..word.count_ones()] {
       invariant rest == without_bits(word, slot)
-      invariant every n in 0..slot { pages[n] == first + nth_bit(word, n) }
 
       proof bits.bits_left(word, slot)
       page = first + Page(masks.first_set_bit(rest))
@@ -294,9 +288,6 @@ inline fn fill_word(index: WordIndex, word: u64, edit pages: [Page]) {
   } else {
     var at = 0, firsts = [first; 8]
     for position in 0..8 {
-      invariant 0 <= at <= 8 * position
-      invariant without_bits(word, at) == from_byte(word, position)
-      invariant at <= word.count_ones()
       invariant position == 8 or every slot in 0..8 { firsts[slot] == first + 8 * position }
       invariant every n in 0..at { pages[n] == first + nth_bit(word, n) }
 
@@ -312,9 +303,6 @@ inline fn fill_word(index: WordIndex, word: u64, edit pages: [Page]) {
       }
 
       pages[at..at + 8].copy_from(row)
-      prove every n in at..at + byte.count_ones() {
-        pages[n] == row[n - at] == first + nth_bit(word, n)
-      }
 
       at += byte.count_ones()
 
@@ -323,7 +311,6 @@ inline fn fill_word(index: WordIndex, word: u64, edit pages: [Page]) {
     }
 
     proof bits.bits_left(word, at)
-    prove at == word.count_ones()
   }
 }
 

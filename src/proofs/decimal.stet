@@ -7,15 +7,7 @@ pub proof fn joins_more(pages: [Int], more: [Int], separator: u8) {
   if more.size > 0 {
     last = more.size - 1
     joins_more(pages, more[..last], separator)
-    joins_one(pages + more[..last], more[last], separator)
-    prove pages + more[..last] + [more[last]] == pages + more
   }
-}
-
-proof fn joins_one(pages: [Int], page: Int, separator: u8) {
-  require pages.size > 0
-  claim joined(pages + [page], separator)
-    == joined(pages, separator) + [separator] + signed_decimal(page)
 }
 
 // The last `width` digits of a number, with zeros in front if it's short.
@@ -41,13 +33,6 @@ fn has_digits(table: [u32]) -> Bool {
   }
 }
 
-proof fn padded_to_four(n: Int) {
-  require 0 <= n < four_digits
-  claim padded(n, 4) == [48 + n / 1000, 48 + n / 100 % 10, 48 + n / 10 % 10, 48 + n % 10] by {
-    unfold padded(n, 4) 5
-  }
-}
-
 proof fn bytes_of_digits(word: u32, a: u8, b: u8, c: u8, d: u8) {
   require a < 10, b < 10, c < 10, d < 10
   require word == 0x3030_3030 + Int(a) + Int(b) * 0x100 + Int(c) * 0x1_0000 + Int(d) * 0x100_0000
@@ -61,7 +46,6 @@ proof fn digits_in_table(n: Int) {
 
   prove is_table_right
 
-  padded_to_four(n)
   bytes_of_digits(digits_of[n], u8(n / 1000), u8(n / 100 % 10), u8(n / 10 % 10), u8(n % 10))
 }
 
@@ -89,10 +73,7 @@ proof fn appends_digits(high: Int, low: Int, width: Int) {
 
   decreases width
 
-  if width > 0 {
-    appends_digits(high, low / 10, width - 1)
-    prove number == (high * pow10(width - 1) + low / 10) * 10 + low % 10
-  }
+  if width > 0 { appends_digits(high, low / 10, width - 1) }
 }
 
 proof fn last_four_digits(high: Int, low: Int) {
@@ -100,8 +81,6 @@ proof fn last_four_digits(high: Int, low: Int) {
   claim high == 0
     or signed_decimal(high * four_digits + low) == signed_decimal(high) + padded(low, 4)
   claim padded(high * four_digits + low, 8) == padded(high, 4) + padded(low, 4)
-
-  prove pow10(4) == four_digits
 
   appends_digits(high, low, 4)
 }
@@ -129,10 +108,7 @@ proof fn eight_digits(number: u32, eight: u64) {
   digits_in_table(high)
   digits_in_table(low)
   halves_of_word(digits_of[high], digits_of[low])
-  last_four_digits(high, low)
   prove every k in 0..8 { byte_of(eight, k) == padded(number, 8)[k] }
-  prove pow10(6) == 1_000_000 and pow10(8) == 100_000_000
-  padding_is_zeros(number, 6)
   padding_is_zeros(number, 8)
 }
 

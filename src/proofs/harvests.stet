@@ -4,13 +4,6 @@ proof fn keeps_harvests(before: Harvests, after: Harvests) {
   require before.indexes.is_prefix_of(after.indexes), before.words.is_prefix_of(after.words)
   require after.ends == before.ends + [after.words.size]
   claim after.all() == before.all() + [after.pages(before.words.size, after.words.size)]
-
-  prove every harvest in 0..before.ends.size { after.all()[harvest] == before.all()[harvest] } by {
-    from = before.start(harvest)
-    to = before.ends[harvest]
-    prove after.indexes[from..to] == before.indexes[from..to]
-    prove after.words[from..to] == before.words[from..to]
-  }
 }
 
 // The lines before `harvest`, and as much of its own as is before word `end`.
@@ -36,16 +29,11 @@ proof fn is_open_at(all: Harvests, harvest: Int, end: Int) {
   claim all.text_before(end) == all.text_up_to(harvest, end)
   claim harvest < all.ends.size
     or every other: Int { all.text_up_to(harvest, other) == all.text_before(end) }
-
-  prove (all.ends.find_where(each => each >= end) else all.ends.size) == harvest
 }
 
 proof fn text_at_both_ends(all: Harvests, end: Int) {
   require end > all.words.size
   claim all.text_before(0) == [] and all.text_before(end) == lines(all.all())
-
-  is_open_at(all, 0, 0)
-  is_open_at(all, all.ends.size, end)
 }
 
 proof fn pages_join(all: Harvests, from: Int, middle: Int, to: Int) {
@@ -58,17 +46,12 @@ proof fn pages_join(all: Harvests, from: Int, middle: Int, to: Int) {
     all.indexes[middle..to],
     all.words[middle..to],
   )
-  prove all.indexes[from..middle] + all.indexes[middle..to] == all.indexes[from..to]
-  prove all.words[from..middle] + all.words[middle..to] == all.words[from..to]
 }
 
 proof fn has_any_bit(words: [u64]) {
   claim bit_count(words) >= 0 and (bit_count(words) > 0) == words.any(word => word != 0)
 
-  if words.last() is some(last) {
-    has_any_bit(words[..words.size - 1])
-    bits.counting_bits(last)
-  }
+  if words.last() is some(last) { has_any_bit(words[..words.size - 1]) }
 }
 
 proof fn joins_two(a: [Int], b: [Int]) {
@@ -101,7 +84,6 @@ proof fn ends_line(all: Harvests, harvest: Int) {
   claim all.text_up_to(harvest + 1, all.ends[harvest])
     == all.text_up_to(harvest, all.ends[harvest]) + ['\n']
 
-  prove all.all()[harvest] == all.pages(all.start(harvest), all.ends[harvest])
   prove lines(all.all()[..harvest + 1])
     == lines(all.all()[..harvest]) + joined(all.all()[harvest], ' ') + ['\n']
   prove all.pages(all.ends[harvest], all.ends[harvest]) == []

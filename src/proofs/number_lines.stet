@@ -8,15 +8,12 @@ proof fn counts_newlines(mask: u64, window: [u8], from: Int) {
 
   bits.counting_bits(mask)
   if from < 64 {
-    prove window[from..] == [window[from]] + window[from + 1..]
     if window[from] == '\n' {
       prove has_bit(mask, from) and masks.first_set_bit(mask) == from
       counts_newlines(masks.clear_first_set_bit(mask), window, from + 1)
     } else {
       counts_newlines(mask, window, from + 1)
     }
-  } else {
-    prove masks.first_set_bit(mask) == 64
   }
 }
 
@@ -66,8 +63,6 @@ proof fn lines_of_digits(text: [u8], ends: [u32], count: Int) {
     lines_of_digits(text, ends, count - 1)
     lines.one_more_line(text, start_of(ends, count - 1), ends[count - 1])
   }
-
-  lines.blocks_join(text[..size], [])
 }
 
 proof fn numbers_read(text: [u8], ends: [u32], pages: [Page], count: Int) {
@@ -160,14 +155,6 @@ proof fn ends_of_plain_text(text: [u8], found: [u64], stop: Int) {
     prove has_bit(found[at / 64], at % 64)
     bits.unpacked_has(indexes, found, at)
   }
-
-  prove every line in 0..ends.size {
-    is_digit_line(text, if line == 0 { 0 } else { ends[line - 1] + 1 }, ends[line])
-  } by {
-    start = if line == 0 { 0 } else { ends[line - 1] + 1 }
-    prove is_plain(text, ends[line]) and start < ends[line]
-    prove every at in start..ends[line] { not ends.has(at) and is_plain(text, at) }
-  }
 }
 
 // The number that the low halves of a word's first `count` bytes spell.
@@ -213,8 +200,6 @@ proof fn joins_digits(bytes: u64) {
 
   joins_pairs(bytes)
   joins_fours(digits *% 10 +% (digits >> 8))
-  prove digits *% 10 +% (digits >> 8) == digits * 10 + (digits >> 8)
-  prove pairs *% 100 +% (pairs >> 16) == pairs * 100 + (pairs >> 16)
   unfold digits_value(bytes, 8) 9
 }
 
@@ -264,9 +249,6 @@ proof fn short_line(text: [u8], start: Int, end: Int, bytes: u64, shift: Int) {
   if end - start <= 8 {
     digits = text[start..end]
     value_of_line(digits, bytes, 8)
-    prove digits[..digits.size] == digits
-    prove digits_value(bytes <<% shift, 8) < 1 << 32 by {
-      unfold digits_value(bytes <<% shift, 8) 9
-    }
+    prove digits_value(bytes <<% shift, 8) < 1 << 32
   }
 }

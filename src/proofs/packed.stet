@@ -54,19 +54,6 @@ proof fn packs_one_more(indexes: [u32], words: [u64], pages: [Page], done: Int, 
   spec new_indexes = indexes.with_item_at(used - 1, pages[done] / 64)
   spec new_words = words.with_item_at(used - 1, word)
   claim is_packed_so_far(new_indexes, new_words, pages, done + 1)
-
-  prove done == 0 or pages[done - 1] < pages[done]
-  prove every at in 0..before { new_indexes[at] == indexes[at] <= indexes[before - 1] }
-  prove is_ascending(new_indexes[..used])
-  prove has_bit(new_words[..used][used - 1], pages[done] - new_indexes[..used][used - 1] * 64)
-  prove every at in 0..before {
-    every bit in 0..64 {
-      if has_bit(words[at], bit) { has_bit(new_words[at], bit) }
-    }
-  }
-
-  prove every at in 0..done { has_page(new_indexes[..used], new_words[..used], pages[at]) }
-  prove pages[..done + 1][done] / 64 == new_indexes[used - 1]
 }
 
 proof fn packed_in_full(indexes: [u32], words: [u64], pages: [Page]) {
@@ -74,12 +61,7 @@ proof fn packed_in_full(indexes: [u32], words: [u64], pages: [Page]) {
   require words.size == words_used(pages, pages.size)
   claim is_ascending(indexes) and unpacked(indexes, words) == pages
 
-  prove indexes[..words.size] == indexes and words[..words.size] == words
-
   bits.unpacked_ascends(indexes, words)
-  prove every page in pages { unpacked(indexes, words).has(page) } by {
-    bits.unpacked_has(indexes, words, page)
-  }
 
   prove every page in unpacked(indexes, words) { pages.has(page) } by {
     bits.unpacked_has(indexes, words, page)
@@ -118,22 +100,4 @@ pub proof fn merges_word(words: [u64], original: [u64], pages: Packed, at: Int) 
   spec merged = words.with_item_at(index, words[index] | pages.words[at])
   claim is_merged(merged, original, pages, at + 1)
   claim if pages.words[at] == 0 { is_merged(words, original, pages, at + 1) }
-
-  bits.bits_of_or(words[index], pages.words[at])
-  prove every page: Page {
-    has_page(pages.indexes[..at + 1], pages.words[..at + 1], page)
-      == (has_page(pages.indexes[..at], pages.words[..at], page)
-        or has_bit(pages.words[at], page - index * 64))
-  }
-
-  prove every page: Page {
-    is_set(merged, page) == (is_set(words, page) or has_bit(pages.words[at], page - index * 64))
-  }
-}
-
-pub proof fn merged_in_full(words: [u64], original: [u64], pages: Packed) {
-  require is_merged(words, original, pages, pages.words.size)
-  claim every page: Page {
-    is_set(words, page) == (is_set(original, page) or pages.has(page))
-  }
 }

@@ -13,14 +13,4 @@ proof fn sets_one_more(words: [u32], writes: [Page], page: Page) {
   spec bit = Int(page % 32)
   claim (~word >> bit) & 1 == Int(not writes.has(page))
   claim has_bits_of(words.with_item_at(page / 32, word | (u32(1) << bit)), writes + [page])
-
-  sets_bit(word, bit)
-}
-
-proof fn sets_bit(word: u32, bit: Int) {
-  require 0 <= bit < 32
-  claim (~word >> bit) & 1 == Int((word >> bit) & 1 != 1) by bits
-  claim every other in 0..32 {
-    (((word | (u32(1) << bit)) >> other) & 1 == 1) == (other == bit or (word >> other) & 1 == 1)
-  } by bits
 }

@@ -1,19 +1,7 @@
 part of ring
 
-spec fn rotated(slots: [Page], oldest: Int) -> [Page] {
-  if 0 <= oldest <= slots.size { slots[oldest..] + slots[..oldest] } else { slots }
-}
-
 proof fn same_entries(slots: [Page], oldest: Int) {
   claim every page: Page { rotated(slots, oldest).has(page) == slots.has(page) }
-}
-
-proof fn turns_once(slots: [Page], oldest: Int, page: Page) {
-  require 0 <= oldest < slots.size
-
-  spec next = if oldest + 1 == slots.size { 0 } else { oldest + 1 }
-  claim rotated(slots, oldest)[0] == slots[oldest]
-  claim rotated(slots.with_item_at(oldest, page), next) == rotated(slots, oldest)[1..] + [page]
 }
 
 // `mark_all` puts the writes from `fitting` to `first_kept` straight into the bitmap. That ends the
@@ -40,9 +28,6 @@ proof fn skips_the_middle(
   claim every page: Page {
     (entries.has(page) or writes.has(page)) == (all[..count].has(page) or all[count..].has(page))
   }
-
-  prove all[..count] == queue[..turns] + writes[fitting..first_kept]
-  prove all == all[..count] + all[count..]
 }
 
 pub proof fn after_more(before: Ring, after: Ring, earlier: [Page], writes: [Page]) {
@@ -50,12 +35,6 @@ pub proof fn after_more(before: Ring, after: Ring, earlier: [Page], writes: [Pag
     adds_writes(before, after, writes),
     after.slot_count == before.slot_count
   claim after.is_after(earlier + writes)
-
-  was = pushed_out(earlier, before.slot_count)
-  all = before.entries() + writes
-  count = pushed_out(all, before.slot_count)
-  prove pushed_out(earlier + writes, before.slot_count) == was + count
-  prove (earlier + writes)[..was + count] == earlier[..was] + all[..count]
 }
 
 // A ring that's given its spilled pages, and then its entries, is as it was.
@@ -76,13 +55,4 @@ pub proof fn restored(
   if count > 0 {
     prove writes[..count].has(writes[0]) and before.has_spilled(writes[0])
   }
-}
-
-pub proof fn dirty_after(ring: Ring, writes: [Page]) {
-  require ring.is_after(writes)
-  claim every page: Page { ring.is_dirty(page) == writes.has(page) }
-
-  count = pushed_out(writes, ring.slot_count)
-  same_entries(ring.slots, ring.oldest)
-  prove writes == writes[..count] + writes[count..]
 }

@@ -14,25 +14,6 @@ proof fn is_the_plain_scan(pages: [Page], words: [u64]) {
   bits.same_pages(pages, plain_scan(words))
 }
 
-proof fn lists_empty_words(pages: [Int], words: [u64], from: Int, to: Int) {
-  require 0 <= from <= to <= words.size, lists_bits(pages, words, from)
-  require every index in from..to { words[index] == 0 }
-  claim lists_bits(pages, words, to)
-}
-
-// A list goes on with the pages of the words from `from` to `to`.
-proof fn lists_more(pages: [Int], more: [Int], words: [u64], from: Int, to: Int) {
-  require 0 <= from <= to, lists_bits(pages, words, from), is_ascending(more)
-  require every page in more { from * 64 <= page < to * 64 and is_set(words, page) }
-  require every page in from * 64..to * 64 {
-    if is_set(words, page) { more.has(page) }
-  }
-
-  claim lists_bits(pages + more, words, to)
-
-  bits.ascending_join(pages, more, from * 64)
-}
-
 proof fn lists_next_word(pages: [Int], words: [u64], from: Int, next: Int) {
   require 0 <= from <= next < words.size, lists_bits(pages, words, from)
   require every index in from..next { words[index] == 0 }
@@ -40,13 +21,10 @@ proof fn lists_next_word(pages: [Int], words: [u64], from: Int, next: Int) {
   spec more = word_pages(next, words[next], words[next].count_ones())
   claim lists_bits(pages + more, words, next + 1)
 
-  lists_empty_words(pages, words, from, next)
   bits.word_pages_are_its_bits(next, words[next], words[next].count_ones())
   prove every page in next * 64..next * 64 + 64 { more.has(page) == is_set(words, page) } by {
     bits.word_has(next, words[next], page)
   }
-
-  lists_more(pages, more, words, next, next + 1)
 }
 
 proof fn empty_groups(summary: [u64], words: [u64], from: Int, to: Int) {
@@ -77,13 +55,8 @@ proof fn lists_next_part(pages: [Int], part: Packed, words: [u64], from: Int, to
   prove every page in from * 64..to * 64 {
     if is_set(words, page) { part.pages().has(page) }
   } by {
-    prove words[from..to][page / 64 - from] != 0
-    prove part.indexes.has(page / 64)
     prove part.has(page)
-    bits.unpacked_has(part.indexes, part.words, page)
   }
-
-  lists_more(pages, part.pages(), words, from, to)
 }
 
 proof fn lists_only_part(part: Packed, words: [u64]) {
@@ -91,7 +64,6 @@ proof fn lists_only_part(part: Packed, words: [u64]) {
   claim lists_bits(listed([part]), words, words.size) and part.is_below(words.size)
 
   lists_next_part([], part, words, 0, words.size)
-  prove listed([part]) == part.pages()
 }
 
 spec fn part_of(words: [u64], part: Int) -> [u64] {
@@ -143,13 +115,9 @@ proof fn marked_indexes(groups: [u32], nonzero: [u64], words: [u64], first: Int)
 
   spec indexes = unpacked(groups, nonzero)
   claim is_ascending(indexes) and bit_count(nonzero) <= first + words.size
-  claim every index in indexes { first <= index < first + words.size } by {
-    bits.unpacked_has(groups, nonzero, index)
-  }
+  claim every index in indexes { first <= index < first + words.size }
 
-  claim every index in 0..words.size { words[index] == 0 or indexes.has(first + index) } by {
-    bits.unpacked_has(groups, nonzero, first + index)
-  }
+  claim every index in 0..words.size { words[index] == 0 or indexes.has(first + index) }
 
   bits.unpacked_ascends(groups, nonzero)
   prove every index in indexes { first <= index < first + words.size } by {
@@ -164,10 +132,7 @@ proof fn summary_marks(groups: Packed, summary: [u64], words: [u64]) {
   claim marks(groups.indexes, groups.words, words, 0)
 
   prove every index in 0..words.size { words[index] == 0 or groups.has(index) } by {
-    if words[index] != 0 {
-      prove has_bit(summary[index / 64], index % 64)
-      prove groups.indexes.has(index / 64)
-    }
+    if words[index] != 0 { prove has_bit(summary[index / 64], index % 64) }
   }
 }
 
@@ -180,21 +145,6 @@ proof fn marks_part(groups: Packed, words: [u64], first: Int, from: Int, to: Int
 
   spec part = words[first..min(first + part_words, words.size)]
   claim from <= to and marks(groups.indexes[from..to], groups.words[from..to], part, first)
-
-  if to < from { prove groups.indexes[to] < first / 64 }
-  prove every index in 0..part.size {
-    part[index] == 0 or has_page(groups.indexes[from..to], groups.words[from..to], first + index)
-  } by {
-    prove every at in 0..groups.words.size {
-      if has_bit(groups.words[at], first + index - groups.indexes[at] * 64) {
-        from <= at < to
-          and has_bit(
-            groups.words[from..to][at - from],
-            first + index - groups.indexes[from..to][at - from] * 64,
-          )
-      }
-    }
-  }
 }
 
 // `mask` has a bit for each nonzero word among the 64 from `start` on.
@@ -217,18 +167,6 @@ proof fn masks_mark(groups: [u32], nonzero: [u64], count: Int, words: [u64], fir
 
   spec used = count + Int(nonzero[count] != 0)
   claim marks(groups[..used], nonzero[..used], words, first)
-
-  prove every index in 0..words.size {
-    words[index] == 0 or has_page(groups[..used], nonzero[..used], first + index)
-  } by {
-    prove every at in 0..count + 1 {
-      if words[index] != 0 and groups[at] == first / 64 + index / 64 {
-        has_bit(nonzero[at], index % 64)
-          and at < used
-          and has_bit(nonzero[..used][at], first + index - groups[..used][at] * 64)
-      }
-    }
-  }
 }
 
 // Lane k has the bits for words k, k + 8 and so on, as far as `end`.
@@ -238,12 +176,4 @@ spec fn are_lane_masks(lanes: [u64; 8], block: [u64], end: Int) -> Bool {
       has_bit(lanes[k], index) == (index % 8 == k and index < end and block[index] != 0)
     }
   }
-}
-
-proof fn bit_goes_in(mask: u64, bit: Int, is_set: Bool) {
-  require 0 <= bit < 64
-  claim every other in 0..64 {
-    has_bit(mask | (u64(is_set) << bit), other)
-      == (has_bit(mask, other) or (is_set and other == bit))
-  } by bits
 }

@@ -20,11 +20,6 @@ spec fn lays_out(writes: [Page], pass_ends: [Size], history: History) -> Bool {
 proof fn lays_out_writes(writes: [Page], pass_ends: [Size], history: History, more: [Page]) {
   require lays_out(writes, pass_ends, history)
   claim lays_out(writes + more, pass_ends, history.with_writes(more))
-
-  prove every pass in 0..pass_ends.size {
-    (writes + more)[start_of(pass_ends, pass)..pass_ends[pass]]
-      == writes[start_of(pass_ends, pass)..pass_ends[pass]]
-  }
 }
 
 proof fn lays_out_harvest(writes: [Page], pass_ends: [Size], history: History, count: Size) {
@@ -54,7 +49,6 @@ proof fn reads_fast_lines(text: [u8], at: Int, size: Int, pages: [Page], page_co
   }
 
   fast = text[at..][..size]
-  prove text[..at] + fast == text[..at + size]
   lines.blocks_join(text[..at], fast)
   lines.blocks_join(fast, [])
   grammar.reads_numbers(lines_of(text[..at]), lines_of(fast), pages, page_count)
@@ -74,16 +68,11 @@ proof fn reads_slow_line(text: [u8], at: Int, page_count: PageCount) {
   claim after == before.with_line(line, page_count)
   claim if after.problem is not none { grammar.read(lines_of(text), page_count) == after }
 
-  prove line == text[at..at + line.size]
-  prove every each in at..at + line.size { text[at..][each - at] != '\n' }
   lines.one_more_line(text, at, at + line.size)
   if next <= text.size and after.problem is not none {
     lines.blocks_join(text[..next], text[next..])
-    prove text[..next] + text[next..] == text
     grammar.stops_at_problem(lines_of(text[..next]), lines_of(text[next..]), page_count)
-  } else if next > text.size {
-    prove text[..text.size] == text
-  }
+  } else if next > text.size {}
 }
 
 // The lines that have been read leave room for those that haven't.
@@ -93,5 +82,4 @@ proof fn counts_lines(text: [u8], at: Int) {
   claim lines_of(text[..at]).size <= at
 
   lines.blocks_join(text[..at], text[at..])
-  prove text[..at] + text[at..] == text
 }

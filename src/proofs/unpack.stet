@@ -42,8 +42,6 @@ proof fn pair_of_bits(word: u64) {
   lowest_bit_is_first(high)
   bits.counting_bits(word)
   bits.counting_bits(high)
-  bits.counting_bits(masks.clear_first_set_bit(high))
-  prove high & (high -% 1) == masks.clear_first_set_bit(high) by bits
   prove if high & (high -% 1) == 0 { lowest_bit(high) == high } by bits
 }
 
@@ -169,7 +167,6 @@ proof fn bits_of_run(word: u64, count: Int) {
   bits.bits_left(word, count)
   if count > 0 {
     bits_of_run(word, count - 1)
-    bits.bits_left(word, count - 1)
     rest_of_run(without_bits(word, count - 1))
   }
 }
@@ -198,9 +195,7 @@ proof fn row_of_byte(byte: u8, slot: Int) {
     rest = byte & (byte - 1)
     prove rest.count_ones() == byte.count_ones() - 1 by bits
     prove rest == masks.clear_first_set_bit(byte) by bits
-    prove rest == Int(byte) & (Int(byte) - 1) by bits
     prove set_bits_of_byte[byte][slot] == set_bits_of_byte[rest][slot - 1]
-    prove without_bits(byte, 1) == rest
     row_of_byte(rest, slot - 1)
     bits.without_more(byte, 1, slot - 1)
   }
@@ -258,7 +253,6 @@ proof fn bits_of_byte(word: u64, position: Int, at: Int) {
   count = byte.count_ones()
   prove u64(byte).count_ones() == count by bits
   prove from_byte(word, position) == high | (u64(byte) <<% shift) by bits
-  prove (high >> shift) & 255 == 0 and (high >> shift) <<% shift == high by bits
   byte_comes_first(high, byte, shift, count)
   bits.bits_left(byte, count)
   bits.bits_left(word, at)
