@@ -49,6 +49,9 @@ pub fn Stations.prepare(edit self, kind: Kind, pass: Pass) -> Ticket {
   claim @tracker(result) is some(tracker)
     and tracker.is_after(pass.writes)
     and tracker.shape() == shape_for(kind, pass.page_count, pass.ring_slots)
+  claim every other: Ticket {
+    other == result or @tracker(other) == (old self).tracker(other)
+  }
 
   // The timer makes these calls, so no proof sees them.
   if (pass.page_count, pass.ring_slots) != (@page_count, @ring_slots) {
@@ -84,6 +87,10 @@ pub fn Stations.harvest(edit self, ticket: Ticket) -> Size {
     and every page: Page {
       @all[ticket.station].pages.has(page) == tracker.is_dirty(page)
     }
+
+  claim every other: Ticket {
+    other == ticket or @tracker(other) == (old self).tracker(other)
+  }
 
   edit station = @all.get(ticket.station) else panic("its ticket made the station")
   edit tracker = station.trackers[Int(ticket.kind)] else panic("its ticket made the tracker")
