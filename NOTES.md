@@ -23,6 +23,9 @@
 4. A summary bit is set exactly when its word is nonzero.
 5. The summary scan, which skips empty words, gives the same list as a plain bit-by-bit scan.
 6. A tracker is only named as the winner if it was clearly faster than the others.
+7. A trace is read as just the writes and harvests that its lines spell, and none is outside memory.
+8. A timed harvest starts from what its own pass's writes would leave, and nothing else.
+9. No trace makes the program panic.
 
 ## Other rules
 - `bench` groups passes by their number of dirty pages: 0, 1, 2, 3 to 4, 5 to 8 and so on. A row

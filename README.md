@@ -53,29 +53,53 @@ pass, and `#` starts a comment.
 or trace, and 3 if the output couldn't be written.
 
 ## What's proved
-- Marking writes in any tracker makes just those pages dirty, and a new tracker has none.
-- A summary bit is set exactly when its word is nonzero, in a new tracker and after any marking that
-  began that way. That a harvest keeps it so is only tested.
-- The plain bit-by-bit scan gives just the set bits, in order. The tests compare the fast scans with
-  it.
-- The parser takes no page that's outside memory from a block of lines. Putting the blocks together
-  is only tested.
+**The trackers,** at any size, and including their vector code and their work on other cores:
+- Marking writes makes just those pages dirty, and a new tracker has none.
+- A harvest returns just the dirty pages, sorted and with no duplicates, and clears exactly those. So
+  all three trackers return the same lists.
+- A summary bit is set exactly when its word is nonzero, before and after every call.
+- The summary scan and the flat scan give the same list as the plain bit-by-bit scan.
 
-These hold for every call that returns. That nothing panics on a valid trace is only tested, up to
-the largest memory.
+**The parser.** However the lines after the header come in blocks, it passes on just the writes and
+harvests that they spell, in order, and no page that's outside memory. It refuses a trace exactly
+when a line is bad or the trace is unfinished, with the right reason and line number.
+src/grammar.stet is the format that it's held to. Reading the header, and cutting a file into blocks
+of whole lines that arrive in order, are only tested.
+
+**`replay`** makes a line for each pass, with just the pages that it wrote, in order and in decimal,
+whichever tracker it uses. The proof stops where that text is handed to standard output.
+
+**`bench`:**
+- Each timed harvest starts from a tracker that's as its pass's writes would leave a clean one: the
+  same bits, and for a ring the same entries in the same order, overflowed or not. Only the slot at
+  which those entries begin may differ.
+- Each pass's count of dirty pages is right.
+- A tracker only wins if it was clearly faster than both of the others, and neither has a lower
+  median. It only loses if another was clearly faster, and it does win if it has the lowest median
+  and clearly beats both. "Clearly" rests on the timing library's comparison, which is taken on trust.
+
+**Panics.** No index, conversion or sum in the program can fail, apart from counters that would have
+to pass 2^63. Parsing a block, marking, harvesting, recording a pass and making `replay`'s text
+always end, and don't panic. The other claims are about calls that return, and none covers running
+out of memory. All of them take the standard library's word for what it does.
 
 ## What's only tested or checked
-The harvests were rewritten for speed, and these claims about them are marked `tested`:
-- Replaying any trace through any tracker gives, for each pass, just the pages that it wrote, sorted
-  and with no duplicates. So all three trackers return the same lists.
-- A harvest clears exactly the pages that it returned, and makes no other page dirty.
-- The summary scan and the flat scan give the same list as the plain scan.
+These have tests, and no claim that their answers are right:
+- Reading a trace's header, cutting its file into blocks, and joining several files for `bench`.
+- Generating the sweep, and printing it.
+- Grouping passes by density, giving each time to the right tracker, and laying out the report with
+  its winners.
+- That the parser's fast path takes ordinary lines, and that the summary scan is faster than the
+  flat one on a sparse memory. The proofs say nothing about speed.
 
-These have tests and no claims:
-- `replay` keeps each harvest as packed words, and only turns it into page numbers as it prints.
-- `bench` keeps each pass as what it leaves in a tracker, and sets trackers up from that.
-- Reading and printing traces and harvests, generating the sweep, grouping passes by density, picking
-  the winners and laying out the report. The parser is compared with a plain one.
+The program checks these as it runs, and panics if one is false. That no valid trace can make one
+false is only tested.
+- A trace has fewer than 2^56 lines.
+- Each block was parsed for its own trace's size of memory.
+- The timer sets up passes that it was given, for the trackers that they were recorded for. It
+  harvests a tracker after setting it up and before doing that again, and reports each case once.
+- A row's mean count fits in an integer, and its density in 100 decimal places.
 
 Before it times anything, `bench` also checks each tracker's harvest of each pass against a separate
-record of the pages that were written.
+record of the pages that were written. That's proved to pass, so it only guards against the compiler
+and the machine.
