@@ -30,6 +30,18 @@ test "a harvest that's too short to measure only beats a much longer one" {
   expect fastest(steady_row(0.0, [19.0, 1.0, 0.0])) == Kind.all
 }
 
+test "a median that's too short to measure doesn't win if the rounds disagree" {
+  row = row_of(0.0, (kind, round) => if kind is not :ring {
+    100.0
+  } else if round < 11 {
+    15.0
+  } else {
+    5000.0
+  })
+
+  expect fastest(row) == Kind.all
+}
+
 test "some tracker is always named, and a sole winner beat both of the others" (
   times: [[u8; 4]; 3],
 ) {
