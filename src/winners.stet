@@ -4,14 +4,22 @@ import ./bench { Row }
 import ./tracker { Kind }
 
 // The timer finds it over 5% faster, in enough rounds to rule out chance. Or else it's too short to
-// measure, and the other always took over twice as long as it could have.
-spec fn is_clearly_faster(row: Row, kind: Kind, other: Kind) -> Bool {
-  (mine, theirs) = (row.case(kind), row.case(other))
+// measure, and the timer would find that even with each round as long as it could have been. Then
+// the other must also have always taken over twice the shortest time that can be measured.
+spec fn is_faster_case(mine: timing.Case, theirs: timing.Case) -> Bool {
+  opaque
+
+  longest = mine.samples_ns.map(time => max(time, 2.0 * mine.overhead_ns))
   mine.compare(theirs) is :faster(_)
     or (mine.compare(theirs) is :too_short
       and mine.is_too_short()
       and not theirs.is_too_short()
-      and theirs.best() > 4.0 * mine.overhead_ns)
+      and theirs.best() > 4.0 * mine.overhead_ns
+      and timing.Case { name: mine.name, samples_ns: longest }.compare(theirs) is :faster(_))
+}
+
+spec fn is_clearly_faster(row: Row, kind: Kind, other: Kind) -> Bool {
+  is_faster_case(row.case(kind), row.case(other))
 }
 
 spec fn beats_all(row: Row, kind: Kind) -> Bool {
@@ -32,6 +40,8 @@ pub fn fastest(row: Row) -> List<Kind> {
 }
 
 fn clearly_beats(case: timing.Case, other: timing.Case) -> Bool {
+  claim result == is_faster_case(case, other)
+
   match case.compare(other) {
     :faster(_) => true
     :slower(_) | :inconclusive(_) => false

@@ -1,3 +1,4 @@
+import sim
 import ./rows { row_of, steady_row }
 
 test "a tracker that's clearly the fastest wins" {
@@ -51,6 +52,46 @@ test "some tracker is always named, and a sole winner beat both of the others" (
     for other in Kind.all.filter(kind => kind != winner) {
       expect row.case(winner).median() <= row.case(other).median()
       expect row.case(winner).compare(row.case(other)) is :faster(_) | :too_short
+    }
+  }
+}
+
+// The odds that a coin comes up heads in at least this many of its tosses.
+fn odds_of(heads: Size, tosses: Size) -> F64 {
+  var ways = 1, total = 0
+  for tails in 0..=tosses - heads {
+    total += ways
+    ways = ways * (tosses - tails) / (tails + 1)
+  }
+
+  F64(total) / F64(1 << tosses)
+}
+
+// As in a real run, the trackers may differ in their overheads and in how many rounds they got.
+fn noisy_case(kind: Kind) -> timing.Case {
+  usual = sim.one_of([0.0, 15.0, 90.0, 100.0, 300.0, 2000.0])
+  (odd, odd_in_ten) = (sim.one_of([1.0, 100.0, 5000.0]), Sim.below(6))
+  timing.Case {
+    name: kind.name,
+    samples_ns: List.filled_by(sim.one_of([6, 13, 20]), _ => if Sim.below(10) < odd_in_ten {
+      odd
+    } else {
+      usual
+    }),
+    overhead_ns: sim.one_of([2.0, 10.0, 50.0]),
+  }
+}
+
+// This counts the rounds itself, so it checks the timer's comparison as well.
+test "no tracker loses unless another took less time in too many rounds for chance" (_run: u8) {
+  for _ in 0..50 {
+    row = Row { dirty_pages: 1.0, pass_count: 1, cases: Kind.all.map(kind => noisy_case(kind)) }
+    for loser in Kind.all.filter(kind => outcome(row, kind) is :loses) {
+      expect fastest(row).any(kind => {
+        (mine, theirs) = (row.case(kind).samples_ns, row.case(loser).samples_ns)
+        gaps = List.filled_by(min(mine.size, theirs.size), round => theirs[round] - mine[round])
+        odds_of(gaps.count(gap => gap > 0.0), gaps.count(gap => gap != 0.0)) < 1.0 / 25.0
+      })
     }
   }
 }
