@@ -32,7 +32,8 @@
   shows the group's mean, and its times are the median of up to 20 rounds over all of its passes.
 - The tracker with the lowest median wins only if it beats each other one by more than 5%, in enough
   rounds to rule out chance. Those that it doesn't beat tie with it. A harvest that's too short to
-  measure only beats one that always took over twice as long as it could have.
+  measure counts as the shortest measurable time, and can only beat one that always took over twice
+  that.
 - Each timed harvest runs on a tracker that's new or that an earlier harvest left clean, soon after
   it's set up as the pass's writes would leave it, and fills a list that already has room. So a small
   memory's bitmap is in the processor's cache.

@@ -46,11 +46,19 @@ fn clearly_beats(case: timing.Case, other: timing.Case) -> Bool {
     :faster(_) => true
     :slower(_) | :inconclusive(_) => false
 
-    // A call that's too short to measure took at most twice its overhead. It still beats a call
-    // that always took more than twice that.
-    :too_short =>
-      case.is_too_short() and not other.is_too_short() and other.best() > 4.0 * case.overhead_ns
+    // The timer calls a case too short by its median, and then doesn't compare the rounds. So they
+    // are compared here, and the other has to be well clear of what can't be measured.
+    :too_short => case.is_too_short()
+      and not other.is_too_short()
+      and other.best() > 4.0 * case.overhead_ns
+      and at_longest(case).compare(other) is :faster(_)
   }
+}
+
+// A round that's too short to measure took at most twice its overhead.
+fn at_longest(case: timing.Case) -> timing.Case {
+  samples_ns = case.samples_ns.map(time => max(time, 2.0 * case.overhead_ns))
+  timing.Case { name: case.name, samples_ns }
 }
 
 pub type Outcome = wins | ties | loses
