@@ -75,8 +75,9 @@ whichever tracker it uses. The proof stops where that text is handed to standard
   which those entries begin may differ.
 - Each pass's count of dirty pages is right.
 - A tracker only wins if it was clearly faster than both of the others, and neither has a lower
-  median. It only loses if another was clearly faster, and it does win if it has the lowest median
-  and clearly beats both. "Clearly" rests on the timing library's comparison, which is taken on trust.
+  median. It does win if it has the lowest median and clearly beats both. It only loses if another
+  was clearly faster, and it does lose if that one has the lowest median. "Clearly" rests on the
+  timing library's comparison of the rounds. That it rules out chance is only tested.
 
 **Panics.** No index, conversion or sum in the program can fail, apart from counters that would have
 to pass 2^63. Parsing a block, marking, harvesting, recording a pass and making `replay`'s text

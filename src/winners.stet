@@ -26,6 +26,12 @@ spec fn beats_all(row: Row, kind: Kind) -> Bool {
   every other: Kind { other == kind or is_clearly_faster(row, kind, other) }
 }
 
+spec fn has_lowest_median(row: Row, kind: Kind) -> Bool {
+  every other: Kind {
+    other == kind or row.case(kind).median() < row.case(other).median()
+  }
+}
+
 // Returns the tracker with the lowest median, and any that it didn't clearly beat, which tie with
 // it.
 pub fn fastest(row: Row) -> List<Kind> {
@@ -74,10 +80,13 @@ pub fn outcome(row: Row, kind: Kind) -> Outcome {
     every other: Kind { not (row.case(other).median() < row.case(kind).median()) }
   }
 
-  claim if beats_all(row, kind) and every other: Kind {
-    other == kind or row.case(kind).median() < row.case(other).median()
-  } {
-    result is :wins
+  claim if beats_all(row, kind) and has_lowest_median(row, kind) { result is :wins }
+
+  // Nor is a tracker said to tie if the one with the lowest median clearly beat it.
+  claim every other: Kind {
+    if has_lowest_median(row, other) and other != kind and is_clearly_faster(row, other, kind) {
+      result is :loses
+    }
   }
 
   kinds = fastest(row)
