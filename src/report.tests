@@ -32,3 +32,9 @@ test "the whole report" {
 
     """
 }
+
+test "two winners aren't named at one density, where the ring just overflows" {
+  rows = [steady_row(4096.0, [2000.0, 1800.0, 200.0]), steady_row(4097.0, [2000.0, 1800.0, 2200.0])]
+  expect text(rows, 1 << 20, 4096).lines().last_items(2)
+    == ["summary wins at 0.3907%", "ring wins at 0.3906%"]
+}
