@@ -1,3 +1,5 @@
+import arrays
+import sim
 import ./rows { steady_row }
 
 test "a density has two significant digits" {
@@ -37,4 +39,46 @@ test "two winners aren't named at one density, where the ring just overflows" {
   rows = [steady_row(4096.0, [2000.0, 1800.0, 200.0]), steady_row(4097.0, [2000.0, 1800.0, 2200.0])]
   expect text(rows, 1 << 20, 4096).lines().last_items(2)
     == ["summary wins at 0.3907%", "ring wins at 0.3906%"]
+}
+
+fn percent_in(label: Str) -> F64 {
+  label.trim_suffix("%").to_float() else panic("it's a density")
+}
+
+// Whether a list such as "1% to 2%, 5%" takes in this density.
+fn covers(ranges: Str, percent: F64) -> Bool {
+  ranges.split(',').any(range => {
+    ends = range.words().filter(word => word != "to").map(word => percent_in(word))
+    ends[0] <= percent <= ends[ends.size - 1]
+  })
+}
+
+// Rows are closest when they're on each side of a power of two.
+test "a reader who looks up a row's density in the verdicts finds just that row's result" (
+  page_count: PageCount,
+  powers: List<u8>,
+) {
+  counts = powers
+    .flat_map(power => [0, 1].map(more => (1 << Int(power % 33)) + more * sim.one_of([1, 2, 50])))
+    .filter(count => count < page_count)
+  rows = Set.of(counts + [0, page_count])
+    .keys()
+    .sorted()
+    .map(count => steady_row(F64(count), arrays.map([0; 3], _ => sim.one_of([100.0, 200.0]))))
+
+  report = text(rows, page_count, 4096)
+  lines = report.lines()
+  for index, row in rows {
+    percent = percent_in(lines[3 + index].words().list()[1])
+    exact = 100.0 * row.dirty_pages / F64(page_count)
+    expect (percent - exact).abs() <= 0.05 * exact
+
+    for kind in Kind.all {
+      (wins, ties) = lines[4 + rows.size + Int(kind)].cut_text("; it ties at ")
+      outcome = winners.outcome(row, kind)
+      expect (wins.strip_prefix("{kind.name} wins at ") is some(at) and covers(at, percent))
+        == (outcome is :wins)
+      expect (ties is some(at) and covers(at, percent)) == (outcome is :ties)
+    }
+  }
 }
