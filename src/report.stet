@@ -10,17 +10,18 @@ pub fn text(rows: [Row], page_count: PageCount, ring_slots: SlotCount) -> Text {
   memory = page_count.with_noun("page", "pages")
   slots = ring_slots.with_noun("slot", "slots")
   title = "Median time of one harvest, with {memory} of memory and a ring of {slots}\n"
-  [title, times_table(rows, page_count), verdicts(rows, page_count)].join("\n")
+  scale = Scale.for_rows(rows, page_count)
+  [title, times_table(rows, scale), verdicts(rows, scale)].join("\n")
 }
 
-fn times_table(rows: [Row], page_count: PageCount) -> Text {
+fn times_table(rows: [Row], scale: Scale) -> Text {
   var lines: List<List<Text>> = [
     ["dirty pages", "density", "passes", "flat", "summary", "ring", "fastest"],
   ]
   for row in rows {
     lines.push([
       dirty_text(row),
-      density_text(row, page_count),
+      scale.density_text(row),
       row.pass_count.with_commas(),
       time_text(row.case(:flat).median()),
       time_text(row.case(:summary).median()),
@@ -33,11 +34,11 @@ fn times_table(rows: [Row], page_count: PageCount) -> Text {
 }
 
 // Says where each tracker wins, and where it ties for first place.
-fn verdicts(rows: [Row], page_count: PageCount) -> Text {
+fn verdicts(rows: [Row], scale: Scale) -> Text {
   var lines = ""
   for kind in Kind.all {
-    wins = ranges_text(rows, page_count, kind, :wins)
-    ties = ranges_text(rows, page_count, kind, :ties)
+    wins = ranges_text(rows, scale, kind, :wins)
+    ties = ranges_text(rows, scale, kind, :ties)
     lines.add(if wins.is_empty() { "{kind.name} never wins" } else { "{kind.name} wins at {wins}" })
     lines.add(if ties.is_empty() { "\n" } else { "; it ties at {ties}\n" })
   }
@@ -46,12 +47,12 @@ fn verdicts(rows: [Row], page_count: PageCount) -> Text {
 }
 
 // Lists each run of neighboring rows in which the tracker has this outcome.
-fn ranges_text(rows: [Row], page_count: PageCount, kind: Kind, outcome: Outcome) -> Text {
+fn ranges_text(rows: [Row], scale: Scale, kind: Kind, outcome: Outcome) -> Text {
   var ranges = List<Text>()
   for run in rows.chunks_by(row => winners.outcome(row, kind)) {
     if winners.outcome(run[0], kind) != outcome { continue }
-    low = density_text(run[0], page_count)
-    high = density_text(run[run.size - 1], page_count)
+    low = scale.density_text(run[0])
+    high = scale.density_text(run[run.size - 1])
     ranges.push(if run.size == 1 { low } else { "{low} to {high}" })
   }
 
@@ -63,14 +64,32 @@ fn dirty_text(row: Row) -> Text {
   mean.with_commas()
 }
 
-// Shows two significant digits, however small the density is.
-fn density_text(row: Row, page_count: PageCount) -> Text {
-  percent = 100.0 * row.dirty_pages / F64(page_count)
-  var places = 0
-  while percent > 0.0 and percent * F64(10).powi(places) < 9.95 { places += 1 }
-  if places > 100 {
-    panic("one page in the largest memory only needs nine places")
+// Rows are at least a page apart, so this tells them apart in the largest memory.
+const max_digits = 11
+
+type Digits = Int where 2 <= it <= max_digits
+
+// Densities are shown to this many significant digits, however small they are.
+type Scale { page_count: PageCount, digits: Digits }
+
+// The verdicts name a row by its density, so this takes the fewest digits that tell all rows apart.
+fn Scale.for_rows(rows: [Row], page_count: PageCount) -> Scale {
+  for digits in 2..max_digits {
+    scale = Scale { page_count, digits }
+    if Set.of(rows.map(row => scale.density_text(row))).size == rows.size { return scale }
   }
+
+  Scale { page_count, digits: max_digits }
+}
+
+fn Scale.density_text(self, row: Row) -> Text {
+  percent = 100.0 * row.dirty_pages / F64(@page_count)
+
+  // With another place, a number this large would round to one digit too many.
+  enough = F64(10).powi(@digits - 1) - 0.05
+  var places = 0
+  while percent > 0.0 and percent * F64(10).powi(places) < enough { places += 1 }
+  if places > 100 { panic("one page in the largest memory only needs 18 places") }
 
   "{percent.to_fixed(places)}%"
 }

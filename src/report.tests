@@ -3,10 +3,18 @@ import sim
 import ./rows { steady_row }
 
 test "a density has two significant digits" {
+  scale = Scale { page_count: 1_000_000, digits: 2 }
   densities = [0.0, 4.0, 9999.0, 12_600.0, 900_000.0, 1e6].map(
-    dirty_pages => density_text(steady_row(dirty_pages, [1.0; 3]), 1_000_000)
+    dirty_pages => scale.density_text(steady_row(dirty_pages, [1.0; 3]))
   )
   expect densities == ["0%", "0.00040%", "1.0%", "1.3%", "90%", "100%"]
+}
+
+test "rows that are a page apart in the largest memory have different densities" {
+  rows = [1, 1 << 31, (1 << 31) + 1].map(count => steady_row(F64(count), [1.0; 3]))
+  scale = Scale.for_rows(rows, bitmap.max_pages)
+  expect rows.map(row => scale.density_text(row))
+    == ["0.00000002328306437%", "50.00000000%", "50.00000002%"]
 }
 
 test "the whole report" {
