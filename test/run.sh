@@ -57,6 +57,15 @@ grep -Eq '^ +4 +0\.00038% .* us  (ring|summary|summary = ring)$' report
 grep -Eq '^ +943,719 +90% ' report
 test "$(grep -Ec '^(flat|summary|ring) (wins at|never wins)' report)" = 3
 
+# Each time belongs to its own tracker and row. With one dirty page in 4 TiB, the flat bitmap reads
+# 64 times as much as the summary does, and the ring reads next to nothing. In the second row, only
+# the middle pass overflows the ring, which then has to read a summary too.
+printf '%s\n' 'pages 1073741824' 1 harvest 1 2 harvest 1 2 1 harvest 1 2 harvest > sparse
+STET_CORES=1 "$PROGRAM" bench sparse --ring-slots 2 --time 20ms > report
+cat report
+awk '/ us / { flat[$1] = $4; summary[$1] = $6; ring[$1] = $8 }
+     END { exit !(flat[1] > 8 * summary[1] && summary[1] > 8 * ring[1] && ring[2] > 8 * ring[1]) }' report
+
 # Output that can't be written is reported.
 if [ -w /dev/full ]; then
   code=0
