@@ -45,3 +45,21 @@ test "a file may end just where a block does" {
 test "the first of two bad lines is blamed, however the cores take turns" {
   simulate(only: [], () => check("pages 5000\n{long_pass}x\n{long_pass}5000\nharvest\n", 1))
 }
+
+// Any of its prefixes that ends with a pass would be a good trace too.
+test "a read that fails is never taken for the end of the trace" {
+  text = "pages 5000\n{"1234\nharvest\n".repeat(2000)}"
+  io.save("trace", text)
+  block_bytes = each(1, 5000, default_block_bytes)
+  simulate(() => {
+    collected = read(
+      io.reader("trace"),
+      page_count => Collector(page_count),
+      block_bytes,
+    ) catch io.Error(_) {
+      return
+    }
+
+    expect collected.trace == plain_parser.parse(text)
+  })
+}
