@@ -15,6 +15,15 @@
 - **May a harvest use several cores?** The spec doesn't say. Here a large one does, with any tracker.
   That helps the flat bitmap most, and only fully while the other cores are still awake from the
   last harvest, as they are in the benchmark.
+- **Does `generate` have to reach the largest memories?** It accepts up to 2^32 pages, but holds its
+  whole trace, at about 10 bytes for each page of memory. That's 2.5 GB for 2^28 pages, and would be
+  40 GB for 2^32. It could use next to none, but then every seed would give a different trace.
+- **May a line be any length?** Here it may, and it's held whole, in about twice its size. So a
+  large file with no newlines, such as a zeroed memory image, fills memory before it's refused. A
+  limit would stop that, and would also refuse a very long comment.
+- **Is `--time` a limit?** Here it isn't. Every pass is timed in at least six rounds, so a trace
+  with very many passes takes longer. A million empty ones take 13 seconds at 4 GiB, and more in a
+  larger memory. Timing a sample of the passes would bound it, but could miss a rare overflow.
 
 ## Rules that must always hold
 1. No written page is missed, and no other page is returned.
@@ -36,8 +45,9 @@
   measure counts as the shortest measurable time, and can only beat one that always took over twice
   that.
 - Each timed harvest runs on a tracker that's new or that an earlier harvest left clean, soon after
-  it's set up as the pass's writes would leave it, and fills a list that already has room. So a small
-  memory's bitmap is in the processor's cache.
+  it's set up as the pass's writes would leave it, and fills a list that has room for its pages. So
+  a small memory's bitmap is in the processor's cache. But setting up any tracker replays the writes
+  that the ring would hold, and with millions of slots that can push the bitmap out again.
 - Where over seven eighths of the words in a part of memory are dirty, the summary scan takes that
   whole part, and doesn't skip its few empty words.
 - Traces that are benchmarked together must have the same size of memory.
@@ -45,5 +55,5 @@
 - `replay` prints an empty line for a pass with no writes, and nothing at all for a bad trace.
 - A generated trace dirties 4, 8, 16 and so on pages, and last 90% of memory. The pages are chosen
   uniformly at random, and a fifth of the writes are repeats. A seed always gives the same trace.
-- A trace's writes aren't held in memory, but each pass's dirty words are. The sweep for 2^26 pages
-  (256 GiB) takes about 400 MB to benchmark. `generate` does hold its whole trace.
+- A trace isn't held in memory, but each pass's dirty words are, and for `bench` its last ringful of
+  writes. The sweep for 2^26 pages (256 GiB) takes about 400 MB to benchmark.

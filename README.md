@@ -50,7 +50,8 @@ pass, and `#` starts a comment.
     tmp/harvest bench tmp/sweep.trace
 
 `bench` takes any number of traces, and `-` is standard input. The exit code is 2 for a bad option
-or trace, and 3 if the output couldn't be written.
+or trace, and 3 if the output couldn't be written. A closed pipe, as after `| head`, ends the
+command quietly with 141.
 
 ## What's proved
 **The trackers,** at any size, and including their vector code and their work on other cores:
@@ -67,7 +68,8 @@ src/grammar.stet is the format that it's held to. Reading the header, and cuttin
 of whole lines that arrive in order, are only tested.
 
 **`replay`** makes a line for each pass, with just the pages that it wrote, in order and in decimal,
-whichever tracker it uses. The proof stops where that text is handed to standard output.
+whichever tracker it uses. That each piece of that text then goes to standard output, once, is only
+tested.
 
 **`bench`:**
 - Each timed harvest starts from a tracker that's as its pass's writes would leave a clean one: the
@@ -87,9 +89,9 @@ out of memory. All of them take the standard library's word for what it does.
 ## What's only tested or checked
 These have tests, and no claim that their answers are right:
 - Reading a trace's header, cutting its file into blocks, and joining several files for `bench`.
-- Generating the sweep, and printing it.
-- Grouping passes by density, giving each time to the right tracker, and laying out the report with
-  its winners.
+- Generating the sweep, and printing it. Handing `replay`'s text to standard output.
+- Grouping passes by density, giving each time to the right tracker and row, and laying out the
+  report with its winners.
 - That the parser's fast path takes ordinary lines, and that the summary scan is faster than the
   flat one on a sparse memory. The proofs say nothing about speed.
 

@@ -68,7 +68,7 @@ pub spec fn lines(harvests: [[Int]]) -> [u8] {
   harvests.flat_map(pages => joined(pages, ' ') + ['\n'])
 }
 
-// Returns all that it has passed to `add`, which only claims can read.
+// Returns the whole text, which only claims can read. That `add` is given it is only tested.
 pub fn Harvests.write<E>(self, add: fn([u8]) fails E) -> ProofOnly<List<u8>> fails E {
   claim if succeeds { result == lines(@all()) }
 

@@ -48,7 +48,7 @@ pub Replay is Listener {
   }
 }
 
-// Returns all that it has passed to `add`, which only claims can read.
+// Returns the whole text, which only claims can read. That `add` is given it is only tested.
 pub fn Replay.write<E>(self, add: fn([u8]) fails E) -> ProofOnly<List<u8>> fails E {
   claim if succeeds {
     result == harvests.lines(@told.passes.map(writes => harvest_of(writes)))

@@ -71,7 +71,7 @@ pub fn Stations.prepare(edit self, kind: Kind, pass: Pass) -> Ticket {
     station.trackers[Int(kind)] = if kind is :flat { copy blank } else { blank }
   }
 
-  // There's room for the result, so the harvest never grows the list.
+  // There's room for the result. Only a ring needs more, for its repeats, and the list keeps that.
   station.pages.grow_to(pass.dirty_count, 1)
 
   edit tracker = station.trackers[Int(kind)] else never

@@ -95,7 +95,7 @@ pub fn Tracker.mark_packed(edit self, pages: Packed) {
 }
 
 // Replaces what `pages` holds with the dirty pages. The caller keeps the list from pass to pass, so
-// that a harvest needn't allocate.
+// that a harvest needn't allocate its result.
 pub fn Tracker.harvest(edit self, edit pages: List<Page>) {
   claim @is_after([])
   claim @shape() == (old self).shape()
