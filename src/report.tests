@@ -1,4 +1,3 @@
-import arrays
 import sim
 import ./rows { steady_row }
 
@@ -61,6 +60,8 @@ fn covers(ranges: Str, percent: F64) -> Bool {
   })
 }
 
+fn some_time() -> F64 { sim.one_of([100.0, 200.0]) }
+
 // Rows are closest when they're on each side of a power of two.
 test "a reader who looks up a row's density in the verdicts finds just that row's result" (
   page_count: PageCount,
@@ -72,7 +73,7 @@ test "a reader who looks up a row's density in the verdicts finds just that row'
   rows = Set.of(counts + [0, page_count])
     .keys()
     .sorted()
-    .map(count => steady_row(F64(count), arrays.map([0; 3], _ => sim.one_of([100.0, 200.0]))))
+    .map(count => steady_row(F64(count), [some_time(), some_time(), some_time()]))
 
   report = text(rows, page_count, 4096)
   lines = report.lines()
