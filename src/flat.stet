@@ -1,6 +1,8 @@
-// The flat bitmap: one bit for each page. A harvest reads all of it, however little is dirty.
+// The flat bitmap: one bit for each page. A plain harvest reads all of it, however little is dirty.
 import ./bitmap { Page, PageCount, all_fit, is_ascending, is_set, is_whole_groups, words_for }
 import ./packed { Packed, listed }
+import ./partial_scan
+import ./portions { Portion }
 import ./scan
 
 pub type Flat { pub readonly words: List<u64> }
@@ -68,4 +70,13 @@ pub fn Flat.harvest(edit self, edit pages: List<Page>) {
   }
 
   scan.drain_flat(edit @words, edit pages)
+}
+
+// A partial harvest, which leaves its pages packed.
+pub fn Flat.take_portion(edit self, portion: Portion) -> List<Packed> {
+  proved require portion.last < @words.size * 64
+  claim partial_scan.is_taken(listed(result), portion, @words, old @words)
+  claim result.size <= bitmap.max_words
+
+  partial_scan.take_flat(edit @words, portion)
 }

@@ -27,7 +27,7 @@ pub spec fn is_clear(words: [u64]) -> Bool {
 }
 
 // A large scan is shared among the cores, in parts of this many words.
-const part_words = 1 << 15
+pub const part_words = 1 << 15
 
 // Other cores have to be woken, and have to fetch the dirty words from this one's cache. That only
 // pays with this many words to read in a row, or this many scattered ones.
@@ -263,7 +263,7 @@ simd fn take_nonzero(edit words: [u64], first: Size) -> Packed {
   take_marked(edit words, first, groups[..count], nonzero[..count])
 }
 
-inline fn has_nonzero(block: [u64]) -> Bool {
+pub inline fn has_nonzero(block: [u64]) -> Bool {
   require block.size == 64
   claim result or is_clear(block)
 
@@ -278,7 +278,7 @@ inline fn has_nonzero(block: [u64]) -> Bool {
 }
 
 // This takes half the instructions that `masks.bitmask_x64` does on words.
-inline fn nonzero_mask(block: [u64]) -> u64 {
+pub inline fn nonzero_mask(block: [u64]) -> u64 {
   require block.size == 64
 
   claim every index in 0..64 { has_bit(result, index) == (block[index] != 0) }

@@ -2,6 +2,8 @@
 // sets two bits, so that a harvest can skip the empty words.
 import ./bitmap { Page, PageCount, all_fit, is_ascending, is_set, is_whole_groups, words_for }
 import ./packed { Packed, listed }
+import ./partial_scan
+import ./portions { Portion }
 import ./scan
 
 pub type Summary { pub readonly words: List<u64>, pub readonly summary: List<u64> }
@@ -85,4 +87,13 @@ pub fn Summary.harvest(edit self, edit pages: List<Page>) {
   }
 
   scan.drain_with_summary(edit @words, edit @summary, edit pages)
+}
+
+// A partial harvest, which leaves its pages packed.
+pub fn Summary.take_portion(edit self, portion: Portion) -> List<Packed> {
+  proved require portion.last < @words.size * 64
+  claim partial_scan.is_taken(listed(result), portion, @words, old @words)
+  claim result.size <= bitmap.max_words
+
+  partial_scan.take_with_summary(edit @words, edit @summary, portion)
 }
