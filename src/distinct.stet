@@ -5,6 +5,7 @@ import cpu/simd512
 import sorted/numbers
 import ./bitmap { Page, is_ascending }
 import ./bits { rank }
+import ./portions { Portion }
 import ./unpack
 
 // Replaces what `pages` holds with the entries, sorted and with no repeats.
@@ -18,6 +19,40 @@ pub fn sort_into(edit entries: [Page], edit pages: List<Page>) {
   count = copy_distinct(entries, edit pages)
   pages.truncate(count)
   proof keeps_one_of_each(entries, entries.size)
+}
+
+// A sort has a fixed cost, so it waits for at least this many entries.
+const min_sorted = 256
+
+// Replaces what `pages` holds with a portion of the entries, sorted and with no repeats.
+//
+// It doesn't sort them all. Once it has enough pages, it passes over any entry that's above those.
+pub simd fn select_into(entries: [Page], portion: Portion, edit pages: List<Page>) {
+  claim is_ascending(pages) and pages.size <= portion.limit
+  claim every page: Page {
+    pages.has(page) == (entries.has(page) and portion.reaches(pages, page))
+  }
+
+  simd512.enable()
+  pages.clear()
+  enough = max(2 * portion.limit, min_sorted)
+  var found = List<Page>(), last = portion.last
+  for entry in entries {
+    if not (portion.first <= entry <= last) { continue }
+    found.push(entry)
+    if found.size < enough { continue }
+    keep_lowest(edit found, portion.limit, edit pages)
+    found.clear()
+    found.extend(pages)
+    if pages.size == portion.limit { last = pages[pages.size - 1] }
+  }
+
+  keep_lowest(edit found, portion.limit, edit pages)
+}
+
+fn keep_lowest(edit entries: [Page], limit: Size, edit pages: List<Page>) {
+  sort_into(edit entries, edit pages)
+  pages.truncate(limit)
 }
 
 // Where a repeat comes is hard to predict. So this tests eight pages at once, and moves the new

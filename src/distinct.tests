@@ -1,3 +1,5 @@
+import random
+
 fn check(entries: [Page]) {
   var expected = entries.sorted(), scratch = copy entries, pages: List<Page> = [7, 7]
   expected.dedup()
@@ -16,4 +18,16 @@ test "every pattern of repeats in a row of eight" {
     for k in 0..19 { entries.push(entries[k] + Page((is_new >> (k % 8)) & 1)) }
     check(entries)
   }
+}
+
+test "a portion of many entries, with few repeats or many" (seed: Int) {
+  var rng = random.new(seed), pages: List<Page> = [77]
+  spread = 2 << rng.below(14)
+  entries = List.filled_by(rng.below(3000), _ => Page(rng.below(spread)))
+  (a, b) = (Page(rng.below(spread)), Page(rng.below(spread)))
+  portion = Portion { first: min(a, b), last: max(a, b), limit: 1 + rng.below(1 << rng.below(11)) }
+  select_into(entries, portion, edit pages)
+
+  in_range = Set.of(entries).keys().sorted().filter(page => portion.first <= page <= portion.last)
+  expect pages == in_range.first_items(portion.limit)
 }

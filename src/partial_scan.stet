@@ -43,11 +43,13 @@ pub simd fn take_flat(edit words: [u64], portion: Portion) -> List<Packed> {
 pub simd fn take_with_summary(
   edit words: [u64],
   edit summary: [u64],
+  edit dirty_groups: Size,
   portion: Portion,
 ) -> List<Packed> {
   proved require is_whole_groups(words), portion.last < words.size * 64
-  proved require summarizes(summary, words)
+  proved require summarizes(summary, words), dirty_groups == summary.count(mask => mask != 0)
   claim is_taken(listed(result), portion, words, old words) and summarizes(summary, words)
+  claim dirty_groups == summary.count(mask => mask != 0)
   claim result.size <= max_words
 
   simd512.enable()
@@ -56,6 +58,7 @@ pub simd fn take_with_summary(
   while taken.room > 0 and summary[group..end].find_where(mask => mask != 0) is some(skipped) {
     group += skipped
     summary[group] = take_group(edit words, group, summary[group], portion, edit taken)
+    dirty_groups -= Int(summary[group] == 0)
     group += 1
   }
 

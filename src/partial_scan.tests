@@ -22,8 +22,11 @@ fn check_both_scans(words: [u64], portion: Portion) {
   expect pages == expected and flat == left
 
   var summarized = copy words, summary = summary_of(words)
-  packed.list_all(take_with_summary(edit summarized, edit summary, portion), edit pages)
+  var dirty_groups: Size = summary.count(mask => mask != 0)
+  parts = take_with_summary(edit summarized, edit summary, edit dirty_groups, portion)
+  packed.list_all(parts, edit pages)
   expect pages == expected and summarized == left and summary == summary_of(left)
+  expect dirty_groups == summary.count(mask => mask != 0)
 }
 
 test "any range and limit, at any density" (seed: Int) {

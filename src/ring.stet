@@ -5,6 +5,7 @@ part proofs/ring
 import ./bitmap { Page, PageCount, all_fit, is_ascending, words_for }
 import ./distinct
 import ./packed { Packed, listed }
+import ./portions { Portion }
 import ./summary { Summary }
 
 pub type SlotCount = Int where 1 <= it <= bitmap.max_pages
@@ -18,7 +19,7 @@ pub type Ring {
   overflow: Summary? = none,  // made the first time that it's needed, and then kept
 }
   claim @slots.size <= @slot_count and @oldest < @slot_count
-  claim @oldest == 0 or @slots.size == @slot_count
+  claim @oldest == 0 or (@has_overflowed and @slots.size == @slot_count)
   claim all_fit(@slots, words_for(@page_count))
   claim if @overflow is some(bits) {
     bits.words.size == words_for(@page_count)
@@ -189,6 +190,67 @@ pub fn Ring.harvest_packed(edit self) -> List<Packed> {
   overflow.mark_all(@slots)
   parts = overflow.harvest_packed()
   @empty_slots()
+  parts
+}
+
+// `after` is `before` once a partial harvest has taken these pages.
+pub spec fn takes_pages(before: Ring, after: Ring, pages: [Int]) -> Bool {
+  (every page: Page {
+    after.is_dirty(page) == (before.is_dirty(page) and not pages.has(page))
+  })
+    and if before.has_overflowed {
+      after.entries().is_empty() and after.has_overflowed == any page: Page { after.is_dirty(page) }
+    } else {
+      after.entries() == before.entries().filter(page => not pages.has(page))
+        and not after.has_overflowed
+    }
+}
+
+// Replaces what `pages` holds with a portion of the dirty pages.
+pub fn Ring.harvest_portion(edit self, portion: Portion, edit pages: List<Page>) {
+  proved require portion.last < @word_count() * 64
+  claim is_ascending(pages) and pages.size <= portion.limit
+  claim every page: Page {
+    pages.has(page) == ((old self).is_dirty(page) and portion.reaches(pages, page))
+  }
+
+  claim takes_pages(old self, self, pages)
+
+  if @has_overflowed {
+    return packed.list_all(@take_overflowed(portion), edit pages)
+  }
+
+  distinct.select_into(@slots, portion, edit pages)
+  if pages.last() is some(last) { @slots.retain(page => not (portion.first <= page <= last)) }
+}
+
+// A partial harvest that leaves its pages packed.
+pub fn Ring.take_portion(edit self, portion: Portion) -> List<Packed> {
+  proved require portion.last < @word_count() * 64
+  claim is_ascending(listed(result)) and listed(result).size <= portion.limit
+  claim every page: Page {
+    listed(result).has(page)
+      == ((old self).is_dirty(page) and portion.reaches(listed(result), page))
+  }
+
+  claim takes_pages(old self, self, listed(result))
+
+  if @has_overflowed { return @take_overflowed(portion) }
+  var pages = List<Page>()
+  @harvest_portion(portion, edit pages)
+  [Packed.of(pages)]
+}
+
+// The entries stay in the bitmap, so that draining a backlog only marks them once.
+fn Ring.take_overflowed(edit self, portion: Portion) -> List<Packed> {
+  proved require @has_overflowed, portion.last < @word_count() * 64
+
+  edit overflow = @overflow else never
+  overflow.mark_all(@slots)
+  parts = overflow.take_portion(portion)
+  @has_overflowed = not overflow.is_clean()
+  @slots.clear()
+  @oldest = 0
   parts
 }
 

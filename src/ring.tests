@@ -48,3 +48,33 @@ test "slots that are unused, or left from an earlier pass, aren't returned" {
   expect harvest_after(edit ring, [50]) == [50]
   expect harvest_after(edit ring, []) == []
 }
+
+fn take_lowest(edit ring: Ring, limit: PageCount) -> List<Page> {
+  var pages: List<Page> = [77]
+  ring.harvest_portion(Portion { first: 0, last: 99, limit }, edit pages)
+  pages
+}
+
+test "a partial harvest frees every slot of its pages, and keeps the other entries in order" {
+  var ring = Ring(100, 6)
+  ring.mark_all([9, 3, 8, 3, 9, 5])
+  expect take_lowest(edit ring, 2) == [3, 5]
+  expect ring.slots == [9, 8, 9]
+
+  ring.mark_all([1, 2, 4])
+  expect not ring.has_overflowed
+  ring.mark_all([6])
+  expect spilled_pages(ring) == [9]
+}
+
+test "a ring stays overflowed until no dirty page is left, and is then as new" {
+  var ring = Ring(100, 2)
+  ring.mark_all([1, 2, 3])
+  expect take_lowest(edit ring, 2) == [1, 2] and ring.has_overflowed
+
+  // All that it first pushed out is gone, and what's left would fit in its slots.
+  ring.mark_all([4])
+  expect take_lowest(edit ring, 1) == [3] and ring.has_overflowed
+  expect take_lowest(edit ring, 1) == [4]
+  expect ring == Ring { ..Ring(100, 2), overflow: Summary(100) }
+}

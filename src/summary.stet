@@ -6,9 +6,14 @@ import ./partial_scan
 import ./portions { Portion }
 import ./scan
 
-pub type Summary { pub readonly words: List<u64>, pub readonly summary: List<u64> }
+pub type Summary {
+  pub readonly words: List<u64>,
+  pub readonly summary: List<u64>,
+  dirty_groups: Size = 0,  // so that `is_clean` needn't read the summary
+}
   claim is_whole_groups(@words)
   claim scan.summarizes(@summary, @words)
+  claim @dirty_groups == @summary.count(mask => mask != 0)
   claim every method { @words.size == old @words.size }
 
 pub fn Summary.new(page_count: PageCount) -> Summary {
@@ -24,6 +29,12 @@ pub fn Summary.new(page_count: PageCount) -> Summary {
 
 pub spec fn Summary.is_dirty(self, page: Page) -> Bool { is_set(@words, page) }
 
+pub fn Summary.is_clean(self) -> Bool {
+  claim result == every page: Page { not @is_dirty(page) }
+
+  @dirty_groups == 0
+}
+
 pub fn Summary.mark(edit self, page: Page) {
   proved require page < @words.size * 64
   claim every other: Page {
@@ -31,6 +42,7 @@ pub fn Summary.mark(edit self, page: Page) {
   }
 
   bitmap.set(edit @words, page)
+  @dirty_groups += Int(@summary[page / 4096] == 0)
   bitmap.set(edit @summary, page / 64)
 }
 
@@ -63,6 +75,7 @@ pub fn Summary.mark_packed(edit self, pages: Packed) {
 
     if word == 0 { continue }
     @words[pages.indexes[at]] |= word
+    @dirty_groups += Int(@summary[pages.indexes[at] / 64] == 0)
     bitmap.set(edit @summary, pages.indexes[at])
   }
 }
@@ -74,6 +87,7 @@ pub fn Summary.harvest_packed(edit self) -> List<Packed> {
   claim every page: Page { not @is_dirty(page) }
   claim every part in result { part.is_below(@words.size) }
 
+  @dirty_groups = 0
   scan.take_with_summary(edit @words, edit @summary)
 }
 
@@ -86,6 +100,7 @@ pub fn Summary.harvest(edit self, edit pages: List<Page>) {
     @is_dirty(page) == ((old self).is_dirty(page) and not pages.has(page))
   }
 
+  @dirty_groups = 0
   scan.drain_with_summary(edit @words, edit @summary, edit pages)
 }
 
@@ -95,5 +110,5 @@ pub fn Summary.take_portion(edit self, portion: Portion) -> List<Packed> {
   claim partial_scan.is_taken(listed(result), portion, @words, old @words)
   claim result.size <= bitmap.max_words
 
-  partial_scan.take_with_summary(edit @words, edit @summary, portion)
+  partial_scan.take_with_summary(edit @words, edit @summary, edit @dirty_groups, portion)
 }

@@ -2,6 +2,7 @@
 import ./bitmap { Page, PageCount, all_fit, is_ascending, words_for }
 import ./flat { Flat }
 import ./packed { Packed, listed }
+import ./portions { Portion }
 import ./ring { Ring, SlotCount }
 import ./summary { Summary }
 
@@ -125,4 +126,46 @@ pub fn Tracker.harvest_packed(edit self) -> List<Packed> {
     :summary(inner) => inner.harvest_packed()
     :ring(inner) => inner.harvest_packed()
   }
+}
+
+// Replaces what `pages` holds with a portion of the dirty pages. The others stay dirty.
+pub fn Tracker.harvest_portion(edit self, portion: Portion, edit pages: List<Page>) {
+  proved require portion.last < @word_count() * 64
+  claim gives_portion(old self, self, portion, pages)
+
+  match edit self {
+    :flat(inner) => packed.list_all(inner.take_portion(portion), edit pages)
+    :summary(inner) => packed.list_all(inner.take_portion(portion), edit pages)
+    :ring(inner) => inner.harvest_portion(portion, edit pages)
+  }
+}
+
+// A partial harvest that leaves its pages packed.
+pub fn Tracker.take_portion(edit self, portion: Portion) -> List<Packed> {
+  proved require portion.last < @word_count() * 64
+  claim gives_portion(old self, self, portion, listed(result))
+
+  match edit self {
+    :flat(inner) => inner.take_portion(portion)
+    :summary(inner) => inner.take_portion(portion)
+    :ring(inner) => inner.take_portion(portion)
+  }
+}
+
+// `pages` is just that portion of `before`'s dirty pages, and `after` has lost no other.
+pub spec fn gives_portion(before: Tracker, after: Tracker, portion: Portion, pages: [Int]) -> Bool {
+  after.shape() == before.shape()
+    and is_ascending(pages)
+    and pages.size <= portion.limit
+    and (every page: Page {
+      pages.has(page) == (before.is_dirty(page) and portion.reaches(pages, page))
+    })
+    and (every page: Page {
+      after.is_dirty(page) == (before.is_dirty(page) and not pages.has(page))
+    })
+    and if before is :ring(old_ring) and after is :ring(new_ring) {
+      ring.takes_pages(old_ring, new_ring, pages)
+    } else {
+      true
+    }
 }

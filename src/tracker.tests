@@ -1,4 +1,6 @@
 import random
+import sim
+import ./model as plain
 
 // The spec's words, with no bitmap.
 fn model(writes: [Page]) -> List<Page> { Set.of(writes).keys().sorted() }
@@ -44,4 +46,23 @@ test "every tracker matches the model at each density, in memories of awkward si
 test "all of memory is dirty, twice over" {
   writes = List.filled_by(8192, index => Page(8191 - index))
   check_all_kinds(8192, each(1, 8192), [writes, writes])
+}
+
+test "every tracker matches the model on any mix of harvests" (ring_slots: SmallRing) {
+  page_count = sim.one_of([1, 65, 4096, 12_345])
+  steps = plain.some_steps(page_count)
+  for kind in Kind.all {
+    var tracker = Tracker(kind, page_count, ring_slots * ring_slots), pages = List<Page>()
+    harvests = steps.map(step => {
+      tracker.mark_all(step.writes)
+      match step.portion {
+        some(portion) => tracker.harvest_portion(portion, edit pages)
+        none => tracker.harvest(edit pages)
+      }
+
+      copy pages
+    })
+
+    expect harvests == plain.harvests(steps)
+  }
 }

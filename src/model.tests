@@ -1,0 +1,44 @@
+// The ticket's words, with no bitmap, and random traces to try them on.
+import sim
+import ./bitmap { Page, PageCount, max_pages }
+import ./portions { Portion }
+
+// A plain harvest has no portion.
+pub data Step { writes: List<Page> = [], portion: Portion? = none }
+
+// The pages that each harvest returns.
+pub fn harvests(steps: [Step]) -> List<List<Page>> {
+  var dirty = Set<Page>()
+  steps.map(step => {
+    dirty.extend(step.writes)
+    var pages = dirty.keys().sorted()
+    if step.portion is some(portion) {
+      pages.retain(page => portion.first <= page and page <= portion.last)
+      pages.truncate(portion.limit)
+    }
+
+    for page in pages { _ = dirty.swap_remove(page) }
+    pages
+  })
+}
+
+// Pages are often drawn from only a few, so that they're written again, and lie at a range's ends.
+pub fn some_steps(page_count: PageCount) -> List<Step> {
+  few = List.filled_by(6, _ => Page(Sim.below(page_count)))
+  List.filled_by(Sim.below(16), _ => {
+    writes = List.filled_by(sim.one_of([0, 0, 1, 2, 5, 40]), _ => some_page(few, page_count))
+    (a, b) = (some_page(few, page_count), some_page(few, page_count))
+    limit = sim.one_of([1, 2, 7, max_pages])
+    portion: Portion? = match Sim.below(5) {
+      0 => none
+      1 | 2 => Portion { first: 0, last: Page(page_count - 1), limit }
+      else => Portion { first: min(a, b), last: max(a, b), limit }
+    }
+
+    Step { writes, portion }
+  })
+}
+
+fn some_page(few: [Page], page_count: PageCount) -> Page {
+  if Sim.below(3) == 0 { Page(Sim.below(page_count)) } else { sim.one_of(few) }
+}
