@@ -11,7 +11,12 @@ pub fn Collector.new(page_count: PageCount) -> Collector {
 
 pub Collector is Listener {
   spec fn page_count(self) -> Int { @trace.page_count }
-  spec fn history(self) -> History { History { passes: @trace.passes, pending: @writes } }
+
+  spec fn history(self) -> History {
+    passes = @trace.passes.map(writes => history.Pass { writes, portion: none })
+    History { passes, pending: @writes }
+  }
+
   fn add_writes(edit self, writes: [Page]) { @writes.extend(writes) }
   fn end_pass(edit self) { @trace.passes.push(@writes.take()) }
 }

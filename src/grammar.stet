@@ -26,7 +26,10 @@ pub spec fn Reading.with_line(self, raw_line: [u8], page_count: PageCount) -> Re
   line = raw_line.cut('#').0.trim()
   next = Reading { ..self, line_count: @line_count + 1 }
   if line.is_empty() { return next }
-  if line == "harvest" { return Reading { ..next, history: @history.with_harvest() } }
+  if line == "harvest" {
+    return Reading { ..next, history: @history.with_harvest(none) }
+  }
+
   number = line.parse_digits(10) else return Reading { ..next, problem: :bad_line }
   if number >= page_count { return Reading { ..next, problem: :outside_memory } }
   Reading {
@@ -40,8 +43,8 @@ pub spec fn Reading.with_line(self, raw_line: [u8], page_count: PageCount) -> Re
 pub proof fn stays_in_memory(lines: [[u8]], page_count: PageCount) {
   spec history = read(lines, page_count).history
   claim every page in history.pending { page < page_count }
-  claim every writes in history.passes {
-    every page in writes { page < page_count }
+  claim every pass in history.passes {
+    every page in pass.writes { page < page_count }
   }
 
   if lines.size > 0 { stays_in_memory(lines[..lines.size - 1], page_count) }
@@ -78,7 +81,8 @@ pub proof fn reads_apart(lines: [[u8]], more: [[u8]], page_count: PageCount) {
     reads_apart(lines, more[..last], page_count)
     prove (lines + more)[..lines.size + last] == lines + more[..last]
     so_far = read(more[..last], page_count).history
-    prove first.history.then(so_far.with_harvest()) == first.history.then(so_far).with_harvest()
+    prove first.history.then(so_far.with_harvest(none))
+      == first.history.then(so_far).with_harvest(none)
     prove every page: Page {
       first.history.then(so_far.with_writes([page]))
         == first.history.then(so_far).with_writes([page])

@@ -1,22 +1,28 @@
 // What a trace says, and what its harvests should be. This is only for claims and proofs.
 import ./bitmap { Page, is_ascending, max_pages }
 import ./bits
+import ./portions { Portion }
 
-// The writes of each pass that has ended, and those since the last harvest.
-pub spec data History { passes: List<List<Page>> = [], pending: List<Page> = [] }
+// Some writes, and the harvest that follows them. A plain one has no portion.
+pub spec data Pass { writes: List<Page>, portion: Portion? }
+
+// Each pass that has ended, and the writes since the last harvest.
+pub spec data History { passes: List<Pass> = [], pending: List<Page> = [] }
 
 pub spec fn History.with_writes(self, writes: [Page]) -> History {
   History { passes: @passes, pending: @pending + writes }
 }
 
-pub spec fn History.with_harvest(self) -> History { History { passes: @passes + [@pending] } }
+pub spec fn History.with_harvest(self, portion: Portion?) -> History {
+  History { passes: @passes + [Pass { writes: @pending, portion }] }
+}
 
-pub spec fn History.with_passes(self, passes: [List<Page>]) -> History {
+pub spec fn History.with_passes(self, passes: [Pass]) -> History {
   claim result.passes.size == @passes.size + passes.size
   claim passes.is_empty() or result.pending.is_empty()
 
   last = passes.last() else return self
-  @with_passes(passes[..passes.size - 1]).with_writes(last).with_harvest()
+  @with_passes(passes[..passes.size - 1]).with_writes(last.writes).with_harvest(last.portion)
 }
 
 pub spec fn History.then(self, later: History) -> History {
@@ -26,8 +32,56 @@ pub spec fn History.then(self, later: History) -> History {
 // A trace needs a pass, and can't end in the middle of one.
 pub spec fn History.is_finished(self) -> Bool { not @passes.is_empty() and @pending.is_empty() }
 
-// The right answer for a pass. No written page is missed, no other page is returned, and none is
-// out of order or repeated.
+// The writes that no harvest has taken yet, in order. Their pages are the dirty ones.
+pub spec fn History.unharvested(self) -> [Page] { leftovers(@passes) + @pending }
+
+pub spec fn leftovers(passes: [Pass]) -> [Page] {
+  last = passes.last() else return []
+  left_by(leftovers(passes[..passes.size - 1]) + last.writes, last.portion)
+}
+
+// The right answer for each pass.
+pub spec fn answers(passes: [Pass]) -> [[Int]] {
+  claim result.size == passes.size
+
+  last = passes.last() else return []
+  earlier = passes[..passes.size - 1]
+  answers(earlier) + [taken_by(leftovers(earlier) + last.writes, last.portion)]
+}
+
+// What a harvest returns after these writes: the lowest of the pages that are in its range.
+pub spec fn taken_by(writes: [Page], portion: Portion?) -> [Int] {
+  opaque
+
+  asked = portion else return harvest_of(writes)
+  in_range = harvest_of(writes).filter(page => asked.first <= page <= asked.last)
+  in_range[..min(asked.limit, in_range.size)]
+}
+
+pub spec fn left_by(writes: [Page], portion: Portion?) -> [Page] {
+  if portion is none { [] } else { without(writes, taken_by(writes, portion)) }
+}
+
+pub spec fn without(writes: [Page], pages: [Int]) -> [Page] {
+  claim every page: Page {
+    result.has(page) == (writes.has(page) and not pages.has(page))
+  }
+
+  writes.filter(page => not pages.has(page))
+}
+
+// No written page is lost. It's returned by its own pass's harvest or a later one, or is still
+// dirty.
+pub proof fn loses_no_page(passes: [Pass], pass: Int, page: Page) {
+  require 0 <= pass < passes.size, passes[pass].writes.has(page)
+  claim leftovers(passes).has(page)
+    or any later in pass..passes.size { answers(passes)[later].has(page) }
+
+  if pass < passes.size - 1 { loses_no_page(passes[..passes.size - 1], pass, page) }
+}
+
+// The right answer for a plain harvest. No written page is missed, no other page is returned, and
+// none is out of order or repeated.
 pub spec fn harvest_of(writes: [Page]) -> [Int] {
   opaque
 
@@ -56,6 +110,17 @@ pub proof fn only_one_harvest(pages: [Int], writes: [Page]) {
   claim pages == harvest_of(writes)
 
   bits.same_pages(pages, harvest_of(writes))
+}
+
+// The same for a partial harvest, from what the trackers claim of one.
+pub proof fn only_one_portion(pages: [Int], writes: [Page], portion: Portion) {
+  require is_ascending(pages), pages.size <= portion.limit
+  require every page in pages { 0 <= page < max_pages }
+  require every page: Page {
+    pages.has(page) == (writes.has(page) and portion.reaches(pages, page))
+  }
+
+  claim pages == taken_by(writes, portion)
 }
 
 pub proof fn one_more_write(writes: [Page], page: Page) {

@@ -67,7 +67,7 @@ pub type Recorder {
   pages: List<Page> = [],
   told: ProofOnly<History> = proof_only(History {}),
 }
-  claim @recording.passes.map(pass => pass.writes) == @told.passes
+  claim @recording.passes.map(pass => pass.writes) == @told.passes.map(pass => pass.writes)
   claim @ring.is_after(@told.pending) and @written.writes == @told.pending
   claim @ring.page_count == @recording.page_count and @ring.slot_count == @recording.ring_slots
   claim @written.bits.size * 32 >= @recording.page_count
@@ -134,12 +134,12 @@ pub Recorder is Listener {
 
     @written.clear(@pages)
     @recording.passes.push(pass)
-    @told = proof_only(@told.with_harvest())
+    @told = proof_only(@told.with_harvest(none))
   }
 }
 
 pub fn Recorder.finish(take self) -> Recording {
-  claim result.passes.map(pass => pass.writes) == @history().passes
+  claim result.passes.map(pass => pass.writes) == @history().passes.map(pass => pass.writes)
 
   @recording
 }

@@ -2,8 +2,9 @@
 // known to be good, so the harvests are kept, packed, until then.
 import ./bitmap { Page, PageCount, words_for }
 import ./harvests { Harvests }
-import ./history { History, harvest_of }
+import ./history { History, answers }
 import ./packed { listed }
+import ./portions { Portion }
 import ./ring { SlotCount }
 import ./traces { Listener }
 import ./tracker { Kind, Tracker }
@@ -15,8 +16,8 @@ pub type Replay {
   told: ProofOnly<History> = proof_only(History {}),
 }
   claim @tracker.word_count() == words_for(@memory)
-  claim every page: Page { @tracker.is_dirty(page) == @told.pending.has(page) }
-  claim @harvests.all() == @told.passes.map(writes => harvest_of(writes))
+  claim every page: Page { @tracker.is_dirty(page) == @told.unharvested().has(page) }
+  claim @harvests.all() == answers(@told.passes)
 
 pub fn Replay.new(kind: Kind, page_count: PageCount, ring_slots: SlotCount) -> Replay {
   claim result.page_count() == page_count and result.history() == History {}
@@ -42,17 +43,26 @@ pub Replay is Listener {
     claim terminates
 
     parts = @tracker.harvest_packed()
-    proof history.only_one_harvest(listed(parts), @told.pending)
+    proof history.only_one_harvest(listed(parts), @told.unharvested())
     @harvests.push(parts)
-    @told = proof_only(@told.with_harvest())
+    @told = proof_only(@told.with_harvest(none))
   }
+}
+
+pub fn Replay.end_partial_pass(edit self, portion: Portion) {
+  proved require portion.last < @page_count()
+  claim never panics
+  claim terminates
+
+  parts = @tracker.take_portion(portion)
+  proof history.only_one_portion(listed(parts), @told.unharvested(), portion)
+  @harvests.push(parts)
+  @told = proof_only(@told.with_harvest(portion))
 }
 
 // Returns the whole text, which only claims can read. That `add` is given it is only tested.
 pub fn Replay.write<E>(self, add: fn([u8]) fails E) -> ProofOnly<List<u8>> fails E {
-  claim if succeeds {
-    result == harvests.lines(@told.passes.map(writes => harvest_of(writes)))
-  }
+  claim if succeeds { result == harvests.lines(answers(@told.passes)) }
 
   @harvests.write(add)
 }

@@ -1,4 +1,5 @@
 import ./harvests { piece_words, pieces_in_batch }
+import ./model
 
 // Gives each pass's writes in two pieces.
 fn printed(kind: Kind, page_count: PageCount, passes: [List<Page>]) -> List<u8> {
@@ -45,4 +46,19 @@ test "harvests that end all over their pieces, with empty ones where pieces meet
   })
 
   expect printed(:ring, 1 << 14, passes) == plain_text(passes)
+}
+
+test "partial harvests print what the model takes, and leave the rest" (kind: Kind) {
+  steps = model.some_steps(9000)
+  var replay = Replay(kind, 9000, 4), text = List<u8>()
+  for step in steps {
+    replay.add_writes(step.writes)
+    match step.portion {
+      some(portion) => replay.end_partial_pass(portion)
+      none => replay.end_pass()
+    }
+  }
+
+  _ = replay.write(bytes => text.extend(bytes))
+  expect text == plain_text(model.harvests(steps))
 }

@@ -25,7 +25,7 @@ pub trait Listener {
     claim @page_count() == (old self).page_count()
 
   end_pass(edit self)
-    claim @history() == (old self).history().with_harvest()
+    claim @history() == (old self).history().with_harvest(none)
     claim @page_count() == (old self).page_count()
 }
 
@@ -242,13 +242,17 @@ pub fn Parser.finish<L: Listener>(take self) -> L {
   @listener
 }
 
+spec fn Trace.plain_passes(self) -> [history.Pass] {
+  @passes.map(writes => history.Pass { writes, portion: none })
+}
+
 pub fn Trace.tell<L: Listener>(self, edit listener: L) {
   proved require listener.page_count() == @page_count
   proved require every writes in @passes {
     every page in writes { page < @page_count }
   }
 
-  claim listener.history() == (old listener).history().with_passes(@passes)
+  claim listener.history() == (old listener).history().with_passes(@plain_passes())
 
   for writes in @passes {
     listener.add_writes(writes)

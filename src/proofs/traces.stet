@@ -11,7 +11,7 @@ spec fn lays_out(writes: [Page], pass_ends: [Size], history: History) -> Bool {
   history.passes.size == pass_ends.size
     and (every pass in 0..pass_ends.size {
       start_of(pass_ends, pass) <= pass_ends[pass] <= writes.size
-        and history.passes[pass] == writes[start_of(pass_ends, pass)..pass_ends[pass]]
+        and history.passes[pass].writes == writes[start_of(pass_ends, pass)..pass_ends[pass]]
     })
     and start_of(pass_ends, pass_ends.size) <= writes.size
     and history.pending == writes[start_of(pass_ends, pass_ends.size)..]
@@ -24,7 +24,7 @@ proof fn lays_out_writes(writes: [Page], pass_ends: [Size], history: History, mo
 
 proof fn lays_out_harvest(writes: [Page], pass_ends: [Size], history: History, count: Size) {
   require lays_out(writes, pass_ends, history), count == writes.size
-  claim lays_out(writes, pass_ends + [count], history.with_harvest())
+  claim lays_out(writes, pass_ends + [count], history.with_harvest(none))
 }
 
 // The fast path has taken `size` bytes from `at` on, and has left a line that ends at `end`.
