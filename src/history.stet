@@ -70,6 +70,36 @@ pub spec fn without(writes: [Page], pages: [Int]) -> [Page] {
   writes.filter(page => not pages.has(page))
 }
 
+// The writes that no harvest has taken yet, as a ring has them. It has pushed the first `spilled`
+// of them out into its bitmap, and has the rest in its slots.
+pub spec data Backlog { writes: List<Page> = [], spilled: Int = 0 }
+
+pub spec fn Backlog.fits(self, slot_count: Int) -> Bool {
+  0 <= @spilled <= @writes.size <= @spilled + slot_count
+}
+
+pub spec fn Backlog.with_writes(self, writes: [Page], slot_count: Int) -> Backlog {
+  all = @writes + writes
+  Backlog { writes: all, spilled: max(@spilled, all.size - slot_count) }
+}
+
+// A ring that has overflowed stays so while any page is left, with all of them in its bitmap.
+pub spec fn Backlog.with_harvest(self, portion: Portion?) -> Backlog {
+  left = left_by(@writes, portion)
+  Backlog { writes: left, spilled: if @spilled > 0 { left.size } else { 0 } }
+}
+
+// What a whole trace leaves behind.
+pub spec fn backlog_after(passes: [Pass], slot_count: Int) -> Backlog {
+  claim result.writes == leftovers(passes)
+  claim slot_count < 0 or result.fits(slot_count)
+
+  last = passes.last() else return Backlog {}
+  backlog_after(passes[..passes.size - 1], slot_count)
+    .with_writes(last.writes, slot_count)
+    .with_harvest(last.portion)
+}
+
 // No written page is lost. It's returned by its own pass's harvest or a later one, or is still
 // dirty.
 pub proof fn loses_no_page(passes: [Pass], pass: Int, page: Page) {

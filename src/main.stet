@@ -73,7 +73,7 @@ fn record(files: [cli.FileOrDash], ring_slots: SlotCount) -> Recording {
       fail Failure.bad_input("{file.text()} and {first.text()} have different sizes of memory")
     }
 
-    combined.passes.append(next.passes)
+    combined.append(next)
   }
 
   combined

@@ -5,80 +5,127 @@ part proofs/recorder
 import parallel
 import ./bitmap { Page, PageCount, is_ascending, words_for }
 import ./bits
-import ./history { History, harvest_of }
+import ./history { Backlog, History, backlog_after, harvest_of, left_by, taken_by }
 import ./packed { Packed, listed }
+import ./portions { Portion }
 import ./ring { Ring, SlotCount }
 import ./traces { Listener }
 import ./tracker { Kind, Tracker, shape_for }
 
 // Only the ring cares about the order of writes, and only for those that are still in its slots.
+//
+// A backlog may take thousands of partial harvests, so their passes don't each keep a copy of it.
+// Such a pass `continues`: it has only its own writes, to mark on top of what the last one left.
 pub type Pass {
   pub readonly page_count: PageCount,
   pub readonly ring_slots: SlotCount,
+  pub readonly leftovers: ProofOnly<Backlog>,
   pub readonly writes: ProofOnly<List<Page>>,
+  pub readonly portion: Portion?,
+  pub readonly continues: Bool,
   pub readonly dirty_count: Size,
+  pub readonly taken_count: Size,
   earlier: List<Packed>,
   latest: List<Page>,
 }
-  claim @dirty_count == harvest_of(@writes).size
-  claim ring.are_contents(@earlier, @latest, @writes, @ring_slots)
-  claim every page in @writes { page < @page_count }
+  claim @leftovers.fits(@ring_slots) and not (@continues and @leftovers.writes.is_empty())
+  claim @dirty_count == harvest_of(@backlog().writes).size
+  claim @taken_count == taken_by(@backlog().writes, @portion).size
+  claim ring.are_contents(
+    @earlier,
+    @latest,
+    if @continues { Backlog {}.with_writes(@writes, @ring_slots) } else { @backlog() },
+  )
+  claim every page in @backlog().writes { page < @page_count }
   claim every part in @earlier { part.is_below(words_for(@page_count)) }
+  claim if @portion is some(portion) { portion.last < @page_count }
 
-// Leaves a clean tracker as the pass's writes would.
+// What a tracker holds just before the pass's harvest, and just after it.
+pub spec fn Pass.backlog(self) -> Backlog { @leftovers.with_writes(@writes, @ring_slots) }
+pub spec fn Pass.left(self) -> Backlog { @backlog().with_harvest(@portion) }
+
+// Leaves a tracker as the pass's writes would.
 pub fn Pass.mark(self, edit tracker: Tracker) {
   proved require tracker.shape() == shape_for(tracker.shape().kind, @page_count, @ring_slots)
-  proved require tracker.is_after([])
-  claim tracker.is_after(@writes) and tracker.shape() == (old tracker).shape()
+  proved require if @continues { tracker.holds(@leftovers) } else { tracker.is_clean() }
+  claim tracker.holds(@backlog()) and tracker.shape() == (old tracker).shape()
 
-  for done, part in @earlier {
-    invariant tracker.shape() == (old tracker).shape()
-    invariant every page: Page { tracker.is_dirty(page) == listed(@earlier[..done]).has(page) }
-    invariant if tracker is :ring(inner) {
-      inner.entries().is_empty() and (done > 0 or not inner.has_overflowed)
-    }
-
-    prove every page: Page { part.pages().has(page) == part.has(page) } by {
-      bits.unpacked_has(part.indexes, part.words, page)
-    }
-
-    prove listed(@earlier[..done + 1]) == listed(@earlier[..done]) + part.pages()
-    tracker.mark_packed(part)
-  }
-
-  spec spilled = tracker
-  spec count = ring.pushed_out(@writes, @ring_slots)
-  prove @earlier[..@earlier.size] == @earlier and @writes == @writes[..count] + @latest
+  for part in @earlier { tracker.mark_packed(part) }
   tracker.mark_all(@latest)
-  proof if spilled is :ring(before) and tracker is :ring(after) {
-    ring.restored(before, after, @earlier, @latest, @writes)
-  }
 }
 
-pub data Recording { page_count: PageCount, ring_slots: SlotCount, passes: List<Pass> }
+// The same pass, to be marked on a clean tracker. This empties the trackers, which had its
+// leftovers.
+fn Pass.with_leftovers(take self, edit trackers: [Tracker]) -> Pass {
+  @mark(edit trackers[Int(Kind.ring)])
+  (earlier, latest) = match edit trackers[Int(Kind.ring)] {
+    :ring(inner) => inner.take_contents()
+    else => never
+  }
+
+  for edit tracker in trackers { _ = tracker.harvest_packed() }
+  Pass { ..self, continues: false, earlier, latest }
+}
+
+// The passes of one trace or more.
+pub type Recording {
+  pub readonly page_count: PageCount,
+  pub readonly ring_slots: SlotCount,
+  pub readonly passes: List<Pass> = [],
+}
+  claim every pass in @passes {
+    pass.page_count == @page_count and pass.ring_slots == @ring_slots
+  }
+  claim every at, pass in @passes {
+    if pass.continues {
+      pass.portion is not none and at > 0 and pass.leftovers == @passes[at - 1].left()
+    }
+  }
+
+// The later trace starts clean, whatever this one left.
+pub fn Recording.append(edit self, take later: Recording) {
+  proved require later.page_count == @page_count, later.ring_slots == @ring_slots
+  claim @passes == old @passes + later.passes
+  claim @page_count == old @page_count and @ring_slots == old @ring_slots
+
+  @passes.append(later.passes)
+}
+
+// Each pass is the trace's own, and has the leftovers of all those before it.
+pub spec fn Recording.is_of(self, passes: [history.Pass]) -> Bool {
+  @passes.size == passes.size and every at, pass in @passes {
+    pass.writes == passes[at].writes
+      and pass.portion == passes[at].portion
+      and pass.leftovers == backlog_after(passes[..at], @ring_slots)
+  }
+}
 
 // A benchmark should see that the trackers are right on the machine that it times. So this checks
 // each one's harvest of each pass, and has a record of the writes that shares no code with them.
 pub type Recorder {
   recording: Recording,
-  ring: Ring,
+  ring: Ring,  // only has this pass's writes
   written: Written,
-  trackers: List<Tracker>,
+  trackers: List<Tracker>,  // only have the leftovers of earlier passes
+  has_leftovers: Bool = false,
   pages: List<Page> = [],
   told: ProofOnly<History> = proof_only(History {}),
 }
-  claim @recording.passes.map(pass => pass.writes) == @told.passes.map(pass => pass.writes)
-  claim @ring.is_after(@told.pending) and @written.writes == @told.pending
+  claim @recording.is_of(@told.passes)
+  claim @ring.holds(Backlog {}.with_writes(@told.pending, @recording.ring_slots))
   claim @ring.page_count == @recording.page_count and @ring.slot_count == @recording.ring_slots
-  claim @written.bits.size * 32 >= @recording.page_count
-  claim every page in @told.pending { page < @recording.page_count }
-  claim are_clean(@trackers, @recording.page_count, @recording.ring_slots)
+  claim @written.writes == @told.unharvested() and @written.bits.size * 32 >= @recording.page_count
+  claim every page in @told.unharvested() { page < @recording.page_count }
+  claim @has_leftovers == not @leftovers().writes.is_empty()
+  claim all_hold(@trackers, @leftovers(), @recording.page_count, @recording.ring_slots)
   claim every method { @recording.ring_slots == old @recording.ring_slots }
 
-spec fn are_clean(trackers: [Tracker], page_count: Int, ring_slots: Int) -> Bool {
+spec fn Recorder.leftovers(self) -> Backlog { backlog_after(@told.passes, @recording.ring_slots) }
+
+spec fn all_hold(trackers: [Tracker], backlog: Backlog, page_count: Int, ring_slots: Int) -> Bool {
   trackers.size == Kind.all.size and every kind: Kind {
     trackers[Int(kind)].shape() == shape_for(kind, page_count, ring_slots)
-      and trackers[Int(kind)].is_after([])
+      and trackers[Int(kind)].holds(backlog)
   }
 }
 
@@ -87,7 +134,7 @@ pub fn Recorder.new(page_count: PageCount, ring_slots: SlotCount) -> Recorder {
   claim result.recording.ring_slots == ring_slots
 
   Recorder {
-    recording: Recording { page_count, ring_slots, passes: [] },
+    recording: Recording { page_count, ring_slots },
     ring: Ring(page_count, ring_slots),
     written: Written { bits: List.filled(page_count.ceil_div(32), u32(0)) },
     trackers: Kind.all.map(kind => Tracker(kind, page_count, ring_slots)),
@@ -102,8 +149,9 @@ pub Recorder is Listener {
     claim never panics
     claim terminates
 
+    spec so_far = Backlog {}.with_writes(@told.pending, @ring.slot_count)
     @ring.mark_all(writes)
-    proof ring.after_more(old @ring, @ring, @told.pending, writes)
+    proof ring.after_more(old @ring, @ring, so_far, writes)
     @written.add(writes)
     @told = proof_only(@told.with_writes(writes))
   }
@@ -113,38 +161,77 @@ pub Recorder is Listener {
     claim terminates
 
     (earlier, latest) = @ring.take_contents()
-    pass = Pass {
+    var pass = Pass {
       page_count: @recording.page_count,
       ring_slots: @recording.ring_slots,
-      writes: @written.writes,
+      leftovers: proof_only(backlog_after(@told.passes, @recording.ring_slots)),
+      writes: proof_only(@told.pending),
+      portion: none,
+      continues: @has_leftovers,
       dirty_count: @written.count,
+      taken_count: @written.count,
       earlier,
       latest,
     }
 
+    if pass.continues { pass = pass.with_leftovers(edit @trackers) }
     for done, kind in Kind.all {
-      invariant done == 0 or @pages == harvest_of(@told.pending)
+      invariant done == 0 or @pages == harvest_of(@written.writes)
 
       edit tracker = @trackers[Int(kind)]
       pass.mark(edit tracker)
       tracker.harvest(edit @pages)
-      proof history.only_one_harvest(@pages, @told.pending)
+      proof history.only_one_harvest(@pages, @written.writes)
       if not @written.matches(@pages) { panic("the {kind.name} tracker returned the wrong pages") }
     }
 
     @written.clear(@pages)
+    @has_leftovers = false
     @recording.passes.push(pass)
     @told = proof_only(@told.with_harvest(none))
   }
 }
 
+pub fn Recorder.end_partial_pass(edit self, portion: Portion) {
+  proved require portion.last < @page_count()
+  claim never panics
+  claim terminates
+
+  (earlier, latest) = @ring.take_contents()
+  dirty_count = @written.count
+  expected = @written.remove(portion)
+  pass = Pass {
+    page_count: @recording.page_count,
+    ring_slots: @recording.ring_slots,
+    leftovers: proof_only(backlog_after(@told.passes, @recording.ring_slots)),
+    writes: proof_only(@told.pending),
+    portion,
+    continues: @has_leftovers,
+    dirty_count,
+    taken_count: expected.size,
+    earlier,
+    latest,
+  }
+
+  for kind in Kind.all {
+    edit tracker = @trackers[Int(kind)]
+    pass.mark(edit tracker)
+    tracker.harvest_portion(portion, edit @pages)
+    if @pages != expected { panic("the {kind.name} tracker returned the wrong pages") }
+  }
+
+  @has_leftovers = @written.count > 0
+  @recording.passes.push(pass)
+  @told = proof_only(@told.with_harvest(portion))
+}
+
 pub fn Recorder.finish(take self) -> Recording {
-  claim result.passes.map(pass => pass.writes) == @history().passes.map(pass => pass.writes)
+  claim result.is_of(@history().passes) and result.ring_slots == @recording.ring_slots
 
   @recording
 }
 
-// The pages that this pass has written, and how many there are.
+// The pages that were written and haven't been harvested, and how many there are.
 type Written { bits: List<u32>, count: Size = 0, writes: ProofOnly<List<Page>> = proof_only([]) }
   claim has_bits_of(@bits, @writes) and @count == harvest_of(@writes).size
   claim every method { @bits.size == old @bits.size }
@@ -219,4 +306,25 @@ fn Written.clear(edit self, pages: [Page]) {
 
   @writes = proof_only([])
   @count = 0
+}
+
+// A partial harvest, made a page at a time.
+fn Written.remove(edit self, portion: Portion) -> List<Page> {
+  proved require portion.last < @bits.size * 32
+  claim result == taken_by(old @writes, portion) and @writes == left_by(old @writes, portion)
+
+  var pages = List<Page>(), page: Int = portion.first
+  while page <= portion.last and pages.size < portion.limit {
+    edit word = @bits[page / 32]
+    if (word >> (page % 32)) & 1 == 1 {
+      word ^= u32(1) << (page % 32)
+      pages.push(Page(page))
+    }
+
+    page = if word == 0 { page / 32 * 32 + 32 } else { page + 1 }
+  }
+
+  @count -= pages.size
+  @writes = proof_only(left_by(@writes, portion))
+  pages
 }

@@ -1,4 +1,17 @@
+import sim
+import ./model
 import ./traces { Trace }
+
+fn expect_same(restored: Tracker, marked: Tracker) {
+  if (restored, marked) is (:ring(a), :ring(b)) {
+    // Two rings may hold the same entries from different slots on.
+    var ring = copy a, expected = copy b
+    expect ring.has_overflowed == expected.has_overflowed
+    expect ring.take_contents() == expected.take_contents()
+  } else {
+    expect restored == marked
+  }
+}
 
 test "a recorded pass leaves each tracker as its writes would" (
   kind: Kind,
@@ -15,12 +28,41 @@ test "a recorded pass leaves each tracker as its writes would" (
     pass.mark(edit restored)
     marked.mark_all(passes[index])
     expect pass.dirty_count == Set.of(passes[index]).size
-    if (restored, marked) is (:ring(a), :ring(b)) {
-      // Two rings may hold the same entries from different slots on.
-      var ring = copy a, expected = copy b
-      expect ring.take_contents() == expected.take_contents()
+    expect_same(restored, marked)
+  }
+}
+
+test "and with leftovers, as its whole trace so far would" (kind: Kind) {
+  steps = model.some_steps(9000)
+  ring_slots = sim.one_of([1, 4, 50])
+  var recorder = Recorder(9000, ring_slots)
+  for step in steps {
+    recorder.add_writes(step.writes)
+    match step.portion {
+      some(portion) => recorder.end_partial_pass(portion)
+      none => recorder.end_pass()
+    }
+  }
+
+  var restored = Tracker(kind, 9000, ring_slots), marked = Tracker(kind, 9000, ring_slots)
+  var pages = List<Page>()
+  for index, pass in recorder.finish().passes {
+    if not pass.continues { restored = Tracker(kind, 9000, ring_slots) }
+    pass.mark(edit restored)
+    marked.mark_all(steps[index].writes)
+    expect_same(restored, marked)
+
+    var emptied = copy marked
+    emptied.harvest(edit pages)
+    expect pass.dirty_count == pages.size
+    expect pass.taken_count == model.harvests(steps)[index].size
+    expect pass.portion == steps[index].portion
+    if pass.portion is some(portion) {
+      restored.harvest_portion(portion, edit pages)
+      marked.harvest_portion(portion, edit pages)
     } else {
-      expect restored == marked
+      expect not pass.continues
+      marked = emptied
     }
   }
 }

@@ -4,6 +4,7 @@ part proofs/ring
 
 import ./bitmap { Page, PageCount, all_fit, is_ascending, words_for }
 import ./distinct
+import ./history { Backlog }
 import ./packed { Packed, listed }
 import ./portions { Portion }
 import ./summary { Summary }
@@ -34,7 +35,7 @@ pub type Ring {
 pub fn Ring.new(page_count: PageCount, slot_count: SlotCount) -> Ring {
   claim every page: Page { not result.is_dirty(page) }
   claim result.page_count == page_count and result.slot_count == slot_count
-  claim result.is_after([])
+  claim result.holds(Backlog {})
 
   Ring { page_count, slot_count }
 }
@@ -59,25 +60,24 @@ pub spec fn pushed_out(writes: [Page], slot_count: Int) -> Int {
   min(max(writes.size - slot_count, 0), writes.size)
 }
 
-// The ring is as these writes leave an empty one. It holds the latest, and its bitmap has the rest.
-pub spec fn Ring.is_after(self, writes: [Page]) -> Bool {
-  count = pushed_out(writes, @slot_count)
-  @entries() == writes[count..]
-    and @has_overflowed == (count > 0)
-    and every page: Page { @has_spilled(page) == writes[..count].has(page) }
+// The ring has the latest of these writes in its slots, and the rest in its bitmap.
+pub spec fn Ring.holds(self, backlog: Backlog) -> Bool {
+  backlog.fits(@slot_count)
+    and @entries() == backlog.writes[backlog.spilled..]
+    and @has_overflowed == (backlog.spilled > 0)
+    and every page: Page {
+      @has_spilled(page) == backlog.writes[..backlog.spilled].has(page)
+    }
 }
 
 // What `take_contents` returns for such a ring.
-pub spec fn are_contents(
-  spilled: [Packed],
-  entries: [Page],
-  writes: [Page],
-  slot_count: Int,
-) -> Bool {
-  count = pushed_out(writes, slot_count)
-  entries == writes[count..]
-    and (count > 0 or spilled.is_empty())
-    and every page: Page { listed(spilled).has(page) == writes[..count].has(page) }
+pub spec fn are_contents(spilled: [Packed], entries: [Page], backlog: Backlog) -> Bool {
+  0 <= backlog.spilled <= backlog.writes.size
+    and entries == backlog.writes[backlog.spilled..]
+    and (backlog.spilled > 0 or spilled.is_empty())
+    and every page: Page {
+      listed(spilled).has(page) == backlog.writes[..backlog.spilled].has(page)
+    }
 }
 
 // `after` is `before` with these writes added.
@@ -156,7 +156,7 @@ fn Ring.start_overflow(edit self) {
 
 // Replaces what `pages` holds with the dirty pages.
 pub fn Ring.harvest(edit self, edit pages: List<Page>) {
-  claim @is_after([])
+  claim @holds(Backlog {})
   claim is_ascending(pages)
   claim every page: Page { pages.has(page) == (old self).is_dirty(page) }
   claim every page: Page {
@@ -256,7 +256,7 @@ fn Ring.take_overflowed(edit self, portion: Portion) -> List<Packed> {
 
 // Empties the ring. Returns the pages that it had pushed out, and its entries from the oldest on.
 pub fn Ring.take_contents(edit self) -> (List<Packed>, List<Page>) {
-  claim @is_after([])
+  claim @holds(Backlog {})
   claim every page: Page { listed(result.0).has(page) == (old self).has_spilled(page) }
   claim every part in result.0 { part.is_below(@word_count()) }
   claim old @has_overflowed or result.0.is_empty()

@@ -18,7 +18,7 @@ spec fn Station.is_sound(self, page_count: Int, ring_slots: Int) -> Bool {
   every kind: Kind {
     if @trackers[Int(kind)] is some(tracker) {
       tracker.shape() == shape_for(kind, page_count, ring_slots)
-        and (@is_set_up[Int(kind)] or tracker.is_after([]))
+        and (@is_set_up[Int(kind)] or tracker.is_clean())
     }
   }
 }
@@ -47,7 +47,7 @@ spec fn Stations.tracker(self, ticket: Ticket) -> Tracker? {
 
 pub fn Stations.prepare(edit self, kind: Kind, pass: Pass) -> Ticket {
   claim @tracker(result) is some(tracker)
-    and tracker.is_after(pass.writes)
+    and tracker.holds(pass.backlog())
     and tracker.shape() == shape_for(kind, pass.page_count, pass.ring_slots)
   claim every other: Ticket {
     other == result or @tracker(other) == (old self).tracker(other)
@@ -56,6 +56,10 @@ pub fn Stations.prepare(edit self, kind: Kind, pass: Pass) -> Ticket {
   // The timer makes these calls, so no proof sees them.
   if (pass.page_count, pass.ring_slots) != (@page_count, @ring_slots) {
     panic("the pass was recorded for other trackers")
+  }
+
+  if pass.continues {
+    panic("a plain harvest's pass is recorded with its leftovers")
   }
 
   if @harvested == @prepared { (@prepared, @harvested) = (0, 0) }

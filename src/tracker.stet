@@ -1,6 +1,7 @@
 // The three trackers behind one interface.
 import ./bitmap { Page, PageCount, all_fit, is_ascending, words_for }
 import ./flat { Flat }
+import ./history { Backlog }
 import ./packed { Packed, listed }
 import ./portions { Portion }
 import ./ring { Ring, SlotCount }
@@ -13,7 +14,7 @@ pub type Tracker = flat(Flat) | summary(Summary) | ring(Ring)
 // Only a ring uses `ring_slots`.
 pub fn Tracker.new(kind: Kind, page_count: PageCount, ring_slots: SlotCount) -> Tracker {
   claim every page: Page { not result.is_dirty(page) }
-  claim result.shape() == shape_for(kind, page_count, ring_slots) and result.is_after([])
+  claim result.shape() == shape_for(kind, page_count, ring_slots) and result.is_clean()
 
   match kind {
     :flat => :flat(Flat(page_count))
@@ -43,11 +44,13 @@ pub spec fn Tracker.shape(self) -> Shape {
 
 pub spec fn Tracker.word_count(self) -> Int { @shape().word_count }
 
-// The tracker is as these writes leave a clean one. Only a ring cares about their order.
-pub spec fn Tracker.is_after(self, writes: [Page]) -> Bool {
-  (every page: Page { @is_dirty(page) == writes.has(page) })
-    and if self is :ring(inner) { inner.is_after(writes) } else { true }
+// The tracker has just these writes. Only a ring cares about their order.
+pub spec fn Tracker.holds(self, backlog: Backlog) -> Bool {
+  (every page: Page { @is_dirty(page) == backlog.writes.has(page) })
+    and if self is :ring(inner) { inner.holds(backlog) } else { true }
 }
+
+pub spec fn Tracker.is_clean(self) -> Bool { @holds(Backlog {}) }
 
 pub spec fn Tracker.is_dirty(self, page: Page) -> Bool {
   match self {
@@ -64,7 +67,7 @@ pub fn Tracker.mark_all(edit self, writes: [Page]) {
     @is_dirty(page) == ((old self).is_dirty(page) or writes.has(page))
   }
 
-  claim if (old self).is_after([]) { @is_after(writes) }
+  claim if (old self).is_clean() { @holds(Backlog {}.with_writes(writes, @shape().ring_slots)) }
   claim if old self is :ring(before) and self is :ring(after) {
     ring.adds_writes(before, after, writes)
   }
@@ -98,7 +101,7 @@ pub fn Tracker.mark_packed(edit self, pages: Packed) {
 // Replaces what `pages` holds with the dirty pages. The caller keeps the list from pass to pass, so
 // that a harvest needn't allocate its result.
 pub fn Tracker.harvest(edit self, edit pages: List<Page>) {
-  claim @is_after([])
+  claim @is_clean()
   claim @shape() == (old self).shape()
   claim is_ascending(pages)
   claim every page: Page { pages.has(page) == (old self).is_dirty(page) }

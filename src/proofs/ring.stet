@@ -30,11 +30,10 @@ proof fn skips_the_middle(
   }
 }
 
-pub proof fn after_more(before: Ring, after: Ring, earlier: [Page], writes: [Page]) {
-  require before.is_after(earlier),
-    adds_writes(before, after, writes),
-    after.slot_count == before.slot_count
-  claim after.is_after(earlier + writes)
+pub proof fn after_more(before: Ring, after: Ring, backlog: Backlog, writes: [Page]) {
+  require before.holds(backlog), adds_writes(before, after, writes)
+  require after.slot_count == before.slot_count
+  claim after.holds(backlog.with_writes(writes, before.slot_count))
 }
 
 // A ring that's given its spilled pages, and then its entries, is as it was.
@@ -43,16 +42,17 @@ pub proof fn restored(
   after: Ring,
   spilled: [Packed],
   entries: [Page],
-  writes: [Page],
+  backlog: Backlog,
 ) {
-  require are_contents(spilled, entries, writes, before.slot_count), before.entries().is_empty()
+  require are_contents(spilled, entries, backlog), backlog.fits(before.slot_count)
+  require before.entries().is_empty()
   require every page: Page { before.has_spilled(page) == listed(spilled).has(page) }
   require not (spilled.is_empty() and before.has_overflowed)
   require adds_writes(before, after, entries), after.slot_count == before.slot_count
-  claim after.is_after(writes)
+  claim after.holds(backlog)
 
-  count = pushed_out(writes, before.slot_count)
-  if count > 0 {
-    prove writes[..count].has(writes[0]) and before.has_spilled(writes[0])
+  if backlog.spilled > 0 {
+    first = backlog.writes[0]
+    prove backlog.writes[..backlog.spilled].has(first) and before.has_spilled(first)
   }
 }
