@@ -65,17 +65,14 @@ pub fn Stations.prepare(edit self, kind: Kind, pass: Pass) -> Ticket {
   if @harvested == @prepared { (@prepared, @harvested) = (0, 0) }
   if @prepared == @all.size { @all.push(Station {}) }
 
-  // The system doesn't map a large block of zeros until it's written. A harvest mustn't be timed
-  // waiting for that, or reading one shared page of zeros. So the list is filled with ones, and a
-  // flat tracker, which reads words that were never marked, is a copy and not a new one.
   edit station = @all[@prepared]
   if replace(edit station.is_set_up[Int(kind)], true) { panic("the station is still in use") }
   if station.trackers[Int(kind)] is none {
-    blank = Tracker(kind, @page_count, @ring_slots)
-    station.trackers[Int(kind)] = if kind is :flat { copy blank } else { blank }
+    station.trackers[Int(kind)] = Tracker.mapped(kind, @page_count, @ring_slots)
   }
 
   // There's room for the result. Only a ring needs more, for its repeats, and the list keeps that.
+  // It's filled with ones, so that its memory is mapped too.
   station.pages.grow_to(pass.dirty_count, 1)
 
   edit tracker = station.trackers[Int(kind)] else never

@@ -1,0 +1,55 @@
+import ./model { Step }
+import ./recorder { Recorder }
+
+fn record(steps: [Step]) -> Recording {
+  var recorder = Recorder(9000, 4)
+  for step in steps {
+    recorder.add_writes(step.writes)
+    match step.portion {
+      some(portion) => recorder.end_partial_pass(portion)
+      none => recorder.end_pass()
+    }
+  }
+
+  recorder.finish()
+}
+
+// The list has the lap's last harvest, so each prefix of a trace shows one.
+test "each timed harvest takes what it would in its own trace, lap after lap" (kind: Kind) {
+  (first, second) = (model.some_steps(9000), model.some_steps(9000))
+  for at, step in second {
+    if step.portion is none { continue }
+    var recorded = record(first)
+    recorded.append(record(second[..=at]))
+    var runner = Runner(kind, recorded)
+    for _ in 0..2 {
+      _ = runner.round(0.0)
+      expect runner.pages == model.harvests(second)[at]
+    }
+  }
+}
+
+// Moves on by the same time whenever it's read.
+type TickingClock { now: Int = 0 }
+
+TickingClock is FineClock {
+  fn nanos(edit self) -> Int {
+    @now += 1000
+    @now
+  }
+}
+
+test "a case has the mean time of one harvest, and slow ones stop after six rounds"
+    with FineClock = TickingClock {} {
+  (time_per_case, rounds) = each((200us, 20), (1us, 6))
+  step = Step { writes: [1, 2], portion: Portion { first: 0, last: 9, limit: 1 } }
+  options = timing.Options { time_per_case, rounds: 20 }
+  expected = Kind.all.map(kind => timing.Case {
+    name: kind.name,
+    samples_ns: List.filled(rounds, 1000.0),
+    overhead_ns: 1000.0,
+  })
+
+  expect time_bands(record([step, Step {}, step, step]), [[0, 2], [3]], options)
+    == [expected, expected]
+}
