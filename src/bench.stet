@@ -1,35 +1,55 @@
 // Times each tracker's harvest on a trace's passes, grouped by how many pages they dirty.
 import extra/timing
+import ./laps
 import ./recorder { Recording }
 import ./stations { Stations }
 import ./tracker { Kind }
 
 const rounds = 20
 
-// The measurements at one density. `dirty_pages` is the mean over its passes.
-pub data Row { dirty_pages: F64, pass_count: Size, cases: List<timing.Case> }
+// The measurements at one density. `dirty_pages` and `taken_pages` are means over its passes.
+pub data Row { dirty_pages: F64, taken_pages: F64, pass_count: Size, cases: List<timing.Case> }
   where cases.size == Kind.all.size
 
 pub fn Row.case(self, kind: Kind) -> read timing.Case { @cases[Int(kind)] }
 
-// Returns a row for each density, from the lowest to the highest.
-pub fn measure(recorded: Recording, time_per_case: Duration) -> List<Row> {
+// Each table has a row for each density, from the lowest to the highest.
+pub data Tables { plain: List<Row> = [], partial: List<Row> = [] }
+
+pub fn measure(recorded: Recording, time_per_case: Duration) -> Tables {
+  options = timing.Options { time_per_case, rounds }
   dirty_counts = recorded.passes.map(pass => pass.dirty_count)
-  density_bands(dirty_counts).map(band => Row {
-    dirty_pages: band.sum(pass => F64(dirty_counts[pass])) / F64(band.size),
-    pass_count: band.size,
-    cases: time_harvests(recorded, band, time_per_case),
-  })
+  plain = density_bands(dirty_counts, pass => recorded.passes[pass].portion is none)
+  partial = density_bands(dirty_counts, pass => recorded.passes[pass].portion is not none)
+  plain_rows = plain.map(band => row_for(recorded, band, time_harvests(recorded, band, options)))
+  cases = laps.time_bands(recorded, partial, options)
+  Tables {
+    plain: plain_rows,
+    partial: List.filled_by(partial.size, band => row_for(recorded, partial[band], cases[band])),
+  }
 }
 
-// Groups the passes' positions into bands of 0, 1, 2, 3 to 4, 5 to 8 dirty pages and so on.
-fn density_bands(dirty_counts: [Size]) -> List<List<Size>> {
+fn row_for(recorded: Recording, band: [Size], take cases: List<timing.Case>) -> Row {
+  require cases.size == Kind.all.size
+  proved require every pass in band { pass < recorded.passes.size }
+
+  Row {
+    dirty_pages: band.sum(pass => F64(recorded.passes[pass].dirty_count)) / F64(band.size),
+    taken_pages: band.sum(pass => F64(recorded.passes[pass].taken_count)) / F64(band.size),
+    pass_count: band.size,
+    cases,
+  }
+}
+
+// Groups the wanted passes' positions into bands of 0, 1, 2, 3 to 4, 5 to 8 dirty pages and so on.
+fn density_bands(dirty_counts: [Size], is_wanted: fn(Size) -> Bool) -> List<List<Size>> {
   claim every band in result {
     not band.is_empty() and every pass in band { pass < dirty_counts.size }
   }
 
   List
     .filled_by(dirty_counts.size, pass => Size(pass))
+    .filter(is_wanted)
     .sorted_by(pass => band_of(dirty_counts[pass]))
     .chunks_by(pass => band_of(dirty_counts[pass]))
     .map(band => copy band)
@@ -42,13 +62,13 @@ fn band_of(dirty_count: Size) -> Int {
 // The setup and the timed call both change the stations.
 port Timed = Stations { prepare, harvest }
 
-fn time_harvests(recorded: Recording, band: [Size], time_per_case: Duration) -> List<timing.Case> {
+fn time_harvests(recorded: Recording, band: [Size], options: timing.Options) -> List<timing.Case> {
   require not band.is_empty()
   claim result.size == Kind.all.size
 
   passes = timing.inputs(band)
   with Timed = Stations(recorded.page_count, recorded.ring_slots) {
-    report = timing.run(timing.Options { time_per_case, rounds }, (edit bench) => {
+    report = timing.run(options, (edit bench) => {
       for kind in Kind.all {
         bench.time_with_setup(
           kind.name,

@@ -1,4 +1,5 @@
 import ./bitmap { Page }
+import ./portions { Portion }
 import ./recorder { Recorder }
 import ./traces { Trace }
 
@@ -9,11 +10,28 @@ fn record(passes: List<List<Page>>) -> Recording {
 }
 
 test "passes are grouped by powers of two, from the sparsest" {
-  expect density_bands([9, 0, 4, 3, 8, 5, 1, 2, 0]) == [[1, 8], [6], [7], [2, 3], [4, 5], [0]]
+  expect density_bands([9, 0, 4, 3, 8, 5, 1, 2, 0], _ => true)
+    == [[1, 8], [6], [7], [2, 3], [4, 5], [0]]
 }
 
 test "a row counts dirty pages and not writes, and has a case for each tracker" {
-  rows = measure(record([[1, 2, 3], [7, 7, 7, 7], [4, 5, 6, 7]]), 1ms)
+  rows = measure(record([[1, 2, 3], [7, 7, 7, 7], [4, 5, 6, 7]]), 1ms).plain
   expect rows.map(row => (row.dirty_pages, row.pass_count)) == [(1.0, 1), (3.5, 2)]
   for kind in Kind.all { expect rows[0].case(kind).name == kind.name }
+}
+
+test "leftovers count as dirty in both tables, and a harvest's form decides its table" {
+  var recorder = Recorder(100, 2)
+  recorder.add_writes([1, 2, 3, 4])
+  recorder.end_partial_pass(Portion { first: 0, last: 99, limit: 1 })
+  recorder.end_partial_pass(Portion { first: 3, last: 9, limit: 9 })
+  recorder.add_writes([2, 50])
+  recorder.end_pass()
+  recorder.add_writes([7])
+  recorder.end_partial_pass(Portion { first: 0, last: 99, limit: 9 })
+
+  tables = measure(recorder.finish(), 1ms)
+  expect tables.plain.map(row => (row.dirty_pages, row.pass_count)) == [(2.0, 1)]
+  expect tables.partial.map(row => (row.dirty_pages, row.pass_count, row.taken_pages))
+    == [(1.0, 1, 1.0), (3.5, 2, 1.5)]
 }

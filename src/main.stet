@@ -2,6 +2,7 @@
 must only panic explicitly
 
 import cli
+import cores
 import io
 import system
 import ./bench
@@ -91,8 +92,9 @@ fn benchmark(files: [cli.FileOrDash], options: Bench) {
   claim before Recorder.new(_, ring_slots) { ring_slots == options.ring_slots }
 
   recorded = record(files, options.ring_slots)
-  rows = bench.measure(recorded, options.time)
-  print(add => add(report.text(rows, recorded.page_count, options.ring_slots)))
+  tables = bench.measure(recorded, options.time)
+  text = report.text(tables, recorded.page_count, options.ring_slots, cores.count())
+  print(add => add(text))
 }
 
 fn print_harvests(file: cli.FileOrDash, options: Replay) {

@@ -6,7 +6,13 @@ const boot = "pages 10000\n9999\n3\n64\n3\nharvest\nharvest\n3\nharvest\n"
 
 fn with_tool(scene: fn()) {
   files = [("boot", boot), ("small", "pages 10\nharvest\n"), ("bad", "pages 10\n10\nharvest\n")]
-  scenarios.run(main, autostart: false, files: files.map(x => (x.0, x.1.bytes)), scene)
+  scenarios.run(
+    main,
+    autostart: false,
+    settings: ["STET_CORES=3"],
+    files: files.map(x => (x.0, x.1.bytes)),
+    scene,
+  )
 }
 
 test "replay prints the same harvests with every tracker" with scenarios {
@@ -51,7 +57,7 @@ test "bench puts the passes of all its traces in one table" with scenarios {
     expect run_command("bench boot - --ring-slots 2", input: "pages 10000\n5\nharvest")
       == CommandResult {
         stdout: """
-          Median time of one harvest, with 10,000 pages of memory and a ring of 2 slots
+          Median time of one harvest, with 10,000 pages of memory and a ring of 2 slots, on at most 3 cores
 
           dirty pages  density  passes     flat  summary     ring  fastest
                     0       0%       1  0.00 us  0.00 us  0.00 us  flat = summary = ring

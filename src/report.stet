@@ -1,36 +1,49 @@
 // Turns the measurements into text.
 import unicode
-import ./bench { Row }
+import ./bench { Row, Tables }
 import ./bitmap { PageCount }
 import ./ring { SlotCount }
 import ./tracker { Kind }
 import ./winners { Outcome }
 
-pub fn text(rows: [Row], page_count: PageCount, ring_slots: SlotCount) -> Text {
+// A table with no rows is left out.
+pub fn text(tables: Tables, page_count: PageCount, ring_slots: SlotCount, core_count: Int) -> Text {
   memory = page_count.with_noun("page", "pages")
   slots = ring_slots.with_noun("slot", "slots")
-  title = "Median time of one harvest, with {memory} of memory and a ring of {slots}\n"
-  scale = Scale.for_rows(rows, page_count)
-  [title, times_table(rows, scale), verdicts(rows, scale)].join("\n")
-}
+  cores = core_count.with_noun("core", "cores")
+  setting = "with {memory} of memory and a ring of {slots}, on at most {cores}"
 
-fn times_table(rows: [Row], scale: Scale) -> Text {
-  var lines: List<List<Text>> = [
-    ["dirty pages", "density", "passes", "flat", "summary", "ring", "fastest"],
-  ]
-  for row in rows {
-    lines.push([
-      dirty_text(row),
-      scale.density_text(row),
-      row.pass_count.with_commas(),
-      time_text(row.case(:flat).median()),
-      time_text(row.case(:summary).median()),
-      time_text(row.case(:ring).median()),
-      winners.fastest(row).map(kind => kind.name).join(" = "),
-    ])
+  var sections = List<Text>()
+  for (rows, is_partial) in [(tables.plain[..], false), (tables.partial[..], true)] {
+    if rows.is_empty() { continue }
+    title =
+      "Median time of one {if is_partial { "partial harvest" } else { "harvest" }}, {setting}\n"
+    scale = Scale.for_rows(rows, page_count)
+    sections.extend([title, times_table(rows, scale, is_partial), verdicts(rows, scale)])
   }
 
-  unicode.format_table(lines, List.filled(6, unicode.Align.right))
+  sections.join("\n")
+}
+
+fn times_table(rows: [Row], scale: Scale, shows_taken: Bool) -> Text {
+  var headings: List<Text> = ["dirty pages", "density", "passes"]
+  if shows_taken { headings.push("taken") }
+  headings.extend(["flat", "summary", "ring", "fastest"])
+
+  var lines: List<List<Text>> = [headings]
+  for row in rows {
+    var cells: List<Text> = [
+      mean_text(row.dirty_pages),
+      scale.density_text(row),
+      row.pass_count.with_commas(),
+    ]
+    if shows_taken { cells.push(mean_text(row.taken_pages)) }
+    for kind in Kind.all { cells.push(time_text(row.case(kind).median())) }
+    cells.push(winners.fastest(row).map(kind => kind.name).join(" = "))
+    lines.push(cells)
+  }
+
+  unicode.format_table(lines, List.filled(headings.size - 1, unicode.Align.right))
 }
 
 // Says where each tracker wins, and where it ties for first place.
@@ -59,8 +72,8 @@ fn ranges_text(rows: [Row], scale: Scale, kind: Kind, outcome: Outcome) -> Text 
   ranges.join(", ")
 }
 
-fn dirty_text(row: Row) -> Text {
-  mean = row.dirty_pages.round().to_int() else panic("a mean of page counts fits in an Int")
+fn mean_text(pages: F64) -> Text {
+  mean = pages.round().to_int() else panic("a mean of page counts fits in an Int")
   mean.with_commas()
 }
 

@@ -25,8 +25,8 @@ test "the whole report" {
     steady_row(9000.0, [90_000.0, 91_000.0, 120_000.0]),
   ]
 
-  expect text(rows, 10_000, 4096) == """
-    Median time of one harvest, with 10,000 pages of memory and a ring of 4,096 slots
+  expect text(Tables { plain: rows }, 10_000, 4096, 1) == """
+    Median time of one harvest, with 10,000 pages of memory and a ring of 4,096 slots, on at most 1 core
 
     dirty pages  density  passes      flat   summary       ring  fastest
               4   0.036%      32   2.00 us   0.30 us    0.04 us  ring
@@ -42,9 +42,33 @@ test "the whole report" {
     """
 }
 
+test "partial harvests have their own table and verdicts, which needn't follow a first one" {
+  plain = [steady_row(8.0, [2000.0, 400.0, 80.0])]
+  partial = [
+    Row { ..steady_row(8.0, [100.0, 200.0, 300.0]), taken_pages: 0.4 },
+    Row { ..steady_row(9000.0, [900.0, 900.0, 1000.0]), taken_pages: 1023.5 },
+  ]
+
+  second = """
+    Median time of one partial harvest, with 10,000 pages of memory and a ring of 1 slot, on at most 4 cores
+
+    dirty pages  density  passes  taken     flat  summary     ring  fastest
+              8   0.080%      32      0  0.10 us  0.20 us  0.30 us  flat
+          9,000      90%      32  1,024  0.90 us  0.90 us  1.00 us  flat = summary
+
+    flat wins at 0.080%; it ties at 90%
+    summary never wins; it ties at 90%
+    ring never wins
+
+    """
+  expect text(Tables { partial }, 10_000, 1, 4) == second
+  expect text(Tables { plain, partial }, 10_000, 1, 4)
+    == "{text(Tables { plain }, 10_000, 1, 4)}\n{second}"
+}
+
 test "two winners aren't named at one density, where the ring just overflows" {
   rows = [steady_row(4096.0, [2000.0, 1800.0, 200.0]), steady_row(4097.0, [2000.0, 1800.0, 2200.0])]
-  expect text(rows, 1 << 20, 4096).lines().last_items(2)
+  expect text(Tables { plain: rows }, 1 << 20, 4096, 1).lines().last_items(2)
     == ["summary wins at 0.3907%", "ring wins at 0.3906%"]
 }
 
@@ -75,7 +99,7 @@ test "a reader who looks up a row's density in the verdicts finds just that row'
     .sorted()
     .map(count => steady_row(F64(count), [some_time(), some_time(), some_time()]))
 
-  report = text(rows, page_count, 4096)
+  report = text(Tables { plain: rows }, page_count, 4096, 1)
   lines = report.lines()
   for index, row in rows {
     percent = percent_in(lines[3 + index].words().list()[1])

@@ -11,7 +11,7 @@ pub fn row_of(dirty_pages: F64, time: fn(Kind, Int) -> F64) -> Row {
     overhead_ns: 10.0,
   })
 
-  Row { dirty_pages, pass_count: 32, cases }
+  Row { dirty_pages, taken_pages: dirty_pages, pass_count: 32, cases }
 }
 
 // A row in which each tracker took the same time in all of its rounds.

@@ -85,7 +85,13 @@ fn noisy_case(kind: Kind) -> timing.Case {
 // This counts the rounds itself, so it checks the timer's comparison as well.
 test "no tracker loses unless another took less time in too many rounds for chance" (_run: u8) {
   for _ in 0..50 {
-    row = Row { dirty_pages: 1.0, pass_count: 1, cases: Kind.all.map(kind => noisy_case(kind)) }
+    row = Row {
+      dirty_pages: 1.0,
+      taken_pages: 1.0,
+      pass_count: 1,
+      cases: Kind.all.map(kind => noisy_case(kind)),
+    }
+
     for loser in Kind.all.filter(kind => outcome(row, kind) is :loses) {
       expect fastest(row).any(kind => {
         (mine, theirs) = (row.case(kind).samples_ns, row.case(loser).samples_ns)
