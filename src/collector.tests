@@ -1,24 +1,30 @@
 // A listener that keeps a whole trace, for the tests of what reads one.
 import ./bitmap { Page, PageCount }
 import ./history { History }
-import ./traces { Listener, ParseError, Trace }
+import ./model { Script, Step }
+import ./portions { Portion }
+import ./traces { Listener, ParseError }
 
-pub data Collector { trace: Trace, writes: List<Page> = [] }
+pub data Collector { script: Script, writes: List<Page> = [] }
 
 pub fn Collector.new(page_count: PageCount) -> Collector {
-  Collector { trace: Trace { page_count, passes: [] } }
+  Collector { script: Script { page_count, steps: [] } }
 }
 
 pub Collector is Listener {
-  spec fn page_count(self) -> Int { @trace.page_count }
+  spec fn page_count(self) -> Int { @script.page_count }
 
   spec fn history(self) -> History {
-    passes = @trace.passes.map(writes => history.Pass { writes, portion: none })
+    passes = @script.steps.map(step => history.Pass { writes: step.writes, portion: step.portion })
     History { passes, pending: @writes }
   }
 
   fn add_writes(edit self, writes: [Page]) { @writes.extend(writes) }
-  fn end_pass(edit self) { @trace.passes.push(@writes.take()) }
+  fn end_pass(edit self) { @script.steps.push(Step { writes: @writes.take() }) }
+
+  fn end_partial_pass(edit self, portion: Portion) {
+    @script.steps.push(Step { writes: @writes.take(), portion })
+  }
 }
 
-pub type Outcome = accepted(Trace) | refused(ParseError)
+pub type Outcome = accepted(Script) | refused(ParseError)

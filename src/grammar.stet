@@ -1,6 +1,7 @@
 // What the lines after a trace's header mean, one at a time. This is only for claims and proofs.
-import ./bitmap { Page, PageCount }
+import ./bitmap { Page, PageCount, max_pages }
 import ./history { History }
+import ./portions { Portion }
 import ./traces { Problem }
 
 // Reading stops at the first problem, whose line is the last that's counted.
@@ -30,6 +31,12 @@ pub spec fn Reading.with_line(self, raw_line: [u8], page_count: PageCount) -> Re
     return Reading { ..next, history: @history.with_harvest(none) }
   }
 
+  if line.starts_with("harvest ") or line.starts_with("harvest\t") {
+    portion = portion_in(line[8..], page_count) catch problem { return Reading { ..next, problem } }
+
+    return Reading { ..next, history: @history.with_harvest(portion) }
+  }
+
   number = line.parse_digits(10) else return Reading { ..next, problem: :bad_line }
   if number >= page_count { return Reading { ..next, problem: :outside_memory } }
   Reading {
@@ -39,12 +46,40 @@ pub spec fn Reading.with_line(self, raw_line: [u8], page_count: PageCount) -> Re
   }
 }
 
+// What follows the word `harvest`. Only spaces and tabs separate its words.
+pub spec fn portion_in(text: [u8], page_count: PageCount) -> Portion fails Problem {
+  claim if succeeds { result.last < page_count }
+
+  if text.has('\r') or text.has('\x0c') { fail :bad_harvest }
+  words = text.word_list()
+  (first, last, limit) = if words.size == 2 and words[0] == "limit" {
+    (0, page_count - 1, number_in(words[1]))
+  } else if words.size == 2 {
+    (number_in(words[0]), number_in(words[1]), max_pages)
+  } else if words.size == 4 and words[2] == "limit" {
+    (number_in(words[0]), number_in(words[1]), number_in(words[3]))
+  } else {
+    fail :bad_harvest
+  }
+
+  if last >= page_count { fail :range_outside_memory }
+  if first > last { fail :backward_range }
+  if not (1 <= limit <= max_pages) { fail :bad_limit }
+  Portion { first: Page(first), last: Page(last), limit }
+}
+
+pub spec fn number_in(word: [u8]) -> Int fails Problem {
+  if word.is_empty() or word.any(byte => byte < '0' or byte > '9') { fail :bad_harvest }
+  value_of_digits(word, 10)
+}
+
 // No page of a trace is outside memory.
 pub proof fn stays_in_memory(lines: [[u8]], page_count: PageCount) {
   spec history = read(lines, page_count).history
   claim every page in history.pending { page < page_count }
   claim every pass in history.passes {
-    every page in pass.writes { page < page_count }
+    (every page in pass.writes { page < page_count })
+      and (pass.portion is not some(portion) or portion.last < page_count)
   }
 
   if lines.size > 0 { stays_in_memory(lines[..lines.size - 1], page_count) }
@@ -81,8 +116,11 @@ pub proof fn reads_apart(lines: [[u8]], more: [[u8]], page_count: PageCount) {
     reads_apart(lines, more[..last], page_count)
     prove (lines + more)[..lines.size + last] == lines + more[..last]
     so_far = read(more[..last], page_count).history
-    prove first.history.then(so_far.with_harvest(none))
-      == first.history.then(so_far).with_harvest(none)
+    prove every portion: Portion? {
+      first.history.then(so_far.with_harvest(portion))
+        == first.history.then(so_far).with_harvest(portion)
+    }
+
     prove every page: Page {
       first.history.then(so_far.with_writes([page]))
         == first.history.then(so_far).with_writes([page])
@@ -95,6 +133,7 @@ pub proof fn reads_apart(lines: [[u8]], more: [[u8]], page_count: PageCount) {
 proof fn digits_are_a_write(line: [u8]) {
   require line.parse_digits(10) is not none
   claim line.cut('#').0.trim() == line and not line.is_empty() and line != "harvest"
+  claim not line.starts_with("harvest ") and not line.starts_with("harvest\t")
 }
 
 // Lines that are only digits add just their numbers.

@@ -3,14 +3,7 @@ import ./recorder { Recorder }
 
 fn record(steps: [Step]) -> Recording {
   var recorder = Recorder(9000, 4)
-  for step in steps {
-    recorder.add_writes(step.writes)
-    match step.portion {
-      some(portion) => recorder.end_partial_pass(portion)
-      none => recorder.end_pass()
-    }
-  }
-
+  model.tell(steps, edit recorder)
   recorder.finish()
 }
 

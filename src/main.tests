@@ -1,5 +1,6 @@
 // These tests run the real main on a simulated machine.
-import server/scenarios { CommandResult, run_command }
+import server/scenarios { CommandResult, run_command, write_file }
+import ./model { Script }
 import ./plain_parser
 
 const boot = "pages 10000\n9999\n3\n64\n3\nharvest\nharvest\n3\nharvest\n"
@@ -43,7 +44,7 @@ test "a trace that can't be used exits with 2" with scenarios {
 test "generate prints a trace that replay accepts" with scenarios {
   with_tool(() => {
     generated = run_command("generate --pages 10 --seed 7")
-    expect plain_parser.parse(generated.stdout) == sweep.generate(10, 7)
+    expect plain_parser.parse(generated.stdout) == Script.of(sweep.generate(10, 7))
 
     harvests = run_command("replay -", input: generated.stdout).stdout.lines()
     expect harvests.map(line => line.words().count()).chunks(32).map(sizes => sizes.sum())
@@ -90,5 +91,70 @@ test "a pass, a line and the count of lines all carry on from block to block" wi
       exit_code: 2,
       stderr: "harvest: -: line 100005: expected a page number or `harvest`\n",
     }
+  })
+}
+
+test "a range leaves the pages around it" with scenarios {
+  input = "pages 1000\n70\n3\n70\n64\n63\n62\n71\n999\nharvest 63 70\nharvest 63 70\n64\nharvest\n"
+  with_tool(() => {
+    expect run_command("replay - --tracker flat", input)
+      == CommandResult { stdout: "63 64 70\n\n3 62 64 71 999\n" }
+  })
+}
+
+test "a limit leaves the highest pages, even in a ring that overflows" with scenarios {
+  input = "pages 1000\n500\n10\n300\n10\n20\nharvest limit 2\n300\n5\nharvest limit 2\n10\nharvest limit 5\n7\nharvest\n"
+  with_tool(() => {
+    expect run_command("replay - --tracker ring --ring-slots 2", input)
+      == CommandResult { stdout: "10 20\n5 300\n10 500\n7\n" }
+  })
+}
+
+test "a limit counts within its range" with scenarios {
+  input = "pages 10000\n8192\n4095\n4096\n4097\n8190\n8191\n0\nharvest 4096 9999 limit 3\nharvest 4095 4095\nharvest 1 8191 limit 4294967296\nharvest\n"
+  with_tool(() => {
+    expect run_command("replay - --tracker summary", input)
+      == CommandResult { stdout: "4096 4097 8190\n4095\n8191\n0 8192\n" }
+  })
+}
+
+test "a trace may end with pages still dirty, at the top of the largest memory" with scenarios {
+  writes = "4294967295\n9\n4294967295\n9\n4294967294\n12\n"
+  harvests = "harvest\t4294967295  4294967295 # the last page\nharvest 10 4294967295\tlimit 1\n"
+  with_tool(() => {
+    write_file("top.trace", "pages 4294967296\n{writes}{harvests}harvest limit 1\n")
+    expect run_command("replay top.trace --tracker ring")
+      == CommandResult { stdout: "4294967295\n12\n9\n" }
+  })
+}
+
+test "a bad range or limit exits with 2, and prints no harvest" with scenarios {
+  (command, lines, error) = each(
+    ("replay", "harvest 0 9\nharvest 9 8\n", "line 4: this range's first page is above its last"),
+    (
+      "bench",
+      "harvest 0 99\n# one too far\nharvest 0 100 limit 1\n",
+      "line 5: this range goes past the end of memory",
+    ),
+    (
+      "replay",
+      "harvest limit 1\n6\n7\nharvest limit 0\n",
+      "line 6: the limit has to be from 1 to 4294967296",
+    ),
+  )
+  with_tool(() => {
+    expect run_command("{command} -", input: "pages 100\n5\n{lines}")
+      == CommandResult { exit_code: 2, stderr: "harvest: -: {error}\n" }
+  })
+}
+
+test "bench starts each trace clean, whatever the one before it left" with scenarios {
+  input = "pages 10\n1\n2\n3\n4\nharvest limit 1\n"
+  with_tool(() => {
+    write_file("left", input)
+    lines = run_command("bench left - small", input).stdout.lines().map(line => copy line)
+    expect lines[3].words().list()[..3] == ["0", "0%", "1"]
+    expect lines[9].starts_with("Median time of one partial harvest")
+    expect lines[12].words().list()[..4] == ["4", "40%", "2", "1"] and lines.size == 17
   })
 }

@@ -2,9 +2,27 @@
 import sim
 import ./bitmap { Page, PageCount, max_pages }
 import ./portions { Portion }
+import ./traces { Listener, Trace }
 
 // A plain harvest has no portion.
 pub data Step { writes: List<Page> = [], portion: Portion? = none }
+
+// A whole trace, with any harvests.
+pub data Script { page_count: PageCount, steps: List<Step> }
+
+pub fn Script.of(trace: Trace) -> Script {
+  Script { page_count: trace.page_count, steps: trace.passes.map(writes => Step { writes }) }
+}
+
+pub fn tell<L: Listener>(steps: [Step], edit listener: L) {
+  for step in steps {
+    listener.add_writes(step.writes)
+    match step.portion {
+      some(portion) => listener.end_partial_pass(portion)
+      none => listener.end_pass()
+    }
+  }
+}
 
 // The pages that each harvest returns.
 pub fn harvests(steps: [Step]) -> List<List<Page>> {

@@ -1,9 +1,11 @@
 // The plain parser, which takes a whole trace a line at a time. The real one is compared with it.
 import ./bitmap { Page, PageCount }
-import ./traces { ParseError, Trace }
+import ./model { Script, Step }
+import ./portions { Portion }
+import ./traces { ParseError, Problem }
 
-pub fn parse(text: [u8]) -> Trace {
-  var page_count: PageCount? = none, passes = List<List<Page>>(), writes = List<Page>()
+pub fn parse(text: [u8]) -> Script {
+  var page_count: PageCount? = none, steps = List<Step>(), writes = List<Page>()
   var line_number = 0, last_used_line = 1
   for raw_line in text.split('\n') {
     line_number += 1
@@ -11,10 +13,16 @@ pub fn parse(text: [u8]) -> Trace {
     if line.is_empty() { continue }
     last_used_line = line_number
 
+    words =
+      line.split_where(byte => byte == ' ' or byte == '\t').filter(word => not word.is_empty())
     if page_count is not some(limit) {
       page_count = parse_header(line) else fail ParseError { line_number, problem: :no_header }
-    } else if line == "harvest" {
-      passes.push(replace(edit writes, []))
+    } else if words[0] == "harvest" {
+      portion = parse_portion(words[1..], limit) catch problem {
+        fail ParseError { line_number, problem }
+      }
+
+      steps.push(Step { writes: replace(edit writes, []), portion })
     } else {
       number = line.parse_digits(10) else fail ParseError { line_number, problem: :bad_line }
       if number >= limit { fail ParseError { line_number, problem: :outside_memory } }
@@ -23,14 +31,38 @@ pub fn parse(text: [u8]) -> Trace {
   }
 
   count = page_count else fail ParseError { line_number: last_used_line, problem: :no_header }
-  if passes.is_empty() or not writes.is_empty() {
+  if steps.is_empty() or not writes.is_empty() {
     fail ParseError { line_number: last_used_line, problem: :unfinished }
   }
 
-  Trace { page_count: count, passes }
+  Script { page_count: count, steps }
 }
 
 fn parse_header(line: [u8]) -> PageCount? {
   digits = try line.strip_prefix("pages ")
   PageCount.of(try digits.trim().parse_digits(10))
+}
+
+fn parse_portion(words: [[u8]], page_count: PageCount) -> Portion? {
+  if words.is_empty() { return none }
+  var range = words, limit = bitmap.max_pages, first = 0, last = page_count - 1
+  if words.size >= 2 and words[words.size - 2] == "limit" {
+    range = words[..words.size - 2]
+    limit = number_of(words[words.size - 1])
+  }
+
+  if not range.is_empty() {
+    [a, b] = range else fail Problem.bad_harvest
+    (first, last) = (number_of(a), number_of(b))
+  }
+
+  if last >= page_count { fail Problem.range_outside_memory }
+  if first > last { fail Problem.backward_range }
+  if limit < 1 or limit > 4_294_967_296 { fail Problem.bad_limit }
+  Portion { first: Page(first), last: Page(last), limit }
+}
+
+fn number_of(word: [u8]) -> Int {
+  if not word.all(byte => byte.is_digit()) { fail Problem.bad_harvest }
+  word.parse_digits(10) else Int.max_value()
 }

@@ -10,7 +10,7 @@ with Fs, Disk, FileInfo, FileControl = FakeDisk.new()
 fn check(text: [u8], block_bytes: BlockBytes) {
   io.save("trace", text)
   outcome = Outcome.accepted(
-    read(io.reader("trace"), page_count => Collector(page_count), block_bytes).trace
+    read(io.reader("trace"), page_count => Collector(page_count), block_bytes).script
   ) catch traces.ParseError(e) {
     :refused(e)
   }
@@ -60,6 +60,6 @@ test "a read that fails is never taken for the end of the trace" {
       return
     }
 
-    expect collected.trace == plain_parser.parse(text)
+    expect collected.script == plain_parser.parse(text)
   })
 }

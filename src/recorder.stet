@@ -190,39 +190,38 @@ pub Recorder is Listener {
     @recording.passes.push(pass)
     @told = proof_only(@told.with_harvest(none))
   }
-}
 
-pub fn Recorder.end_partial_pass(edit self, portion: Portion) {
-  proved require portion.last < @page_count()
-  claim never panics
-  claim terminates
+  fn end_partial_pass(edit self, portion: Portion) {
+    claim never panics
+    claim terminates
 
-  (earlier, latest) = @ring.take_contents()
-  dirty_count = @written.count
-  expected = @written.remove(portion)
-  pass = Pass {
-    page_count: @recording.page_count,
-    ring_slots: @recording.ring_slots,
-    leftovers: proof_only(backlog_after(@told.passes, @recording.ring_slots)),
-    writes: proof_only(@told.pending),
-    portion,
-    continues: @has_leftovers,
-    dirty_count,
-    taken_count: expected.size,
-    earlier,
-    latest,
+    (earlier, latest) = @ring.take_contents()
+    dirty_count = @written.count
+    expected = @written.remove(portion)
+    pass = Pass {
+      page_count: @recording.page_count,
+      ring_slots: @recording.ring_slots,
+      leftovers: proof_only(backlog_after(@told.passes, @recording.ring_slots)),
+      writes: proof_only(@told.pending),
+      portion,
+      continues: @has_leftovers,
+      dirty_count,
+      taken_count: expected.size,
+      earlier,
+      latest,
+    }
+
+    for kind in Kind.all {
+      edit tracker = @trackers[Int(kind)]
+      pass.mark(edit tracker)
+      tracker.harvest_portion(portion, edit @pages)
+      if @pages != expected { panic("the {kind.name} tracker returned the wrong pages") }
+    }
+
+    @has_leftovers = @written.count > 0
+    @recording.passes.push(pass)
+    @told = proof_only(@told.with_harvest(portion))
   }
-
-  for kind in Kind.all {
-    edit tracker = @trackers[Int(kind)]
-    pass.mark(edit tracker)
-    tracker.harvest_portion(portion, edit @pages)
-    if @pages != expected { panic("the {kind.name} tracker returned the wrong pages") }
-  }
-
-  @has_leftovers = @written.count > 0
-  @recording.passes.push(pass)
-  @told = proof_only(@told.with_harvest(portion))
 }
 
 pub fn Recorder.finish(take self) -> Recording {

@@ -36,14 +36,7 @@ test "and with leftovers, as its whole trace so far would" (kind: Kind) {
   steps = model.some_steps(9000)
   ring_slots = sim.one_of([1, 4, 50])
   var recorder = Recorder(9000, ring_slots)
-  for step in steps {
-    recorder.add_writes(step.writes)
-    match step.portion {
-      some(portion) => recorder.end_partial_pass(portion)
-      none => recorder.end_pass()
-    }
-  }
-
+  model.tell(steps, edit recorder)
   var restored = Tracker(kind, 9000, ring_slots), marked = Tracker(kind, 9000, ring_slots)
   var pages = List<Page>()
   for index, pass in recorder.finish().passes {

@@ -47,17 +47,16 @@ pub Replay is Listener {
     @harvests.push(parts)
     @told = proof_only(@told.with_harvest(none))
   }
-}
 
-pub fn Replay.end_partial_pass(edit self, portion: Portion) {
-  proved require portion.last < @page_count()
-  claim never panics
-  claim terminates
+  fn end_partial_pass(edit self, portion: Portion) {
+    claim never panics
+    claim terminates
 
-  parts = @tracker.take_portion(portion)
-  proof history.only_one_portion(listed(parts), @told.unharvested(), portion)
-  @harvests.push(parts)
-  @told = proof_only(@told.with_harvest(portion))
+    parts = @tracker.take_portion(portion)
+    proof history.only_one_portion(listed(parts), @told.unharvested(), portion)
+    @harvests.push(parts)
+    @told = proof_only(@told.with_harvest(portion))
+  }
 }
 
 // Returns the whole text, which only claims can read. That `add` is given it is only tested.

@@ -51,14 +51,7 @@ test "harvests that end all over their pieces, with empty ones where pieces meet
 test "partial harvests print what the model takes, and leave the rest" (kind: Kind) {
   steps = model.some_steps(9000)
   var replay = Replay(kind, 9000, 4), text = List<u8>()
-  for step in steps {
-    replay.add_writes(step.writes)
-    match step.portion {
-      some(portion) => replay.end_partial_pass(portion)
-      none => replay.end_pass()
-    }
-  }
-
+  model.tell(steps, edit replay)
   _ = replay.write(bytes => text.extend(bytes))
   expect text == plain_text(model.harvests(steps))
 }

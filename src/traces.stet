@@ -4,14 +4,16 @@
 // the blocks together in order. It passes their writes on, so a trace needn't be held in memory.
 part proofs/traces
 
-import ./bitmap { Page, PageCount }
+import ./bitmap { Page, PageCount, max_pages }
 import ./decimal
 import ./grammar { Reading }
 import ./history { History }
 import ./lines { is_whole_lines, lines_of, newline_count }
 import ./number_lines
+import ./portions { Portion }
 
-// Each pass holds the writes between two harvests, in the order that they happened.
+// A trace with only plain harvests. Each pass holds the writes between two of them, in the order
+// that they happened.
 pub data Trace { page_count: PageCount, passes: List<List<Page>> }
 
 // Is told what a trace holds. A pass's writes may come in any number of pieces.
@@ -27,13 +29,22 @@ pub trait Listener {
   end_pass(edit self)
     claim @history() == (old self).history().with_harvest(none)
     claim @page_count() == (old self).page_count()
+
+  end_partial_pass(edit self, portion: Portion)
+    proved require portion.last < @page_count()
+    claim @history() == (old self).history().with_harvest(portion)
+    claim @page_count() == (old self).page_count()
 }
 
-pub table Problem | message: LogLine {
-  no_header       | "expected `pages N`, with N from 1 to 4294967296"
-  bad_line        | "expected a page number or `harvest`"
-  outside_memory  | "this page is past the end of memory"
-  unfinished      | "the trace has to end with `harvest`"
+pub table Problem      | message: LogLine {
+  no_header            | "expected `pages N`, with N from 1 to 4294967296"
+  bad_line             | "expected a page number or `harvest`"
+  outside_memory       | "this page is past the end of memory"
+  bad_harvest          | "expected `harvest`, `harvest A B`, `harvest limit N` or `harvest A B limit N`"
+  range_outside_memory | "this range goes past the end of memory"
+  backward_range       | "this range's first page is above its last"
+  bad_limit            | "the limit has to be from 1 to 4294967296"
+  unfinished           | "the trace has to end with `harvest`"
 }
 
 pub data ParseError { line_number: Int, problem: Problem }
@@ -71,7 +82,8 @@ pub type Block {
   pub readonly page_count: PageCount,
   pub readonly lines: ProofOnly<List<List<u8>>>,
   writes: List<Page>,
-  pass_ends: List<Size> = [],  // how many of the writes come before each `harvest`
+  pass_ends: List<Size> = [],     // how many of the writes come before each harvest
+  portions: List<Portion?> = [],  // what each harvest asks for, if it's partial
   line_count: Size = 0,
   last_write_line: Size = 0,
   problem: Problem? = none,  // what's wrong with the last line that was counted
@@ -81,6 +93,7 @@ pub type Block {
 
 spec fn Block.holds(self, writes: [Page], reading: Reading) -> Bool {
   lays_out(writes, @pass_ends, reading.history)
+    and @portions == reading.history.passes.map(pass => pass.portion)
     and @problem == reading.problem
     and @line_count == reading.line_count
     and @last_write_line == reading.last_write_line
@@ -131,9 +144,15 @@ pub fn parse_block(text: [u8], page_count: PageCount) -> Block {
     at += raw_line.size + 1
     block.line_count += 1
     line = content(raw_line)
-    if line == "harvest" {
-      proof lays_out_harvest(writes, block.pass_ends, so_far.history, write_count)
+    if is_harvest(line) {
+      portion = parse_harvest(line, page_count) catch problem {
+        block.problem = problem
+        break
+      }
+
+      proof lays_out_harvest(writes, block.pass_ends, so_far.history, write_count, portion)
       block.pass_ends.push(write_count)
+      block.portions.push(portion)
     } else if not line.is_empty() {
       block.writes[write_count] = parse_page(line, page_count) catch problem {
         block.problem = problem
@@ -151,6 +170,41 @@ pub fn parse_block(text: [u8], page_count: PageCount) -> Block {
   block.writes.truncate(write_count)
   block
 }
+
+fn is_harvest(line: [u8]) -> Bool {
+  line == "harvest" or line.starts_with("harvest ") or line.starts_with("harvest\t")
+}
+
+// Returns none for a plain harvest.
+fn parse_harvest(line: [u8], page_count: PageCount) -> Portion? {
+  proved require is_harvest(line)
+
+  if line == "harvest" { none } else { parse_portion(line[8..], page_count) }
+}
+
+fn parse_portion(text: [u8], page_count: PageCount) -> Portion {
+  claim same as grammar.portion_in
+
+  // `words` would split at these two as well. A long line isn't worth making a list of.
+  if text.has('\r') or text.has('\x0c') or text.words().count() > 4 { fail Problem.bad_harvest }
+  (first, last, limit) = match text.words().list() {
+    ["limit", n] => (0, page_count - 1, parse_number(n))
+    [a, b] => (parse_number(a), parse_number(b), max_pages)
+    [a, b, "limit", n] => (parse_number(a), parse_number(b), parse_number(n))
+    else => fail Problem.bad_harvest
+  }
+
+  if last >= page_count { fail Problem.range_outside_memory }
+  if first > last { fail Problem.backward_range }
+  Portion {
+    first: Page(first),
+    last: Page(last),
+    limit: PageCount.of(limit) else fail Problem.bad_limit,
+  }
+}
+
+// One with too many digits comes out too large, and so is refused for that reason.
+fn parse_number(word: [u8]) -> Int { word.parse_size_clamped() else fail Problem.bad_harvest }
 
 fn parse_page(line: [u8], page_count: PageCount) -> Page {
   claim if succeeds { result < page_count }
@@ -210,7 +264,11 @@ pub fn Parser.add<L: Listener>(edit self, block: Block) {
     invariant @unfinished_line == if pass == 0 { old @unfinished_line } else { none }
 
     @listener.add_writes(block.writes[start..end])
-    @listener.end_pass()
+    match block.portions[pass] {
+      some(portion) => @listener.end_partial_pass(portion)
+      none => @listener.end_pass()
+    }
+
     @unfinished_line = none
     start = end
   }

@@ -1,9 +1,10 @@
 import sim
 import ./collector { Collector, Outcome }
+import ./model { Script, Step }
 import ./plain_parser
 
 // Parses the lines after the header in blocks of `block_lines`.
-fn parse(text: [u8], block_lines: Size = 1000) -> Trace {
+fn parse(text: [u8], block_lines: Size = 1000) -> Script {
   lines = text.split_inclusive('\n')
   var used = 0
   header = read_header(() => {
@@ -17,21 +18,21 @@ fn parse(text: [u8], block_lines: Size = 1000) -> Trace {
     parser.add(parse_block(concat(block), header.page_count))
   }
 
-  parser.finish().trace
+  parser.finish().script
 }
 
 test "a trace keeps the order of its writes, its repeats and its empty passes" {
   expect parse("pages 10\n9\n0\n9\nharvest\nharvest\n4\nharvest\n")
-    == Trace { page_count: 10, passes: [[9, 0, 9], [], [4]] }
+    == Script.of(Trace { page_count: 10, passes: [[9, 0, 9], [], [4]] })
 }
 
 test "comments, blank lines and CR LF are ignored" {
   expect parse("# boot\r\n\r\npages  10\r\n 3 # stack\r\nharvest")
-    == Trace { page_count: 10, passes: [[3]] }
+    == Script.of(Trace { page_count: 10, passes: [[3]] })
 }
 
 test "the largest memory" {
-  expect parse("pages 4294967296\n4294967295\nharvest").passes == [[4_294_967_295]]
+  expect parse("pages 4294967296\n4294967295\nharvest").steps == [Step { writes: [4_294_967_295] }]
 }
 
 test "a trace has to begin with its size" {
@@ -54,6 +55,46 @@ test "a page has to be inside memory" {
   }
 }
 
+test "the three forms of a partial harvest, with any spaces and tabs" {
+  (line, first, last, limit) = each(
+    ("harvest 0 9", 0, 9, 1 << 32),
+    ("harvest limit 1", 0, 9, 1),
+    ("harvest 7 7 limit 4294967296", 7, 7, 1 << 32),
+    ("\tharvest\t02 \t 5\tlimit  003# soon\r", 2, 5, 3),
+  )
+  portion = Portion { first: Page(first), last: Page(last), limit }
+  expect parse("pages 10\n1\n{line}").steps == [Step { writes: [1], portion }]
+}
+
+test "a bad harvest is refused with a reason that fits" {
+  huge = "9".repeat(30)
+  bad_forms: List<Text> = [
+    "1", "1 2 3", "limit", "1 limit 2", "limit 2 1 3", "1 2 limit", "1 2 Limit 3", "1 2 limit 3 4",
+    "+1 2", "-1 2", "1 0x2", "limit 1_0", "1\r2", "1\x0c2", "limit limit",
+  ]
+  (endings, problem): (List<Text>, Problem) = each(
+    (bad_forms, :bad_harvest),
+    (["0 10", "10 10 limit 1", "0 4294967296", "0 {huge}"], :range_outside_memory),
+    (["9 8", "4294967296 1", "{huge} 1 limit 1"], :backward_range),
+    (["limit 0", "1 2 limit 4294967297", "limit {huge}"], :bad_limit),
+  )
+  for ending in endings {
+    expect (Outcome.accepted(parse("pages 10\n\nharvest {ending}\nharvest")) catch e {
+      :refused(e)
+    }) == :refused(ParseError { line_number: 3, problem })
+  }
+}
+
+test "any words after `harvest` parse as the plain parser has it" (_seed: u8) {
+  var line = "harvest"
+  for _ in 0..sim.one_of([1, 2, 2, 2, 3, 4, 4, 4, 5]) {
+    line.add(sim.one_of([" ", " ", " ", " ", "\t", " \t", "", "\r", "#"]))
+    line.add(sim.one_of(["limit", "limit", "0", "5", "9", "10", "4294967296", "4294967297"]))
+  }
+
+  check_against_plain("pages 10\n{line}\n", 1)
+}
+
 test "a trace that's cut short is refused" {
   expect parse("pages 10\n") fails ParseError { line_number: 1, problem: :unfinished }
   expect parse("pages 10\nharvest\n1\n") fails ParseError { line_number: 3, problem: :unfinished }
@@ -63,7 +104,7 @@ test "a trace that's written reads back the same" (first: List<Page>, rest: List
   original = Trace { page_count: bitmap.max_pages, passes: [first] + rest }
   var text = List<u8>()
   original.write(bytes => text.extend(bytes))
-  expect parse(text) == original
+  expect parse(text) == Script.of(original)
 }
 
 fn check_against_plain(text: [u8], block_lines: Size) {
@@ -72,8 +113,28 @@ fn check_against_plain(text: [u8], block_lines: Size) {
 }
 
 const odd_lines: List<Text> = [
-  "harvest", "harvest # done", "", " ", "# 12", "7\r", " 7", "7 ", "7#8", "0000000000000007",
-  "00000000000000007", "1/", "1:", "1 2", "4294967296", "9999999999999999", "99999999999999999999",
+  "harvest",
+  "harvest # done",
+  "",
+  " ",
+  "# 12",
+  "7\r",
+  " 7",
+  "7 ",
+  "7#8",
+  "0000000000000007",
+  "00000000000000007",
+  "1/",
+  "1:",
+  "1 2",
+  "4294967296",
+  "9999999999999999",
+  "99999999999999999999",
+  "harvest 3 9",
+  "harvest\tlimit 2#",
+  "harvest 0 12345 limit 1",
+  "harvest 3",
+  "harvest limit 0",
 ]
 
 test "long traces with odd lines in them parse as the plain parser has it" (size: u8) {

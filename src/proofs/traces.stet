@@ -22,9 +22,15 @@ proof fn lays_out_writes(writes: [Page], pass_ends: [Size], history: History, mo
   claim lays_out(writes + more, pass_ends, history.with_writes(more))
 }
 
-proof fn lays_out_harvest(writes: [Page], pass_ends: [Size], history: History, count: Size) {
+proof fn lays_out_harvest(
+  writes: [Page],
+  pass_ends: [Size],
+  history: History,
+  count: Size,
+  portion: Portion?,
+) {
   require lays_out(writes, pass_ends, history), count == writes.size
-  claim lays_out(writes, pass_ends + [count], history.with_harvest(none))
+  claim lays_out(writes, pass_ends + [count], history.with_harvest(portion))
 }
 
 // The fast path has taken `size` bytes from `at` on, and has left a line that ends at `end`.
