@@ -35,6 +35,7 @@ data Bench {
 data Generate {
   pages: PageCount = default_pages,  // the size of memory
   seed: Int = default_seed,          // chooses the pages that are written
+  limit: PageCount?,                 // drain each pass by harvests of at most N pages
 }
 
 data Replay {
@@ -44,7 +45,11 @@ data Replay {
 
 Command is cli.Cli
 Bench is cli.Cli { ring_slots as "--ring-slots N" }
-Generate is cli.Cli { pages as "--pages N", seed as "--seed N" }
+
+Generate is cli.Cli {
+  pages as "--pages N", seed as "--seed N", limit as "--limit N"
+}
+
 Replay is cli.Cli { tracker as "--tracker", ring_slots as "--ring-slots N" }
 
 // Each case holds the message for the user.
@@ -108,10 +113,14 @@ fn print_harvests(file: cli.FileOrDash, options: Replay) {
   print(add => { _ = replayed.write(add) })
 }
 
+fn print_sweep(options: Generate) {
+  print(add => sweep.generate(options.pages, options.seed).write(add, options.limit))
+}
+
 fn run(command: Command) {
   match command {
     :bench(files, options) => benchmark(files, options)
-    :generate(options) => print(add => sweep.generate(options.pages, options.seed).write(add))
+    :generate(options) => print_sweep(options)
     :replay(file, options) => print_harvests(file, options)
   }
 }

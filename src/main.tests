@@ -2,6 +2,7 @@
 import server/scenarios { CommandResult, run_command, write_file }
 import ./model { Script }
 import ./plain_parser
+import ./portions { Portion }
 
 const boot = "pages 10000\n9999\n3\n64\n3\nharvest\nharvest\n3\nharvest\n"
 
@@ -49,6 +50,40 @@ test "generate prints a trace that replay accepts" with scenarios {
     harvests = run_command("replay -", input: generated.stdout).stdout.lines()
     expect harvests.map(line => line.words().count()).chunks(32).map(sizes => sizes.sum())
       == [4 * 32, 8 * 32, 9 * 32]
+  })
+}
+
+test "generate --limit ends each pass with enough harvests to take it all" with scenarios {
+  orders = "021 102 120 201 012 201 102 012 120 021 201 102 102 210 102 021 "
+    + "120 120 021 201 120 102 012 021 021 201 012 201 120 102 021 120"
+  passes = orders.words().map(order => {
+    order.chars.map(page => "{page}\n").join("") + "harvest limit 2\n".repeat(2)
+  })
+
+  with_tool(() => {
+    expect run_command("generate --pages 3 --seed 5 --limit 2")
+      == CommandResult { stdout: "pages 3\n" + passes.join("") }
+  })
+}
+
+test "and no more, after the same writes as without a limit" with scenarios {
+  limit = each(1, 4, 5, 1 << 32)
+  with_tool(() => {
+    steps = plain_parser.parse(run_command("generate --pages 10 --limit {limit}").stdout).steps
+    passes = sweep.generate(10, 1).passes
+    expect steps.map(step => step.writes).filter(writes => not writes.is_empty()) == passes
+    expect steps.all(step => step.portion == Portion { first: 0, last: 9, limit })
+    expect model.harvests(steps) == passes.flat_map(writes => {
+      Set.of(writes).keys().sorted().chunks(limit).map(pages => copy pages)
+    })
+  })
+}
+
+test "a bad limit exits with 2" with scenarios {
+  limit = each("0", "-1", "4294967297", "x")
+  with_tool(() => {
+    refused = run_command("generate --limit {limit}")
+    expect refused.exit_code == 2 and refused.stdout == "" and refused.stderr.contains("--limit")
   })
 }
 

@@ -318,7 +318,12 @@ pub fn Trace.tell<L: Listener>(self, edit listener: L) {
   }
 }
 
-pub fn Trace.write<E>(self, add: fn([u8]) fails E) fails E {
+// With a limit, each pass ends with just enough partial harvests to take all of its pages.
+pub fn Trace.write<E>(self, add: fn([u8]) fails E, limit: PageCount? = none) fails E {
+  proved require every writes in @passes {
+    every page in writes { page < @page_count }
+  }
+
   add("pages {@page_count}\n")
   var text = List<u8>()
   for writes in @passes {
@@ -329,6 +334,19 @@ pub fn Trace.write<E>(self, add: fn([u8]) fails E) fails E {
       add(text)
     }
 
-    add("harvest\n")
+    if limit is some(most) {
+      line = "harvest limit {most}\n"
+      for _ in 0..count_pages(writes, @page_count).ceil_div(most) { add(line) }
+    } else {
+      add("harvest\n")
+    }
   }
+}
+
+fn count_pages(writes: [Page], page_count: PageCount) -> Int {
+  proved require every page in writes { page < page_count }
+
+  var words = bitmap.new(page_count)
+  for page in writes { bitmap.set(edit words, page) }
+  words.sum(word => word.count_ones())
 }
