@@ -27,7 +27,7 @@ pub simd fn take_flat(edit words: [u64], portion: Portion) -> List<Packed> {
   claim result.size <= max_words
 
   simd512.enable()
-  var taken = Taken { room: portion.limit }
+  var taken = Taken(portion.limit)
   for group in Int(portion.first) / 4096..Int(portion.last) / 4096 + 1 {
     block = words[group * 64..group * 64 + 64]
     if not scan.has_nonzero(block) { continue }
@@ -53,7 +53,7 @@ pub simd fn take_with_summary(
   claim result.size <= max_words
 
   simd512.enable()
-  var taken = Taken { room: portion.limit }, group = Int(portion.first) / 4096
+  var taken = Taken(portion.limit), group = Int(portion.first) / 4096
   end = Int(portion.last) / 4096 + 1
   while taken.room > 0 and summary[group..end].find_where(mask => mask != 0) is some(skipped) {
     group += skipped
@@ -68,6 +68,16 @@ pub simd fn take_with_summary(
 // What a scan has taken so far, and how many more pages it may take. A large harvest is kept in
 // several parts, so that all the cores can unpack it.
 type Taken { parts: List<Packed> = [], indexes: List<u32> = [], words: List<u64> = [], room: Size }
+
+// Growing the lists from nothing would be most of a small harvest's time.
+const reserved_words = 256
+
+fn Taken.new(limit: Size) -> Taken {
+  var taken = Taken { room: limit }
+  taken.indexes.reserve(min(limit, reserved_words))
+  taken.words.reserve(min(limit, reserved_words))
+  taken
+}
 
 fn Taken.end_part(edit self) { @parts.push(Packed(@indexes.take(), @words.take())) }
 

@@ -307,13 +307,29 @@ fn Written.clear(edit self, pages: [Page]) {
   @count = 0
 }
 
+const skipped_words = 128
+
+inline fn is_all_zero(words: [u32]) -> Bool {
+  claim result == every word in words { word == 0 }
+
+  var merged: u32 = 0
+  for word in words { merged |= word }
+  merged == 0
+}
+
 // A partial harvest, made a page at a time.
-fn Written.remove(edit self, portion: Portion) -> List<Page> {
+simd fn Written.remove(edit self, portion: Portion) -> List<Page> {
   proved require portion.last < @bits.size * 32
   claim result == taken_by(old @writes, portion) and @writes == left_by(old @writes, portion)
 
   var pages = List<Page>(), page: Int = portion.first
   while page <= portion.last and pages.size < portion.limit {
+    // Each harvest of a backlog has to get past all that the earlier ones emptied.
+    if is_all_zero(@bits[page / 32..].first_items(skipped_words)) {
+      page = (page / 32 + skipped_words) * 32
+      continue
+    }
+
     edit word = @bits[page / 32]
     if (word >> (page % 32)) & 1 == 1 {
       word ^= u32(1) << (page % 32)
