@@ -153,6 +153,24 @@ pub proof fn same_pages(a: [Int], b: [Int]) {
   claim a == b
 }
 
+// A list that has another's lowest pages is how that one begins.
+pub proof fn lowest_pages(low: [Int], all: [Int]) {
+  require is_ascending(low), is_ascending(all), every page in low { all.has(page) }
+  require low.is_empty() or every page in all { page > low[low.size - 1] or low.has(page) }
+  claim low.size <= all.size and low == all[..low.size]
+
+  if low.size > 0 and all.find(low[low.size - 1]) is some(at) { same_pages(low, all[..at + 1]) }
+}
+
+pub proof fn fewer_pages(some_pages: [Int], all: [Int]) {
+  require is_ascending(some_pages), is_ascending(all), every page in some_pages { all.has(page) }
+  claim some_pages.size <= all.size
+
+  if some_pages.last() is some(last) and all.find(last) is some(at) {
+    fewer_pages(some_pages[..some_pages.size - 1], all[..at])
+  }
+}
+
 pub proof fn few_enough(pages: [Int], limit: Int) {
   require is_ascending(pages), limit >= 0, every page in pages { 0 <= page < limit }
   claim pages.size <= limit

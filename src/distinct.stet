@@ -3,7 +3,7 @@ part proofs/distinct
 
 import cpu/simd512
 import sorted/numbers
-import ./bitmap { Page, is_ascending }
+import ./bitmap { Page, PageCount, is_ascending }
 import ./bits { rank }
 import ./portions { Portion }
 import ./unpack
@@ -37,7 +37,14 @@ pub simd fn select_into(entries: [Page], portion: Portion, edit pages: List<Page
   pages.clear()
   enough = max(2 * portion.limit, min_sorted)
   var found = List<Page>(), last = portion.last
-  for entry in entries {
+  for at, entry in entries {
+    invariant every page: Page {
+      found.has(page) == (entries[..at].has(page) and portion.first <= page <= last)
+    }
+
+    invariant last == portion.last or (last < portion.last and pages.size == portion.limit)
+    invariant is_ascending(pages) and every page in pages { found.has(page) }
+
     if not (portion.first <= entry <= last) { continue }
     found.push(entry)
     if found.size < enough { continue }
@@ -50,8 +57,16 @@ pub simd fn select_into(entries: [Page], portion: Portion, edit pages: List<Page
   keep_lowest(edit found, portion.limit, edit pages)
 }
 
-fn keep_lowest(edit entries: [Page], limit: Size, edit pages: List<Page>) {
+fn keep_lowest(edit entries: [Page], limit: PageCount, edit pages: List<Page>) {
+  proved require is_ascending(pages), every page in pages { entries.has(page) }
+  claim is_ascending(pages) and min(old pages.size, limit) <= pages.size <= limit
+  claim every page: Page {
+    pages.has(page)
+      == ((old entries).has(page) and (pages.size < limit or page <= pages[limit - 1]))
+  }
+
   sort_into(edit entries, edit pages)
+  proof bits.fewer_pages(old pages, pages)
   pages.truncate(limit)
 }
 

@@ -151,6 +151,49 @@ pub proof fn only_one_portion(pages: [Int], writes: [Page], portion: Portion) {
   }
 
   claim pages == taken_by(writes, portion)
+
+  in_range = harvest_of(writes).filter(page => portion.first <= page <= portion.last)
+  prove is_ascending(in_range)
+  prove every page in pages { writes.has(Page(page)) and in_range.has(page) }
+  prove every page in in_range {
+    writes.has(Page(page)) and portion.first <= page <= portion.last
+  }
+
+  bits.lowest_pages(pages, in_range)
+  if pages.size < portion.limit { bits.same_pages(pages, in_range) }
+}
+
+// The dirty pages are those that a harvest takes and those that it leaves.
+pub proof fn counts_left(writes: [Page], portion: Portion) {
+  claim harvest_of(left_by(writes, portion)).size
+    == harvest_of(writes).size - taken_by(writes, portion).size
+
+  prove is_ascending(harvest_of(writes).filter(page => portion.first <= page <= portion.last))
+
+  counts_without(writes, taken_by(writes, portion))
+}
+
+pub proof fn leaves_nothing(writes: [Page], portion: Portion) {
+  spec left = left_by(writes, portion)
+  claim left.is_empty() == (taken_by(writes, portion).size >= harvest_of(writes).size)
+
+  counts_left(writes, portion)
+  if left.size > 0 { prove harvest_of(left).has(left[0]) }
+  if harvest_of(left).size > 0 { prove left.has(harvest_of(left)[0]) }
+}
+
+proof fn counts_without(writes: [Page], pages: [Int]) {
+  require is_ascending(pages), every page in pages { 0 <= page < max_pages and writes.has(page) }
+  claim harvest_of(without(writes, pages)).size == harvest_of(writes).size - pages.size
+
+  if pages.last() is some(last) {
+    earlier = pages[..pages.size - 1]
+    counts_without(writes, earlier)
+    one_more_write(without(writes, pages), Page(last))
+    only_one_harvest(harvest_of(without(writes, earlier)), without(writes, pages) + [Page(last)])
+  } else {
+    only_one_harvest(harvest_of(writes), without(writes, pages))
+  }
 }
 
 pub proof fn one_more_write(writes: [Page], page: Page) {

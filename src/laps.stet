@@ -6,9 +6,10 @@
 // take hundreds of bitmaps for a quick harvest from a large memory.
 import extra/timing
 import ./bitmap { Page }
+import ./history
 import ./portions { Portion }
 import ./recorder { Pass, Recording }
-import ./tracker { Kind, Tracker, shape_for }
+import ./tracker { Kind, Tracker, after_portion, shape_for }
 
 // As in the timing library, slow cases stop at twice their time, but not before this many rounds.
 const min_rounds = 6
@@ -34,6 +35,12 @@ pub fn time_bands(
   var rounds = List<List<List<F64>>>()
   start = FineClock.nanos()
   for done in 0..options.rounds {
+    invariant rounds.size == done and runners.size == Kind.all.size
+    invariant every runner in runners { runner.recorded.passes.size == recorded.passes.size }
+    invariant every round in rounds {
+      round.size == runners.size and every means in round { means.size == bands.size }
+    }
+
     if done >= min_rounds and since(start) > 2.0 * time_per_tracker * F64(runners.size) { break }
     var round = List<List<F64>>()
     for edit runner in runners {
@@ -63,6 +70,7 @@ fn clock_overhead() -> F64 {
 
 // A tracker that's clean between laps, and the list that its harvests fill.
 type Runner { recorded: read Recording, tracker: Tracker, pages: List<Page> = [] }
+  claim every method { @recorded.passes.size == old @recorded.passes.size }
   claim @tracker.is_clean()
   claim @tracker.shape()
     == shape_for(@tracker.shape().kind, @recorded.page_count, @recorded.ring_slots)
@@ -94,11 +102,19 @@ fn Runner.lap(edit self, edit totals: [F64]) {
 
   passes = @recorded.passes
   for at, pass in passes {
+    invariant @tracker.shape() == (old @tracker).shape()
+    invariant if at < passes.size and passes[at].continues {
+      @tracker.holds(passes[at].leftovers)
+    } else {
+      @tracker.is_clean()
+    }
+
     portion = pass.portion else continue
     pass.mark(edit @tracker)
     @pages.grow_to(pass.taken_count, 1)
     totals[at] += time_harvest(pass, portion, edit @tracker, edit @pages)
 
+    proof history.leaves_nothing(pass.backlog().writes, portion)
     is_continued = passes.get(at + 1) is some(next) and next.continues
     if pass.taken_count < pass.dirty_count and not is_continued { _ = @tracker.harvest_packed() }
   }
@@ -117,5 +133,6 @@ fn time_harvest(
 
   start = FineClock.nanos()
   tracker.harvest_portion(portion, edit pages)
+  proof after_portion(old tracker, tracker, pass.backlog(), portion, pages)
   since(start)
 }

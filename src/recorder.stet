@@ -10,7 +10,7 @@ import ./packed { Packed, listed }
 import ./portions { Portion }
 import ./ring { Ring, SlotCount }
 import ./traces { Listener }
-import ./tracker { Kind, Tracker, shape_for }
+import ./tracker { Kind, Tracker, after_portion, shape_for }
 
 // Only the ring cares about the order of writes, and only for those that are still in its slots.
 //
@@ -31,11 +31,7 @@ pub type Pass {
   claim @leftovers.fits(@ring_slots) and not (@continues and @leftovers.writes.is_empty())
   claim @dirty_count == harvest_of(@backlog().writes).size
   claim @taken_count == taken_by(@backlog().writes, @portion).size
-  claim ring.are_contents(
-    @earlier,
-    @latest,
-    if @continues { Backlog {}.with_writes(@writes, @ring_slots) } else { @backlog() },
-  )
+  claim ring.are_contents(@earlier, @latest, @kept())
   claim every page in @backlog().writes { page < @page_count }
   claim every part in @earlier { part.is_below(words_for(@page_count)) }
   claim if @portion is some(portion) { portion.last < @page_count }
@@ -44,26 +40,69 @@ pub type Pass {
 pub spec fn Pass.backlog(self) -> Backlog { @leftovers.with_writes(@writes, @ring_slots) }
 pub spec fn Pass.left(self) -> Backlog { @backlog().with_harvest(@portion) }
 
+spec fn Pass.kept(self) -> Backlog {
+  if @continues { Backlog {}.with_writes(@writes, @ring_slots) } else { @backlog() }
+}
+
 // Leaves a tracker as the pass's writes would.
 pub fn Pass.mark(self, edit tracker: Tracker) {
   proved require tracker.shape() == shape_for(tracker.shape().kind, @page_count, @ring_slots)
   proved require if @continues { tracker.holds(@leftovers) } else { tracker.is_clean() }
   claim tracker.holds(@backlog()) and tracker.shape() == (old tracker).shape()
 
-  for part in @earlier { tracker.mark_packed(part) }
+  for done, part in @earlier {
+    invariant tracker.shape() == (old tracker).shape()
+    invariant every page: Page {
+      tracker.is_dirty(page) == ((old tracker).is_dirty(page) or listed(@earlier[..done]).has(page))
+    }
+
+    invariant if old tracker is :ring(start) and tracker is :ring(inner) {
+      inner.entries() == start.entries()
+        and (done > 0 or inner.has_overflowed == start.has_overflowed)
+        and every page: Page {
+          inner.has_spilled(page) == (start.has_spilled(page) or listed(@earlier[..done]).has(page))
+        }
+    }
+
+    prove every page: Page { part.pages().has(page) == part.has(page) } by {
+      bits.unpacked_has(part.indexes, part.words, page)
+    }
+
+    prove listed(@earlier[..done + 1]) == listed(@earlier[..done]) + part.pages()
+    tracker.mark_packed(part)
+  }
+
+  spec spilled = tracker
+  spec kept = @kept()
+  prove @earlier[..@earlier.size] == @earlier
+    and kept.writes == kept.writes[..kept.spilled] + @latest
   tracker.mark_all(@latest)
+  proof if old tracker is :ring(start) and spilled is :ring(before) and tracker is :ring(after) {
+    if @continues {
+      ring.continued(start, before, after, @earlier, @latest, @leftovers, @writes)
+    } else {
+      ring.restored(before, after, @earlier, @latest, kept)
+    }
+  }
 }
 
 // The same pass, to be marked on a clean tracker. This empties the trackers, which had its
 // leftovers.
 fn Pass.with_leftovers(take self, edit trackers: [Tracker]) -> Pass {
+  proved require @continues, all_hold(trackers, @leftovers, @page_count, @ring_slots)
+  claim all_hold(trackers, Backlog {}, result.page_count, result.ring_slots)
+    and not result.continues
+  claim result.page_count == old @page_count and result.ring_slots == old @ring_slots
+  claim result.leftovers == old @leftovers and result.writes == old @writes
+  claim result.portion == old @portion
+
   @mark(edit trackers[Int(Kind.ring)])
   (earlier, latest) = match edit trackers[Int(Kind.ring)] {
     :ring(inner) => inner.take_contents()
     else => never
   }
 
-  for edit tracker in trackers { _ = tracker.harvest_packed() }
+  for kind in Kind.all { _ = trackers[Int(kind)].harvest_packed() }
   Pass { ..self, continues: false, earlier, latest }
 }
 
@@ -84,10 +123,11 @@ pub type Recording {
 
 // The later trace starts clean, whatever this one left.
 pub fn Recording.append(edit self, take later: Recording) {
-  proved require later.page_count == @page_count, later.ring_slots == @ring_slots
+  proved require later.page_count == @page_count
   claim @passes == old @passes + later.passes
   claim @page_count == old @page_count and @ring_slots == old @ring_slots
 
+  if later.ring_slots != @ring_slots { panic("one size of ring is used throughout") }
   @passes.append(later.passes)
 }
 
@@ -214,10 +254,14 @@ pub Recorder is Listener {
     for kind in Kind.all {
       edit tracker = @trackers[Int(kind)]
       pass.mark(edit tracker)
+      spec marked = tracker
       tracker.harvest_portion(portion, edit @pages)
+      proof after_portion(marked, tracker, pass.backlog(), portion, @pages)
       if @pages != expected { panic("the {kind.name} tracker returned the wrong pages") }
     }
 
+    proof history.leaves_nothing(pass.backlog().writes, portion)
+    proof history.counts_left(pass.backlog().writes, portion)
     @has_leftovers = @written.count > 0
     @recording.passes.push(pass)
     @told = proof_only(@told.with_harvest(portion))
@@ -225,7 +269,7 @@ pub Recorder is Listener {
 }
 
 pub fn Recorder.finish(take self) -> Recording {
-  claim result.is_of(@history().passes) and result.ring_slots == @recording.ring_slots
+  claim result.is_of(@history().passes)
 
   @recording
 }
@@ -324,6 +368,14 @@ simd fn Written.remove(edit self, portion: Portion) -> List<Page> {
 
   var pages = List<Page>(), page: Int = portion.first
   while page <= portion.last and pages.size < portion.limit {
+    invariant portion.first <= page and is_ascending(pages) and pages.size <= portion.limit
+    invariant every other: Page {
+      pages.has(other) == (@writes.has(other) and other < page and portion.reaches(pages, other))
+    }
+
+    invariant @bits.size == old @bits.size and has_bits_of(@bits, history.without(@writes, pages))
+    decreases portion.last + 1 - page
+
     // Each harvest of a backlog has to get past all that the earlier ones emptied.
     if is_all_zero(@bits[page / 32..].first_items(skipped_words)) {
       page = (page / 32 + skipped_words) * 32
@@ -339,6 +391,8 @@ simd fn Written.remove(edit self, portion: Portion) -> List<Page> {
     page = if word == 0 { page / 32 * 32 + 32 } else { page + 1 }
   }
 
+  proof history.only_one_portion(pages, @writes, portion)
+  proof history.counts_left(@writes, portion)
   @count -= pages.size
   @writes = proof_only(left_by(@writes, portion))
   pages

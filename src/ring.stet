@@ -178,6 +178,7 @@ pub fn Ring.harvest_packed(edit self) -> List<Packed> {
   claim is_ascending(listed(result))
   claim every page: Page { listed(result).has(page) == (old self).is_dirty(page) }
   claim every page: Page { not @is_dirty(page) }
+  claim @holds(Backlog {})
   claim every part in result { part.is_below(@word_count()) }
 
   if not @has_overflowed {
@@ -193,11 +194,16 @@ pub fn Ring.harvest_packed(edit self) -> List<Packed> {
   parts
 }
 
-// `after` is `before` once a partial harvest has taken these pages.
-pub spec fn takes_pages(before: Ring, after: Ring, pages: [Int]) -> Bool {
-  (every page: Page {
-    after.is_dirty(page) == (before.is_dirty(page) and not pages.has(page))
-  })
+// `pages` is just that portion of `before`'s dirty pages, and `after` is what's left.
+pub spec fn gives_portion(before: Ring, after: Ring, portion: Portion, pages: [Int]) -> Bool {
+  is_ascending(pages)
+    and pages.size <= portion.limit
+    and (every page: Page {
+      pages.has(page) == (before.is_dirty(page) and portion.reaches(pages, page))
+    })
+    and (every page: Page {
+      after.is_dirty(page) == (before.is_dirty(page) and not pages.has(page))
+    })
     and if before.has_overflowed {
       after.entries().is_empty() and after.has_overflowed == any page: Page { after.is_dirty(page) }
     } else {
@@ -209,31 +215,29 @@ pub spec fn takes_pages(before: Ring, after: Ring, pages: [Int]) -> Bool {
 // Replaces what `pages` holds with a portion of the dirty pages.
 pub fn Ring.harvest_portion(edit self, portion: Portion, edit pages: List<Page>) {
   proved require portion.last < @word_count() * 64
-  claim is_ascending(pages) and pages.size <= portion.limit
-  claim every page: Page {
-    pages.has(page) == ((old self).is_dirty(page) and portion.reaches(pages, page))
-  }
-
-  claim takes_pages(old self, self, pages)
+  claim gives_portion(old self, self, portion, pages)
 
   if @has_overflowed {
     return packed.list_all(@take_overflowed(portion), edit pages)
   }
 
   distinct.select_into(@slots, portion, edit pages)
-  if pages.last() is some(last) { @slots.retain(page => not (portion.first <= page <= last)) }
+  if pages.last() is some(last) {
+    proof filter_same(
+      @slots,
+      page => not (portion.first <= page <= last),
+      page => not pages.has(page),
+    )
+    @slots.retain(page => not (portion.first <= page <= last))
+  } else {
+    proof filter_all(@slots, page => not pages.has(page))
+  }
 }
 
 // A partial harvest that leaves its pages packed.
 pub fn Ring.take_portion(edit self, portion: Portion) -> List<Packed> {
   proved require portion.last < @word_count() * 64
-  claim is_ascending(listed(result)) and listed(result).size <= portion.limit
-  claim every page: Page {
-    listed(result).has(page)
-      == ((old self).is_dirty(page) and portion.reaches(listed(result), page))
-  }
-
-  claim takes_pages(old self, self, listed(result))
+  claim gives_portion(old self, self, portion, listed(result))
 
   if @has_overflowed { return @take_overflowed(portion) }
   var pages = List<Page>()
@@ -244,6 +248,7 @@ pub fn Ring.take_portion(edit self, portion: Portion) -> List<Packed> {
 // The entries stay in the bitmap, so that draining a backlog only marks them once.
 fn Ring.take_overflowed(edit self, portion: Portion) -> List<Packed> {
   proved require @has_overflowed, portion.last < @word_count() * 64
+  claim gives_portion(old self, self, portion, listed(result)) and result.size <= bitmap.max_words
 
   edit overflow = @overflow else never
   overflow.mark_all(@slots)

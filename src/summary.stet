@@ -1,5 +1,6 @@
 // The two-level bitmap: one bit for each page, and one summary bit for each word of those. A write
 // sets two bits, so that a harvest can skip the empty words.
+import masks
 import ./bitmap { Page, PageCount, all_fit, is_ascending, is_set, is_whole_groups, words_for }
 import ./packed { Packed, listed }
 import ./partial_scan
@@ -31,6 +32,14 @@ pub spec fn Summary.is_dirty(self, page: Page) -> Bool { is_set(@words, page) }
 
 pub fn Summary.is_clean(self) -> Bool {
   claim result == every page: Page { not @is_dirty(page) }
+
+  proof if @summary.find_where(mask => mask != 0) is some(group) {
+    index = group * 64 + masks.first_set_bit(@summary[group])
+    prove has_bit(@summary[group], index % 64) and @words[index] != 0
+    prove @is_dirty(Page(index * 64 + masks.first_set_bit(@words[index])))
+  } else {
+    scan.empty_groups(@summary, @words, 0, @summary.size)
+  }
 
   @dirty_groups == 0
 }
@@ -72,6 +81,7 @@ pub fn Summary.mark_packed(edit self, pages: Packed) {
   for at, word in pages.words {
     invariant packed.is_merged(@words, old @words, pages, at)
     invariant scan.summarizes(@summary, @words)
+    invariant @dirty_groups == @summary.count(mask => mask != 0)
 
     if word == 0 { continue }
     @words[pages.indexes[at]] |= word

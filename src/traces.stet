@@ -90,6 +90,7 @@ pub type Block {
 }
   claim @holds(@writes, grammar.read(@lines, @page_count))
   claim every page in @writes { page < @page_count }
+  claim @portions.size == @pass_ends.size
 
 spec fn Block.holds(self, writes: [Page], reading: Reading) -> Bool {
   lays_out(writes, @pass_ends, reading.history)
@@ -253,6 +254,7 @@ pub fn Parser.add<L: Listener>(edit self, block: Block) {
 
   spec told = grammar.read(block.lines, block.page_count).history
   proof grammar.reads_apart(@lines, block.lines, block.page_count)
+  proof grammar.stays_in_memory(block.lines, block.page_count)
   line_count = add_lines(@line_count, block.line_count)
   if block.problem is some(problem) { fail ParseError { line_number: line_count, problem } }
 
@@ -264,6 +266,7 @@ pub fn Parser.add<L: Listener>(edit self, block: Block) {
     invariant @unfinished_line == if pass == 0 { old @unfinished_line } else { none }
 
     @listener.add_writes(block.writes[start..end])
+    prove block.portions[pass] == told.passes[pass].portion
     match block.portions[pass] {
       some(portion) => @listener.end_partial_pass(portion)
       none => @listener.end_pass()
@@ -312,7 +315,10 @@ pub fn Trace.tell<L: Listener>(self, edit listener: L) {
 
   claim listener.history() == (old listener).history().with_passes(@plain_passes())
 
-  for writes in @passes {
+  for done, writes in @passes {
+    invariant listener.page_count() == @page_count
+    invariant listener.history() == (old listener).history().with_passes(@plain_passes()[..done])
+
     listener.add_writes(writes)
     listener.end_pass()
   }

@@ -98,7 +98,9 @@ pub fn Tracker.mark_packed(edit self, pages: Packed) {
   claim @shape() == (old self).shape()
 
   claim if old self is :ring(before) and self is :ring(after) {
-    after.entries() == before.entries()
+    after.entries() == before.entries() and every page: Page {
+      after.has_spilled(page) == (before.has_spilled(page) or pages.has(page))
+    }
   }
 
   match edit self {
@@ -131,6 +133,7 @@ pub fn Tracker.harvest_packed(edit self) -> List<Packed> {
   claim is_ascending(listed(result))
   claim every page: Page { listed(result).has(page) == (old self).is_dirty(page) }
   claim every page: Page { not @is_dirty(page) }
+  claim @is_clean()
   claim every part in result { part.is_below(@word_count()) }
   claim @shape() == (old self).shape()
 
@@ -177,8 +180,26 @@ pub spec fn gives_portion(before: Tracker, after: Tracker, portion: Portion, pag
       after.is_dirty(page) == (before.is_dirty(page) and not pages.has(page))
     })
     and if before is :ring(old_ring) and after is :ring(new_ring) {
-      ring.takes_pages(old_ring, new_ring, pages)
+      ring.gives_portion(old_ring, new_ring, portion, pages)
     } else {
       true
     }
+}
+
+// A partial harvest returns the right answer, and leaves a tracker with just the other writes.
+pub proof fn after_portion(
+  before: Tracker,
+  after: Tracker,
+  backlog: Backlog,
+  portion: Portion,
+  pages: [Page],
+) {
+  require before.holds(backlog), gives_portion(before, after, portion, pages)
+  claim pages == history.taken_by(backlog.writes, portion)
+  claim after.holds(backlog.with_harvest(portion))
+
+  history.only_one_portion(pages, backlog.writes, portion)
+  if before is :ring(old_ring) and after is :ring(new_ring) {
+    ring.after_portion(old_ring, new_ring, backlog, portion, pages)
+  }
 }

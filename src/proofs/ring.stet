@@ -56,3 +56,58 @@ pub proof fn restored(
     prove backlog.writes[..backlog.spilled].has(first) and before.has_spilled(first)
   }
 }
+
+// The same for one that already had leftovers. If some writes were spilled, the rest fill the
+// slots.
+pub proof fn continued(
+  start: Ring,
+  before: Ring,
+  after: Ring,
+  spilled: [Packed],
+  entries: [Page],
+  leftovers: Backlog,
+  writes: [Page],
+) {
+  require start.holds(leftovers), before.entries() == start.entries()
+  require are_contents(spilled, entries, Backlog {}.with_writes(writes, start.slot_count))
+  require every page: Page {
+    before.has_spilled(page) == (start.has_spilled(page) or listed(spilled).has(page))
+  }
+
+  require not spilled.is_empty() or before.has_overflowed == start.has_overflowed
+  require adds_writes(before, after, entries)
+  require after.slot_count == start.slot_count, before.slot_count == start.slot_count
+  claim after.holds(leftovers.with_writes(writes, start.slot_count))
+
+  count = writes.size - start.slot_count
+  if count > 0 {
+    prove writes[..count].has(writes[0]) and before.has_spilled(writes[0])
+    prove (start.entries() + entries)[..start.entries().size] == start.entries()
+    prove (leftovers.writes + writes)[..leftovers.writes.size + count]
+      == leftovers.writes[..leftovers.spilled] + start.entries() + writes[..count]
+  } else {
+    prove before.holds(leftovers) and entries == writes
+    after_more(before, after, leftovers, writes)
+  }
+}
+
+pub proof fn after_portion(
+  before: Ring,
+  after: Ring,
+  backlog: Backlog,
+  portion: Portion,
+  pages: [Int],
+) {
+  require before.holds(backlog), gives_portion(before, after, portion, pages)
+  require pages == history.taken_by(backlog.writes, portion), after.slot_count == before.slot_count
+  require every page: Page { before.is_dirty(page) == backlog.writes.has(page) }
+  claim after.holds(backlog.with_harvest(portion))
+
+  left = history.without(backlog.writes, pages)
+  if before.has_overflowed {
+    prove after.slots.is_empty() and left[..left.size] == left
+    if left.size > 0 { prove left.has(left[0]) and after.is_dirty(left[0]) }
+  } else {
+    prove before.entries() == backlog.writes and after.entries() == left
+  }
+}

@@ -27,7 +27,7 @@ proof fn lists_next_word(pages: [Int], words: [u64], from: Int, next: Int) {
   }
 }
 
-proof fn empty_groups(summary: [u64], words: [u64], from: Int, to: Int) {
+pub proof fn empty_groups(summary: [u64], words: [u64], from: Int, to: Int) {
   require summarizes(summary, words), 0 <= from <= to <= summary.size
   require every group in from..to { summary[group] == 0 }
   claim every index in from * 64..to * 64 { words[index] == 0 } by {
