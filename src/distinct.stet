@@ -43,7 +43,6 @@ pub simd fn select_into(entries: [Page], portion: Portion, edit pages: List<Page
     }
 
     invariant last == portion.last or (last < portion.last and pages.size == portion.limit)
-    invariant is_ascending(pages) and every page in pages { found.has(page) }
 
     if not (portion.first <= entry <= last) { continue }
     found.push(entry)

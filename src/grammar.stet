@@ -153,6 +153,5 @@ pub proof fn reads_numbers(lines: [[u8]], more: [[u8]], pages: [Page], page_coun
     reads_numbers(lines, more[..last], pages[..last], page_count)
     prove (lines + more)[..lines.size + last] == lines + more[..last]
     digits_are_a_write(more[last])
-    prove before.history.pending + pages[..last] + [pages[last]] == before.history.pending + pages
   }
 }

@@ -138,8 +138,6 @@ pub proof fn only_one_harvest(pages: [Int], writes: [Page]) {
   require is_ascending(pages), every page in pages { 0 <= page < max_pages }
   require every page: Page { pages.has(page) == writes.has(page) }
   claim pages == harvest_of(writes)
-
-  bits.same_pages(pages, harvest_of(writes))
 }
 
 // The same for a partial harvest, from what the trackers claim of one.
@@ -153,11 +151,7 @@ pub proof fn only_one_portion(pages: [Int], writes: [Page], portion: Portion) {
   claim pages == taken_by(writes, portion)
 
   in_range = harvest_of(writes).filter(page => portion.first <= page <= portion.last)
-  prove is_ascending(in_range)
   prove every page in pages { writes.has(Page(page)) and in_range.has(page) }
-  prove every page in in_range {
-    writes.has(Page(page)) and portion.first <= page <= portion.last
-  }
 
   bits.lowest_pages(pages, in_range)
   if pages.size < portion.limit { bits.same_pages(pages, in_range) }
@@ -168,8 +162,6 @@ pub proof fn counts_left(writes: [Page], portion: Portion) {
   claim harvest_of(left_by(writes, portion)).size
     == harvest_of(writes).size - taken_by(writes, portion).size
 
-  prove is_ascending(harvest_of(writes).filter(page => portion.first <= page <= portion.last))
-
   counts_without(writes, taken_by(writes, portion))
 }
 
@@ -178,7 +170,6 @@ pub proof fn leaves_nothing(writes: [Page], portion: Portion) {
   claim left.is_empty() == (taken_by(writes, portion).size >= harvest_of(writes).size)
 
   counts_left(writes, portion)
-  if left.size > 0 { prove harvest_of(left).has(left[0]) }
   if harvest_of(left).size > 0 { prove left.has(harvest_of(left)[0]) }
 }
 
@@ -191,8 +182,6 @@ proof fn counts_without(writes: [Page], pages: [Int]) {
     counts_without(writes, earlier)
     one_more_write(without(writes, pages), Page(last))
     only_one_harvest(harvest_of(without(writes, earlier)), without(writes, pages) + [Page(last)])
-  } else {
-    only_one_harvest(harvest_of(writes), without(writes, pages))
   }
 }
 

@@ -102,7 +102,6 @@ fn Runner.lap(edit self, edit totals: [F64]) {
 
   passes = @recorded.passes
   for at, pass in passes {
-    invariant @tracker.shape() == (old @tracker).shape()
     invariant if at < passes.size and passes[at].continues {
       @tracker.holds(passes[at].leftovers)
     } else {

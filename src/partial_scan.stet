@@ -34,21 +34,16 @@ pub simd fn take_flat(edit words: [u64], portion: Portion) -> List<Packed> {
   proof skips_words(taken, words, 0, done * 64)
   for group in Int(portion.first) / 4096..Int(portion.last) / 4096 + 1 {
     invariant done == group and taken.is_at(words, done * 64)
-    invariant taken.portion == portion and taken.original == old words
 
     spec done += 1
     block = words[group * 64..group * 64 + 64]
-    if not scan.has_nonzero(block) {
-      proof skips_words(taken, words, group * 64, group * 64 + 64)
-      continue
-    }
+    if not scan.has_nonzero(block) { continue }
 
     nonzero = scan.nonzero_mask(block)
     _ = take_group(edit words, group, nonzero, edit taken)
     if taken.room == 0 { break }
   }
 
-  proof is_finished(taken, words, done * 64)
   taken.finish()
 }
 
@@ -71,11 +66,9 @@ pub simd fn take_with_summary(
   proof skips_words(taken, words, 0, group * 64)
   while taken.room > 0 and summary[group..end].find_where(mask => mask != 0) is some(skipped) {
     invariant 0 <= Int(portion.first) / 4096 <= group <= end and taken.is_at(words, group * 64)
-    invariant taken.portion == portion and taken.original == old words
     invariant summarizes(summary, words) and dirty_groups == summary.count(mask => mask != 0)
 
     proof scan.empty_groups(summary, words, group, group + skipped)
-    proof skips_words(taken, words, group * 64, (group + skipped) * 64)
     group += skipped
     summary[group] = take_group(edit words, group, summary[group], edit taken)
     dirty_groups -= Int(summary[group] == 0)
@@ -84,7 +77,6 @@ pub simd fn take_with_summary(
 
   proof if taken.room > 0 { scan.empty_groups(summary, words, group, end) }
   proof skips_words(taken, words, group * 64, end * 64)
-  proof is_finished(taken, words, end * 64)
   taken.finish()
 }
 
@@ -160,29 +152,18 @@ inline fn take_group(edit words: [u64], group: Size, nonzero: u64, edit taken: T
   spec var from = start
   while rest != 0 and taken.room > 0 {
     invariant start <= from <= start + 64 and taken.is_at(words, from)
-    invariant taken.portion == old taken.portion and taken.original == old taken.original
-    invariant every bit in 0..64 { has_bit(left, bit) == (words[start + bit] != 0) }
     invariant every bit in 0..64 {
       has_bit(rest, bit) == (max(from, first) <= start + bit <= last and words[start + bit] != 0)
-    }
-
-    invariant every index in 0..words.size {
-      index / 64 == group or words[index] == (old words)[index]
     }
 
     decreases start + 64 - from
 
     bit = masks.first_set_bit(rest)
-    prove every index in from..start + bit { not has_bit(rest, index - start) }
     proof skips_words(taken, words, from, start + bit)
     take_word(edit words, start + bit, edit taken)
     left ^= u64(words[start + bit] == 0) << bit
     rest = masks.clear_first_set_bit(rest)
     spec from = start + bit + 1
-  }
-
-  prove if rest == 0 {
-    every index in from..start + 64 { not has_bit(rest, index - start) }
   }
 
   proof skips_words(taken, words, from, start + 64)

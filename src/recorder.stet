@@ -215,9 +215,7 @@ pub Recorder is Listener {
     }
 
     if pass.continues { pass = pass.with_leftovers(edit @trackers) }
-    for done, kind in Kind.all {
-      invariant done == 0 or @pages == harvest_of(@written.writes)
-
+    for kind in Kind.all {
       edit tracker = @trackers[Int(kind)]
       pass.mark(edit tracker)
       tracker.harvest(edit @pages)

@@ -116,7 +116,6 @@ pub fn Ring.mark_all(edit self, writes: [Page]) {
   for done, page in writes[first_kept..] {
     invariant @oldest < @slots.size == @slot_count
       and rotated(@slots, @oldest) == queue[done..done + @slot_count]
-    invariant overflow.words.size == before.words.size and all_fit(@slots, before.words.size)
     invariant every other: Page {
       overflow.is_dirty(other) == (before.is_dirty(other) or queue[..done].has(other))
     }

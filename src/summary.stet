@@ -36,7 +36,6 @@ pub fn Summary.is_clean(self) -> Bool {
   proof if @summary.find_where(mask => mask != 0) is some(group) {
     index = group * 64 + masks.first_set_bit(@summary[group])
     prove has_bit(@summary[group], index % 64) and @words[index] != 0
-    prove @is_dirty(Page(index * 64 + masks.first_set_bit(@words[index])))
   } else {
     scan.empty_groups(@summary, @words, 0, @summary.size)
   }

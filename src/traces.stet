@@ -316,7 +316,6 @@ pub fn Trace.tell<L: Listener>(self, edit listener: L) {
   claim listener.history() == (old listener).history().with_passes(@plain_passes())
 
   for done, writes in @passes {
-    invariant listener.page_count() == @page_count
     invariant listener.history() == (old listener).history().with_passes(@plain_passes()[..done])
 
     listener.add_writes(writes)

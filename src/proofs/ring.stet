@@ -82,12 +82,8 @@ pub proof fn continued(
   count = writes.size - start.slot_count
   if count > 0 {
     prove writes[..count].has(writes[0]) and before.has_spilled(writes[0])
-    prove (start.entries() + entries)[..start.entries().size] == start.entries()
     prove (leftovers.writes + writes)[..leftovers.writes.size + count]
       == leftovers.writes[..leftovers.spilled] + start.entries() + writes[..count]
-  } else {
-    prove before.holds(leftovers) and entries == writes
-    after_more(before, after, leftovers, writes)
   }
 }
 
@@ -107,7 +103,5 @@ pub proof fn after_portion(
   if before.has_overflowed {
     prove after.slots.is_empty() and left[..left.size] == left
     if left.size > 0 { prove left.has(left[0]) and after.is_dirty(left[0]) }
-  } else {
-    prove before.entries() == backlog.writes and after.entries() == left
   }
 }
