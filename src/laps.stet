@@ -59,7 +59,11 @@ pub fn time_bands(
   }))
 }
 
-fn since(start: Int) -> F64 { F64(FineClock.nanos()) - F64(start) }
+fn since(start: Int) -> F64 {
+  require start >= 0
+
+  F64(FineClock.nanos() - start)
+}
 
 // What a harvest would seem to take if it took no time. The least of several means is the one that
 // was interrupted least.

@@ -22,8 +22,8 @@ test "each timed harvest takes what it would in its own trace, lap after lap" (k
   }
 }
 
-// Moves on by the same time whenever it's read.
-type TickingClock { now: Int = 0 }
+// Moves on by the same time whenever it's read. A float couldn't hold its readings exactly.
+type TickingClock { now: Int = 1 << 61 }
 
 TickingClock is FineClock {
   fn nanos(edit self) -> Int {
