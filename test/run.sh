@@ -21,6 +21,7 @@ check_trackers() {
 # The default sweep, from 4 pages to 90% of 4 GiB.
 "$PROGRAM" generate > sweep
 check_trackers sweep 4096
+cp expected sweep_harvests
 
 # 64 GiB is enough for a harvest to be shared among threads, which only the built program has. The
 # passes have runs and hot pages, then scattered pages, and last a stretch with few empty words.
@@ -41,6 +42,7 @@ awk 'BEGIN {
   print "harvest"
 }' > busy
 check_trackers busy 4096
+cp expected busy_harvests
 cat busy | "$PROGRAM" replay - | cmp expected -
 "$PROGRAM" bench busy --time 1ms > /dev/null  # This panics if a tracker returns the wrong pages.
 
@@ -65,6 +67,54 @@ STET_CORES=1 "$PROGRAM" bench sparse --ring-slots 2 --time 20ms > report
 cat report
 awk '/ us / { flat[$1] = $4; summary[$1] = $6; ring[$1] = $8 }
      END { exit !(flat[1] > 8 * summary[1] && summary[1] > 8 * ring[1] && ring[2] > 8 * ring[1]) }' report
+
+# Draining a backlog. Each line has the next 256 pages of its pass's harvest.
+"$PROGRAM" generate --limit 256 > drain
+awk '{ for (at = 1; at <= NF; at++) printf "%s%s", $at, (at % 256 && at < NF ? " " : "\n") }' \
+  sweep_harvests > expected
+for tracker in flat summary ring; do
+  timeout 1 "$PROGRAM" replay drain --tracker "$tracker" > harvests
+  cmp expected harvests
+done
+
+STET_CORES=2 timeout 60 "$PROGRAM" bench drain --time 20ms > report
+cat report
+head -n 1 report | grep -q '^Median time of one partial harvest.* at most 2 cores$'
+test "$(grep -c '^Median' report)" = 1
+grep -Eq '^ +4 +0\.00038% +32 +4 ' report
+test "$(grep -c ' us ' report)" = 19
+
+# Each pass of the 64 GiB trace in two partial harvests, the largest of which are shared among threads.
+sed 's/^harvest$/harvest 0 16777215 limit 300000\
+harvest 0 16777215/' busy > halves
+awk '{
+  for (at = 1; at <= NF; at++) printf "%s%s", $at, (at == NF ? "" : at == 300000 ? "\n" : " ")
+  print (NF > 300000 ? "" : "\n")
+}' busy_harvests > expected
+for tracker in flat summary ring; do
+  "$PROGRAM" replay halves --tracker "$tracker" | cmp expected -
+done
+"$PROGRAM" bench halves --time 1ms > /dev/null
+
+# Small harvests don't read the rest of the largest memory, even to see if a ring is still
+# overflowed. One that did would take minutes.
+awk 'BEGIN {
+  print "pages 4294967296\n4294967295\n4294967294"
+  for (page = 0; page < 500000; page++) print page "\nharvest " (page % 2 ? "limit 1" : page " " page)
+}' > small
+seq 0 499999 > expected
+for tracker in flat summary ring; do
+  timeout 20 "$PROGRAM" replay small --tracker "$tracker" --ring-slots 1 > harvests
+  cmp expected harvests
+done
+
+# A partial harvest's time is its own tracker's too. The first row's has all of 4 TiB to search, and
+# the second's only two pages.
+printf '%s\n' 'pages 1073741824' 1 'harvest limit 2' 1 2 'harvest 1 2' > sparse
+STET_CORES=1 "$PROGRAM" bench sparse --time 20ms > report
+cat report
+awk '/ us / { flat[$1] = $5; summary[$1] = $7; ring[$1] = $9 }
+     END { exit !(flat[1] > 8 * summary[1] && summary[1] > 8 * ring[1] && flat[1] > 8 * flat[2]) }' report
 
 # Output that can't be written is reported.
 if [ -w /dev/full ]; then
