@@ -19,7 +19,9 @@ None.
 - A page that's written twice takes two slots of the ring. So a trace with a few very hot pages can
   overflow the ring at a low density.
 - A partial harvest of a ring that hasn't overflowed frees every slot of the pages taken, and keeps
-  the other entries in order. It reads all the entries, however few it takes.
+  the other entries in order. It reads all the entries, however few it takes. So a ring that's big
+  enough to hold a whole backlog drains it slowly: the trace from `generate --limit 256` takes 4
+  seconds to replay with 4 million slots.
 - A ring that has overflowed stays so until no dirty page is left, and is then as new. Until then,
   each harvest first moves what's in the slots to the bitmap, which is part of its time.
 - A partial harvest of a bitmap scans only about as far as its range or limit needs.
@@ -32,12 +34,20 @@ None.
   rounds to rule out chance. Those that it doesn't beat tie with it. A harvest that's too short to
   measure counts as the shortest measurable time, and can only beat one that always took over twice
   that.
-- Each timed harvest runs on a tracker that's new or that an earlier harvest left clean, soon after
-  it's set up as the pass's writes would leave it, and fills a list that has room for its pages. So
-  a small memory's bitmap is in the processor's cache. But setting up any tracker replays the writes
-  that the ring would hold, and with millions of slots that can push the bitmap out again.
-- Where over seven eighths of the words in a part of memory are dirty, the summary scan takes that
-  whole part, and doesn't skip its few empty words.
+- Each timed plain harvest runs on a tracker that's new or that an earlier harvest left clean, soon
+  after it's set up as its trace so far would leave it, and fills a list that has room for its
+  pages. So a small memory's bitmap is in the processor's cache. But setting up any tracker replays
+  the writes that the ring would hold, and with millions of slots that can push the bitmap out
+  again.
+- Partial harvests are timed as one tracker runs through all of them in order, again and again. So
+  all of their rows share one span of time, which is `--time` for each row. Each figure includes a
+  reading of the clock, some tens of nanoseconds. Leftovers that no partial harvest takes are
+  cleared by a scan that isn't timed. In a large memory that empties the cache, which can add a
+  microsecond to the flat bitmap's next harvest. That only shows in a row with very few passes.
+- The cores in a heading are all those that the program may use, even if no harvest in its table is
+  large enough to be shared among them.
+- Where over seven eighths of the words in a part of memory are dirty, a plain harvest's summary
+  scan takes that whole part, and doesn't skip its few empty words.
 - Traces that are benchmarked together must have the same size of memory.
 - A trace needs at least one pass, and is refused if any write follows its last harvest. Pages may
   still be dirty then. They aren't printed, and each trace starts clean.

@@ -3,7 +3,7 @@ A snapshot tool for a virtual machine keeps *harvesting* the pages that were wri
 pass. This command times that harvest with three trackers, and reports the density of dirty pages at
 which each one wins.
 
-| Tracker | Keeps | A harvest |
+| Tracker | Keeps | A plain harvest |
 |-|-|-|
 | flat | a bit for each page | reads every word |
 | summary | the same, and a summary word for each 64 words | reads the summary, and skips the empty words |
@@ -17,7 +17,7 @@ That takes a few seconds, on a generated trace for 4 GiB of memory. Here are som
 on a Xeon with AVX-512. An `=` is a tie. At high densities nearly all the time goes on writing out
 page numbers, so the trackers finish close together, and the ties move from run to run.
 
-    Median time of one harvest, with 1,048,576 pages of memory and a ring of 4,096 slots
+    Median time of one harvest, with 1,048,576 pages of memory and a ring of 4,096 slots, on at most 4 cores
 
     dirty pages   density  passes       flat    summary       ring  fastest
               4  0.00038%      32    1.75 us    0.12 us    0.04 us  ring
@@ -34,9 +34,13 @@ page numbers, so the trackers finish close together, and the ties move from run 
 
 Only the harvest is timed, and not the writes before it. `--ring-slots N` sets the ring's size, and
 `--time 1s` spends longer on each figure, which gets 100 ms by default. That's most of a run's time.
+`--time` isn't a limit: every pass is timed in at least six rounds, so a trace with very many passes
+takes longer. A million empty ones take 13 seconds at 4 GiB, and more in a larger memory.
 
 A large harvest is shared among all the cores: the flat bitmap's from 16 GiB of memory, and the
-others' from about 33,000 dirty words. Set `STET_CORES=1` to compare the trackers on one core.
+others' from about 33,000 dirty words. A partial harvest of a bitmap scans on one core, and shares
+out the listing of its pages from about 33,000 words. Each heading says how many cores there were.
+Set `STET_CORES=1` to compare the trackers on one.
 
 ## Traces
 A trace is text. It begins with `pages N`, the size of memory, which can be up to 2^32 pages. Then
@@ -49,33 +53,76 @@ pass, and `#` starts a comment.
     tmp/harvest generate --pages 262144 --seed 7 > tmp/sweep.trace
     tmp/harvest bench tmp/sweep.trace
 
+`generate` holds its whole trace, at about 10 bytes for each page of memory. That's 2.5 GB for 2^28
+pages, and would be 40 GB for 2^32.
+
 `bench` takes any number of traces, and `-` is standard input. The exit code is 2 for a bad option
 or trace, and 3 if the output couldn't be written. A closed pipe, as after `| head`, ends the
 command quietly with 141.
 
+## Partial harvests
+A pass can also end with a harvest of one region, or of only as many pages as fit in a buffer.
+
+| Line | Takes |
+|-|-|
+| `harvest A B` | the dirty pages from A to B, both included |
+| `harvest limit N` | the N lowest dirty pages, or all if there are fewer |
+| `harvest A B limit N` | the same, within that range |
+
+Spaces or tabs separate the words, and the numbers are plain decimal. A is at most B, B is inside
+memory, and N is from 1 to 4294967296. Pages that aren't taken stay dirty for a later harvest of any
+form. A trace may end with some still dirty, and the next trace starts clean.
+
+    printf '%s\n' 'pages 1000' 70 3 64 999 'harvest 60 99' 'harvest limit 1' harvest > tmp/parts.trace
+    tmp/harvest replay tmp/parts.trace   # prints "64 70", then "3", and then "999"
+
+    tmp/harvest generate --limit 256 > tmp/drain.trace
+    tmp/harvest bench tmp/drain.trace
+
+`generate --limit N` prints the same writes as `generate`, and ends each pass with just enough
+`harvest limit N` lines to take all of its pages.
+
+`bench` puts partial harvests in a second table, with its own verdicts, and leaves out a table that
+has no rows. In both, the dirty pages are those in all of memory, leftovers included. `taken` is the
+mean number of pages that a harvest returned. Here are some rows for that trace.
+
+    Median time of one partial harvest, with 1,048,576 pages of memory and a ring of 4,096 slots, on at most 4 cores
+
+    dirty pages   density  passes  taken     flat  summary     ring  fastest
+              4  0.00038%      32      4  1.27 us  0.39 us  0.13 us  ring
+            256    0.024%     162    256  3.85 us  2.86 us  1.52 us  ring
+          1,662     0.16%     268    256  2.15 us  1.57 us  7.15 us  summary
+        734,055       70%   1,639    256  0.38 us  0.23 us  0.24 us  summary = ring
+
+The two tables are timed in different ways, which NOTES.md describes. So compare trackers within a
+table, and not a time in one with a time in the other.
+
 ## What's proved
 **The trackers,** at any size, and including their vector code and their work on other cores:
 - Marking writes makes just those pages dirty, and a new tracker has none.
-- A harvest returns just the dirty pages, sorted and with no duplicates, and clears exactly those. So
-  all three trackers return the same lists.
+- A harvest of any form returns just the dirty pages that it was asked for, sorted and with no
+  duplicates, and clears exactly those. So all three trackers return the same lists, whatever the
+  ring's size, and a written page is either returned by a later harvest or still dirty.
+- A ring that hasn't overflowed frees every slot of the pages taken, and keeps its other entries in
+  order. One that has overflowed stays so exactly while a dirty page is left, and is then empty.
 - A summary bit is set exactly when its word is nonzero, before and after every call.
-- The summary scan and the flat scan give the same list as the plain bit-by-bit scan.
+- In a plain harvest, the summary scan and the flat scan give the same list as the bit-by-bit scan.
 
 **The parser.** However the lines after the header come in blocks, it passes on just the writes and
-harvests that they spell, in order, and no page that's outside memory. It refuses a trace exactly
-when a line is bad or the trace is unfinished, with the right reason and line number.
+harvests that they spell, in order, and no page or range that's outside memory. It refuses a trace
+exactly when a line is bad or the trace is unfinished, with the right reason and line number.
 src/grammar.stet is the format that it's held to. Reading the header, and cutting a file into blocks
 of whole lines that arrive in order, are only tested.
 
-**`replay`** makes a line for each pass, with just the pages that it wrote, in order and in decimal,
-whichever tracker it uses. That each piece of that text then goes to standard output, once, is only
-tested.
+**`replay`** makes a line for each pass, with just the pages that its harvest should take, in order
+and in decimal, whichever tracker it uses. That each piece of that text then goes to standard
+output, once, is only tested.
 
 **`bench`:**
-- Each timed harvest starts from a tracker that's as its pass's writes would leave a clean one: the
-  same bits, and for a ring the same entries in the same order, overflowed or not. Only the slot at
-  which those entries begin may differ.
-- Each pass's count of dirty pages is right.
+- Each timed harvest starts from a tracker that's as its whole trace so far would leave a clean one:
+  the same bits, and for a ring the same entries in the same order, overflowed or not. Only the slot
+  at which those entries begin may differ.
+- Each pass's counts of dirty pages and of pages taken are right.
 - A tracker only wins if it was clearly faster than both of the others, and neither has a lower
   median. It does win if it has the lowest median and clearly beats both. It only loses if another
   was clearly faster, and it does lose if that one has the lowest median. "Clearly" rests on the
@@ -89,18 +136,22 @@ out of memory. All of them take the standard library's word for what it does.
 ## What's only tested or checked
 These have tests, and no claim that their answers are right:
 - Reading a trace's header, cutting its file into blocks, and joining several files for `bench`.
-- Generating the sweep, and printing it. Handing `replay`'s text to standard output.
-- Grouping passes by density, giving each time to the right tracker and row, and laying out the
-  report with its winners.
-- That the parser's fast path takes ordinary lines, and that the summary scan is faster than the
-  flat one on a sparse memory. The proofs say nothing about speed.
+- Generating the sweep, and printing it, with or without a limit. Handing `replay`'s text to
+  standard output.
+- Grouping passes by table and density, giving each time to the right tracker and row, and laying
+  out the report with its winners and its number of cores.
+- That the parser's fast path takes ordinary lines, that the summary scan is faster than the flat
+  one on a sparse memory, and that a small harvest doesn't scan all of memory. The proofs say
+  nothing about speed.
 
 The program checks these as it runs, and panics if one is false. That no valid trace can make one
 false is only tested.
 - A trace has fewer than 2^56 lines.
 - Each block was parsed for its own trace's size of memory.
-- The timer sets up passes that it was given, for the trackers that they were recorded for. It
-  harvests a tracker after setting it up and before doing that again, and reports each case once.
+- Traces that are joined were recorded for the same size of ring.
+- The timer sets up passes that it was given, each with all of its leftovers, for the trackers that
+  they were recorded for. It harvests a tracker after setting it up and before doing that again, and
+  reports each case once.
 - A row's mean count fits in an integer, and its density in 100 decimal places.
 
 Before it times anything, `bench` also checks each tracker's harvest of each pass against a separate

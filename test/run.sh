@@ -84,7 +84,7 @@ test "$(grep -c '^Median' report)" = 1
 grep -Eq '^ +4 +0\.00038% +32 +4 ' report
 test "$(grep -c ' us ' report)" = 19
 
-# Each pass of the 64 GiB trace in two partial harvests, the largest of which are shared among threads.
+# Each pass of the 64 GiB trace in two partial harvests. The largest are shared among threads.
 sed 's/^harvest$/harvest 0 16777215 limit 300000\
 harvest 0 16777215/' busy > halves
 awk '{
