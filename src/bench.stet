@@ -18,15 +18,29 @@ pub data Tables { plain: List<Row> = [], partial: List<Row> = [] }
 
 pub fn measure(recorded: Recording, time_per_case: Duration) -> Tables {
   options = timing.Options { time_per_case, rounds }
-  dirty_counts = recorded.passes.map(pass => pass.dirty_count)
-  plain = density_bands(dirty_counts, pass => recorded.passes[pass].portion is none)
-  partial = density_bands(dirty_counts, pass => recorded.passes[pass].portion is not none)
-  plain_rows = plain.map(band => row_for(recorded, band, time_harvests(recorded, band, options)))
-  cases = laps.time_bands(recorded, partial, options)
-  Tables {
-    plain: plain_rows,
-    partial: List.filled_by(partial.size, band => row_for(recorded, partial[band], cases[band])),
+  Tables { plain: plain_rows(recorded, options), partial: partial_rows(recorded, options) }
+}
+
+fn plain_rows(recorded: Recording, options: timing.Options) -> List<Row> {
+  bands = table_bands(recorded, is_partial: false)
+  bands.map(band => row_for(recorded, band, time_harvests(recorded, band, options)))
+}
+
+fn partial_rows(recorded: Recording, options: timing.Options) -> List<Row> {
+  bands = table_bands(recorded, is_partial: true)
+  cases = laps.time_bands(recorded, bands, options)
+  var rows = List<Row>()
+  for at, band in bands { rows.push(row_for(recorded, band, cases[at])) }
+  rows
+}
+
+fn table_bands(recorded: Recording, is_partial: Bool) -> List<List<Size>> {
+  claim every band in result {
+    not band.is_empty() and every pass in band { pass < recorded.passes.size }
   }
+
+  dirty_counts = recorded.passes.map(pass => pass.dirty_count)
+  density_bands(dirty_counts, pass => (recorded.passes[pass].portion is not none) == is_partial)
 }
 
 fn row_for(recorded: Recording, band: [Size], take cases: List<timing.Case>) -> Row {
