@@ -14,6 +14,7 @@ None.
 7. A trace is read as just the writes and harvests that its lines spell, and none is outside memory.
 8. A timed harvest starts from what its whole trace so far would leave in that tracker.
 9. No trace makes the program panic.
+10. No page stays dirty while `harvest next` takes some other page twice.
 
 ## Other rules
 - A page that's written twice takes two slots of the ring. So a trace with a few very hot pages can
@@ -25,6 +26,10 @@ None.
 - A ring that has overflowed stays so until no dirty page is left, and is then as new. Until then,
   each harvest first moves what's in the slots to the bitmap, which is part of its time.
 - A partial harvest of a bitmap scans only about as far as its range or limit needs.
+- A `harvest next` that goes past the end of memory still returns its pages sorted, by rule 1. So the
+  last page that it came to, which sets the place, needn't be the last on its line.
+- Such a harvest searches twice, from the place up and then below it. So a ring that hasn't
+  overflowed reads its entries twice. In `bench` it's one pass, and its time covers both searches.
 - In both of `bench`'s tables, a pass's dirty pages are those in all of memory just before its
   harvest, leftovers included. A harvest's form decides its table, even if it takes everything.
 - `bench` groups passes by their number of dirty pages: 0, 1, 2, 3 to 4, 5 to 8 and so on. A row
