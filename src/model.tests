@@ -40,6 +40,19 @@ pub fn harvests(steps: [Step]) -> List<List<Page>> {
   })
 }
 
+// The pages that `harvest next` takes, in the order that it comes to them.
+pub fn go_round(
+  dirty: Set<Page>,
+  page_count: PageCount,
+  limit: PageCount,
+  edit place: Page,
+) -> List<Page> {
+  var pages = dirty.keys().sorted_by(page => (Int(page) - place).floor_mod(page_count))
+  pages.truncate(limit)
+  if pages.last() is some(last) { place = Page((Int(last) + 1) % page_count) }
+  pages
+}
+
 // Pages are often drawn from only a few, so that they're written again, and lie at a range's ends.
 pub fn some_steps(page_count: PageCount) -> List<Step> {
   few = List.filled_by(6, _ => Page(Sim.below(page_count)))

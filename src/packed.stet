@@ -94,13 +94,31 @@ pub spec fn listed(parts: [Packed]) -> [Int] {
   listed(parts[..parts.size - 1]) + last.pages()
 }
 
+pub fn count_pages(parts: [Packed]) -> Size {
+  proved require listed(parts).size <= max_pages
+  claim result == listed(parts).size
+
+  parts.sum(part => part.page_count)
+}
+
+pub fn last_page(parts: [Packed]) -> Page? {
+  claim result == listed(parts).last()
+
+  for part in reverse parts {
+    at = part.words.find_last_where(word => word != 0) else continue
+    return Page(Int(part.indexes[at]) * 64 + part.words[at].bit_width() - 1)
+  }
+
+  none
+}
+
 // Unpacking a word takes about as long as storing this many pages.
 const pages_per_word_of_work = 8
 const min_shared_words = 1 << 14
 
 // Replaces what `pages` holds with the pages of each part in turn.
 pub fn list_all(parts: [Packed], edit pages: List<Page>) {
-  proved require listed(parts).size <= max_pages, parts.size <= max_words
+  proved require listed(parts).size <= max_pages, parts.size <= 2 * max_words
   claim pages == listed(parts)
 
   if parts is [only] {

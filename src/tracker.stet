@@ -3,7 +3,7 @@ import ./bitmap { Page, PageCount, all_fit, is_ascending, words_for }
 import ./flat { Flat }
 import ./history { Backlog }
 import ./packed { Packed, listed }
-import ./portions { Portion }
+import ./portions { Circuit, Portion }
 import ./ring { Ring, SlotCount }
 import ./summary { Summary }
 
@@ -166,6 +166,41 @@ pub fn Tracker.take_portion(edit self, portion: Portion) -> List<Packed> {
     :summary(inner) => inner.take_portion(portion)
     :ring(inner) => inner.take_portion(portion)
   }
+}
+
+// Replaces what `pages` holds with the next dirty pages from `place`, sorted, and moves the place
+// on.
+pub fn Tracker.harvest_next(edit self, circuit: Circuit, edit place: Page, edit pages: List<Page>) {
+  proved require place < circuit.page_count <= @word_count() * 64
+
+  // Only a ring's slots give a list directly. It mustn't be timed packing and unpacking that.
+  if self is not :ring(inner) or inner.has_overflowed {
+    return packed.list_all(@take_next(circuit, edit place), edit pages)
+  }
+
+  var lower = List<Page>()
+  @harvest_portion(circuit.upper(place), edit pages)
+  if circuit.lower(place, pages.size) is some(rest) { @harvest_portion(rest, edit lower) }
+  place = circuit.place_after(place, lower.last() else pages.last())
+  if lower.is_empty() { return }
+  pages.extend(lower)
+  pages.rotate_right(lower.size)
+}
+
+// A `harvest_next` that leaves its pages packed.
+pub fn Tracker.take_next(edit self, circuit: Circuit, edit place: Page) -> List<Packed> {
+  proved require place < circuit.page_count <= @word_count() * 64
+
+  upper = @take_portion(circuit.upper(place))
+  rest = circuit.lower(place, packed.count_pages(upper)) else {
+    place = circuit.place_after(place, packed.last_page(upper))
+    return upper
+  }
+
+  var parts = @take_portion(rest)
+  place = circuit.place_after(place, packed.last_page(parts) else packed.last_page(upper))
+  parts.append(upper)
+  parts
 }
 
 // `pages` is just that portion of `before`'s dirty pages, and `after` has lost no other.

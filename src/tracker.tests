@@ -66,3 +66,34 @@ test "every tracker matches the model on any mix of harvests" (ring_slots: Small
     expect harvests == plain.harvests(steps)
   }
 }
+
+test "the next pages from any place, listed or packed" (kind: Kind, ring_slots: SmallRing) {
+  page_count = sim.one_of([1, 65, 4096, 12_345])
+  writes = plain.some_steps(page_count).flat_map(step => step.writes)
+  start = sim.one_of(writes + [0, Page(page_count - 1), Page(Sim.below(page_count))])
+  circuit = Circuit { page_count, limit: sim.one_of([1, 2, 7, 30, bitmap.max_pages]) }
+  var expected_place = start
+  expected = plain.go_round(Set.of(writes), page_count, circuit.limit, edit expected_place).sorted()
+
+  for is_packed in [false, true] {
+    var tracker = Tracker(kind, page_count, ring_slots.pow(3)), place = start
+    var pages: List<Page> = [77]
+    tracker.mark_all(writes)
+    if is_packed {
+      packed.list_all(tracker.take_next(circuit, edit place), edit pages)
+    } else {
+      tracker.harvest_next(circuit, edit place, edit pages)
+    }
+
+    expect pages == expected and place == expected_place
+    tracker.harvest(edit pages)
+    expect pages == model(writes).filter(page => not expected.has(page))
+  }
+}
+
+test "going round within one word sorts the pages, and stops after the lower ones" {
+  var tracker = Tracker(each(Kind.all), 10, each(1, 8)), place: Page = 5, pages = List<Page>()
+  tracker.mark_all([9, 4, 1, 5, 2])
+  tracker.harvest_next(Circuit { page_count: 10, limit: 4 }, edit place, edit pages)
+  expect pages == [1, 2, 5, 9] and place == 3
+}
