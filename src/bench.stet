@@ -40,7 +40,7 @@ fn table_bands(recorded: Recording, is_partial: Bool) -> List<List<Size>> {
   }
 
   dirty_counts = recorded.passes.map(pass => pass.dirty_count)
-  density_bands(dirty_counts, pass => (recorded.passes[pass].portion is not none) == is_partial)
+  density_bands(dirty_counts, pass => (recorded.passes[pass].request is not none) == is_partial)
 }
 
 fn row_for(recorded: Recording, band: [Size], take cases: List<timing.Case>) -> Row {

@@ -2,7 +2,7 @@
 import ./bitmap { Page, PageCount }
 import ./history { History }
 import ./model { Script, Step }
-import ./portions { Portion }
+import ./portions { Request }
 import ./traces { Listener, ParseError }
 
 pub data Collector { script: Script, writes: List<Page> = [] }
@@ -15,15 +15,15 @@ pub Collector is Listener {
   spec fn page_count(self) -> Int { @script.page_count }
 
   spec fn history(self) -> History {
-    passes = @script.steps.map(step => history.Pass { writes: step.writes, portion: step.portion })
+    passes = @script.steps.map(step => history.Pass { writes: step.writes, request: step.request })
     History { passes, pending: @writes }
   }
 
   fn add_writes(edit self, writes: [Page]) { @writes.extend(writes) }
   fn end_pass(edit self) { @script.steps.push(Step { writes: @writes.take() }) }
 
-  fn end_partial_pass(edit self, portion: Portion) {
-    @script.steps.push(Step { writes: @writes.take(), portion })
+  fn end_partial_pass(edit self, request: Request) {
+    @script.steps.push(Step { writes: @writes.take(), request })
   }
 }
 

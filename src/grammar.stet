@@ -1,7 +1,7 @@
 // What the lines after a trace's header mean, one at a time. This is only for claims and proofs.
 import ./bitmap { Page, PageCount, max_pages }
 import ./history { History }
-import ./portions { Portion }
+import ./portions { Portion, Request }
 import ./traces { Problem }
 
 // Reading stops at the first problem, whose line is the last that's counted.
@@ -34,7 +34,7 @@ pub spec fn Reading.with_line(self, raw_line: [u8], page_count: PageCount) -> Re
   if line.starts_with("harvest ") or line.starts_with("harvest\t") {
     portion = portion_in(line[8..], page_count) catch problem { return Reading { ..next, problem } }
 
-    return Reading { ..next, history: @history.with_harvest(portion) }
+    return Reading { ..next, history: @history.with_harvest(Request.portion(portion)) }
   }
 
   number = line.parse_digits(10) else return Reading { ..next, problem: :bad_line }
@@ -79,7 +79,7 @@ pub proof fn stays_in_memory(lines: [[u8]], page_count: PageCount) {
   claim every page in history.pending { page < page_count }
   claim every pass in history.passes {
     (every page in pass.writes { page < page_count })
-      and (pass.portion is not some(portion) or portion.last < page_count)
+      and (pass.request is not some(request) or request.fits(page_count))
   }
 
   if lines.size > 0 { stays_in_memory(lines[..lines.size - 1], page_count) }
@@ -116,9 +116,9 @@ pub proof fn reads_apart(lines: [[u8]], more: [[u8]], page_count: PageCount) {
     reads_apart(lines, more[..last], page_count)
     prove (lines + more)[..lines.size + last] == lines + more[..last]
     so_far = read(more[..last], page_count).history
-    prove every portion: Portion? {
-      first.history.then(so_far.with_harvest(portion))
-        == first.history.then(so_far).with_harvest(portion)
+    prove every request: Request? {
+      first.history.then(so_far.with_harvest(request))
+        == first.history.then(so_far).with_harvest(request)
     }
 
     prove every page: Page {

@@ -1,10 +1,10 @@
 // What a trace says, and what its harvests should be. This is only for claims and proofs.
 import ./bitmap { Page, is_ascending, max_pages }
 import ./bits
-import ./portions { Portion }
+import ./portions { Circuit, Portion, Request }
 
-// Some writes, and the harvest that follows them. A plain one has no portion.
-pub spec data Pass { writes: List<Page>, portion: Portion? }
+// Some writes, and the harvest that follows them. A plain one has no request.
+pub spec data Pass { writes: List<Page>, request: Request? }
 
 // Each pass that has ended, and the writes since the last harvest.
 pub spec data History { passes: List<Pass> = [], pending: List<Page> = [] }
@@ -13,8 +13,8 @@ pub spec fn History.with_writes(self, writes: [Page]) -> History {
   History { passes: @passes, pending: @pending + writes }
 }
 
-pub spec fn History.with_harvest(self, portion: Portion?) -> History {
-  History { passes: @passes + [Pass { writes: @pending, portion }] }
+pub spec fn History.with_harvest(self, request: Request?) -> History {
+  History { passes: @passes + [Pass { writes: @pending, request }] }
 }
 
 pub spec fn History.with_passes(self, passes: [Pass]) -> History {
@@ -22,7 +22,7 @@ pub spec fn History.with_passes(self, passes: [Pass]) -> History {
   claim passes.is_empty() or result.pending.is_empty()
 
   last = passes.last() else return self
-  @with_passes(passes[..passes.size - 1]).with_writes(last.writes).with_harvest(last.portion)
+  @with_passes(passes[..passes.size - 1]).with_writes(last.writes).with_harvest(last.request)
 }
 
 pub spec fn History.then(self, later: History) -> History {
@@ -37,7 +37,15 @@ pub spec fn History.unharvested(self) -> [Page] { leftovers(@passes) + @pending 
 
 pub spec fn leftovers(passes: [Pass]) -> [Page] {
   last = passes.last() else return []
-  left_by(leftovers(passes[..passes.size - 1]) + last.writes, last.portion)
+  earlier = passes[..passes.size - 1]
+  left_by(leftovers(earlier) + last.writes, last.request, place_after(earlier))
+}
+
+// Where the next `harvest next` starts.
+pub spec fn place_after(passes: [Pass]) -> Page {
+  last = passes.last() else return 0
+  earlier = passes[..passes.size - 1]
+  moved_by(leftovers(earlier) + last.writes, last.request, place_after(earlier))
 }
 
 // The right answer for each pass.
@@ -46,20 +54,46 @@ pub spec fn answers(passes: [Pass]) -> [[Int]] {
 
   last = passes.last() else return []
   earlier = passes[..passes.size - 1]
-  answers(earlier) + [taken_by(leftovers(earlier) + last.writes, last.portion)]
+  answers(earlier)
+    + [taken_by(leftovers(earlier) + last.writes, last.request, place_after(earlier))]
 }
 
-// What a harvest returns after these writes: the lowest of the pages that are in its range.
-pub spec fn taken_by(writes: [Page], portion: Portion?) -> [Int] {
+// What a harvest returns after these writes, when the trace is at this place.
+pub spec fn taken_by(writes: [Page], request: Request?, place: Page) -> [Int] {
+  match request {
+    none => harvest_of(writes)
+    some(:portion(portion)) => portion_of(writes, portion)
+    some(:next(circuit)) =>
+      harvest_of(writes).filter(page => met_by(writes, circuit, place).has(page))
+  }
+}
+
+// The lowest of the pages that are in its range.
+pub spec fn portion_of(writes: [Page], portion: Portion) -> [Int] {
   opaque
 
-  asked = portion else return harvest_of(writes)
-  in_range = harvest_of(writes).filter(page => asked.first <= page <= asked.last)
-  in_range[..min(asked.limit, in_range.size)]
+  in_range = harvest_of(writes).filter(page => portion.first <= page <= portion.last)
+  in_range[..min(portion.limit, in_range.size)]
 }
 
-pub spec fn left_by(writes: [Page], portion: Portion?) -> [Page] {
-  if portion is none { [] } else { without(writes, taken_by(writes, portion)) }
+// The pages that `harvest next` takes, in the order that it comes to them.
+pub spec fn met_by(writes: [Page], circuit: Circuit, place: Page) -> [Int] {
+  opaque
+
+  dirty = harvest_of(writes)
+  all = dirty.filter(page => page >= place) + dirty.filter(page => page < place)
+  all[..min(circuit.limit, all.size)]
+}
+
+pub spec fn left_by(writes: [Page], request: Request?, place: Page) -> [Page] {
+  if request is none { [] } else { without(writes, taken_by(writes, request, place)) }
+}
+
+// The place that a harvest leaves.
+pub spec fn moved_by(writes: [Page], request: Request?, place: Page) -> Page {
+  some(:next(circuit)) = request else return place
+  last = met_by(writes, circuit, place).last() else return place
+  if 0 <= last < circuit.page_count - 1 { Page(last + 1) } else { 0 }
 }
 
 pub spec fn without(writes: [Page], pages: [Int]) -> [Page] {
@@ -84,8 +118,8 @@ pub spec fn Backlog.with_writes(self, writes: [Page], slot_count: Int) -> Backlo
 }
 
 // A ring that has overflowed stays so while any page is left, with all of them in its bitmap.
-pub spec fn Backlog.with_harvest(self, portion: Portion?) -> Backlog {
-  left = left_by(@writes, portion)
+pub spec fn Backlog.with_harvest(self, request: Request?, place: Page) -> Backlog {
+  left = left_by(@writes, request, place)
   Backlog { writes: left, spilled: if @spilled > 0 { left.size } else { 0 } }
 }
 
@@ -95,9 +129,10 @@ pub spec fn backlog_after(passes: [Pass], slot_count: Int) -> Backlog {
   claim slot_count < 0 or result.fits(slot_count)
 
   last = passes.last() else return Backlog {}
-  backlog_after(passes[..passes.size - 1], slot_count)
+  earlier = passes[..passes.size - 1]
+  backlog_after(earlier, slot_count)
     .with_writes(last.writes, slot_count)
-    .with_harvest(last.portion)
+    .with_harvest(last.request, place_after(earlier))
 }
 
 // No written page is lost. It's returned by its own pass's harvest or a later one, or is still
@@ -148,7 +183,7 @@ pub proof fn only_one_portion(pages: [Int], writes: [Page], portion: Portion) {
     pages.has(page) == (writes.has(page) and portion.reaches(pages, page))
   }
 
-  claim pages == taken_by(writes, portion)
+  claim pages == portion_of(writes, portion)
 
   in_range = harvest_of(writes).filter(page => portion.first <= page <= portion.last)
   prove every page in pages { writes.has(Page(page)) and in_range.has(page) }
@@ -158,22 +193,22 @@ pub proof fn only_one_portion(pages: [Int], writes: [Page], portion: Portion) {
 }
 
 // The dirty pages are those that a harvest takes and those that it leaves.
-pub proof fn counts_left(writes: [Page], portion: Portion) {
-  claim harvest_of(left_by(writes, portion)).size
-    == harvest_of(writes).size - taken_by(writes, portion).size
+pub proof fn counts_left(writes: [Page], request: Request, place: Page) {
+  claim harvest_of(left_by(writes, request, place)).size
+    == harvest_of(writes).size - taken_by(writes, request, place).size
 
-  counts_without(writes, taken_by(writes, portion))
+  counts_without(writes, taken_by(writes, request, place))
 }
 
-pub proof fn leaves_nothing(writes: [Page], portion: Portion) {
-  spec left = left_by(writes, portion)
-  claim left.is_empty() == (taken_by(writes, portion).size >= harvest_of(writes).size)
+pub proof fn leaves_nothing(writes: [Page], request: Request, place: Page) {
+  spec left = left_by(writes, request, place)
+  claim left.is_empty() == (taken_by(writes, request, place).size >= harvest_of(writes).size)
 
-  counts_left(writes, portion)
+  counts_left(writes, request, place)
   if harvest_of(left).size > 0 { prove left.has(harvest_of(left)[0]) }
 }
 
-proof fn counts_without(writes: [Page], pages: [Int]) {
+pub proof fn counts_without(writes: [Page], pages: [Int]) {
   require is_ascending(pages), every page in pages { 0 <= page < max_pages and writes.has(page) }
   claim harvest_of(without(writes, pages)).size == harvest_of(writes).size - pages.size
 

@@ -7,9 +7,9 @@
 import extra/timing
 import ./bitmap { Page }
 import ./history
-import ./portions { Portion }
+import ./portions { Request }
 import ./recorder { Pass, Recording }
-import ./tracker { Kind, Tracker, after_portion, shape_for }
+import ./tracker { Kind, Tracker, shape_for }
 
 // As in the timing library, slow cases stop at twice their time, but not before this many rounds.
 const min_rounds = 6
@@ -112,12 +112,12 @@ fn Runner.lap(edit self, edit totals: [F64]) {
       @tracker.is_clean()
     }
 
-    portion = pass.portion else continue
+    request = pass.request else continue
     pass.mark(edit @tracker)
     @pages.grow_to(pass.taken_count, 1)
-    totals[at] += time_harvest(pass, portion, edit @tracker, edit @pages)
+    totals[at] += time_harvest(pass, request, edit @tracker, edit @pages)
 
-    proof history.leaves_nothing(pass.backlog().writes, portion)
+    proof history.leaves_nothing(pass.backlog().writes, request, pass.place)
     is_continued = passes.get(at + 1) is some(next) and next.continues
     if pass.taken_count < pass.dirty_count and not is_continued { _ = @tracker.harvest_packed() }
   }
@@ -125,17 +125,17 @@ fn Runner.lap(edit self, edit totals: [F64]) {
 
 fn time_harvest(
   pass: Pass,
-  portion: Portion,
+  request: Request,
   edit tracker: Tracker,
   edit pages: List<Page>,
 ) -> F64 {
-  proved require tracker.holds(pass.backlog()), pass.portion == portion
+  proved require tracker.holds(pass.backlog()), pass.request == request
   proved require tracker.shape()
     == shape_for(tracker.shape().kind, pass.page_count, pass.ring_slots)
   claim tracker.holds(pass.left()) and tracker.shape() == (old tracker).shape()
 
+  var place = pass.place
   start = FineClock.nanos()
-  tracker.harvest_portion(portion, edit pages)
-  proof after_portion(old tracker, tracker, pass.backlog(), portion, pages)
+  tracker.harvest_request(request, edit place, edit pages)
   since(start)
 }

@@ -1,4 +1,5 @@
 import ./model { Step }
+import ./portions { Portion }
 import ./recorder { Recorder }
 
 fn record(steps: [Step]) -> Recording {
@@ -11,7 +12,7 @@ fn record(steps: [Step]) -> Recording {
 test "each timed harvest takes what it would in its own trace, lap after lap" (kind: Kind) {
   (first, second) = (model.some_steps(9000), model.some_steps(9000))
   for at, step in second {
-    if step.portion is none { continue }
+    if step.request is none { continue }
     var recorded = record(first)
     recorded.append(record(second[..=at]))
     var runner = Runner(kind, recorded)
@@ -35,7 +36,7 @@ TickingClock is FineClock {
 test "a case has the mean time of one harvest, and slow ones stop after six rounds"
     with FineClock = TickingClock {} {
   (time_per_case, rounds) = each((200us, 20), (1us, 6))
-  step = Step { writes: [1, 2], portion: Portion { first: 0, last: 9, limit: 1 } }
+  step = Step { writes: [1, 2], request: Request.portion(Portion { first: 0, last: 9, limit: 1 }) }
   options = timing.Options { time_per_case, rounds: 20 }
   expected = Kind.all.map(kind => timing.Case {
     name: kind.name,

@@ -2,7 +2,7 @@
 import server/scenarios { CommandResult, run_command, write_file }
 import ./model { Script }
 import ./plain_parser
-import ./portions { Portion }
+import ./portions { Portion, Request }
 
 const boot = "pages 10000\n9999\n3\n64\n3\nharvest\nharvest\n3\nharvest\n"
 
@@ -72,7 +72,7 @@ test "and no more, after the same writes as without a limit" with scenarios {
     steps = plain_parser.parse(run_command("generate --pages 10 --limit {limit}").stdout).steps
     passes = sweep.generate(10, 1).passes
     expect steps.map(step => step.writes).filter(writes => not writes.is_empty()) == passes
-    expect steps.all(step => step.portion == Portion { first: 0, last: 9, limit })
+    expect steps.all(step => step.request == Request.portion(Portion { first: 0, last: 9, limit }))
     expect model.harvests(steps) == passes.flat_map(writes => {
       Set.of(writes).keys().sorted().chunks(limit).map(pages => copy pages)
     })

@@ -1,11 +1,11 @@
 // The ticket's words, with no bitmap, and random traces to try them on.
 import sim
 import ./bitmap { Page, PageCount, max_pages }
-import ./portions { Portion }
+import ./portions { Circuit, Portion, Request }
 import ./traces { Listener, Trace }
 
-// A plain harvest has no portion.
-pub data Step { writes: List<Page> = [], portion: Portion? = none }
+// A plain harvest has no request.
+pub data Step { writes: List<Page> = [], request: Request? = none }
 
 // A whole trace, with any harvests.
 pub data Script { page_count: PageCount, steps: List<Step> }
@@ -17,8 +17,8 @@ pub fn Script.of(trace: Trace) -> Script {
 pub fn tell<L: Listener>(steps: [Step], edit listener: L) {
   for step in steps {
     listener.add_writes(step.writes)
-    match step.portion {
-      some(portion) => listener.end_partial_pass(portion)
+    match step.request {
+      some(request) => listener.end_partial_pass(request)
       none => listener.end_pass()
     }
   }
@@ -26,13 +26,18 @@ pub fn tell<L: Listener>(steps: [Step], edit listener: L) {
 
 // The pages that each harvest returns.
 pub fn harvests(steps: [Step]) -> List<List<Page>> {
-  var dirty = Set<Page>()
+  var dirty = Set<Page>(), place: Page = 0
   steps.map(step => {
     dirty.extend(step.writes)
     var pages = dirty.keys().sorted()
-    if step.portion is some(portion) {
-      pages.retain(page => portion.first <= page and page <= portion.last)
-      pages.truncate(portion.limit)
+    match step.request {
+      some(:portion(portion)) => {
+        pages.retain(page => portion.first <= page and page <= portion.last)
+        pages.truncate(portion.limit)
+      }
+      some(:next(circuit)) =>
+        pages = go_round(dirty, circuit.page_count, circuit.limit, edit place).sorted()
+      none => {}
     }
 
     for page in pages { _ = dirty.swap_remove(page) }
@@ -56,17 +61,18 @@ pub fn go_round(
 // Pages are often drawn from only a few, so that they're written again, and lie at a range's ends.
 pub fn some_steps(page_count: PageCount) -> List<Step> {
   few = List.filled_by(6, _ => Page(Sim.below(page_count)))
-  List.filled_by(Sim.below(16), _ => {
+  List.filled_by(Sim.below(24), _ => {
     writes = List.filled_by(sim.one_of([0, 0, 1, 2, 5, 40]), _ => some_page(few, page_count))
     (a, b) = (some_page(few, page_count), some_page(few, page_count))
     limit = sim.one_of([1, 2, 7, max_pages])
-    portion: Portion? = match Sim.below(5) {
+    request: Request? = match Sim.below(8) {
       0 => none
-      1 | 2 => Portion { first: 0, last: Page(page_count - 1), limit }
-      else => Portion { first: min(a, b), last: max(a, b), limit }
+      1 | 2 => Request.portion(Portion { first: 0, last: Page(page_count - 1), limit })
+      3 | 4 => Request.portion(Portion { first: min(a, b), last: max(a, b), limit })
+      else => Request.next(Circuit { page_count, limit })
     }
 
-    Step { writes, portion }
+    Step { writes, request }
   })
 }
 

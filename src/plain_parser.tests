@@ -1,7 +1,7 @@
 // The plain parser, which takes a whole trace a line at a time. The real one is compared with it.
 import ./bitmap { Page, PageCount }
 import ./model { Script, Step }
-import ./portions { Portion }
+import ./portions { Portion, Request }
 import ./traces { ParseError, Problem }
 
 pub fn parse(text: [u8]) -> Script {
@@ -18,11 +18,11 @@ pub fn parse(text: [u8]) -> Script {
     if page_count is not some(limit) {
       page_count = parse_header(line) else fail ParseError { line_number, problem: :no_header }
     } else if words[0] == "harvest" {
-      portion = parse_portion(words[1..], limit) catch problem {
+      request = parse_request(words[1..], limit) catch problem {
         fail ParseError { line_number, problem }
       }
 
-      steps.push(Step { writes: replace(edit writes, []), portion })
+      steps.push(Step { writes: replace(edit writes, []), request })
     } else {
       number = line.parse_digits(10) else fail ParseError { line_number, problem: :bad_line }
       if number >= limit { fail ParseError { line_number, problem: :outside_memory } }
@@ -43,7 +43,7 @@ fn parse_header(line: [u8]) -> PageCount? {
   PageCount.of(try digits.trim().parse_digits(10))
 }
 
-fn parse_portion(words: [[u8]], page_count: PageCount) -> Portion? {
+fn parse_request(words: [[u8]], page_count: PageCount) -> Request? {
   if words.is_empty() { return none }
   var range = words, limit = bitmap.max_pages, first = 0, last = page_count - 1
   if words.size >= 2 and words[words.size - 2] == "limit" {
@@ -59,7 +59,7 @@ fn parse_portion(words: [[u8]], page_count: PageCount) -> Portion? {
   if last >= page_count { fail Problem.range_outside_memory }
   if first > last { fail Problem.backward_range }
   if limit < 1 or limit > 4_294_967_296 { fail Problem.bad_limit }
-  Portion { first: Page(first), last: Page(last), limit }
+  Request.portion(Portion { first: Page(first), last: Page(last), limit })
 }
 
 fn number_of(word: [u8]) -> Int {

@@ -1,6 +1,16 @@
 // What a partial harvest asks for.
 import ./bitmap { Page, PageCount }
 
+pub type Request = portion(Portion) | next(Circuit)
+
+// Whether a trace with this size of memory can make the request.
+pub spec fn Request.fits(self, page_count: Int) -> Bool {
+  match self {
+    :portion(portion) => portion.last < page_count
+    :next(circuit) => circuit.page_count == page_count
+  }
+}
+
 // The `limit` lowest dirty pages from `first` to `last`, both included.
 pub data Portion { first: Page, last: Page, limit: PageCount } where first <= last
 

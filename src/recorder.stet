@@ -5,12 +5,14 @@ part proofs/recorder
 import parallel
 import ./bitmap { Page, PageCount, is_ascending, words_for }
 import ./bits
-import ./history { Backlog, History, backlog_after, harvest_of, left_by, taken_by }
+import ./history {
+  Backlog, History, backlog_after, harvest_of, left_by, moved_by, place_after, taken_by,
+}
 import ./packed { Packed, listed }
-import ./portions { Portion }
+import ./portions { Circuit, Portion, Request }
 import ./ring { Ring, SlotCount }
 import ./traces { Listener }
-import ./tracker { Kind, Tracker, after_portion, shape_for }
+import ./tracker { Kind, Tracker, shape_for }
 
 // Only the ring cares about the order of writes, and only for those that are still in its slots.
 //
@@ -21,7 +23,8 @@ pub type Pass {
   pub readonly ring_slots: SlotCount,
   pub readonly leftovers: ProofOnly<Backlog>,
   pub readonly writes: ProofOnly<List<Page>>,
-  pub readonly portion: Portion?,
+  pub readonly request: Request?,
+  pub readonly place: Page,  // the trace's, before this harvest
   pub readonly continues: Bool,
   pub readonly dirty_count: Size,
   pub readonly taken_count: Size,
@@ -30,15 +33,16 @@ pub type Pass {
 }
   claim @leftovers.fits(@ring_slots) and not (@continues and @leftovers.writes.is_empty())
   claim @dirty_count == harvest_of(@backlog().writes).size
-  claim @taken_count == taken_by(@backlog().writes, @portion).size
+  claim @taken_count == taken_by(@backlog().writes, @request, @place).size
   claim ring.are_contents(@earlier, @latest, @kept())
   claim every page in @backlog().writes { page < @page_count }
   claim every part in @earlier { part.is_below(words_for(@page_count)) }
-  claim if @portion is some(portion) { portion.last < @page_count }
+  claim @place < @page_count
+    and if @request is some(request) { request.fits(@page_count) } else { true }
 
 // What a tracker holds just before the pass's harvest, and just after it.
 pub spec fn Pass.backlog(self) -> Backlog { @leftovers.with_writes(@writes, @ring_slots) }
-pub spec fn Pass.left(self) -> Backlog { @backlog().with_harvest(@portion) }
+pub spec fn Pass.left(self) -> Backlog { @backlog().with_harvest(@request, @place) }
 
 spec fn Pass.kept(self) -> Backlog {
   if @continues { Backlog {}.with_writes(@writes, @ring_slots) } else { @backlog() }
@@ -94,7 +98,7 @@ fn Pass.with_leftovers(take self, edit trackers: [Tracker]) -> Pass {
     and not result.continues
   claim result.page_count == old @page_count and result.ring_slots == old @ring_slots
   claim result.leftovers == old @leftovers and result.writes == old @writes
-  claim result.portion == old @portion
+  claim result.request == old @request and result.place == old @place
 
   @mark(edit trackers[Int(Kind.ring)])
   (earlier, latest) = match edit trackers[Int(Kind.ring)] {
@@ -117,7 +121,7 @@ pub type Recording {
   }
   claim every at, pass in @passes {
     if pass.continues {
-      pass.portion is not none and at > 0 and pass.leftovers == @passes[at - 1].left()
+      pass.request is not none and at > 0 and pass.leftovers == @passes[at - 1].left()
     }
   }
 
@@ -131,11 +135,12 @@ pub fn Recording.append(edit self, take later: Recording) {
   @passes.append(later.passes)
 }
 
-// Each pass is the trace's own, and has the leftovers of all those before it.
+// Each pass is the trace's own, and has the leftovers and the place that those before it left.
 pub spec fn Recording.is_of(self, passes: [history.Pass]) -> Bool {
   @passes.size == passes.size and every at, pass in @passes {
     pass.writes == passes[at].writes
-      and pass.portion == passes[at].portion
+      and pass.request == passes[at].request
+      and pass.place == place_after(passes[..at])
       and pass.leftovers == backlog_after(passes[..at], @ring_slots)
   }
 }
@@ -148,6 +153,7 @@ pub type Recorder {
   written: Written,
   trackers: List<Tracker>,  // only have the leftovers of earlier passes
   has_leftovers: Bool = false,
+  place: Page = 0,
   pages: List<Page> = [],
   told: ProofOnly<History> = proof_only(History {}),
 }
@@ -157,6 +163,7 @@ pub type Recorder {
   claim @written.writes == @told.unharvested() and @written.bits.size * 32 >= @recording.page_count
   claim every page in @told.unharvested() { page < @recording.page_count }
   claim @has_leftovers == not @leftovers().writes.is_empty()
+  claim @place == place_after(@told.passes) and @place < @recording.page_count
   claim all_hold(@trackers, @leftovers(), @recording.page_count, @recording.ring_slots)
   claim every method { @recording.ring_slots == old @recording.ring_slots }
 
@@ -206,7 +213,8 @@ pub Recorder is Listener {
       ring_slots: @recording.ring_slots,
       leftovers: proof_only(backlog_after(@told.passes, @recording.ring_slots)),
       writes: proof_only(@told.pending),
-      portion: none,
+      request: none,
+      place: @place,
       continues: @has_leftovers,
       dirty_count: @written.count,
       taken_count: @written.count,
@@ -229,19 +237,24 @@ pub Recorder is Listener {
     @told = proof_only(@told.with_harvest(none))
   }
 
-  fn end_partial_pass(edit self, portion: Portion) {
+  fn end_partial_pass(edit self, request: Request) {
     claim never panics
     claim terminates
 
     (earlier, latest) = @ring.take_contents()
-    dirty_count = @written.count
-    expected = @written.remove(portion)
+    (dirty_count, start) = (@written.count, @place)
+    expected = match request {
+      :portion(portion) => @written.remove(portion)
+      :next(circuit) => @written.remove_next(circuit, edit @place)
+    }
+
     pass = Pass {
       page_count: @recording.page_count,
       ring_slots: @recording.ring_slots,
       leftovers: proof_only(backlog_after(@told.passes, @recording.ring_slots)),
       writes: proof_only(@told.pending),
-      portion,
+      request,
+      place: start,
       continues: @has_leftovers,
       dirty_count,
       taken_count: expected.size,
@@ -252,17 +265,17 @@ pub Recorder is Listener {
     for kind in Kind.all {
       edit tracker = @trackers[Int(kind)]
       pass.mark(edit tracker)
-      spec marked = tracker
-      tracker.harvest_portion(portion, edit @pages)
-      proof after_portion(marked, tracker, pass.backlog(), portion, @pages)
+      var place = start
+      tracker.harvest_request(request, edit place, edit @pages)
       if @pages != expected { panic("the {kind.name} tracker returned the wrong pages") }
+      if place != @place { panic("the {kind.name} tracker stopped at the wrong place") }
     }
 
-    proof history.leaves_nothing(pass.backlog().writes, portion)
-    proof history.counts_left(pass.backlog().writes, portion)
+    proof history.leaves_nothing(pass.backlog().writes, request, start)
+    proof history.counts_left(pass.backlog().writes, request, start)
     @has_leftovers = @written.count > 0
     @recording.passes.push(pass)
-    @told = proof_only(@told.with_harvest(portion))
+    @told = proof_only(@told.with_harvest(request))
   }
 }
 
@@ -362,7 +375,8 @@ inline fn is_all_zero(words: [u32]) -> Bool {
 // A partial harvest, made a page at a time.
 simd fn Written.remove(edit self, portion: Portion) -> List<Page> {
   proved require portion.last < @bits.size * 32
-  claim result == taken_by(old @writes, portion) and @writes == left_by(old @writes, portion)
+  claim result == history.portion_of(old @writes, portion)
+  claim @writes == history.without(old @writes, result)
 
   var pages = List<Page>(), page: Int = portion.first
   while page <= portion.last and pages.size < portion.limit {
@@ -390,8 +404,31 @@ simd fn Written.remove(edit self, portion: Portion) -> List<Page> {
   }
 
   proof history.only_one_portion(pages, @writes, portion)
-  proof history.counts_left(@writes, portion)
+  proof history.counts_without(@writes, pages)
   @count -= pages.size
-  @writes = proof_only(left_by(@writes, portion))
+  @writes = proof_only(history.without(@writes, pages))
   pages
+}
+
+fn Written.remove_next(edit self, circuit: Circuit, edit place: Page) -> List<Page> {
+  proved require place < circuit.page_count <= @bits.size * 32
+  spec request = Request.next(circuit)
+  claim result == taken_by(old @writes, request, old place)
+  claim @writes == left_by(old @writes, request, old place)
+  claim place == moved_by(old @writes, request, old place)
+
+  end = Page(circuit.page_count - 1)
+  upper = @remove(Portion { first: place, last: end, limit: circuit.limit })
+  room = circuit.limit - upper.size
+  lower = if place > 0 and room > 0 {
+    @remove(Portion { first: 0, last: place - 1, limit: room })
+  } else {
+    []
+  }
+
+  if (lower.last() else upper.last()) is some(last) {
+    place = if last == end { 0 } else { last + 1 }
+  }
+
+  lower + upper
 }

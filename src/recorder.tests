@@ -38,7 +38,7 @@ test "and with leftovers, as its whole trace so far would" (kind: Kind) {
   var recorder = Recorder(9000, ring_slots)
   model.tell(steps, edit recorder)
   var restored = Tracker(kind, 9000, ring_slots), marked = Tracker(kind, 9000, ring_slots)
-  var pages = List<Page>()
+  var pages = List<Page>(), place: Page = 0
   for index, pass in recorder.finish().passes {
     if not pass.continues { restored = Tracker(kind, 9000, ring_slots) }
     pass.mark(edit restored)
@@ -49,10 +49,11 @@ test "and with leftovers, as its whole trace so far would" (kind: Kind) {
     emptied.harvest(edit pages)
     expect pass.dirty_count == pages.size
     expect pass.taken_count == model.harvests(steps)[index].size
-    expect pass.portion == steps[index].portion
-    if pass.portion is some(portion) {
-      restored.harvest_portion(portion, edit pages)
-      marked.harvest_portion(portion, edit pages)
+    expect pass.request == steps[index].request and pass.place == place
+    if pass.request is some(request) {
+      var restored_place = pass.place
+      restored.harvest_request(request, edit restored_place, edit pages)
+      marked.harvest_request(request, edit place, edit pages)
     } else {
       expect not pass.continues
       marked = emptied

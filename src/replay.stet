@@ -4,19 +4,21 @@ import ./bitmap { Page, PageCount, words_for }
 import ./harvests { Harvests }
 import ./history { History, answers }
 import ./packed { listed }
-import ./portions { Portion }
+import ./portions { Request }
 import ./ring { SlotCount }
 import ./traces { Listener }
 import ./tracker { Kind, Tracker }
 
 pub type Replay {
   tracker: Tracker,
+  place: Page = 0,
   harvests: Harvests = Harvests(),
   memory: ProofOnly<Int>,
   told: ProofOnly<History> = proof_only(History {}),
 }
   claim @tracker.word_count() == words_for(@memory)
   claim every page: Page { @tracker.is_dirty(page) == @told.unharvested().has(page) }
+  claim @place == history.place_after(@told.passes) and @place < @memory
   claim @harvests.all() == answers(@told.passes)
 
 pub fn Replay.new(kind: Kind, page_count: PageCount, ring_slots: SlotCount) -> Replay {
@@ -48,14 +50,13 @@ pub Replay is Listener {
     @told = proof_only(@told.with_harvest(none))
   }
 
-  fn end_partial_pass(edit self, portion: Portion) {
+  fn end_partial_pass(edit self, request: Request) {
     claim never panics
     claim terminates
 
-    parts = @tracker.take_portion(portion)
-    proof history.only_one_portion(listed(parts), @told.unharvested(), portion)
+    parts = @tracker.take_request(request, edit @place)
     @harvests.push(parts)
-    @told = proof_only(@told.with_harvest(portion))
+    @told = proof_only(@told.with_harvest(request))
   }
 }
 

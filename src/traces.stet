@@ -10,7 +10,7 @@ import ./grammar { Reading }
 import ./history { History }
 import ./lines { is_whole_lines, lines_of, newline_count }
 import ./number_lines
-import ./portions { Portion }
+import ./portions { Portion, Request }
 
 // A trace with only plain harvests. Each pass holds the writes between two of them, in the order
 // that they happened.
@@ -30,9 +30,9 @@ pub trait Listener {
     claim @history() == (old self).history().with_harvest(none)
     claim @page_count() == (old self).page_count()
 
-  end_partial_pass(edit self, portion: Portion)
-    proved require portion.last < @page_count()
-    claim @history() == (old self).history().with_harvest(portion)
+  end_partial_pass(edit self, request: Request)
+    proved require request.fits(@page_count())
+    claim @history() == (old self).history().with_harvest(request)
     claim @page_count() == (old self).page_count()
 }
 
@@ -83,18 +83,18 @@ pub type Block {
   pub readonly lines: ProofOnly<List<List<u8>>>,
   writes: List<Page>,
   pass_ends: List<Size> = [],     // how many of the writes come before each harvest
-  portions: List<Portion?> = [],  // what each harvest asks for, if it's partial
+  requests: List<Request?> = [],  // what each harvest asks for, if it's partial
   line_count: Size = 0,
   last_write_line: Size = 0,
   problem: Problem? = none,  // what's wrong with the last line that was counted
 }
   claim @holds(@writes, grammar.read(@lines, @page_count))
   claim every page in @writes { page < @page_count }
-  claim @portions.size == @pass_ends.size
+  claim @requests.size == @pass_ends.size
 
 spec fn Block.holds(self, writes: [Page], reading: Reading) -> Bool {
   lays_out(writes, @pass_ends, reading.history)
-    and @portions == reading.history.passes.map(pass => pass.portion)
+    and @requests == reading.history.passes.map(pass => pass.request)
     and @problem == reading.problem
     and @line_count == reading.line_count
     and @last_write_line == reading.last_write_line
@@ -146,14 +146,14 @@ pub fn parse_block(text: [u8], page_count: PageCount) -> Block {
     block.line_count += 1
     line = content(raw_line)
     if is_harvest(line) {
-      portion = parse_harvest(line, page_count) catch problem {
+      request = parse_harvest(line, page_count) catch problem {
         block.problem = problem
         break
       }
 
-      proof lays_out_harvest(writes, block.pass_ends, so_far.history, write_count, portion)
+      proof lays_out_harvest(writes, block.pass_ends, so_far.history, write_count, request)
       block.pass_ends.push(write_count)
-      block.portions.push(portion)
+      block.requests.push(request)
     } else if not line.is_empty() {
       block.writes[write_count] = parse_page(line, page_count) catch problem {
         block.problem = problem
@@ -177,10 +177,10 @@ fn is_harvest(line: [u8]) -> Bool {
 }
 
 // Returns none for a plain harvest.
-fn parse_harvest(line: [u8], page_count: PageCount) -> Portion? {
+fn parse_harvest(line: [u8], page_count: PageCount) -> Request? {
   proved require is_harvest(line)
 
-  if line == "harvest" { none } else { parse_portion(line[8..], page_count) }
+  if line == "harvest" { none } else { Request.portion(parse_portion(line[8..], page_count)) }
 }
 
 fn parse_portion(text: [u8], page_count: PageCount) -> Portion {
@@ -266,9 +266,9 @@ pub fn Parser.add<L: Listener>(edit self, block: Block) {
     invariant @unfinished_line == if pass == 0 { old @unfinished_line } else { none }
 
     @listener.add_writes(block.writes[start..end])
-    prove block.portions[pass] == told.passes[pass].portion
-    match block.portions[pass] {
-      some(portion) => @listener.end_partial_pass(portion)
+    prove block.requests[pass] == told.passes[pass].request
+    match block.requests[pass] {
+      some(request) => @listener.end_partial_pass(request)
       none => @listener.end_pass()
     }
 
@@ -304,7 +304,7 @@ pub fn Parser.finish<L: Listener>(take self) -> L {
 }
 
 spec fn Trace.plain_passes(self) -> [history.Pass] {
-  @passes.map(writes => history.Pass { writes, portion: none })
+  @passes.map(writes => history.Pass { writes, request: none })
 }
 
 pub fn Trace.tell<L: Listener>(self, edit listener: L) {

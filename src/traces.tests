@@ -63,7 +63,8 @@ test "the three forms of a partial harvest, with any spaces and tabs" {
     ("\tharvest\t02 \t 5\tlimit  003# soon\r", 2, 5, 3),
   )
   portion = Portion { first: Page(first), last: Page(last), limit }
-  expect parse("pages 10\n1\n{line}").steps == [Step { writes: [1], portion }]
+  expect parse("pages 10\n1\n{line}").steps
+    == [Step { writes: [1], request: Request.portion(portion) }]
 }
 
 test "a bad harvest is refused with a reason that fits" {

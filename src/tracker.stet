@@ -3,7 +3,7 @@ import ./bitmap { Page, PageCount, all_fit, is_ascending, words_for }
 import ./flat { Flat }
 import ./history { Backlog }
 import ./packed { Packed, listed }
-import ./portions { Circuit, Portion }
+import ./portions { Circuit, Portion, Request }
 import ./ring { Ring, SlotCount }
 import ./summary { Summary }
 
@@ -144,8 +144,39 @@ pub fn Tracker.harvest_packed(edit self) -> List<Packed> {
   }
 }
 
-// Replaces what `pages` holds with a portion of the dirty pages. The others stay dirty.
-pub fn Tracker.harvest_portion(edit self, portion: Portion, edit pages: List<Page>) {
+// Replaces what `pages` holds with the dirty pages that are asked for. The others stay dirty.
+pub inline fn Tracker.harvest_request(
+  edit self,
+  request: Request,
+  edit place: Page,
+  edit pages: List<Page>,
+) {
+  proved require @can_serve(request, place)
+
+  match request {
+    :portion(portion) => @harvest_portion(portion, edit pages)
+    :next(circuit) => @harvest_next(circuit, edit place, edit pages)
+  }
+}
+
+// A partial harvest that leaves its pages packed.
+pub inline fn Tracker.take_request(edit self, request: Request, edit place: Page) -> List<Packed> {
+  proved require @can_serve(request, place)
+
+  match request {
+    :portion(portion) => @take_portion(portion)
+    :next(circuit) => @take_next(circuit, edit place)
+  }
+}
+
+pub spec fn Tracker.can_serve(self, request: Request, place: Page) -> Bool {
+  match request {
+    :portion(portion) => portion.last < @word_count() * 64
+    :next(circuit) => place < circuit.page_count <= @word_count() * 64
+  }
+}
+
+fn Tracker.harvest_portion(edit self, portion: Portion, edit pages: List<Page>) {
   proved require portion.last < @word_count() * 64
   claim gives_portion(old self, self, portion, pages)
 
@@ -156,8 +187,7 @@ pub fn Tracker.harvest_portion(edit self, portion: Portion, edit pages: List<Pag
   }
 }
 
-// A partial harvest that leaves its pages packed.
-pub fn Tracker.take_portion(edit self, portion: Portion) -> List<Packed> {
+fn Tracker.take_portion(edit self, portion: Portion) -> List<Packed> {
   proved require portion.last < @word_count() * 64
   claim gives_portion(old self, self, portion, listed(result))
 
@@ -168,9 +198,8 @@ pub fn Tracker.take_portion(edit self, portion: Portion) -> List<Packed> {
   }
 }
 
-// Replaces what `pages` holds with the next dirty pages from `place`, sorted, and moves the place
-// on.
-pub fn Tracker.harvest_next(edit self, circuit: Circuit, edit place: Page, edit pages: List<Page>) {
+// The pages come out sorted, so those from below the place are first.
+fn Tracker.harvest_next(edit self, circuit: Circuit, edit place: Page, edit pages: List<Page>) {
   proved require place < circuit.page_count <= @word_count() * 64
 
   // Only a ring's slots give a list directly. It mustn't be timed packing and unpacking that.
@@ -187,8 +216,7 @@ pub fn Tracker.harvest_next(edit self, circuit: Circuit, edit place: Page, edit 
   pages.rotate_right(lower.size)
 }
 
-// A `harvest_next` that leaves its pages packed.
-pub fn Tracker.take_next(edit self, circuit: Circuit, edit place: Page) -> List<Packed> {
+fn Tracker.take_next(edit self, circuit: Circuit, edit place: Page) -> List<Packed> {
   proved require place < circuit.page_count <= @word_count() * 64
 
   upper = @take_portion(circuit.upper(place))
@@ -227,14 +255,15 @@ pub proof fn after_portion(
   after: Tracker,
   backlog: Backlog,
   portion: Portion,
+  place: Page,
   pages: [Page],
 ) {
   require before.holds(backlog), gives_portion(before, after, portion, pages)
-  claim pages == history.taken_by(backlog.writes, portion)
-  claim after.holds(backlog.with_harvest(portion))
+  claim pages == history.portion_of(backlog.writes, portion)
+  claim after.holds(backlog.with_harvest(Request.portion(portion), place))
 
   history.only_one_portion(pages, backlog.writes, portion)
   if before is :ring(old_ring) and after is :ring(new_ring) {
-    ring.after_portion(old_ring, new_ring, backlog, portion, pages)
+    ring.after_portion(old_ring, new_ring, backlog, portion, place, pages)
   }
 }

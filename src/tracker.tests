@@ -53,10 +53,11 @@ test "every tracker matches the model on any mix of harvests" (ring_slots: Small
   steps = plain.some_steps(page_count)
   for kind in Kind.all {
     var tracker = Tracker(kind, page_count, ring_slots * ring_slots), pages = List<Page>()
+    var place: Page = 0
     harvests = steps.map(step => {
       tracker.mark_all(step.writes)
-      match step.portion {
-        some(portion) => tracker.harvest_portion(portion, edit pages)
+      match step.request {
+        some(request) => tracker.harvest_request(request, edit place, edit pages)
         none => tracker.harvest(edit pages)
       }
 

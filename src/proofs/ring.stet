@@ -92,12 +92,14 @@ pub proof fn after_portion(
   after: Ring,
   backlog: Backlog,
   portion: Portion,
+  place: Page,
   pages: [Int],
 ) {
   require before.holds(backlog), gives_portion(before, after, portion, pages)
-  require pages == history.taken_by(backlog.writes, portion), after.slot_count == before.slot_count
+  require pages == history.portion_of(backlog.writes, portion),
+    after.slot_count == before.slot_count
   require every page: Page { before.is_dirty(page) == backlog.writes.has(page) }
-  claim after.holds(backlog.with_harvest(portion))
+  claim after.holds(backlog.with_harvest(portions.Request.portion(portion), place))
 
   left = history.without(backlog.writes, pages)
   if before.has_overflowed {

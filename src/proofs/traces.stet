@@ -27,10 +27,10 @@ proof fn lays_out_harvest(
   pass_ends: [Size],
   history: History,
   count: Size,
-  portion: Portion?,
+  request: Request?,
 ) {
   require lays_out(writes, pass_ends, history), count == writes.size
-  claim lays_out(writes, pass_ends + [count], history.with_harvest(portion))
+  claim lays_out(writes, pass_ends + [count], history.with_harvest(request))
 }
 
 // The fast path has taken `size` bytes from `at` on, and has left a line that ends at `end`.
