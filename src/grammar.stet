@@ -1,7 +1,7 @@
 // What the lines after a trace's header mean, one at a time. This is only for claims and proofs.
 import ./bitmap { Page, PageCount, max_pages }
 import ./history { History }
-import ./portions { Portion, Request }
+import ./portions { Circuit, Portion, Request }
 import ./traces { Problem }
 
 // Reading stops at the first problem, whose line is the last that's counted.
@@ -32,9 +32,9 @@ pub spec fn Reading.with_line(self, raw_line: [u8], page_count: PageCount) -> Re
   }
 
   if line.starts_with("harvest ") or line.starts_with("harvest\t") {
-    portion = portion_in(line[8..], page_count) catch problem { return Reading { ..next, problem } }
+    request = request_in(line[8..], page_count) catch problem { return Reading { ..next, problem } }
 
-    return Reading { ..next, history: @history.with_harvest(Request.portion(portion)) }
+    return Reading { ..next, history: @history.with_harvest(request) }
   }
 
   number = line.parse_digits(10) else return Reading { ..next, problem: :bad_line }
@@ -47,11 +47,17 @@ pub spec fn Reading.with_line(self, raw_line: [u8], page_count: PageCount) -> Re
 }
 
 // What follows the word `harvest`. Only spaces and tabs separate its words.
-pub spec fn portion_in(text: [u8], page_count: PageCount) -> Portion fails Problem {
-  claim if succeeds { result.last < page_count }
+pub spec fn request_in(text: [u8], page_count: PageCount) -> Request fails Problem {
+  claim if succeeds { result.fits(page_count) }
 
   if text.has('\r') or text.has('\x0c') { fail :bad_harvest }
   words = text.word_list()
+  if words.size == 2 and words[0] == "next" {
+    count = number_in(words[1])
+    if not (1 <= count <= max_pages) { fail :bad_limit }
+    return :next(Circuit { page_count, limit: count })
+  }
+
   (first, last, limit) = if words.size == 2 and words[0] == "limit" {
     (0, page_count - 1, number_in(words[1]))
   } else if words.size == 2 {
@@ -65,7 +71,7 @@ pub spec fn portion_in(text: [u8], page_count: PageCount) -> Portion fails Probl
   if last >= page_count { fail :range_outside_memory }
   if first > last { fail :backward_range }
   if not (1 <= limit <= max_pages) { fail :bad_limit }
-  Portion { first: Page(first), last: Page(last), limit }
+  :portion(Portion { first: Page(first), last: Page(last), limit })
 }
 
 pub spec fn number_in(word: [u8]) -> Int fails Problem {

@@ -176,6 +176,16 @@ test "a bad range or limit exits with 2, and prints no harvest" with scenarios {
       "harvest limit 1\n6\n7\nharvest limit 0\n",
       "line 6: the limit has to be from 1 to 4294967296",
     ),
+    (
+      "replay",
+      "harvest next 1\n6\nharvest next 0\n",
+      "line 5: the limit has to be from 1 to 4294967296",
+    ),
+    (
+      "bench",
+      "harvest next 1\nharvest 0 9 next 2\n",
+      "line 4: expected `harvest`, `harvest A B`, `harvest limit N`, `harvest A B limit N` or `harvest next N`",
+    ),
   )
   with_tool(() => {
     expect run_command("{command} -", input: "pages 100\n5\n{lines}")
@@ -191,5 +201,62 @@ test "bench starts each trace clean, whatever the one before it left" with scena
     expect lines[3].words().list()[..3] == ["0", "0%", "1"]
     expect lines[9].starts_with("Median time of one partial harvest")
     expect lines[12].words().list()[..4] == ["4", "40%", "2", "1"] and lines.size == 17
+  })
+}
+
+fn expect_replay(input: Str, stdout: Str) {
+  with_tool(() => {
+    for options in ["flat", "summary", "ring", "ring --ring-slots 2"] {
+      expect run_command("replay - --tracker {options}", input) == CommandResult { stdout }
+    }
+  })
+}
+
+test "`harvest next` carries on past pages that were written again" with scenarios {
+  expect_replay(
+    "pages 1000\n900\n2\n500\n1\nharvest next 2\n1\n2\nharvest next 2\nharvest next 2\n",
+    "1 2\n500 900\n1 2\n",
+  )
+}
+
+test "writes and other harvests leave the place alone" with scenarios {
+  expect_replay(
+    "pages 1000\n50\n40\n30\n20\n10\nharvest next 1\nharvest limit 1\n5\n15\nharvest 40 40\n"
+      + "harvest next 1\nharvest\n3\n17\nharvest next 1\nharvest next 1\n",
+    "10\n20\n40\n15\n5 30 50\n17\n3\n",
+  )
+}
+
+test "so does a `harvest next` that takes nothing" with scenarios {
+  expect_replay(
+    "pages 10000\n4095\nharvest next 5\nharvest next 5\n4095\n4096\n0\n8192\n"
+      + "harvest next 2\nharvest next 1\nharvest next 4294967296\n",
+    "4095\n\n4096 8192\n0\n4095\n",
+  )
+}
+
+test "one that goes round is sorted, and stops after the last page that it came to" with scenarios {
+  expect_replay(
+    "pages 100\n50\nharvest next 1\n90\n10\n20\nharvest next 2\n5\n95\nharvest next 1\n",
+    "50\n10 90\n20\n",
+  )
+}
+
+test "the place goes back to 0 after the last page of the largest memory" with scenarios {
+  input = "pages 4294967296\n4294967295\n7\n7\nharvest next 1\n7\n"
+    + "harvest\tnext  1 # the last page\n4294967295\nharvest next 1\n"
+  with_tool(() => {
+    expect run_command("replay - --tracker ring", input)
+      == CommandResult { stdout: "7\n4294967295\n7\n" }
+  })
+}
+
+test "bench puts `harvest next` in the second table, even if it takes everything" with scenarios {
+  input = "pages 10\n1\n2\n3\n4\nharvest next 1\nharvest next 9\nharvest\n"
+  with_tool(() => {
+    lines = run_command("bench -", input).stdout.lines().map(line => copy line)
+    expect lines[3].words().list()[..3] == ["0", "0%", "1"]
+    expect lines[9].starts_with("Median time of one partial harvest")
+    expect lines[12].words().list()[..4] == ["4", "35%", "2", "2"] and lines.size == 17
   })
 }

@@ -1,7 +1,7 @@
 // The plain parser, which takes a whole trace a line at a time. The real one is compared with it.
 import ./bitmap { Page, PageCount }
 import ./model { Script, Step }
-import ./portions { Portion, Request }
+import ./portions { Circuit, Portion, Request }
 import ./traces { ParseError, Problem }
 
 pub fn parse(text: [u8]) -> Script {
@@ -45,6 +45,12 @@ fn parse_header(line: [u8]) -> PageCount? {
 
 fn parse_request(words: [[u8]], page_count: PageCount) -> Request? {
   if words.is_empty() { return none }
+  if words is ["next", digits] {
+    count = number_of(digits)
+    if count < 1 or count > 4_294_967_296 { fail Problem.bad_limit }
+    return Request.next(Circuit { page_count, limit: count })
+  }
+
   var range = words, limit = bitmap.max_pages, first = 0, last = page_count - 1
   if words.size >= 2 and words[words.size - 2] == "limit" {
     range = words[..words.size - 2]

@@ -10,7 +10,7 @@ import ./grammar { Reading }
 import ./history { History }
 import ./lines { is_whole_lines, lines_of, newline_count }
 import ./number_lines
-import ./portions { Portion, Request }
+import ./portions { Circuit, Portion, Request }
 
 // A trace with only plain harvests. Each pass holds the writes between two of them, in the order
 // that they happened.
@@ -40,7 +40,7 @@ pub table Problem      | message: LogLine {
   no_header            | "expected `pages N`, with N from 1 to 4294967296"
   bad_line             | "expected a page number or `harvest`"
   outside_memory       | "this page is past the end of memory"
-  bad_harvest          | "expected `harvest`, `harvest A B`, `harvest limit N` or `harvest A B limit N`"
+  bad_harvest          | "expected `harvest`, `harvest A B`, `harvest limit N`, `harvest A B limit N` or `harvest next N`"
   range_outside_memory | "this range goes past the end of memory"
   backward_range       | "this range's first page is above its last"
   bad_limit            | "the limit has to be from 1 to 4294967296"
@@ -180,15 +180,16 @@ fn is_harvest(line: [u8]) -> Bool {
 fn parse_harvest(line: [u8], page_count: PageCount) -> Request? {
   proved require is_harvest(line)
 
-  if line == "harvest" { none } else { Request.portion(parse_portion(line[8..], page_count)) }
+  if line == "harvest" { none } else { parse_request(line[8..], page_count) }
 }
 
-fn parse_portion(text: [u8], page_count: PageCount) -> Portion {
-  claim same as grammar.portion_in
+fn parse_request(text: [u8], page_count: PageCount) -> Request {
+  claim same as grammar.request_in
 
   // `words` would split at these two as well. A long line isn't worth making a list of.
   if text.has('\r') or text.has('\x0c') or text.words().count() > 4 { fail Problem.bad_harvest }
   (first, last, limit) = match text.words().list() {
+    ["next", n] => return :next(Circuit { page_count, limit: checked_limit(parse_number(n)) })
     ["limit", n] => (0, page_count - 1, parse_number(n))
     [a, b] => (parse_number(a), parse_number(b), max_pages)
     [a, b, "limit", n] => (parse_number(a), parse_number(b), parse_number(n))
@@ -197,12 +198,10 @@ fn parse_portion(text: [u8], page_count: PageCount) -> Portion {
 
   if last >= page_count { fail Problem.range_outside_memory }
   if first > last { fail Problem.backward_range }
-  Portion {
-    first: Page(first),
-    last: Page(last),
-    limit: PageCount.of(limit) else fail Problem.bad_limit,
-  }
+  :portion(Portion { first: Page(first), last: Page(last), limit: checked_limit(limit) })
 }
+
+fn checked_limit(limit: Int) -> PageCount { PageCount.of(limit) else fail Problem.bad_limit }
 
 // One with too many digits comes out too large, and so is refused for that reason.
 fn parse_number(word: [u8]) -> Int { word.parse_size_clamped() else fail Problem.bad_harvest }

@@ -67,17 +67,30 @@ test "the three forms of a partial harvest, with any spaces and tabs" {
     == [Step { writes: [1], request: Request.portion(portion) }]
 }
 
+test "`harvest next`, with any spaces and tabs" {
+  (line, limit) = each(
+    ("harvest next 1", 1),
+    ("harvest next 4294967296", 1 << 32),
+    ("\tharvest\tnext \t 003# soon\r", 3),
+  )
+  request = Request.next(Circuit { page_count: 10, limit })
+  expect parse("pages 10\n1\n{line}").steps == [Step { writes: [1], request }]
+}
+
 test "a bad harvest is refused with a reason that fits" {
   huge = "9".repeat(30)
   bad_forms: List<Text> = [
     "1", "1 2 3", "limit", "1 limit 2", "limit 2 1 3", "1 2 limit", "1 2 Limit 3", "1 2 limit 3 4",
     "+1 2", "-1 2", "1 0x2", "limit 1_0", "1\r2", "1\x0c2", "limit limit",
+    "next", "next 1 2", "next -1", "Next 1", "next1", "next\r1", "1 next", "1 2 next 3",
+    "next 1 limit 2", "limit 1 next 2", "next limit 2",
   ]
   (endings, problem): (List<Text>, Problem) = each(
     (bad_forms, :bad_harvest),
     (["0 10", "10 10 limit 1", "0 4294967296", "0 {huge}"], :range_outside_memory),
     (["9 8", "4294967296 1", "{huge} 1 limit 1"], :backward_range),
     (["limit 0", "1 2 limit 4294967297", "limit {huge}"], :bad_limit),
+    (["next 0", "next 4294967297", "next {huge}"], :bad_limit),
   )
   for ending in endings {
     expect (Outcome.accepted(parse("pages 10\n\nharvest {ending}\nharvest")) catch e {
@@ -90,7 +103,9 @@ test "any words after `harvest` parse as the plain parser has it" (_seed: u8) {
   var line = "harvest"
   for _ in 0..sim.one_of([1, 2, 2, 2, 3, 4, 4, 4, 5]) {
     line.add(sim.one_of([" ", " ", " ", " ", "\t", " \t", "", "\r", "#"]))
-    line.add(sim.one_of(["limit", "limit", "0", "5", "9", "10", "4294967296", "4294967297"]))
+    line.add(sim.one_of([
+      "limit", "limit", "next", "0", "5", "9", "10", "4294967296", "4294967297",
+    ]))
   }
 
   check_against_plain("pages 10\n{line}\n", 1)
@@ -136,6 +151,7 @@ const odd_lines: List<Text> = [
   "harvest 0 12345 limit 1",
   "harvest 3",
   "harvest limit 0",
+  "harvest next 2",
 ]
 
 test "long traces with odd lines in them parse as the plain parser has it" (size: u8) {
