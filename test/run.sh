@@ -116,6 +116,16 @@ cat report
 awk '/ us / { flat[$1] = $5; summary[$1] = $7; ring[$1] = $9 }
      END { exit !(flat[1] > 8 * summary[1] && summary[1] > 8 * ring[1] && flat[1] > 8 * flat[2]) }' report
 
+# Each pass of the 64 GiB trace in one harvest that goes round from the middle of memory. Both
+# halves of the largest are shared among threads.
+awk '{ print } NR == 1 || $1 == "harvest" { print "8388607\nharvest next 1" }' busy |
+  sed 's/^harvest$/harvest next 4294967296/' > round
+awk 'BEGIN { print 8388607 } { print $0 "\n" 8388607 }' busy_harvests > expected
+for tracker in flat summary ring; do
+  "$PROGRAM" replay round --tracker "$tracker" | cmp expected -
+done
+"$PROGRAM" bench round --time 1ms > /dev/null
+
 # Output that can't be written is reported.
 if [ -w /dev/full ]; then
   code=0
