@@ -43,6 +43,21 @@ pub proof fn bits_left(word: u64, n: Int) {
   }
 }
 
+pub proof fn highest_bit(word: u64) {
+  claim (word.count_ones() == 0) == (word == 0)
+  claim if word != 0 { nth_bit(word, word.count_ones() - 1) == word.bit_width() - 1 }
+
+  counting_bits(word)
+  if word != 0 {
+    bits_left(word, word.count_ones())
+    bits_left(word, word.count_ones() - 1)
+    prove has_bit(word, word.bit_width() - 1) by bits
+    prove every bit in 0..64 {
+      if has_bit(word, bit) { bit < word.bit_width() }
+    } by bits
+  }
+}
+
 // The pages of the first `count` set bits of the word that's at `index` in a bitmap.
 pub spec fn word_pages(index: Int, word: u64, count: Int) -> [Int] {
   claim result.size == max(count, 0)

@@ -1,7 +1,7 @@
 // What a trace says, and what its harvests should be. This is only for claims and proofs.
 import ./bitmap { Page, is_ascending, max_pages }
 import ./bits
-import ./portions { Circuit, Portion, Request }
+import ./portions { Circuit, Portion, Request, is_before }
 
 // Some writes, and the harvest that follows them. A plain one has no request.
 pub spec data Pass { writes: List<Page>, request: Request? }
@@ -104,6 +104,17 @@ pub spec fn without(writes: [Page], pages: [Int]) -> [Page] {
   writes.filter(page => not pages.has(page))
 }
 
+pub proof fn without_both(writes: [Page], lower: [Int], upper: [Int]) {
+  claim without(without(writes, upper), lower) == without(writes, lower + upper)
+
+  if writes.last() is some(last) {
+    earlier = writes[..writes.size - 1]
+    without_both(earlier, lower, upper)
+    prove writes == earlier + [last]
+    filter_join(without(earlier, upper), without([last], upper), page => not lower.has(page))
+  }
+}
+
 // The writes that no harvest has taken yet, as a ring has them. It has pushed the first `spilled`
 // of them out into its bitmap, and has the rest in its slots.
 pub spec data Backlog { writes: List<Page> = [], spilled: Int = 0 }
@@ -143,6 +154,105 @@ pub proof fn loses_no_page(passes: [Pass], pass: Int, page: Page) {
     or any later in pass..passes.size { answers(passes)[later].has(page) }
 
   if pass < passes.size - 1 { loses_no_page(passes[..passes.size - 1], pass, page) }
+}
+
+// No page stays dirty while `harvest next` takes some other page twice. If it takes `other` in
+// passes `first` and `second`, a page that was dirty for the first is taken by the second at
+// latest.
+pub proof fn starves_no_page(
+  passes: [Pass],
+  page_count: Int,
+  first: Int,
+  second: Int,
+  page: Page,
+  other: Page,
+) {
+  require 0 <= first < second < passes.size, page < page_count, other < page_count
+  require every pass in passes {
+    pass.request is not some(request) or request.fits(page_count)
+  }
+
+  require passes[first].request is some(:next(_)), answers(passes)[first].has(other)
+  require passes[second].request is some(:next(_)), answers(passes)[second].has(other)
+  require (leftovers(passes[..first]) + passes[first].writes).has(page)
+  claim any pass in first..second + 1 { answers(passes)[pass].has(page) }
+
+  if every pass in first..second + 1 { not answers(passes)[pass].has(page) } {
+    stays_ahead(passes, page_count, first, second, page, other)
+    one_pass(passes, second)
+    writes = leftovers(passes[..second]) + passes[second].writes
+    keeps_turns(writes, passes[second].request, place_after(passes[..second]), page, other)
+  }
+}
+
+// A page that was left when `other` was taken comes before it, for as long as it's left.
+proof fn stays_ahead(
+  passes: [Pass],
+  page_count: Int,
+  first: Int,
+  end: Int,
+  page: Page,
+  other: Page,
+) {
+  require 0 <= first < end <= passes.size, page < page_count, other < page_count
+  require every pass in passes {
+    pass.request is not some(request) or request.fits(page_count)
+  }
+
+  require passes[first].request is some(:next(_)), answers(passes)[first].has(other)
+  require (leftovers(passes[..first]) + passes[first].writes).has(page)
+  require every pass in first..end { not answers(passes)[pass].has(page) }
+  claim leftovers(passes[..end]).has(page) and is_before(place_after(passes[..end]), page, other)
+  decreases end
+
+  last = end - 1
+  if last > first { stays_ahead(passes, page_count, first, last, page, other) }
+  one_pass(passes, last)
+  writes = leftovers(passes[..last]) + passes[last].writes
+  keeps_turns(writes, passes[last].request, place_after(passes[..last]), page, other)
+}
+
+proof fn one_pass(passes: [Pass], at: Int) {
+  require 0 <= at < passes.size
+
+  spec writes = leftovers(passes[..at]) + passes[at].writes
+  spec place = place_after(passes[..at])
+  claim answers(passes)[at] == taken_by(writes, passes[at].request, place)
+  claim leftovers(passes[..at + 1]) == left_by(writes, passes[at].request, place)
+  claim place_after(passes[..at + 1]) == moved_by(writes, passes[at].request, place)
+
+  if at < passes.size - 1 { one_pass(passes[..passes.size - 1], at) }
+}
+
+// What one harvest does to a dirty page that it leaves.
+proof fn keeps_turns(writes: [Page], request: Request?, place: Page, page: Page, other: Page) {
+  require writes.has(page), not taken_by(writes, request, place).has(page)
+  require if request is some(:next(circuit)) {
+    page < circuit.page_count and other < circuit.page_count
+  }
+
+  spec takes_other = request is some(:next(_)) and taken_by(writes, request, place).has(other)
+  claim left_by(writes, request, place).has(page)
+  claim not (takes_other and is_before(place, page, other))
+  claim if takes_other or is_before(place, page, other) {
+    is_before(moved_by(writes, request, place), page, other)
+  }
+
+  if request is some(:next(circuit)) { meets_in_order(writes, circuit, place, page) }
+}
+
+proof fn meets_in_order(writes: [Page], circuit: Circuit, place: Page, page: Page) {
+  spec met = met_by(writes, circuit, place)
+
+  require writes.has(page), not met.has(page)
+
+  claim met.size > 0 and 0 <= met[met.size - 1] and is_before(place, met[met.size - 1], page)
+  claim every other in met { not is_before(place, met[met.size - 1], other) }
+
+  upper = harvest_of(writes).filter(each => each >= place)
+  lower = harvest_of(writes).filter(each => each < place)
+  prove is_ascending(upper) and is_ascending(lower) and (upper + lower).has(page)
+  prove met == (upper + lower)[..min(circuit.limit, upper.size + lower.size)]
 }
 
 // The right answer for a plain harvest. No written page is missed, no other page is returned, and
@@ -190,6 +300,57 @@ pub proof fn only_one_portion(pages: [Int], writes: [Page], portion: Portion) {
 
   bits.lowest_pages(pages, in_range)
   if pages.size < portion.limit { bits.same_pages(pages, in_range) }
+}
+
+// The same for any request, and for the place that it leaves.
+pub proof fn only_one_answer(
+  pages: [Int],
+  writes: [Page],
+  request: Request,
+  place: Page,
+  new_place: Page,
+) {
+  require is_ascending(pages), pages.size <= request.limit(), request.moves(place, pages, new_place)
+  require every page in pages { 0 <= page < max_pages }
+  require if request is :next(circuit) {
+    every page in writes { page < circuit.page_count }
+  }
+
+  require every page: Page {
+    pages.has(page) == (writes.has(page) and request.reaches(place, pages, page))
+  }
+
+  claim pages == taken_by(writes, request, place) and new_place == moved_by(writes, request, place)
+
+  match request {
+    :portion(portion) => only_one_portion(pages, writes, portion)
+    :next(circuit) => {
+      only_one_circuit(pages, writes, circuit, place)
+      bits.same_pages(pages, taken_by(writes, request, place))
+    }
+  }
+}
+
+proof fn only_one_circuit(pages: [Int], writes: [Page], circuit: Circuit, place: Page) {
+  require is_ascending(pages), pages.size <= circuit.limit
+  require every page in pages { 0 <= page < max_pages }
+  require every page in writes { page < circuit.page_count }
+  require every page: Page {
+    pages.has(page) == (writes.has(page) and circuit.reaches(place, pages, page))
+  }
+
+  spec upper = pages.filter(page => page >= place)
+  spec lower = pages.filter(page => page < place)
+  claim met_by(writes, circuit, place) == upper + lower
+
+  all_upper = harvest_of(writes).filter(page => page >= place)
+  all_lower = harvest_of(writes).filter(page => page < place)
+  prove every page in pages { writes.has(Page(page)) and harvest_of(writes).has(page) }
+  prove upper.size + lower.size == pages.size
+  bits.lowest_pages(upper, all_upper)
+  bits.lowest_pages(lower, all_lower)
+  if upper.size < circuit.limit { bits.same_pages(upper, all_upper) }
+  if pages.size < circuit.limit { bits.same_pages(lower, all_lower) }
 }
 
 // The dirty pages are those that a harvest takes and those that it leaves.

@@ -9,7 +9,7 @@ import ./bitmap { Page }
 import ./history
 import ./portions { Request }
 import ./recorder { Pass, Recording }
-import ./tracker { Kind, Tracker, shape_for }
+import ./tracker { Kind, Tracker, after_request, shape_for }
 
 // As in the timing library, slow cases stop at twice their time, but not before this many rounds.
 const min_rounds = 6
@@ -137,5 +137,6 @@ fn time_harvest(
   var place = pass.place
   start = FineClock.nanos()
   tracker.harvest_request(request, edit place, edit pages)
+  proof after_request(old tracker, tracker, pass.backlog(), request, pass.place, place, pages)
   since(start)
 }

@@ -98,15 +98,34 @@ pub fn count_pages(parts: [Packed]) -> Size {
   proved require listed(parts).size <= max_pages
   claim result == listed(parts).size
 
+  proof counts_parts(parts)
   parts.sum(part => part.page_count)
 }
 
 pub fn last_page(parts: [Packed]) -> Page? {
   claim result == listed(parts).last()
 
-  for part in reverse parts {
-    at = part.words.find_last_where(word => word != 0) else continue
-    return Page(Int(part.indexes[at]) * 64 + part.words[at].bit_width() - 1)
+  for index, part in reverse parts {
+    invariant listed(parts) == listed(parts[..index])
+
+    prove listed(parts[..index + 1]) == listed(parts[..index]) + part.pages()
+    if part.last_page() is some(page) { return page }
+  }
+
+  none
+}
+
+fn Packed.last_page(self) -> Page? {
+  claim result == @pages().last()
+
+  for at, word in reverse @words {
+    invariant @pages() == unpacked(@indexes[..at], @words[..at])
+
+    prove unpacked(@indexes[..at + 1], @words[..at + 1])
+      == unpacked(@indexes[..at], @words[..at])
+        + bits.word_pages(@indexes[at], word, word.count_ones())
+    proof bits.highest_bit(word)
+    if word != 0 { return Page(Int(@indexes[at]) * 64 + word.bit_width() - 1) }
   }
 
   none

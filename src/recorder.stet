@@ -12,7 +12,7 @@ import ./packed { Packed, listed }
 import ./portions { Circuit, Portion, Request }
 import ./ring { Ring, SlotCount }
 import ./traces { Listener }
-import ./tracker { Kind, Tracker, shape_for }
+import ./tracker { Kind, Tracker, after_request, shape_for }
 
 // Only the ring cares about the order of writes, and only for those that are still in its slots.
 //
@@ -266,7 +266,9 @@ pub Recorder is Listener {
       edit tracker = @trackers[Int(kind)]
       pass.mark(edit tracker)
       var place = start
+      spec marked = tracker
       tracker.harvest_request(request, edit place, edit @pages)
+      proof after_request(marked, tracker, pass.backlog(), request, start, place, @pages)
       if @pages != expected { panic("the {kind.name} tracker returned the wrong pages") }
       if place != @place { panic("the {kind.name} tracker stopped at the wrong place") }
     }
@@ -376,6 +378,11 @@ inline fn is_all_zero(words: [u32]) -> Bool {
 simd fn Written.remove(edit self, portion: Portion) -> List<Page> {
   proved require portion.last < @bits.size * 32
   claim result == history.portion_of(old @writes, portion)
+  claim is_ascending(result) and result.size <= portion.limit
+  claim every page: Page {
+    result.has(page) == ((old @writes).has(page) and portion.reaches(result, page))
+  }
+
   claim @writes == history.without(old @writes, result)
 
   var pages = List<Page>(), page: Int = portion.first
@@ -412,6 +419,7 @@ simd fn Written.remove(edit self, portion: Portion) -> List<Page> {
 
 fn Written.remove_next(edit self, circuit: Circuit, edit place: Page) -> List<Page> {
   proved require place < circuit.page_count <= @bits.size * 32
+  proved require every page in @writes { page < circuit.page_count }
   spec request = Request.next(circuit)
   claim result == taken_by(old @writes, request, old place)
   claim @writes == left_by(old @writes, request, old place)
@@ -430,5 +438,8 @@ fn Written.remove_next(edit self, circuit: Circuit, edit place: Page) -> List<Pa
     place = if last == end { 0 } else { last + 1 }
   }
 
+  proof history.without_both(old @writes, lower, upper)
+  proof portions.joins_halves(circuit, old place, lower, upper)
+  proof history.only_one_answer(lower + upper, old @writes, request, old place, place)
   lower + upper
 }

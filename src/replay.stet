@@ -18,6 +18,7 @@ pub type Replay {
 }
   claim @tracker.word_count() == words_for(@memory)
   claim every page: Page { @tracker.is_dirty(page) == @told.unharvested().has(page) }
+  claim every page in @told.unharvested() { page < @memory }
   claim @place == history.place_after(@told.passes) and @place < @memory
   claim @harvests.all() == answers(@told.passes)
 
@@ -55,6 +56,7 @@ pub Replay is Listener {
     claim terminates
 
     parts = @tracker.take_request(request, edit @place)
+    proof history.only_one_answer(listed(parts), @told.unharvested(), request, old @place, @place)
     @harvests.push(parts)
     @told = proof_only(@told.with_harvest(request))
   }

@@ -200,9 +200,14 @@ pub spec fn gives_portion(before: Ring, after: Ring, portion: Portion, pages: [I
     and (every page: Page {
       pages.has(page) == (before.is_dirty(page) and portion.reaches(pages, page))
     })
-    and (every page: Page {
-      after.is_dirty(page) == (before.is_dirty(page) and not pages.has(page))
-    })
+    and removes(before, after, pages)
+}
+
+// `after` is `before` without these pages.
+pub spec fn removes(before: Ring, after: Ring, pages: [Int]) -> Bool {
+  (every page: Page {
+    after.is_dirty(page) == (before.is_dirty(page) and not pages.has(page))
+  })
     and if before.has_overflowed {
       after.entries().is_empty() and after.has_overflowed == any page: Page { after.is_dirty(page) }
     } else {
@@ -236,7 +241,7 @@ pub fn Ring.harvest_portion(edit self, portion: Portion, edit pages: List<Page>)
 // A partial harvest that leaves its pages packed.
 pub fn Ring.take_portion(edit self, portion: Portion) -> List<Packed> {
   proved require portion.last < @word_count() * 64
-  claim gives_portion(old self, self, portion, listed(result))
+  claim gives_portion(old self, self, portion, listed(result)) and result.size <= bitmap.max_words
 
   if @has_overflowed { return @take_overflowed(portion) }
   var pages = List<Page>()

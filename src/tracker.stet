@@ -152,6 +152,7 @@ pub inline fn Tracker.harvest_request(
   edit pages: List<Page>,
 ) {
   proved require @can_serve(request, place)
+  claim serves(old self, self, request, old place, place, pages)
 
   match request {
     :portion(portion) => @harvest_portion(portion, edit pages)
@@ -162,6 +163,7 @@ pub inline fn Tracker.harvest_request(
 // A partial harvest that leaves its pages packed.
 pub inline fn Tracker.take_request(edit self, request: Request, edit place: Page) -> List<Packed> {
   proved require @can_serve(request, place)
+  claim serves(old self, self, request, old place, place, listed(result))
 
   match request {
     :portion(portion) => @take_portion(portion)
@@ -189,7 +191,7 @@ fn Tracker.harvest_portion(edit self, portion: Portion, edit pages: List<Page>) 
 
 fn Tracker.take_portion(edit self, portion: Portion) -> List<Packed> {
   proved require portion.last < @word_count() * 64
-  claim gives_portion(old self, self, portion, listed(result))
+  claim gives_portion(old self, self, portion, listed(result)) and result.size <= bitmap.max_words
 
   match edit self {
     :flat(inner) => inner.take_portion(portion)
@@ -201,6 +203,7 @@ fn Tracker.take_portion(edit self, portion: Portion) -> List<Packed> {
 // The pages come out sorted, so those from below the place are first.
 fn Tracker.harvest_next(edit self, circuit: Circuit, edit place: Page, edit pages: List<Page>) {
   proved require place < circuit.page_count <= @word_count() * 64
+  claim serves(old self, self, :next(circuit), old place, place, pages)
 
   // Only a ring's slots give a list directly. It mustn't be timed packing and unpacking that.
   if self is not :ring(inner) or inner.has_overflowed {
@@ -209,61 +212,130 @@ fn Tracker.harvest_next(edit self, circuit: Circuit, edit place: Page, edit page
 
   var lower = List<Page>()
   @harvest_portion(circuit.upper(place), edit pages)
+  spec between = self
   if circuit.lower(place, pages.size) is some(rest) { @harvest_portion(rest, edit lower) }
+  proof goes_round(old self, between, self, circuit, place, lower, pages)
   place = circuit.place_after(place, lower.last() else pages.last())
   if lower.is_empty() { return }
+  spec upper = pages
   pages.extend(lower)
   pages.rotate_right(lower.size)
+  prove pages == lower + upper
 }
 
 fn Tracker.take_next(edit self, circuit: Circuit, edit place: Page) -> List<Packed> {
   proved require place < circuit.page_count <= @word_count() * 64
+  claim serves(old self, self, :next(circuit), old place, place, listed(result))
+  claim result.size <= 2 * bitmap.max_words
 
   upper = @take_portion(circuit.upper(place))
+  spec between = self
   rest = circuit.lower(place, packed.count_pages(upper)) else {
+    proof goes_round(old self, between, self, circuit, place, [], listed(upper))
     place = circuit.place_after(place, packed.last_page(upper))
     return upper
   }
 
   var parts = @take_portion(rest)
+  proof goes_round(old self, between, self, circuit, place, listed(parts), listed(upper))
+  proof packed.listed_join(parts, upper)
   place = circuit.place_after(place, packed.last_page(parts) else packed.last_page(upper))
   parts.append(upper)
   parts
 }
 
-// `pages` is just that portion of `before`'s dirty pages, and `after` has lost no other.
-pub spec fn gives_portion(before: Tracker, after: Tracker, portion: Portion, pages: [Int]) -> Bool {
-  after.shape() == before.shape()
-    and is_ascending(pages)
-    and pages.size <= portion.limit
+// `pages` is just what was asked for of `before`'s dirty pages, and `after` has lost no other.
+pub spec fn serves(
+  before: Tracker,
+  after: Tracker,
+  request: Request,
+  place: Page,
+  new_place: Page,
+  pages: [Int],
+) -> Bool {
+  is_ascending(pages)
+    and pages.size <= request.limit()
     and (every page: Page {
-      pages.has(page) == (before.is_dirty(page) and portion.reaches(pages, page))
+      pages.has(page) == (before.is_dirty(page) and request.reaches(place, pages, page))
     })
+    and request.moves(place, pages, new_place)
+    and removes(before, after, pages)
+}
+
+// A portion doesn't depend on the place.
+spec fn gives_portion(before: Tracker, after: Tracker, portion: Portion, pages: [Int]) -> Bool {
+  serves(before, after, :portion(portion), 0, 0, pages)
+}
+
+spec fn removes(before: Tracker, after: Tracker, pages: [Int]) -> Bool {
+  after.shape() == before.shape()
     and (every page: Page {
       after.is_dirty(page) == (before.is_dirty(page) and not pages.has(page))
     })
     and if before is :ring(old_ring) and after is :ring(new_ring) {
-      ring.gives_portion(old_ring, new_ring, portion, pages)
+      ring.removes(old_ring, new_ring, pages)
     } else {
       true
     }
 }
 
+proof fn goes_round(
+  before: Tracker,
+  between: Tracker,
+  after: Tracker,
+  circuit: Circuit,
+  place: Page,
+  lower: [Int],
+  upper: [Int],
+) {
+  require place < circuit.page_count, every page in lower + upper { 0 <= page < bitmap.max_pages }
+  require gives_portion(before, between, circuit.upper(place), upper)
+  require if circuit.lower(place, upper.size) is some(rest) {
+    gives_portion(between, after, rest, lower)
+  } else {
+    identical(after, between) and lower.is_empty()
+  }
+
+  spec last = (lower.last() else upper.last()).map(page => Page(page))
+  claim serves(
+    before,
+    after,
+    :next(circuit),
+    place,
+    circuit.place_after(place, last),
+    lower + upper,
+  )
+
+  portions.joins_halves(circuit, place, lower, upper)
+  if circuit.lower(place, upper.size) is not none
+      and before is :ring(a)
+      and between is :ring(b)
+      and after is :ring(c) {
+    ring.removes_both(a, b, c, lower, upper)
+  }
+}
+
 // A partial harvest returns the right answer, and leaves a tracker with just the other writes.
-pub proof fn after_portion(
+pub proof fn after_request(
   before: Tracker,
   after: Tracker,
   backlog: Backlog,
-  portion: Portion,
+  request: Request,
   place: Page,
+  new_place: Page,
   pages: [Page],
 ) {
-  require before.holds(backlog), gives_portion(before, after, portion, pages)
-  claim pages == history.portion_of(backlog.writes, portion)
-  claim after.holds(backlog.with_harvest(Request.portion(portion), place))
+  require before.holds(backlog), serves(before, after, request, place, new_place, pages)
+  require if request is :next(circuit) {
+    every page in backlog.writes { page < circuit.page_count }
+  }
 
-  history.only_one_portion(pages, backlog.writes, portion)
+  claim pages == history.taken_by(backlog.writes, request, place)
+  claim new_place == history.moved_by(backlog.writes, request, place)
+  claim after.holds(backlog.with_harvest(request, place))
+
+  history.only_one_answer(pages, backlog.writes, request, place, new_place)
   if before is :ring(old_ring) and after is :ring(new_ring) {
-    ring.after_portion(old_ring, new_ring, backlog, portion, place, pages)
+    ring.after_request(old_ring, new_ring, backlog, request, place, pages)
   }
 }

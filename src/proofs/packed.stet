@@ -70,6 +70,18 @@ proof fn packed_in_full(indexes: [u32], words: [u64], pages: [Page]) {
   bits.same_pages(unpacked(indexes, words), pages)
 }
 
+proof fn counts_parts(parts: [Packed]) {
+  claim parts.sum(part => part.page_count) == listed(parts).size
+
+  if parts.size > 0 { counts_parts(parts[..parts.size - 1]) }
+}
+
+pub proof fn listed_join(parts: [Packed], more: [Packed]) {
+  claim listed(parts + more) == listed(parts) + listed(more)
+
+  if more.size > 0 { listed_join(parts, more[..more.size - 1]) }
+}
+
 // Where one part's pages are among them all.
 proof fn place_of_part(parts: [Packed], index: Int) {
   require 0 <= index < parts.size

@@ -87,19 +87,26 @@ pub proof fn continued(
   }
 }
 
-pub proof fn after_portion(
+pub proof fn removes_both(before: Ring, between: Ring, after: Ring, lower: [Int], upper: [Int]) {
+  require removes(before, between, upper), removes(between, after, lower)
+  claim removes(before, after, lower + upper)
+
+  history.without_both(before.entries(), lower, upper)
+}
+
+pub proof fn after_request(
   before: Ring,
   after: Ring,
   backlog: Backlog,
-  portion: Portion,
+  request: portions.Request,
   place: Page,
   pages: [Int],
 ) {
-  require before.holds(backlog), gives_portion(before, after, portion, pages)
-  require pages == history.portion_of(backlog.writes, portion),
+  require before.holds(backlog), removes(before, after, pages)
+  require pages == history.taken_by(backlog.writes, request, place),
     after.slot_count == before.slot_count
   require every page: Page { before.is_dirty(page) == backlog.writes.has(page) }
-  claim after.holds(backlog.with_harvest(portions.Request.portion(portion), place))
+  claim after.holds(backlog.with_harvest(request, place))
 
   left = history.without(backlog.writes, pages)
   if before.has_overflowed {
