@@ -47,7 +47,6 @@ pub proof fn highest_bit(word: u64) {
   claim (word.count_ones() == 0) == (word == 0)
   claim if word != 0 { nth_bit(word, word.count_ones() - 1) == word.bit_width() - 1 }
 
-  counting_bits(word)
   if word != 0 {
     bits_left(word, word.count_ones())
     bits_left(word, word.count_ones() - 1)

@@ -110,8 +110,6 @@ pub proof fn without_both(writes: [Page], lower: [Int], upper: [Int]) {
   if writes.last() is some(last) {
     earlier = writes[..writes.size - 1]
     without_both(earlier, lower, upper)
-    prove writes == earlier + [last]
-    filter_join(without(earlier, upper), without([last], upper), page => not lower.has(page))
   }
 }
 

@@ -108,7 +108,6 @@ pub fn last_page(parts: [Packed]) -> Page? {
   for index, part in reverse parts {
     invariant listed(parts) == listed(parts[..index])
 
-    prove listed(parts[..index + 1]) == listed(parts[..index]) + part.pages()
     if part.last_page() is some(page) { return page }
   }
 
@@ -141,7 +140,6 @@ pub fn list_all(parts: [Packed], edit pages: List<Page>) {
   claim pages == listed(parts)
 
   if parts is [only] {
-    prove listed(parts) == only.pages()
     resize(edit pages, only.page_count)
     return only.fill(edit pages)
   }
@@ -154,7 +152,6 @@ pub fn list_all(parts: [Packed], edit pages: List<Page>) {
     bounds[index + 1] = bounds[index] + part.page_count
   }
 
-  prove parts[..parts.size] == parts
   prove every index in 0..parts.size {
     0 <= bounds[index]
       and bounds[index] + parts[index].page_count == bounds[index + 1] <= bounds[parts.size]

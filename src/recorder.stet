@@ -439,7 +439,6 @@ fn Written.remove_next(edit self, circuit: Circuit, edit place: Page) -> List<Pa
   }
 
   proof history.without_both(old @writes, lower, upper)
-  proof portions.joins_halves(circuit, old place, lower, upper)
   proof history.only_one_answer(lower + upper, old @writes, request, old place, place)
   lower + upper
 }

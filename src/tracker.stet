@@ -217,10 +217,8 @@ fn Tracker.harvest_next(edit self, circuit: Circuit, edit place: Page, edit page
   proof goes_round(old self, between, self, circuit, place, lower, pages)
   place = circuit.place_after(place, lower.last() else pages.last())
   if lower.is_empty() { return }
-  spec upper = pages
   pages.extend(lower)
   pages.rotate_right(lower.size)
-  prove pages == lower + upper
 }
 
 fn Tracker.take_next(edit self, circuit: Circuit, edit place: Page) -> List<Packed> {
