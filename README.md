@@ -68,6 +68,7 @@ A pass can also end with a harvest of one region, or of only as many pages as fi
 | `harvest A B` | the dirty pages from A to B, both included |
 | `harvest limit N` | the N lowest dirty pages, or all if there are fewer |
 | `harvest A B limit N` | the same, within that range |
+| `harvest next N` | up to N dirty pages, going round memory from where the last `harvest next` stopped |
 
 Spaces or tabs separate the words, and the numbers are plain decimal. A is at most B, B is inside
 memory, and N is from 1 to 4294967296. Pages that aren't taken stay dirty for a later harvest of any
@@ -82,9 +83,19 @@ form. A trace may end with some still dirty, and the next trace starts clean.
 `generate --limit N` prints the same writes as `generate`, and ends each pass with just enough
 `harvest limit N` lines to take all of its pages.
 
+`harvest limit N` always takes the lowest pages, so busy low pages can starve the rest. `harvest next
+N` doesn't. It looks upward from the trace's *place*, and goes on from page 0 at the end of memory,
+until it has N pages or has been round once. The place is page 0 at the start of each trace, and
+moves to just after the last dirty page that a `harvest next` came to, or to 0 if that one ends
+memory. Nothing else moves it. `next` can't be combined with a range or with `limit`, and its pages
+are sorted like any other harvest's.
+
+    printf '%s\n' 'pages 1000' 1 2 900 'harvest next 2' 1 2 'harvest next 2' > tmp/round.trace
+    tmp/harvest replay tmp/round.trace   # prints "1 2", and then "1 900", which leaves the place at 2
+
 `bench` puts partial harvests in a second table, with its own verdicts, and leaves out a table that
 has no rows. In both, the dirty pages are those in all of memory, leftovers included. `taken` is the
-mean number of pages that a harvest returned. Here are some rows for that trace.
+mean number of pages that a harvest returned. Here are some rows for tmp/drain.trace.
 
     Median time of one partial harvest, with 1,048,576 pages of memory and a ring of 4,096 slots, on at most 4 cores
 
@@ -103,6 +114,9 @@ table, and not a time in one with a time in the other.
 - A harvest of any form returns just the dirty pages that it was asked for, sorted and with no
   duplicates, and clears exactly those. So all three trackers return the same lists, whatever the
   ring's size, and a written page is either returned by a later harvest or still dirty.
+- `harvest next` takes the first dirty pages on the way round from the place, and moves the place as
+  described above. No page stays dirty while it takes some other page twice, whatever writes and
+  other harvests come in between.
 - A ring that hasn't overflowed frees every slot of the pages taken, and keeps its other entries in
   order. One that has overflowed stays so exactly while a dirty page is left, and is then empty.
 - A summary bit is set exactly when its word is nonzero, before and after every call.
@@ -121,7 +135,7 @@ output, once, is only tested.
 **`bench`:**
 - Each timed harvest starts from a tracker that's as its whole trace so far would leave a clean one:
   the same bits, and for a ring the same entries in the same order, overflowed or not. Only the slot
-  at which those entries begin may differ.
+  at which those entries begin may differ. A timed `harvest next` starts from its own trace's place.
 - Each pass's counts of dirty pages and of pages taken are right.
 - A tracker only wins if it was clearly faster than both of the others, and neither has a lower
   median. It does win if it has the lowest median and clearly beats both. It only loses if another
@@ -154,6 +168,6 @@ false is only tested.
   reports each case once.
 - A row's mean count fits in an integer, and its density in 100 decimal places.
 
-Before it times anything, `bench` also checks each tracker's harvest of each pass against a separate
-record of the pages that were written. That's proved to pass, so it only guards against the compiler
-and the machine.
+Before it times anything, `bench` also checks each tracker's harvest of each pass, and the place
+that it leaves, against a separate record of the pages that were written. That's proved to pass, so
+it only guards against the compiler and the machine.
