@@ -109,6 +109,9 @@ The two tables are timed in different ways, which NOTES.md describes. So compare
 table, and not a time in one with a time in the other.
 
 ## What's proved
+The next section lists the code around these parts that's only tested, such as reading files and
+printing.
+
 **The trackers,** at any size, and including their vector code and their work on other cores:
 - Marking writes makes just those pages dirty, and a new tracker has none.
 - A harvest of any form returns just the dirty pages that it was asked for, sorted and with no
@@ -122,25 +125,25 @@ table, and not a time in one with a time in the other.
 - A summary bit is set exactly when its word is nonzero, before and after every call.
 - In a plain harvest, the summary scan and the flat scan give the same list as the bit-by-bit scan.
 
-**The parser.** However the lines after the header come in blocks, it passes on just the writes and
-harvests that they spell, in order, and no page or range that's outside memory. It refuses a trace
-exactly when a line is bad or the trace is unfinished, with the right reason and line number.
-src/grammar.stet is the format that it's held to. Reading the header, and cutting a file into blocks
-of whole lines that arrive in order, are only tested.
+**The parser,** for the lines after `pages N`, passes on just the writes and harvests that they
+spell, in order, and no page or range that's outside memory. It refuses a trace exactly when a line
+is bad, there's no harvest, or a write follows the last harvest, and gives the right reason and line
+number. So a file that's cut short is still accepted if what's left ends with a valid harvest line.
+src/grammar.stet is the format that it's held to.
 
 **`replay`** makes a line for each pass, with just the pages that its harvest should take, in order
-and in decimal, whichever tracker it uses. That each piece of that text then goes to standard
-output, once, is only tested.
+and in decimal, whichever tracker it uses.
 
 **`bench`:**
-- Each timed harvest starts from a tracker that's as its whole trace so far would leave a clean one:
-  the same bits, and for a ring the same entries in the same order, overflowed or not. Only the slot
-  at which those entries begin may differ. A timed `harvest next` starts from its own trace's place.
+- Before each timed harvest, the tracker holds what its trace so far would have left in it: the same
+  bits, and for a ring the same entries in the same order, overflowed or not. Those entries may begin
+  at a different slot. A timed `harvest next` starts from its own trace's place. What's in the
+  processor's cache isn't covered, and that can change a time and a verdict.
 - Each pass's counts of dirty pages and of pages taken are right.
-- A tracker only wins if it was clearly faster than both of the others, and neither has a lower
-  median. It does win if it has the lowest median and clearly beats both. It only loses if another
-  was clearly faster, and it does lose if that one has the lowest median. "Clearly" rests on the
-  timing library's comparison of the rounds. That it rules out chance is only tested.
+- The verdicts follow from the measured times. The tracker with the lowest median wins if it was
+  clearly faster than both of the others, and there's no other way to win. Any tracker that it
+  clearly beat loses, and one that nobody clearly beat never does. "Clearly" rests on the timing
+  library's comparison of the rounds. That it rules out chance is only tested.
 
 **Panics.** No index, conversion or sum in the program can fail, apart from counters that would have
 to pass 2^63. Parsing a block, marking, harvesting, recording a pass and making `replay`'s text
@@ -149,11 +152,13 @@ out of memory. All of them take the standard library's word for what it does.
 
 ## What's only tested or checked
 These have tests, and no claim that their answers are right:
-- Reading a trace's header, cutting its file into blocks, and joining several files for `bench`.
+- Reading a trace's `pages N` line, handing the rest of its file to the parser in blocks of whole
+  lines and in order, and joining several files for `bench`.
 - Generating the sweep, and printing it, with or without a limit. Handing `replay`'s text to
   standard output.
-- Grouping passes by table and density, giving each time to the right tracker and row, and laying
-  out the report with its winners and its number of cores.
+- Measuring the times, and giving each to the right tracker and row. Grouping passes by table and
+  density, averaging their counts, and laying out the report with its winners and its number of
+  cores.
 - That the parser's fast path takes ordinary lines, that the summary scan is faster than the flat
   one on a sparse memory, and that a small harvest doesn't scan all of memory. The proofs say
   nothing about speed.
