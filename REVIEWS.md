@@ -1,5 +1,83 @@
 # Reviews
 
+## 2027-01-07, a second look at the same code (87c43ea)
+One small bug, in `bench`'s verdicts. No wrong list of pages, lost page or panic turned up. The code
+hasn't changed since the review below, so its bug and its questions are still open.
+
+### Bug: `bench` names a winner by chance, and another run names the other tracker
+Each pass writes 4 pages of 1 TiB. A ring of one slot overflows in all of them.
+
+    awk 'BEGIN {
+      print "pages 268435456"
+      for (pass = 0; pass < 32; pass++) {
+        for (at = 0; at < 4; at++) print at * 67000001 + pass * 100003
+        print "harvest"
+      }
+    }' > tmp/few.trace
+    for run in $(seq 100); do tmp/main bench tmp/few.trace --ring-slots 1 | grep ' us '; done |
+      sed 's/.* us  //' | sort | uniq -c
+
+**The right answer** is `summary = ring` in nearly every run, and `ring` alone in none. A ring that
+has overflowed moves its slots to a summary bitmap and then scans that, so it does all of the
+summary tracker's work and a little more. NOTES.md says that a tracker is only named as the winner
+if it was clearly faster, "in enough rounds to rule out chance". README.md warns that ties move from
+run to run, but not that the winner can be reversed.
+
+**What it did,** in 100 runs on an idle machine: 72 ties, 16 wins for the ring and 12 for the
+summary. Another 100 gave 68, 14 and 18. Here are two runs, each of which reads as a clear result.
+
+    dirty pages     density  passes       flat   summary      ring  fastest
+              4  0.0000015%      32  404.67 us  11.36 us   6.76 us  ring
+              4  0.0000015%      32  405.75 us   5.80 us  10.66 us  summary
+
+A longer run doesn't help: with `--time 1s`, the ring won 13 of 40 runs and the summary 3. With
+`STET_CORES=1` they won 7 and 12 of 60. The ring also won some runs at 64 GiB and 256 GiB, and with
+64 dirty pages at 1 TiB.
+
+I only saw it in the first table, with a large memory and a tiny ring. With `harvest limit 100` in
+place of `harvest`, all 60 runs tied. The default ring never won a row in which it always
+overflowed, in 160 runs at 1 to 16 TiB. In 30 runs of the default `bench`, no row had two different
+winners.
+
+### For the owner to decide
+- **`--time` can multiply the memory that `bench` takes,** in a large memory whose ring overflows
+  now and then. This trace of 0.5 MB, for 4 TiB, takes 0.8 GB by default and 6.1 GB with `--time
+  10s` or `40s`. Without the four bursts, or with a ring that holds them, `--time 10s` takes 0.4 GB.
+  A similar trace with 32 pages in a pass took 9 GB, and one for 256 GiB went from 0.3 GB to 1.5 GB
+  with `--time 1s`. Every run finished here, but a smaller machine could run out, and neither
+  README.md nor NOTES.md leads a user to expect it.
+
+      awk 'BEGIN {
+        print "pages 1073741824"
+        for (pass = 1; pass <= 2000; pass++) {
+          for (at = 0; at < 16; at++) print (page = (pass * 16 + at) * 40503001 % 1073741824)
+          if (pass % 500 == 0) for (at = 0; at < 5000; at++) print page
+          print "harvest"
+        }
+      }' | /usr/bin/time -f '%M KB' tmp/main bench - --time 10s
+
+- **A trace that's piped into `bench` without `-` is ignored.** It times the generated trace, as
+  documented, and exits with 0. But the report doesn't say which trace it's of, so for a trace of
+  4 GiB it looks like the user's own result.
+- **`pages` and its number can't be separated by a tab,** though the words of a harvest line can.
+  The trace is refused with "expected `pages N`", at a line that looks like just that.
+
+### What I tried
+- A build with `--no-avx512`, which is the code that most laptops would run. It gives the same
+  pages, and its times are within about two and a half times those of the usual build.
+- 120 large random traces against a separate model, through each tracker in both builds, with
+  `STET_CORES` from 1 to 16, and through `bench`. Their sizes were at the edges where a harvest is
+  shared among cores or takes a whole part of memory. Some mixed comments, blank lines and CR LF
+  into files of many blocks.
+- Whether verdicts repeat from run to run, as above, and whether they change between 1, 32 and 1,000
+  passes at one density. Those only moved between a win and a tie.
+- `bench` beside six busy loops, stopped for 15 seconds and continued, pinned to one core, and with
+  256 threads. A busy machine turns wins into ties.
+- 3,000 trace files at once with room for 256 open files, odd file names, output appended to the
+  input, non-blocking pipes, and a bad line in a pipe that stalls or never ends.
+- A byte order mark, CR alone as a line ending, and zeros after the last line, which are refused.
+  Extreme seeds, and the number of pages in each pass from `generate`.
+
 ## 2027-01-07, after `harvest next` (3427326)
 One small bug, in `bench`'s times. No wrong list of pages, lost page or panic turned up.
 
