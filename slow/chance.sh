@@ -15,3 +15,16 @@ for run in $(seq 100); do "$PROGRAM" bench few --ring-slots 1; done > reports
 sed -n 's/.* us  //p' reports | sort | uniq -c
 test "$(grep -c ' us  ring$' reports)" -le 3
 test "$(grep -c ' us  summary = ring$' reports)" -ge 90
+
+# The same goes for any size of memory, density and `--time`, in both tables.
+for seed in $(seq 150); do
+  awk -v seed="$seed" 'BEGIN {
+    srand(seed); pages = 2 ^ (20 + seed % 10); dirty = 2 ^ (1 + int(rand() * 8)); print "pages", pages
+    for (pass = 2 + int(rand() * 30); pass > 0; pass--) {
+      for (at = 0; at < dirty; at++) print int(rand() * pages)
+      print (pass % 2 ? "harvest" : "harvest limit 1000")
+    }
+  }' | "$PROGRAM" bench - --ring-slots 1 --time "$((1 + seed % 3 * 30))ms"
+done > reports
+sed -n 's/.* us  //p' reports | sort | uniq -c
+test "$((100 * $(grep -c ' us  ring$' reports)))" -le "$((3 * $(grep -c ' us ' reports)))"

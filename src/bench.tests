@@ -2,6 +2,7 @@ import ./bitmap { Page }
 import ./portions { Portion }
 import ./recorder { Recorder }
 import ./traces { Trace }
+import ./winners
 
 fn record(passes: List<List<Page>>) -> Recording {
   var recorder = Recorder(100, 2)
@@ -34,4 +35,34 @@ test "leftovers count as dirty in both tables, and a harvest's form decides its 
   expect tables.plain.map(row => (row.dirty_pages, row.pass_count)) == [(2.0, 1)]
   expect tables.partial.map(row => (row.dirty_pages, row.pass_count, row.taken_pages))
     == [(1.0, 1, 1.0), (3.5, 2, 1.5)]
+}
+
+const drift_readings = 600
+
+// A machine that gets 3% slower or faster at each reading of its clock, and now and then starts
+// again. What it's doing makes no difference to the time that passes.
+type DriftingClock { now: Int = 0, phase: Int = 0, direction: Int = 1 }
+
+DriftingClock is FineClock {
+  fn nanos(edit self) -> Int {
+    @phase = (@phase + @direction).floor_mod(drift_readings)
+    @now += (100.0 * F64(1.03).powi(@phase)).to_int() else never
+    @now
+  }
+}
+
+test "trackers that take the same time tie, even on a machine whose speed drifts"
+    with FineClock = DriftingClock {} {
+  FineClock.direction = each(1, -1)
+  FineClock.phase = each(0..10) * drift_readings / 10
+  var recorder = Recorder(100, 2)
+  recorder.add_writes([1, 2, 3])
+  if each(false, true) {
+    recorder.end_partial_pass(:portion(Portion { first: 0, last: 99, limit: 9 }))
+  } else {
+    recorder.end_pass()
+  }
+
+  tables = measure(recorder.finish(), 1us)
+  for row in tables.plain + tables.partial { expect winners.fastest(row) == Kind.all }
 }
