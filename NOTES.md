@@ -15,6 +15,7 @@ None.
 8. A timed harvest starts from what its whole trace so far would leave in that tracker.
 9. No trace makes the program panic.
 10. No page stays dirty while `harvest next` takes some other page twice.
+11. A longer `--time` costs time, and next to no more memory.
 
 ## Other rules
 - A page that's written twice takes two slots of the ring. So a trace with a few very hot pages can
@@ -44,6 +45,10 @@ None.
   pages. So a small memory's bitmap is in the processor's cache. But setting up any tracker replays
   the writes that the ring would hold, and with millions of slots that can push the bitmap out
   again.
+- Short plain harvests are timed in batches of up to 64, each on a tracker of its own. A row's batch
+  is the same for all three trackers and in every run, and is smaller with more dirty pages or a
+  larger memory. A figure includes its share of one reading of the clock, which takes some tens of
+  nanoseconds. From about 16 GiB, or 500 dirty pages, that's a whole reading.
 - Partial harvests are timed as one tracker runs through all of them in order, again and again. So
   all of their rows share one span of time, which is `--time` for each row. Each figure includes a
   reading of the clock, some tens of nanoseconds. Leftovers that no partial harvest takes are

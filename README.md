@@ -168,9 +168,7 @@ false is only tested.
 - A trace has fewer than 2^56 lines.
 - Each block was parsed for its own trace's size of memory.
 - Traces that are joined were recorded for the same size of ring.
-- The timer sets up passes that it was given, each with all of its leftovers, for the trackers that
-  they were recorded for. It harvests a tracker after setting it up and before doing that again, and
-  reports each case once.
+- Each tracker's turn in a round gives a time for every row.
 - A row's mean count fits in an integer, and its density in 100 decimal places.
 
 Before it times anything, `bench` also checks each tracker's harvest of each pass, and the place

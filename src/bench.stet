@@ -1,8 +1,8 @@
 // Times each tracker's harvest on a trace's passes, grouped by how many pages they dirty.
 import extra/timing
+import ./batches
 import ./laps
 import ./recorder { Recording }
-import ./stations { Stations }
 import ./tracker { Kind }
 
 const rounds = 20
@@ -23,7 +23,7 @@ pub fn measure(recorded: Recording, time_per_case: Duration) -> Tables {
 
 fn plain_rows(recorded: Recording, options: timing.Options) -> List<Row> {
   bands = table_bands(recorded, is_partial: false)
-  bands.map(band => row_for(recorded, band, time_harvests(recorded, band, options)))
+  bands.map(band => row_for(recorded, band, batches.time_band(recorded, band, options)))
 }
 
 fn partial_rows(recorded: Recording, options: timing.Options) -> List<Row> {
@@ -36,7 +36,9 @@ fn partial_rows(recorded: Recording, options: timing.Options) -> List<Row> {
 
 fn table_bands(recorded: Recording, is_partial: Bool) -> List<List<Size>> {
   claim every band in result {
-    not band.is_empty() and every pass in band { pass < recorded.passes.size }
+    not band.is_empty() and every pass in band {
+      pass < recorded.passes.size and (recorded.passes[pass].request is not none) == is_partial
+    }
   }
 
   dirty_counts = recorded.passes.map(pass => pass.dirty_count)
@@ -58,7 +60,7 @@ fn row_for(recorded: Recording, band: [Size], take cases: List<timing.Case>) -> 
 // Groups the wanted passes' positions into bands of 0, 1, 2, 3 to 4, 5 to 8 dirty pages and so on.
 fn density_bands(dirty_counts: [Size], is_wanted: fn(Size) -> Bool) -> List<List<Size>> {
   claim every band in result {
-    not band.is_empty() and every pass in band { pass < dirty_counts.size }
+    not band.is_empty() and every pass in band { pass < dirty_counts.size and is_wanted(pass) }
   }
 
   List
@@ -71,32 +73,4 @@ fn density_bands(dirty_counts: [Size], is_wanted: fn(Size) -> Bool) -> List<List
 
 fn band_of(dirty_count: Size) -> Int {
   if dirty_count == 0 { 0 } else { 1 + (dirty_count - 1).bit_width() }
-}
-
-// The setup and the timed call both change the stations.
-port Timed = Stations { prepare, harvest }
-
-fn time_harvests(recorded: Recording, band: [Size], options: timing.Options) -> List<timing.Case> {
-  require not band.is_empty()
-  claim result.size == Kind.all.size
-
-  passes = timing.inputs(band)
-  with Timed = Stations(recorded.page_count, recorded.ring_slots) {
-    report = timing.run(options, (edit bench) => {
-      for kind in Kind.all {
-        bench.time_with_setup(
-          kind.name,
-          passes,
-          pass => Timed.prepare(
-            kind,
-            recorded.passes.get(pass) else panic("it's one of the inputs"),
-          ),
-          (take ticket) => Timed.harvest(ticket),
-        )
-      }
-    })
-
-    if report.cases.size != Kind.all.size { panic("the timer reports each case once") }
-    report.cases
-  }
 }

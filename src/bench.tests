@@ -1,4 +1,5 @@
 import ./bitmap { Page }
+import ./clocks
 import ./portions { Portion }
 import ./recorder { Recorder }
 import ./traces { Trace }
@@ -37,24 +38,10 @@ test "leftovers count as dirty in both tables, and a harvest's form decides its 
     == [(1.0, 1, 1.0), (3.5, 2, 1.5)]
 }
 
-const drift_readings = 600
-
-// A machine that gets 3% slower or faster at each reading of its clock, and now and then starts
-// again. What it's doing makes no difference to the time that passes.
-type DriftingClock { now: Int = 0, phase: Int = 0, direction: Int = 1 }
-
-DriftingClock is FineClock {
-  fn nanos(edit self) -> Int {
-    @phase = (@phase + @direction).floor_mod(drift_readings)
-    @now += (100.0 * F64(1.03).powi(@phase)).to_int() else never
-    @now
-  }
-}
-
 test "trackers that take the same time tie, even on a machine whose speed drifts"
-    with FineClock = DriftingClock {} {
+    with FineClock = clocks.Drifting {} {
   FineClock.direction = each(1, -1)
-  FineClock.phase = each(0..10) * drift_readings / 10
+  FineClock.phase = each(0..10) * clocks.drift_readings / 10
   var recorder = Recorder(100, 2)
   recorder.add_writes([1, 2, 3])
   if each(false, true) {

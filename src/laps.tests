@@ -1,5 +1,6 @@
+import ./clocks
 import ./model { Step }
-import ./portions { Portion }
+import ./portions { Portion, Request }
 import ./recorder { Recorder }
 
 fn record(steps: [Step]) -> Recording {
@@ -17,24 +18,14 @@ test "each timed harvest takes what it would in its own trace, lap after lap" (k
     recorded.append(record(second[..=at]))
     var runner = Runner(kind, recorded)
     for _ in 0..2 {
-      _ = runner.round(0.0)
-      expect runner.pages == model.harvests(second)[at]
+      _ = runner.turn(0.0)
+      expect runner.station.pages == model.harvests(second)[at]
     }
   }
 }
 
-// Moves on by the same time whenever it's read. A float couldn't hold its readings exactly.
-type TickingClock { now: Int = 1 << 61 }
-
-TickingClock is FineClock {
-  fn nanos(edit self) -> Int {
-    @now += 1000
-    @now
-  }
-}
-
 test "a case has the mean time of one harvest, and slow ones stop after six rounds"
-    with FineClock = TickingClock {} {
+    with FineClock = clocks.Ticking {} {
   (time_per_case, rounds) = each((200us, 20), (1us, 6))
   step = Step { writes: [1, 2], request: Request.portion(Portion { first: 0, last: 9, limit: 1 }) }
   options = timing.Options { time_per_case, rounds: 20 }

@@ -48,6 +48,9 @@ spec fn Pass.kept(self) -> Backlog {
   if @continues { Backlog {}.with_writes(@writes, @ring_slots) } else { @backlog() }
 }
 
+// How many of its writes a ring keeps in its slots.
+pub fn Pass.entry_count(self) -> Size { @latest.size }
+
 // Leaves a tracker as the pass's writes would.
 pub fn Pass.mark(self, edit tracker: Tracker) {
   proved require tracker.shape() == shape_for(tracker.shape().kind, @page_count, @ring_slots)

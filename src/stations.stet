@@ -1,102 +1,63 @@
-// The trackers and lists that the timed harvests use. A harvest leaves its tracker clean, so they
-// are used again, as a snapshot tool's would be.
+// A tracker to be timed, and the list that its harvests fill. Both are used again and again, as a
+// snapshot tool's would be.
 import ./bitmap { Page, PageCount }
-import ./recorder { Pass }
+import ./history
+import ./recorder { Pass, Recording }
 import ./ring { SlotCount }
-import ./tracker { Kind, Tracker, shape_for }
+import ./tracker { Kind, Tracker, after_request, shape_for }
 
-// Short calls are timed in batches that are all set up first, so each needs a station of its own.
-// A station only makes the kinds of tracker that it's asked for.
-type Station {
-  trackers: [Tracker?; 3] = [none; 3],
-  is_set_up: [Bool; 3] = [false; 3],
-  pages: List<Page> = [],
+pub type Station {
+  pub readonly page_count: PageCount,
+  pub readonly ring_slots: SlotCount,
+  pub readonly tracker: Tracker,
+  pub readonly pages: List<Page> = [],
 }
-
-// Each tracker is of the right kind and size, and is clean unless it's waiting for its harvest.
-spec fn Station.is_sound(self, page_count: Int, ring_slots: Int) -> Bool {
-  every kind: Kind {
-    if @trackers[Int(kind)] is some(tracker) {
-      tracker.shape() == shape_for(kind, page_count, ring_slots)
-        and (@is_set_up[Int(kind)] or tracker.is_clean())
-    }
-  }
-}
-
-pub type Stations {
-  page_count: PageCount,
-  ring_slots: SlotCount,
-  all: List<Station> = [],
-  prepared: Size = 0,   // how many this batch has set up
-  harvested: Size = 0,  // and how many of those it has finished with
-}
-  claim @prepared <= @all.size
-  claim every station in @all { station.is_sound(@page_count, @ring_slots) }
-
-pub fn Stations.new(page_count: PageCount, ring_slots: SlotCount) -> Stations {
-  Stations { page_count, ring_slots }
-}
-
-// A harvest that's ready to be timed.
-pub type Ticket { station: Size, kind: Kind }
-
-// The tracker that a ticket's harvest will empty.
-spec fn Stations.tracker(self, ticket: Ticket) -> Tracker? {
-  if ticket.station < @all.size { @all[ticket.station].trackers[Int(ticket.kind)] } else { none }
-}
-
-pub fn Stations.prepare(edit self, kind: Kind, pass: Pass) -> Ticket {
-  claim @tracker(result) is some(tracker)
-    and tracker.holds(pass.backlog())
-    and tracker.shape() == shape_for(kind, pass.page_count, pass.ring_slots)
-  claim every other: Ticket {
-    other == result or @tracker(other) == (old self).tracker(other)
+  claim @tracker.shape() == shape_for(@tracker.shape().kind, @page_count, @ring_slots)
+  claim every method {
+    @page_count == old @page_count and @ring_slots == old @ring_slots
   }
 
-  // The timer makes these calls, so no proof sees them.
-  if (pass.page_count, pass.ring_slots) != (@page_count, @ring_slots) {
-    panic("the pass was recorded for other trackers")
-  }
+pub fn Station.new(kind: Kind, recorded: Recording) -> Station {
+  claim result.suits(recorded) and result.tracker.is_clean()
 
-  if pass.continues {
-    panic("a plain harvest's pass is recorded with its leftovers")
-  }
+  (page_count, ring_slots) = (recorded.page_count, recorded.ring_slots)
+  Station { page_count, ring_slots, tracker: Tracker.mapped(kind, page_count, ring_slots) }
+}
 
-  if @harvested == @prepared { (@prepared, @harvested) = (0, 0) }
-  if @prepared == @all.size { @all.push(Station {}) }
+pub spec fn Station.suits(self, recorded: Recording) -> Bool {
+  @page_count == recorded.page_count and @ring_slots == recorded.ring_slots
+}
 
-  edit station = @all[@prepared]
-  if replace(edit station.is_set_up[Int(kind)], true) { panic("the station is still in use") }
-  if station.trackers[Int(kind)] is none {
-    station.trackers[Int(kind)] = Tracker.mapped(kind, @page_count, @ring_slots)
-  }
+pub fn Station.prepare(edit self, pass: Pass) {
+  proved require @page_count == pass.page_count, @ring_slots == pass.ring_slots
+  proved require if pass.continues { @tracker.holds(pass.leftovers) } else { @tracker.is_clean() }
+  claim @tracker.holds(pass.backlog())
 
   // There's room for the result. Only a ring needs more, for its repeats, and the list keeps that.
   // It's filled with ones, so that its memory is mapped too.
-  station.pages.grow_to(pass.dirty_count, 1)
-
-  edit tracker = station.trackers[Int(kind)] else never
-  pass.mark(edit tracker)
-  @prepared += 1
-  Ticket { station: @prepared - 1, kind }
+  @pages.grow_to(pass.taken_count, 1)
+  pass.mark(edit @tracker)
 }
 
-// Returns the number of pages.
-pub fn Stations.harvest(edit self, ticket: Ticket) -> Size {
-  claim (old self).tracker(ticket) is some(tracker)
-    and result == @all[ticket.station].pages.size
-    and every page: Page {
-      @all[ticket.station].pages.has(page) == tracker.is_dirty(page)
-    }
+// Makes the harvest that ends the pass.
+pub inline fn Station.harvest(edit self, pass: Pass) {
+  proved require @page_count == pass.page_count, @ring_slots == pass.ring_slots
+  proved require @tracker.holds(pass.backlog())
+  claim @pages == history.taken_by(pass.backlog().writes, pass.request, pass.place)
+  claim @tracker.holds(pass.left())
 
-  claim every other: Ticket {
-    other == ticket or @tracker(other) == (old self).tracker(other)
+  if pass.request is some(request) {
+    var place = pass.place
+    @tracker.harvest_request(request, edit place, edit @pages)
+    proof after_request(old @tracker, @tracker, pass.backlog(), request, pass.place, place, @pages)
+  } else {
+    @tracker.harvest(edit @pages)
+    proof history.only_one_harvest(@pages, pass.backlog().writes)
   }
+}
 
-  edit station = @all.get(ticket.station) else panic("its ticket made the station")
-  edit tracker = station.trackers[Int(ticket.kind)] else panic("its ticket made the tracker")
-  tracker.harvest(edit station.pages)
-  station.is_set_up[Int(ticket.kind)] = false
-  @harvested += 1
-  station.pages.size
+pub fn Station.clear(edit self) {
+  claim @tracker.is_clean()
+
+  _ = @tracker.harvest_packed()
 }

@@ -1,0 +1,80 @@
+// Times the trackers in rounds, in each of which they all have a turn.
+//
+// The timing library compares the rounds, but its own timer doesn't fit. That decides for itself
+// how many harvests to set up at once, and each of those may need a whole bitmap.
+import extra/timing
+import ./tracker { Kind }
+
+// As in the timing library, a slow tracker stops at twice its time, but not before this many
+// rounds.
+const min_rounds = 6
+
+// Returns a case for each tracker in each row. `turn` runs a tracker for some nanoseconds, and
+// returns its mean time in each row. That includes this many `readings` of the clock.
+pub fn run(
+  options: timing.Options,
+  row_count: Size,
+  readings: F64,
+  turn: fn(Kind, F64) -> List<F64>,
+) -> List<List<timing.Case>> {
+  claim result.size == row_count and every cases in result { cases.size == Kind.all.size }
+
+  time_per_tracker = options.time_per_case.float_seconds() * 1e9 * F64(row_count)
+  for kind in Kind.all { _ = turn(kind, 0.0) }  // This warms them up.
+
+  var tallies = [Tally {}; 3]
+  for done in 0..options.rounds {
+    invariant done == 0 or every kind: Kind { not tallies[Int(kind)].turns.is_empty() }
+
+    for at, kind in Kind.all {
+      invariant every other: Kind {
+        not tallies[Int(other)].turns.is_empty() or (done == 0 and not Kind.all[..at].has(other))
+      }
+
+      edit tally = tallies[Int(kind)]
+      if done >= min_rounds and tally.spent > 2.0 * time_per_tracker { continue }
+      start = FineClock.nanos()
+      tally.turns.push(turn(kind, time_per_tracker / F64(options.rounds)))
+      tally.spent += since(start)
+    }
+  }
+
+  overhead_ns = readings * clock_overhead()
+  List.filled_by(row_count, row => Kind.all.map(kind => timing.Case {
+    name: kind.name,
+    samples_ns: tallies[Int(kind)].turns.map(
+      means => means.get(row) else panic("a turn times every row")
+    ),
+    overhead_ns,
+  }))
+}
+
+// What a tracker's turns returned, and how many nanoseconds they took.
+type Tally { turns: List<List<F64>> = [], spent: F64 = 0.0 }
+
+// Runs laps for this many nanoseconds, and at least one. Returns how many it ran.
+pub fn repeat(nanoseconds: F64, lap: fn()) -> F64 {
+  var laps = 0.0
+  start = FineClock.nanos()
+  loop {
+    lap()
+    laps += 1.0
+
+    // A simulated clock stands still.
+    elapsed = since(start)
+    if elapsed >= nanoseconds or elapsed == 0.0 { return laps }
+  }
+}
+
+pub fn since(start: Int) -> F64 {
+  require start >= 0
+
+  F64(FineClock.nanos() - start)
+}
+
+// What a harvest would seem to take if it took no time. The least of several means is the one that
+// was interrupted least.
+fn clock_overhead() -> F64 {
+  means = List.filled_by(10, _ => List.filled_by(100, _ => since(FineClock.nanos())).sum() / 100.0)
+  means.min_by(mean => mean) else never
+}
