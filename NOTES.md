@@ -36,6 +36,8 @@ None.
 - `bench` groups passes by their number of dirty pages: 0, 1, 2, 3 to 4, 5 to 8 and so on. A row
   shows the group's mean, and its times are the median of up to 20 rounds over all of its passes.
 - Densities have two significant digits, or as many more as it takes for every row's to differ.
+- Each tracker has one turn in a round, and their order changes from round to round. One that has
+  used twice its `--time` stops, once it has had six rounds.
 - The tracker with the lowest median wins only if it beats each other one by more than 5%, in enough
   rounds to rule out chance. Those that it doesn't beat tie with it. A harvest that's too short to
   measure counts as the shortest measurable time, and can only beat one that always took over twice

@@ -9,6 +9,18 @@ import ./tracker { Kind }
 // rounds.
 const min_rounds = 6
 
+// The rounds take these in turn. Each tracker comes before another as often as after it, so a drift
+// in the machine's speed favors neither. And it follows each of the others equally often, so nor
+// does what they leave in the cache.
+const orders: [[Kind; 3]; 6] = [
+  [:summary, :ring, :flat],
+  [:ring, :flat, :summary],
+  [:flat, :summary, :ring],
+  [:flat, :ring, :summary],
+  [:ring, :summary, :flat],
+  [:summary, :flat, :ring],
+]
+
 // Returns a case for each tracker in each row. `turn` runs a tracker for some nanoseconds, and
 // returns its mean time in each row. That includes this many `readings` of the clock.
 pub fn run(
@@ -26,9 +38,10 @@ pub fn run(
   for done in 0..options.rounds {
     invariant done == 0 or every kind: Kind { not tallies[Int(kind)].turns.is_empty() }
 
-    for at, kind in Kind.all {
+    order = orders[done % orders.size]
+    for at, kind in order {
       invariant every other: Kind {
-        not tallies[Int(other)].turns.is_empty() or (done == 0 and not Kind.all[..at].has(other))
+        not tallies[Int(other)].turns.is_empty() or (done == 0 and not order[..at].has(other))
       }
 
       edit tally = tallies[Int(kind)]
