@@ -36,13 +36,14 @@ None.
 - `bench` groups passes by their number of dirty pages: 0, 1, 2, 3 to 4, 5 to 8 and so on. A row
   shows the group's mean, and its times are the median of up to 20 rounds over all of its passes.
 - Densities have two significant digits, or as many more as it takes for every row's to differ.
+- The three trackers are timed on the very same bitmap, which each takes over in its turn.
 - Each tracker has one turn in a round, and their order changes from round to round. One that has
   used twice its `--time` stops, once it has had six rounds.
 - The tracker with the lowest median wins only if it beats each other one by more than 5%, in enough
   rounds to rule out chance. Those that it doesn't beat tie with it. A harvest that's too short to
   measure counts as the shortest measurable time, and can only beat one that always took over twice
   that.
-- Each timed plain harvest runs on a tracker that's new or that an earlier harvest left clean, soon
+- Each timed plain harvest runs on a bitmap that's new or that an earlier harvest left clean, soon
   after it's set up as its trace so far would leave it, and fills a list that has room for its
   pages. So a small memory's bitmap is in the processor's cache. But setting up any tracker replays
   the writes that the ring would hold, and with millions of slots that can push the bitmap out

@@ -168,7 +168,8 @@ false is only tested.
 - A trace has fewer than 2^56 lines.
 - Each block was parsed for its own trace's size of memory.
 - Traces that are joined were recorded for the same size of ring.
-- Each tracker's turn in a round gives a time for every row.
+- Each tracker's turn in a round gives a time for every row, and a ring still has the bitmap that it
+  was given when its turn ends.
 - A row's mean count fits in an integer, and its density in 100 decimal places.
 
 Before it times anything, `bench` also checks each tracker's harvest of each pass, and the place

@@ -12,9 +12,9 @@ pub fn time_band(recorded: Recording, band: [Size], options: timing.Options) -> 
   proved require are_plain(recorded, band)
   claim result.size == Kind.all.size
 
-  var runners = Kind.all.map(kind => Runner(kind, recorded, band))
-  readings = runners[0].readings_per_harvest()
-  rounds.run(options, 1, readings, (kind, nanoseconds) => [runners[Int(kind)].turn(nanoseconds)])[0]
+  var runner = Runner(recorded, band)
+  readings = runner.readings_per_harvest()
+  rounds.run(options, 1, readings, (kind, nanoseconds) => [runner.turn(kind, nanoseconds)])[0]
 }
 
 spec fn are_plain(recorded: Recording, passes: [Size]) -> Bool {
@@ -49,7 +49,7 @@ type Runner { recorded: read Recording, lap: List<Size>, stations: List<Station>
   claim are_plain(@recorded, @lap) and not @stations.is_empty()
   claim every station in @stations { station.suits(@recorded) and station.tracker.is_clean() }
 
-fn Runner.new(kind: Kind, recorded: Recording, band: [Size]) -> Runner {
+fn Runner.new(recorded: Recording, band: [Size]) -> Runner {
   require not band.is_empty()
   proved require are_plain(recorded, band)
 
@@ -57,11 +57,7 @@ fn Runner.new(kind: Kind, recorded: Recording, band: [Size]) -> Runner {
   size = batch_size(recorded, band)
   var lap = copy band
   while lap.size + band.size <= size { lap.extend(band) }
-  Runner {
-    recorded,
-    stations: List.filled_by(min(size, lap.size), _ => Station(kind, recorded)),
-    lap,
-  }
+  Runner { recorded, stations: List.filled_by(min(size, lap.size), _ => Station(recorded)), lap }
 }
 
 fn Runner.readings_per_harvest(self) -> F64 {
@@ -69,7 +65,8 @@ fn Runner.readings_per_harvest(self) -> F64 {
 }
 
 // Runs laps for this many nanoseconds, and at least one. Returns the mean time of a harvest.
-fn Runner.turn(edit self, nanoseconds: F64) -> F64 {
+fn Runner.turn(edit self, kind: Kind, nanoseconds: F64) -> F64 {
+  for edit station in @stations { station.switch_to(kind) }
   var total = 0.0
   laps = rounds.repeat(nanoseconds, () => total += @time_lap())
   total / laps / F64(@lap.size)

@@ -11,7 +11,8 @@ fn record(passes: List<List<Page>>, page_count: PageCount = 100, ring_slots: Int
 
 test "the timed call harvests the pass, and leaves a clean tracker" {
   recorded = record([[9, 3, 9], []])
-  var stations = [Station(each(Kind.all), recorded)]
+  var stations = [Station(recorded)]
+  stations[0].switch_to(each(Kind.all))
   _ = time_batch(recorded, [0], edit stations)
   expect stations[0].pages == [3, 9]
   _ = time_batch(recorded, [1], edit stations)
@@ -21,7 +22,8 @@ test "the timed call harvests the pass, and leaves a clean tracker" {
 test "the passes of a batch are kept apart, and the next batch uses the same stations" {
   recorded = record([[9, 3, 9], [50]])
   kind = each(Kind.all)
-  var stations = List.filled_by(2, _ => Station(kind, recorded))
+  var stations = List.filled_by(2, _ => Station(recorded))
+  for edit station in stations { station.switch_to(kind) }
   _ = time_batch(recorded, [0, 1], edit stations)
   expect stations.map(station => copy station.pages) == [[3, 9], [50]]
   _ = time_batch(recorded, [1, 0], edit stations)

@@ -1,7 +1,10 @@
 // Times each tracker's harvest on a trace's passes, grouped by how many pages they dirty.
 import extra/timing
 import ./batches
+import ./bitmap
 import ./laps
+import ./ring
+import ./stations
 import ./recorder { Recording }
 import ./tracker { Kind }
 
@@ -17,6 +20,10 @@ pub fn Row.case(self, kind: Kind) -> read timing.Case { @cases[Int(kind)] }
 pub data Tables { plain: List<Row> = [], partial: List<Row> = [] }
 
 pub fn measure(recorded: Recording, time_per_case: Duration) -> Tables {
+  // Only a station makes a bitmap, so no tracker is timed on memory of its own. A ring would make
+  // one if it had none, but a station's always has.
+  claim never uses bitmap.new except [stations.Station.new, ring.Ring.start_overflow]
+
   options = timing.Options { time_per_case, rounds }
   Tables { plain: plain_rows(recorded, options), partial: partial_rows(recorded, options) }
 }

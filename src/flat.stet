@@ -16,6 +16,21 @@ pub fn Flat.new(page_count: PageCount) -> Flat {
   Flat { words: bitmap.new(page_count) }
 }
 
+pub fn Flat.of_zeros(take words: List<u64>) -> Flat {
+  proved require is_whole_groups(words), scan.is_clear(words)
+  claim result.words == words
+
+  Flat { words }
+}
+
+pub fn Flat.into_zeros(take self) -> List<u64> {
+  proved require every page: Page { not @is_dirty(page) }
+  claim result.size == old @words.size and scan.is_clear(result)
+
+  proof scan.no_set_bit(@words)
+  @words
+}
+
 pub spec fn Flat.is_dirty(self, page: Page) -> Bool { is_set(@words, page) }
 
 pub fn Flat.mark(edit self, page: Page) {

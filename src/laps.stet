@@ -21,9 +21,9 @@ pub fn time_bands(
   claim result.size == bands.size and every cases in result { cases.size == Kind.all.size }
 
   if bands.is_empty() { return [] }
-  var runners = Kind.all.map(kind => Runner(kind, recorded))
+  var runner = Runner(recorded)
   rounds.run(options, bands.size, 1.0, (kind, nanoseconds) => {
-    times = runners[Int(kind)].turn(nanoseconds)
+    times = runner.turn(kind, nanoseconds)
     bands.map(band => band.sum(pass => times[pass]) / F64(band.size))
   })
 }
@@ -33,14 +33,13 @@ type Runner { recorded: read Recording, station: Station }
   claim every method { @recorded.passes.size == old @recorded.passes.size }
   claim @station.suits(@recorded) and @station.tracker.is_clean()
 
-fn Runner.new(kind: Kind, recorded: Recording) -> Runner {
-  Runner { recorded, station: Station(kind, recorded) }
-}
+fn Runner.new(recorded: Recording) -> Runner { Runner { recorded, station: Station(recorded) } }
 
 // Runs laps for this many nanoseconds, and at least one. Returns each pass's mean time.
-fn Runner.turn(edit self, nanoseconds: F64) -> List<F64> {
+fn Runner.turn(edit self, kind: Kind, nanoseconds: F64) -> List<F64> {
   claim result.size == @recorded.passes.size
 
+  @station.switch_to(kind)
   var totals = List.filled(@recorded.passes.size, 0.0)
   laps = rounds.repeat(nanoseconds, () => @lap(edit totals))
   totals.map(total => total / laps)

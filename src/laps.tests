@@ -10,15 +10,17 @@ fn record(steps: [Step]) -> Recording {
 }
 
 // The list has the lap's last harvest, so each prefix of a trace shows one.
-test "each timed harvest takes what it would in its own trace, lap after lap" (kind: Kind) {
+test "each timed harvest takes what it would in its own trace, whichever tracker went before" (
+  kinds: [Kind; 3],
+) {
   (first, second) = (model.some_steps(9000), model.some_steps(9000))
   for at, step in second {
     if step.request is none { continue }
     var recorded = record(first)
     recorded.append(record(second[..=at]))
-    var runner = Runner(kind, recorded)
-    for _ in 0..2 {
-      _ = runner.turn(0.0)
+    var runner = Runner(recorded)
+    for kind in kinds {
+      _ = runner.turn(kind, 0.0)
       expect runner.station.pages == model.harvests(second)[at]
     }
   }

@@ -40,6 +40,29 @@ pub fn Ring.new(page_count: PageCount, slot_count: SlotCount) -> Ring {
   Ring { page_count, slot_count }
 }
 
+pub fn Ring.with_bitmap(
+  page_count: PageCount,
+  slot_count: SlotCount,
+  take overflow: Summary,
+) -> Ring {
+  proved require overflow.words.size == words_for(page_count)
+  proved require every page: Page { not overflow.is_dirty(page) }
+  claim result.page_count == page_count and result.slot_count == slot_count
+  claim result.holds(Backlog {})
+
+  Ring { page_count, slot_count, overflow }
+}
+
+// Returns none if it has never had one.
+pub fn Ring.into_bitmap(take self) -> Summary? {
+  claim if result is some(bits) {
+    bits.words.size == (old self).word_count()
+      and every page: Page { bits.is_dirty(page) == (old self).has_spilled(page) }
+  }
+
+  @overflow
+}
+
 pub spec fn Ring.word_count(self) -> Int { words_for(@page_count) }
 
 pub spec fn Ring.has_spilled(self, page: Page) -> Bool {

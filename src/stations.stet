@@ -1,31 +1,69 @@
 // A tracker to be timed, and the list that its harvests fill. Both are used again and again, as a
 // snapshot tool's would be.
-import ./bitmap { Page, PageCount }
+//
+// The same scan can be a tenth slower in one block of memory than in another, for as long as the
+// program runs. So a station has one bitmap, and each kind of tracker takes it over in turn.
+import ./bitmap { Page, PageCount, words_for }
+import ./flat { Flat }
 import ./history
 import ./recorder { Pass, Recording }
-import ./ring { SlotCount }
+import ./ring { Ring, SlotCount }
+import ./scan
+import ./summary { Summary }
 import ./tracker { Kind, Tracker, after_request, shape_for }
 
-pub type Station {
+pub unique type Station {
   pub readonly page_count: PageCount,
   pub readonly ring_slots: SlotCount,
   pub readonly tracker: Tracker,
   pub readonly pages: List<Page> = [],
+  spare_summary: List<u64>,  // kept here while the tracker is flat
 }
   claim @tracker.shape() == shape_for(@tracker.shape().kind, @page_count, @ring_slots)
+  claim if @tracker is :flat(_) {
+    @spare_summary.size * 64 == words_for(@page_count) and scan.is_clear(@spare_summary)
+  }
   claim every method {
     @page_count == old @page_count and @ring_slots == old @ring_slots
   }
 
-pub fn Station.new(kind: Kind, recorded: Recording) -> Station {
+// The system doesn't map a large block of zeros until it's written, and a harvest mustn't be timed
+// waiting for that, or reading one shared page of zeros. So the lists are copies, and not new ones.
+pub fn Station.new(recorded: Recording) -> Station {
   claim result.suits(recorded) and result.tracker.is_clean()
 
-  (page_count, ring_slots) = (recorded.page_count, recorded.ring_slots)
-  Station { page_count, ring_slots, tracker: Tracker.mapped(kind, page_count, ring_slots) }
+  words = bitmap.new(recorded.page_count)
+  summary = List.filled(words.size / 64, u64(0))
+  Station {
+    page_count: recorded.page_count,
+    ring_slots: recorded.ring_slots,
+    tracker: :flat(Flat.of_zeros(copy words)),
+    spare_summary: copy summary,
+  }
 }
 
 pub spec fn Station.suits(self, recorded: Recording) -> Bool {
   @page_count == recorded.page_count and @ring_slots == recorded.ring_slots
+}
+
+pub fn Station.switch_to(edit self, kind: Kind) {
+  proved require @tracker.is_clean()
+  claim @tracker.is_clean() and @tracker.shape().kind == kind
+
+  (words, summary) = match take replace(edit @tracker, :flat(Flat.of_zeros([]))) {
+    :flat(inner) => (inner.into_zeros(), @spare_summary.take())
+    :summary(inner) => inner.into_zeros()
+    :ring(inner) => (inner.into_bitmap() else panic("a ring keeps its bitmap")).into_zeros()
+  }
+
+  @tracker = match kind {
+    :flat => {
+      @spare_summary = summary
+      :flat(Flat.of_zeros(words))
+    }
+    :summary => :summary(Summary.of_zeros(words, summary))
+    :ring => :ring(Ring.with_bitmap(@page_count, @ring_slots, Summary.of_zeros(words, summary)))
+  }
 }
 
 pub fn Station.prepare(edit self, pass: Pass) {

@@ -28,6 +28,29 @@ pub fn Summary.new(page_count: PageCount) -> Summary {
   Summary { summary: copy zeros, words }
 }
 
+pub fn Summary.of_zeros(take words: List<u64>, take summary: List<u64>) -> Summary {
+  proved require is_whole_groups(words), summary.size * 64 == words.size
+  proved require scan.is_clear(words), scan.is_clear(summary)
+  claim result.words == words
+
+  Summary { words, summary }
+}
+
+// Returns the words and the summary.
+pub fn Summary.into_zeros(take self) -> (List<u64>, List<u64>) {
+  proved require every page: Page { not @is_dirty(page) }
+  claim result.0.size == old @words.size and result.1.size * 64 == result.0.size
+  claim scan.is_clear(result.0) and scan.is_clear(result.1)
+
+  proof scan.no_set_bit(@words)
+  prove every group, mask in @summary { mask == 0 } by {
+    prove mask == 0 or has_bit(mask, masks.first_set_bit(mask))
+    prove mask == 0 or @words[group * 64 + masks.first_set_bit(mask)] != 0
+  }
+
+  (@words, @summary)
+}
+
 pub spec fn Summary.is_dirty(self, page: Page) -> Bool { is_set(@words, page) }
 
 pub fn Summary.is_clean(self) -> Bool {

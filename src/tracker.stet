@@ -23,16 +23,6 @@ pub fn Tracker.new(kind: Kind, page_count: PageCount, ring_slots: SlotCount) -> 
   }
 }
 
-// A new tracker to be timed. The system doesn't map a large block of zeros until it's written, and
-// a harvest mustn't be timed waiting for that, or reading one shared page of zeros. So a flat
-// tracker, which reads words that were never marked, is a copy and not a new one.
-pub fn Tracker.mapped(kind: Kind, page_count: PageCount, ring_slots: SlotCount) -> Tracker {
-  claim result.shape() == shape_for(kind, page_count, ring_slots) and result.is_clean()
-
-  blank = Tracker(kind, page_count, ring_slots)
-  if kind is :flat { copy blank } else { blank }
-}
-
 // What never changes in a tracker.
 pub spec data Shape { kind: Kind, word_count: Int, ring_slots: Int }
 
