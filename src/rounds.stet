@@ -3,7 +3,8 @@
 // The timing library compares the rounds, but its own timer doesn't fit. That decides for itself
 // how many harvests to set up at once, and each of those may need a whole bitmap.
 import extra/timing
-import ./tracker { Kind }
+import ./stations { Station }
+import ./tracker { Kind, Tracker }
 
 // As in the timing library, a slow tracker stops at twice its time, but not before this many
 // rounds.
@@ -30,6 +31,12 @@ pub fn run(
   turn: fn(Kind, F64) -> List<F64>,
 ) -> List<List<timing.Case>> {
   claim result.size == row_count and every cases in result { cases.size == Kind.all.size }
+
+  // Only the timed call searches for dirty pages. Any other search would empty the cache for it.
+  claim never uses Tracker.harvest except [Station.harvest]
+  claim never uses Tracker.harvest_packed
+  claim never uses Tracker.harvest_request except [Station.harvest]
+  claim never uses Tracker.take_request
 
   time_per_tracker = options.time_per_case.float_seconds() * 1e9 * F64(row_count)
   for kind in Kind.all { _ = turn(kind, 0.0) }  // This warms them up.

@@ -29,3 +29,4 @@ check() {
 }
 
 check 'harvest 0 4095' 8
+check 'harvest limit 16' 4096
