@@ -55,8 +55,7 @@ None.
 - Partial harvests are timed as one tracker runs through all of them in order, again and again. So
   all of their rows share one span of time, which is `--time` for each row. Each figure includes a
   reading of the clock, some tens of nanoseconds. Leftovers that no partial harvest takes are
-  cleared by a scan that isn't timed. In a large memory that empties the cache, which can add a
-  microsecond to the flat bitmap's next harvest. That only shows in a row with very few passes.
+  cleared between them. That isn't timed, and only touches the words that they're in.
 - The cores in a heading are all those that the program may use, even if no harvest in its table is
   large enough to be shared among them.
 - Where over seven eighths of the words in a part of memory are dirty, a plain harvest's summary

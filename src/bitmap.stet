@@ -29,6 +29,10 @@ pub spec fn all_fit(pages: [Page], word_count: Int) -> Bool {
   every page in pages { page < word_count * 64 }
 }
 
+pub spec fn all_below(indexes: [u32], word_count: Int) -> Bool {
+  every index in indexes { index < word_count }
+}
+
 // Returns a bitmap with no bit set.
 pub fn new(page_count: PageCount) -> List<u64> {
   claim is_whole_groups(result) and result.size * 64 >= page_count
@@ -45,6 +49,15 @@ pub inline fn set(edit words: [u64], page: Page) {
   }
 
   words[page / 64] |= u64(1) << Int(page % 64)
+}
+
+pub fn zero(edit words: [u64], indexes: [u32]) {
+  proved require all_below(indexes, words.size)
+  claim every index, word in words {
+    word == if indexes.has(index) { 0 } else { (old words)[index] }
+  }
+
+  for index in indexes { words[index] = 0 }
 }
 
 pub const prefetch_distance = 48

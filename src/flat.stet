@@ -66,6 +66,17 @@ pub fn Flat.mark_packed(edit self, pages: Packed) {
   }
 }
 
+pub fn Flat.clear(edit self, dirty_words: [u32]) {
+  proved require bitmap.all_below(dirty_words, @words.size)
+  proved require every page: Page {
+    if @is_dirty(page) { dirty_words.has(page / 64) }
+  }
+
+  claim every page: Page { not @is_dirty(page) }
+
+  bitmap.zero(edit @words, dirty_words)
+}
+
 // A harvest that leaves its pages packed.
 pub fn Flat.harvest_packed(edit self) -> List<Packed> {
   claim is_ascending(listed(result))

@@ -3,9 +3,9 @@
 // recording, and the clock is read around each harvest.
 import extra/timing
 import ./history
-import ./recorder { Recording }
+import ./recorder { Pass, Recording }
 import ./rounds
-import ./stations { Station }
+import ./stations { Station, hold_leftovers }
 import ./tracker { Kind }
 
 // Returns a case for each tracker in each band. A band lists the positions of some partial passes.
@@ -14,35 +14,86 @@ pub fn time_bands(
   bands: [List<Size>],
   options: timing.Options,
 ) -> List<List<timing.Case>> {
-  proved require every band in bands {
-    every pass in band { pass < recorded.passes.size }
-  }
-
+  proved require are_in(bands, recorded)
   claim result.size == bands.size and every cases in result { cases.size == Kind.all.size }
 
   if bands.is_empty() { return [] }
-  var runner = Runner(recorded)
-  rounds.run(options, bands.size, 1.0, (kind, nanoseconds) => {
-    times = runner.turn(kind, nanoseconds)
-    bands.map(band => band.sum(pass => times[pass]) / F64(band.size))
-  })
+  var runner = Runner(recorded, bands)
+  rounds.run(options, bands.size, 1.0, (kind, nanoseconds) => runner.turn(kind, nanoseconds))
 }
 
-// A station that's clean between laps.
-type Runner { recorded: read Recording, station: Station }
+spec fn are_in(bands: [List<Size>], recorded: Recording) -> Bool {
+  every band in bands {
+    every pass in band { pass < recorded.passes.size }
+  }
+}
+
+// A station that's clean between laps. Where a pass leaves pages that no partial harvest goes on to
+// take, `abandoned` has their words.
+type Runner {
+  recorded: read Recording,
+  bands: [List<Size>],
+  station: Station,
+  abandoned: List<List<u32>>,
+}
   claim every method { @recorded.passes.size == old @recorded.passes.size }
+  claim are_in(@bands, @recorded)
   claim @station.suits(@recorded) and @station.tracker.is_clean()
+  claim @abandoned.size == @recorded.passes.size and are_abandoned(@abandoned, @recorded.passes)
 
-fn Runner.new(recorded: Recording) -> Runner { Runner { recorded, station: Station(recorded) } }
+spec fn are_abandoned(abandoned: [List<u32>], passes: [Pass]) -> Bool {
+  require abandoned.size <= passes.size
 
-// Runs laps for this many nanoseconds, and at least one. Returns each pass's mean time.
+  every at, words in abandoned {
+    passes[at].request is none or is_continued(passes, at) or hold_leftovers(words, passes[at])
+  }
+}
+
+inline fn is_continued(passes: [Pass], at: Size) -> Bool {
+  passes.get(at + 1) is some(next) and next.continues
+}
+
+spec fn is_ready_for(station: Station, passes: [Pass], at: Int) -> Bool {
+  if 0 <= at < passes.size and passes[at].continues {
+    station.tracker.holds(passes[at].leftovers)
+  } else {
+    station.tracker.is_clean()
+  }
+}
+
+// Finds the abandoned words by a lap that isn't timed.
+fn Runner.new(recorded: Recording, bands: [List<Size>]) -> Runner {
+  proved require are_in(bands, recorded)
+
+  passes = recorded.passes
+  var station = Station(recorded), abandoned = List<List<u32>>()
+  station.switch_to(:summary)
+  for at, pass in passes {
+    invariant station.suits(recorded) and is_ready_for(station, passes, at)
+    invariant abandoned.size == at and are_abandoned(abandoned, passes)
+
+    var words = List<u32>()
+    if pass.request is some(request) {
+      station.prepare(pass)
+      station.harvest(pass)
+      proof history.leaves_nothing(pass.backlog().writes, request, pass.place)
+      if pass.taken_count < pass.dirty_count and not is_continued(passes, at) {
+        words = station.find_leftovers(pass)
+      }
+    }
+
+    abandoned.push(words)
+  }
+
+  Runner { recorded, bands, station, abandoned }
+}
+
+// Runs laps for this many nanoseconds, and at least one. Returns the mean time in each band.
 fn Runner.turn(edit self, kind: Kind, nanoseconds: F64) -> List<F64> {
-  claim result.size == @recorded.passes.size
-
   @station.switch_to(kind)
   var totals = List.filled(@recorded.passes.size, 0.0)
   laps = rounds.repeat(nanoseconds, () => @lap(edit totals))
-  totals.map(total => total / laps)
+  @bands.map(band => band.sum(pass => totals[pass]) / laps / F64(band.size))
 }
 
 // Adds each partial harvest's time to its pass's total. A plain pass needn't be run, since it only
@@ -52,20 +103,13 @@ fn Runner.lap(edit self, edit totals: [F64]) {
 
   passes = @recorded.passes
   for at, pass in passes {
-    invariant if at < passes.size and passes[at].continues {
-      @station.tracker.holds(passes[at].leftovers)
-    } else {
-      @station.tracker.is_clean()
-    }
+    invariant is_ready_for(@station, passes, at)
 
-    request = pass.request else continue
+    if pass.request is none { continue }
     @station.prepare(pass)
     start = FineClock.nanos()
     @station.harvest(pass)
     totals[at] += rounds.since(start)
-
-    proof history.leaves_nothing(pass.backlog().writes, request, pass.place)
-    is_continued = passes.get(at + 1) is some(next) and next.continues
-    if pass.taken_count < pass.dirty_count and not is_continued { @station.clear() }
+    if not is_continued(passes, at) { @station.clear_leftovers(pass, @abandoned[at]) }
   }
 }

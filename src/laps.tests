@@ -18,7 +18,7 @@ test "each timed harvest takes what it would in its own trace, whichever tracker
     if step.request is none { continue }
     var recorded = record(first)
     recorded.append(record(second[..=at]))
-    var runner = Runner(recorded)
+    var runner = Runner(recorded, [])
     for kind in kinds {
       _ = runner.turn(kind, 0.0)
       expect runner.station.pages == model.harvests(second)[at]
@@ -39,4 +39,17 @@ test "a case has the mean time of one harvest, and slow ones stop after six roun
 
   expect time_bands(record([step, Step {}, step, step]), [[0, 2], [3]], options)
     == [expected, expected]
+}
+
+test "only the words of abandoned pages are cleared" {
+  lowest = Request.portion(Portion { first: 0, last: 8999, limit: 1 })
+  recorded = record([
+    Step { writes: [1, 70, 200, 8999], request: lowest },
+    Step { request: lowest },
+    Step { writes: [4096] },
+    Step { writes: [5], request: lowest },
+    Step { writes: [5, 64], request: lowest },
+  ])
+
+  expect Runner(recorded, []).abandoned == [[], [3, 140], [], [], [1]]
 }

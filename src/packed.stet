@@ -102,6 +102,37 @@ pub fn count_pages(parts: [Packed]) -> Size {
   parts.sum(part => part.page_count)
 }
 
+// Where all the parts' words belong in the bitmap.
+pub fn word_indexes(parts: [Packed]) -> List<u32> {
+  claim every page: Page {
+    if listed(parts).has(page) { result.has(page / 64) }
+  }
+
+  claim every index in result {
+    any part in parts { part.indexes.has(index) }
+  }
+
+  var indexes = List<u32>()
+  for done, part in parts {
+    invariant every page: Page {
+      if listed(parts[..done]).has(page) { indexes.has(page / 64) }
+    }
+
+    invariant every index in indexes {
+      any other in parts { other.indexes.has(index) }
+    }
+
+    prove every page: Page { part.pages().has(page) == part.has(page) } by {
+      bits.unpacked_has(part.indexes, part.words, page)
+    }
+
+    prove listed(parts[..done + 1]) == listed(parts[..done]) + part.pages()
+    indexes.extend(part.indexes)
+  }
+
+  indexes
+}
+
 pub fn last_page(parts: [Packed]) -> Page? {
   claim result == listed(parts).last()
 

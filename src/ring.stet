@@ -176,6 +176,18 @@ fn Ring.start_overflow(edit self) {
   if @overflow is none { @overflow = Summary(@page_count) }
 }
 
+pub fn Ring.clear(edit self, dirty_words: [u32]) {
+  proved require bitmap.all_below(dirty_words, @word_count())
+  proved require every page: Page {
+    if @is_dirty(page) { dirty_words.has(page / 64) }
+  }
+
+  claim @holds(Backlog {})
+
+  if @has_overflowed and edit @overflow is some(overflow) { overflow.clear(dirty_words) }
+  @empty_slots()
+}
+
 // Replaces what `pages` holds with the dirty pages.
 pub fn Ring.harvest(edit self, edit pages: List<Page>) {
   claim @holds(Backlog {})

@@ -6,6 +6,7 @@
 import ./bitmap { Page, PageCount, words_for }
 import ./flat { Flat }
 import ./history
+import ./packed
 import ./recorder { Pass, Recording }
 import ./ring { Ring, SlotCount }
 import ./scan
@@ -94,8 +95,25 @@ pub inline fn Station.harvest(edit self, pass: Pass) {
   }
 }
 
-pub fn Station.clear(edit self) {
+// Whether these are words of memory's bitmap, and have all of the pass's leftovers.
+pub spec fn hold_leftovers(words: [u32], pass: Pass) -> Bool {
+  bitmap.all_below(words, words_for(pass.page_count))
+    and every page in pass.left().writes { words.has(page / 64) }
+}
+
+// Searches for what the pass's harvest left, and clears it. Returns the words that it was in.
+pub fn Station.find_leftovers(edit self, pass: Pass) -> List<u32> {
+  proved require @page_count == pass.page_count, @tracker.holds(pass.left())
+  claim @tracker.is_clean() and hold_leftovers(result, pass)
+
+  packed.word_indexes(@tracker.harvest_packed())
+}
+
+// Clears it again, with no search.
+pub fn Station.clear_leftovers(edit self, pass: Pass, words: [u32]) {
+  proved require @page_count == pass.page_count, @tracker.holds(pass.left())
+  proved require hold_leftovers(words, pass)
   claim @tracker.is_clean()
 
-  _ = @tracker.harvest_packed()
+  @tracker.clear(words)
 }

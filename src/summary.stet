@@ -112,6 +112,34 @@ pub fn Summary.mark_packed(edit self, pages: Packed) {
   }
 }
 
+pub fn Summary.clear(edit self, dirty_words: [u32]) {
+  proved require bitmap.all_below(dirty_words, @words.size)
+  proved require every page: Page {
+    if @is_dirty(page) { dirty_words.has(page / 64) }
+  }
+
+  claim every page: Page { not @is_dirty(page) }
+
+  bitmap.zero(edit @words, dirty_words)
+  for done, index in dirty_words {
+    invariant every group, mask in @summary { mask == 0 or mask == (old @summary)[group] }
+    invariant every at in 0..done { @summary[dirty_words[at] / 64] == 0 }
+
+    @summary[index / 64] = 0
+  }
+
+  @dirty_groups = 0
+  proof scan.no_set_bit(@words)
+  prove every group, mask in @summary { mask == 0 } by {
+    spec index = group * 64 + masks.first_set_bit(mask)
+    prove mask == 0 or has_bit(mask, index % 64)
+    prove mask == 0 or (old @words)[index] != 0
+    prove mask == 0
+      or is_set(old @words, Page(index * 64 + masks.first_set_bit((old @words)[index])))
+    prove mask == 0 or dirty_words.has(index)
+  }
+}
+
 // A harvest that leaves its pages packed.
 pub fn Summary.harvest_packed(edit self) -> List<Packed> {
   claim is_ascending(listed(result))

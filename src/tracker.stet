@@ -100,6 +100,22 @@ pub fn Tracker.mark_packed(edit self, pages: Packed) {
   }
 }
 
+// Forgets all the dirty pages. It's told where their words are, and touches no others.
+pub fn Tracker.clear(edit self, dirty_words: [u32]) {
+  proved require bitmap.all_below(dirty_words, @word_count())
+  proved require every page: Page {
+    if @is_dirty(page) { dirty_words.has(page / 64) }
+  }
+
+  claim @is_clean() and @shape() == (old self).shape()
+
+  match edit self {
+    :flat(inner) => inner.clear(dirty_words)
+    :summary(inner) => inner.clear(dirty_words)
+    :ring(inner) => inner.clear(dirty_words)
+  }
+}
+
 // Replaces what `pages` holds with the dirty pages. The caller keeps the list from pass to pass, so
 // that a harvest needn't allocate its result.
 pub fn Tracker.harvest(edit self, edit pages: List<Page>) {
