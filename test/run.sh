@@ -51,9 +51,16 @@ printf '%s\n' 'pages 4294967296' 4294967295 0 4294967294 2147483648 0 harvest \
   harvest 4294967295 harvest > largest
 check_trackers largest 2
 
-# Who wins depends on the machine, but at 4 pages in a million the flat bitmap loses tenfold.
-"$PROGRAM" bench > report
+# With no trace named, the report says what it's of, and standard input is left unread.
+echo 'pages 10' | { "$PROGRAM" bench > report; cat > unread; }
 cat report
+test "$(cat unread)" = 'pages 10'
+test "$(sed -n 1p report)" = \
+  'This is the generated trace. To time your own, name its file, or - for standard input.'
+test "$(sed -n 2p report)" = ''
+sed -n 3p report | grep -q '^Median time of one harvest, with 1,048,576 pages'
+
+# Who wins depends on the machine, but at 4 pages in a million the flat bitmap loses tenfold.
 test "$(grep -c ' us ' report)" = 19
 grep -Eq '^ +4 +0\.00038% .* us  (ring|summary|summary = ring)$' report
 grep -Eq '^ +943,719 +90% ' report
