@@ -96,6 +96,11 @@ fn print(fill: fn(fn([u8]) fails io.Error) fails io.Error) {
 fn benchmark(files: [cli.FileOrDash], options: Bench) {
   claim before Recorder.new(_, ring_slots) { ring_slots == options.ring_slots }
 
+  // A report can't pass for one of the user's own trace.
+  claim if succeeds and sweep.generate called {
+    io.printed() is some(out) and out.starts_with("This is the generated trace.")
+  }
+
   recorded = record(files, options.ring_slots)
   tables = bench.measure(recorded, options.time)
   text = report.text(tables, recorded.page_count, options.ring_slots, cores.count())
