@@ -13,9 +13,12 @@ which each one wins.
     stet build -o tmp/harvest
     tmp/harvest bench
 
-That takes a few seconds, on a generated trace for 4 GiB of memory. Here are some rows from one run
-on a Xeon with AVX-512. An `=` is a tie. At high densities nearly all the time goes on writing out
-page numbers, so the trackers finish close together, and the ties move from run to run.
+That takes a few seconds. With no trace named, it times a generated one for 4 GiB of memory, and
+doesn't read standard input. Here are some rows from one run on a Xeon with AVX-512. An `=` is a
+tie. At high densities nearly all the time goes on writing out page numbers, so the trackers finish
+close together, and the ties move from run to run.
+
+    This is the generated trace. To time your own, name its file, or - for standard input.
 
     Median time of one harvest, with 1,048,576 pages of memory and a ring of 4,096 slots, on at most 4 cores
 

@@ -20,6 +20,9 @@ const default_pages = 1 << 20  // 4 GiB, in pages of 4 KiB
 const default_seed = 1
 const default_ring_slots = 4096
 
+const generated_notice =
+  "This is the generated trace. To time your own, name its file, or - for standard input.\n\n"
+
 // Times three ways of tracking a virtual machine's dirty pages.
 type Command =
   // time the trackers on traces, or on a generated one
@@ -104,7 +107,10 @@ fn benchmark(files: [cli.FileOrDash], options: Bench) {
   recorded = record(files, options.ring_slots)
   tables = bench.measure(recorded, options.time)
   text = report.text(tables, recorded.page_count, options.ring_slots, cores.count())
-  print(add => add(text))
+  print(add => {
+    if files.is_empty() { add(generated_notice) }
+    add(text)
+  })
 }
 
 fn print_harvests(file: cli.FileOrDash, options: Replay) {
