@@ -260,3 +260,29 @@ test "bench puts `harvest next` in the second table, even if it takes everything
     expect lines[12].words().list()[..4] == ["4", "35%", "2", "2"] and lines.size == 17
   })
 }
+
+test "tabs can separate `pages` from its number" with scenarios {
+  top = "# a guest\r\n\r\npages\t \t4294967296\t# 16 TiB\r\n4294967295\r\n0\r\n"
+    + "harvest\tnext 1\r\nharvest\r\n"
+  with_tool(() => {
+    expect run_command("replay -", input: "pages\t1000\n70\n3\n70\nharvest\n")
+      == CommandResult { stdout: "3 70\n" }
+
+    write_file("top.trace", top)
+    expect run_command("replay top.trace --tracker ring")
+      == CommandResult { stdout: "0\n4294967295\n" }
+  })
+}
+
+test "but there has to be a gap and one number, which still limits the pages" with scenarios {
+  no_header = "expected `pages N`, with N from 1 to 4294967296"
+  (command, input, error): (Str, Str, Text) = each(
+    ("bench", "pages\t100\n5\n100\nharvest\n", "line 3: this page is past the end of memory"),
+    ("replay", "# no gap\npages1000\n5\nharvest\n", "line 2: {no_header}"),
+    ("replay", "\n\npages\t100\t200\n5\nharvest\n", "line 3: {no_header}"),
+  )
+  with_tool(() => {
+    expect run_command("{command} -", input)
+      == CommandResult { exit_code: 2, stderr: "harvest: -: {error}\n" }
+  })
+}
