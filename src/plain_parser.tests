@@ -16,7 +16,7 @@ pub fn parse(text: [u8]) -> Script {
     words =
       line.split_where(byte => byte == ' ' or byte == '\t').filter(word => not word.is_empty())
     if page_count is not some(limit) {
-      page_count = parse_header(line) else fail ParseError { line_number, problem: :no_header }
+      page_count = parse_header(words) else fail ParseError { line_number, problem: :no_header }
     } else if words[0] == "harvest" {
       request = parse_request(words[1..], limit) catch problem {
         fail ParseError { line_number, problem }
@@ -38,9 +38,10 @@ pub fn parse(text: [u8]) -> Script {
   Script { page_count: count, steps }
 }
 
-fn parse_header(line: [u8]) -> PageCount? {
-  digits = try line.strip_prefix("pages ")
-  PageCount.of(try digits.trim().parse_digits(10))
+fn parse_header(words: [[u8]]) -> PageCount? {
+  if words[0] != "pages" { return none }
+  [digits] = words[1..].map(word => word.trim()).filter(word => not word.is_empty()) else return none
+  PageCount.of(try digits.parse_digits(10))
 }
 
 fn parse_request(words: [[u8]], page_count: PageCount) -> Request? {

@@ -40,6 +40,15 @@ test "a trace has to begin with its size" {
   expect parse(text) fails ParseError { line_number: 1, problem: :no_header }
 }
 
+test "only a space or a tab can end the word `pages`" {
+  gap = each("", "\r", "\x0c", "_")
+  expect parse("pages{gap}10\nharvest") fails ParseError { line_number: 1, problem: :no_header }
+}
+
+test "but other white space may follow that" {
+  expect parse("pages {each("\r", "\x0c")}10\nharvest").page_count == 10
+}
+
 test "any other line is refused" {
   line = each("-1", "+1", "1 2", "0x1", "pages 10", "Harvest", "99999999999999999999")
   expect parse("pages 10\n\n{line}\nharvest") fails ParseError {
@@ -75,6 +84,18 @@ test "`harvest next`, with any spaces and tabs" {
   )
   request = Request.next(Circuit { page_count: 10, limit })
   expect parse("pages 10\n1\n{line}").steps == [Step { writes: [1], request }]
+}
+
+fn some_gap() -> Text {
+  List.filled_by(1 + Sim.below(4), _ => sim.one_of([" ", "\t"])).join("")
+}
+
+test "on every kind of line, any run of spaces and tabs is as good as one space" (_seed: u8) {
+  text = " pages 10 \n 1 # one\nharvest 0 9\nharvest limit 2\nharvest 1 2 limit 3\n"
+    + "harvest next 4\n harvest \n"
+  spaced = text.split(' ').map(word => "{word}{some_gap()}").join("")
+  expect parse(spaced) == parse(text)
+  check_against_plain(spaced, 1)
 }
 
 test "a bad harvest is refused with a reason that fits" {
