@@ -48,7 +48,7 @@ Set `STET_CORES=1` to compare the trackers on one.
 ## Traces
 A trace is text. It begins with `pages N`, the size of memory, which can be up to 2^32 pages. Then
 comes the page number of each write, counted from 0, one to a line. The line `harvest` ends each
-pass, and `#` starts a comment.
+pass, and `#` starts a comment. On any line, spaces or tabs separate the words.
 
     printf '%s\n' 'pages 1000' 70 3 70 harvest 999 harvest > tmp/small.trace
     tmp/harvest replay tmp/small.trace --tracker ring   # prints "3 70", and then "999"
@@ -73,9 +73,9 @@ A pass can also end with a harvest of one region, or of only as many pages as fi
 | `harvest A B limit N` | the same, within that range |
 | `harvest next N` | up to N dirty pages, going round memory from where the last `harvest next` stopped |
 
-Spaces or tabs separate the words, and the numbers are plain decimal. A is at most B, B is inside
-memory, and N is from 1 to 4294967296. Pages that aren't taken stay dirty for a later harvest of any
-form. A trace may end with some still dirty, and the next trace starts clean.
+The numbers are plain decimal. A is at most B, B is inside memory, and N is from 1 to 4294967296.
+Pages that aren't taken stay dirty for a later harvest of any form. A trace may end with some still
+dirty, and the next trace starts clean.
 
     printf '%s\n' 'pages 1000' 70 3 64 999 'harvest 60 99' 'harvest limit 1' harvest > tmp/parts.trace
     tmp/harvest replay tmp/parts.trace   # prints "64 70", then "3", and then "999"

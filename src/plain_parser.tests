@@ -40,7 +40,8 @@ pub fn parse(text: [u8]) -> Script {
 
 fn parse_header(words: [[u8]]) -> PageCount? {
   if words[0] != "pages" { return none }
-  [digits] = words[1..].map(word => word.trim()).filter(word => not word.is_empty()) else return none
+  [digits] =
+    words[1..].map(word => word.trim()).filter(word => not word.is_empty()) else return none
   PageCount.of(try digits.parse_digits(10))
 }
 

@@ -73,7 +73,7 @@ pub fn read_header<E>(next_line: fn() -> List<u8>? fails E | ParseError) -> Head
 }
 
 fn parse_header(line: [u8]) -> PageCount? {
-  digits = try line.strip_prefix("pages ")
+  digits = try (line.strip_prefix("pages ") else line.strip_prefix("pages\t"))
   PageCount.of(try digits.trim().parse_digits(10))
 }
 
