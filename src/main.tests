@@ -286,3 +286,23 @@ test "but there has to be a gap and one number, which still limits the pages" wi
       == CommandResult { exit_code: 2, stderr: "harvest: -: {error}\n" }
   })
 }
+
+test "pages far apart in 1 TiB come out of a ring of one slot" with scenarios {
+  passes = ["0 67000001 134000002 201000003", "100003 67100004 134100005 201100006"]
+  input =
+    "pages 268435456\n" + passes.map(pages => pages.replace(" ", "\n") + "\nharvest\n").join("")
+  with_tool(() => {
+    expect run_command("replay - --tracker ring --ring-slots 1", input)
+      == CommandResult { stdout: passes.join("\n") + "\n" }
+  })
+}
+
+test "a page that a range leaves comes out of the next plain harvest" with scenarios {
+  passes = [0, 7].map(first => List.filled_by(16, at => "{first + at * 251}"))
+  input = "pages 268435456\n"
+    + passes.map(pages => pages.join("\n") + "\n9999\nharvest 0 4095\nharvest\n").join("")
+  with_tool(() => {
+    expect run_command("replay - --tracker flat", input)
+      == CommandResult { stdout: passes.map(pages => pages.join(" ") + "\n9999\n").join("") }
+  })
+}
