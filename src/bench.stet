@@ -3,9 +3,9 @@ import extra/timing
 import ./batches
 import ./bitmap
 import ./laps
+import ./recorder { Recording }
 import ./ring
 import ./stations
-import ./recorder { Recording }
 import ./tracker { Kind }
 
 const rounds = 20

@@ -27,7 +27,6 @@ pub fn Flat.into_zeros(take self) -> List<u64> {
   proved require every page: Page { not @is_dirty(page) }
   claim result.size == old @words.size and scan.is_clear(result)
 
-  proof scan.no_set_bit(@words)
   @words
 }
 

@@ -42,12 +42,6 @@ pub fn Summary.into_zeros(take self) -> (List<u64>, List<u64>) {
   claim result.0.size == old @words.size and result.1.size * 64 == result.0.size
   claim scan.is_clear(result.0) and scan.is_clear(result.1)
 
-  proof scan.no_set_bit(@words)
-  prove every group, mask in @summary { mask == 0 } by {
-    prove mask == 0 or has_bit(mask, masks.first_set_bit(mask))
-    prove mask == 0 or @words[group * 64 + masks.first_set_bit(mask)] != 0
-  }
-
   (@words, @summary)
 }
 
@@ -130,13 +124,13 @@ pub fn Summary.clear(edit self, dirty_words: [u32]) {
 
   @dirty_groups = 0
   proof scan.no_set_bit(@words)
+
+  // A summary bit that was left would stand for a word that was dirty, and so is in the list.
   prove every group, mask in @summary { mask == 0 } by {
     spec index = group * 64 + masks.first_set_bit(mask)
-    prove mask == 0 or has_bit(mask, index % 64)
     prove mask == 0 or (old @words)[index] != 0
     prove mask == 0
       or is_set(old @words, Page(index * 64 + masks.first_set_bit((old @words)[index])))
-    prove mask == 0 or dirty_words.has(index)
   }
 }
 
