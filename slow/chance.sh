@@ -1,6 +1,7 @@
 #!/bin/sh
 # A ring that always overflows does all of the summary tracker's work, and so can only be named as
-# the winner by chance. This counts how often it is. AGENTS.md says how to run it.
+# the winner by chance. This counts how often it is, in about two minutes. AGENTS.md says how to run
+# it.
 set -eu
 
 awk 'BEGIN {
@@ -28,3 +29,8 @@ for seed in $(seq 150); do
 done > reports
 sed -n 's/.* us  //p' reports | sort | uniq -c
 test "$((100 * $(grep -c ' us  ring$' reports)))" -le "$((3 * $(grep -c ' us ' reports)))"
+
+# Clear wins are still named. By default, the ring wins from 4 to 256 dirty pages and the summary at
+# 4,096, which makes eight rows in each run.
+for run in $(seq 5); do "$PROGRAM" bench; done > reports
+test "$(grep -Ec '^ +(4|8|16|32|64|128|256) .* us  ring$|^ +4,096 .* us  summary$' reports)" = 40
