@@ -10,7 +10,8 @@ None.
    written page is lost.
 4. A summary bit is set exactly when its word is nonzero.
 5. The summary scan, which skips empty words, gives the same list as a plain bit-by-bit scan.
-6. A tracker is only named as the winner if it was clearly faster than the others.
+6. A tracker is only named as the winner if it was clearly faster than the others, and a clear win is
+   named. By default, the ring wins from 4 to 256 dirty pages, and the summary at 4,096.
 7. A trace is read as just the writes and harvests that its lines spell, and none is outside memory.
 8. A timed harvest starts from what its whole trace so far would leave in that tracker.
 9. No trace makes the program panic.
@@ -55,7 +56,8 @@ None.
 - Partial harvests are timed as one tracker runs through all of them in order, again and again. So
   all of their rows share one span of time, which is `--time` for each row. Each figure includes a
   reading of the clock, some tens of nanoseconds. Leftovers that no partial harvest takes are
-  cleared between them. That isn't timed, and only touches the words that they're in.
+  cleared between them. That isn't timed, and only touches the words that they're in. But thousands of
+  scattered ones can still push other words out of the cache.
 - The cores in a heading are all those that the program may use, even if no harvest in its table is
   large enough to be shared among them.
 - Where over seven eighths of the words in a part of memory are dirty, a plain harvest's summary
@@ -63,6 +65,8 @@ None.
 - Traces that are benchmarked together must have the same size of memory.
 - A trace needs at least one pass, and is refused if any write follows its last harvest. Pages may
   still be dirty then. They aren't printed, and each trace starts clean.
+- After the space or tab that follows `pages`, a CR or a form feed is skipped too. Between the words
+  of a harvest line, those are refused.
 - A line may be any length, and is held whole, in about twice its size. So a large file with no
   newlines, such as a zeroed memory image, fills memory before it's refused.
 - `replay` prints an empty line for a harvest that took nothing, and nothing at all for a bad trace.

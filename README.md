@@ -37,13 +37,30 @@ close together, and the ties move from run to run.
 
 Only the harvest is timed, and not the writes before it. `--ring-slots N` sets the ring's size, and
 `--time 1s` spends longer on each figure, which gets 100 ms by default. That's most of a run's time.
-`--time` isn't a limit: every pass is timed in at least six rounds, so a trace with very many passes
-takes longer. A million empty ones take 13 seconds at 4 GiB, and more in a larger memory.
+A longer one takes next to no more memory. `--time` isn't a limit: every pass is timed in at least
+six rounds, so a trace with very many passes takes longer. A million empty ones take about 15
+seconds at 4 GiB, and more in a larger memory.
 
 A large harvest is shared among all the cores: the flat bitmap's from 16 GiB of memory, and the
 others' from about 33,000 dirty words. A partial harvest of a bitmap scans on one core, and shares
 out the listing of its pages from about 33,000 words. Each heading says how many cores there were.
 Set `STET_CORES=1` to compare the trackers on one.
+
+## How far a verdict can move
+A tracker wins if it beats both of the others by more than 5%, in so many rounds that chance would
+do that less than once in 25 times. The three are timed on the same memory, in an order that changes
+from round to round. These figures are from an idle virtual machine with 4 cores, on which the times
+themselves could double from one run to the next.
+
+- **A lead of about a third or more** is a win in nearly every run. In 40 runs of the default
+  `bench`, the ring always won from 4 to 512 dirty pages, and the summary at 4,096.
+- **A smaller lead** moves between a win and a tie. At 1,024 dirty pages, the summary won 13 of
+  those runs and tied with the ring in 27. A busy machine gives more ties.
+- **Within about a tenth,** either tracker can be named now and then, though none of those runs
+  reversed another's winner. With `--ring-slots 1`, the ring does all of the summary's work and a
+  little more. On a trace of 4 dirty pages in 1 TiB, it was named alone once in 300 runs.
+
+If a choice rests on a close row, run `bench` a few times, and take a verdict that moves as a tie.
 
 ## Traces
 A trace is text. It begins with `pages N`, the size of memory, which can be up to 2^32 pages. Then
@@ -142,6 +159,8 @@ and in decimal, whichever tracker it uses.
   bits, and for a ring the same entries in the same order, overflowed or not. Those entries may begin
   at a different slot. A timed `harvest next` starts from its own trace's place. What's in the
   processor's cache isn't covered, and that can change a time and a verdict.
+- The harvest that's timed returns the right pages for its pass.
+- A report on the generated trace begins with "This is the generated trace."
 - Each pass's counts of dirty pages and of pages taken are right.
 - The verdicts follow from the measured times. The tracker with the lowest median wins if it was
   clearly faster than both of the others, and there's no other way to win. Any tracker that it
@@ -162,6 +181,8 @@ These have tests, and no claim that their answers are right:
 - Measuring the times, and giving each to the right tracker and row. Grouping passes by table and
   density, averaging their counts, and laying out the report with its winners and its number of
   cores.
+- That the timing favors no tracker, that leftovers don't change the times of partial harvests, and
+  that a longer `--time` takes no more memory.
 - That the parser's fast path takes ordinary lines, that the summary scan is faster than the flat
   one on a sparse memory, and that a small harvest doesn't scan all of memory. The proofs say
   nothing about speed.
