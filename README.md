@@ -76,9 +76,9 @@ pass, and `#` starts a comment. On any line, spaces or tabs separate the words.
 `generate` holds its whole trace, at about 10 bytes for each page of memory. That's 2.5 GB for 2^28
 pages, and would be 40 GB for 2^32.
 
-`bench` takes any number of traces, and `-` is standard input. The exit code is 2 for a bad option
-or trace, and 3 if the output couldn't be written. A closed pipe, as after `| head`, ends the
-command quietly with 141.
+`bench` takes any number of traces, which must have the same size of memory, and `-` is standard
+input. The exit code is 2 for a bad option or trace, and 3 if the output couldn't be written. A
+closed pipe, as after `| head`, ends the command quietly with 141.
 
 ## Partial harvests
 A pass can also end with a harvest of one region, or of only as many pages as fit in a buffer.
