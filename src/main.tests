@@ -306,3 +306,67 @@ test "a page that a range leaves comes out of the next plain harvest" with scena
       == CommandResult { stdout: passes.map(pages => pages.join(" ") + "\n9999\n").join("") }
   })
 }
+
+test "`harvest next` keeps its place as a ring overflows and empties again" with scenarios {
+  input = "pages 200\n120\nharvest next 1\n199\n130\n64\n5\n63\nharvest next 4\n62\n150\n"
+    + "harvest next 2\nharvest next 9\n"
+  with_tool(() => {
+    expect run_command("replay - --tracker ring --ring-slots 3", input)
+      == CommandResult { stdout: "120\n5 63 130 199\n64 150\n62\n" }
+  })
+}
+
+test "any number in a trace may have leading zeros" with scenarios {
+  input = "pages 0100\nharvest\n007\n  099 # the last page\n00000000000000000007\n"
+    + "harvest 008 0099 limit 01\nharvest"
+  with_tool(() => {
+    expect run_command("replay - --tracker flat", input) == CommandResult { stdout: "\n99\n7\n" }
+  })
+}
+
+test "generate writes the only page of the smallest memory in each pass" with scenarios {
+  with_tool(() => {
+    expect run_command("generate --pages 1")
+      == CommandResult { stdout: "pages 1\n" + "0\nharvest\n".repeat(32) }
+  })
+}
+
+test "replay blames the last write of a trace that's cut short, and prints nothing" with scenarios {
+  with_tool(() => {
+    expect run_command("replay -", input: "pages 100\n5\nharvest\n6\n7\n\n# cut short\n")
+      == CommandResult {
+        exit_code: 2,
+        stderr: "harvest: -: line 5: the trace has to end with `harvest`\n",
+      }
+  })
+}
+
+test "bench blames the `pages` line of a trace that has no pass" with scenarios {
+  with_tool(() => {
+    expect run_command("bench -", input: "# nothing was recorded\npages 100\n") == CommandResult {
+      exit_code: 2,
+      stderr: "harvest: -: line 2: the trace has to end with `harvest`\n",
+    }
+  })
+}
+
+test "bench refuses a second trace that's missing, or is of one page more" with scenarios {
+  (second, error) = each(
+    ("b.trace", "b.trace and a.trace have different sizes of memory"),
+    ("missing.trace", "\"missing.trace\": no such file or folder"),
+  )
+  with_tool(() => {
+    write_file("a.trace", "pages 100\n5\nharvest\n")
+    write_file("b.trace", "pages 101\n5\nharvest\n")
+    expect run_command("bench a.trace {second}")
+      == CommandResult { exit_code: 2, stderr: "harvest: {error}\n" }
+  })
+}
+
+test "replay refuses a ring of no slots, and names the option" with scenarios {
+  with_tool(() => {
+    refused = run_command("replay - --tracker ring --ring-slots 0", "pages 100\n5\nharvest\n")
+    expect refused.exit_code == 2 and refused.stdout == ""
+    expect refused.stderr.contains("--ring-slots")
+  })
+}
