@@ -1,4 +1,4 @@
-part of recorder
+part of written
 
 spec fn has_bits_of(words: [u32], writes: [Page]) -> Bool {
   every page: Page {
