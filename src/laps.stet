@@ -3,7 +3,7 @@
 // recording, and the clock is read around each harvest.
 import extra/timing
 import ./history
-import ./recorder { Pass, Recording }
+import ./recorder { RecordedPass, Recording }
 import ./rounds
 import ./stations { Station, hold_leftovers }
 import ./tracker { Kind }
@@ -41,7 +41,7 @@ type Runner {
   claim @station.suits(@recorded) and @station.tracker.is_clean()
   claim @abandoned.size == @recorded.passes.size and are_abandoned(@abandoned, @recorded.passes)
 
-spec fn are_abandoned(abandoned: [List<u32>], passes: [Pass]) -> Bool {
+spec fn are_abandoned(abandoned: [List<u32>], passes: [RecordedPass]) -> Bool {
   require abandoned.size <= passes.size
 
   every at, words in abandoned {
@@ -49,11 +49,11 @@ spec fn are_abandoned(abandoned: [List<u32>], passes: [Pass]) -> Bool {
   }
 }
 
-inline fn is_continued(passes: [Pass], at: Size) -> Bool {
+inline fn is_continued(passes: [RecordedPass], at: Size) -> Bool {
   passes.get(at + 1) is some(next) and next.continues
 }
 
-spec fn is_ready_for(station: Station, passes: [Pass], at: Int) -> Bool {
+spec fn is_ready_for(station: Station, passes: [RecordedPass], at: Int) -> Bool {
   if 0 <= at < passes.size and passes[at].continues {
     station.tracker.holds(passes[at].leftovers)
   } else {

@@ -7,7 +7,7 @@ import ./bitmap { Page, PageCount, words_for }
 import ./flat { Flat }
 import ./history
 import ./packed
-import ./recorder { Pass, Recording }
+import ./recorder { RecordedPass, Recording }
 import ./ring { Ring, SlotCount }
 import ./scan
 import ./summary { Summary }
@@ -67,7 +67,7 @@ pub fn Station.switch_to(edit self, kind: Kind) {
   }
 }
 
-pub fn Station.prepare(edit self, pass: Pass) {
+pub fn Station.prepare(edit self, pass: RecordedPass) {
   proved require @page_count == pass.page_count, @ring_slots == pass.ring_slots
   proved require if pass.continues { @tracker.holds(pass.leftovers) } else { @tracker.is_clean() }
   claim @tracker.holds(pass.backlog())
@@ -79,7 +79,7 @@ pub fn Station.prepare(edit self, pass: Pass) {
 }
 
 // Makes the harvest that ends the pass.
-pub inline fn Station.harvest(edit self, pass: Pass) {
+pub inline fn Station.harvest(edit self, pass: RecordedPass) {
   proved require @page_count == pass.page_count, @ring_slots == pass.ring_slots
   proved require @tracker.holds(pass.backlog())
   claim @pages == history.taken_by(pass.backlog().writes, pass.request, pass.place)
@@ -96,13 +96,13 @@ pub inline fn Station.harvest(edit self, pass: Pass) {
 }
 
 // Whether these are words of memory's bitmap, and have all of the pass's leftovers.
-pub spec fn hold_leftovers(words: [u32], pass: Pass) -> Bool {
+pub spec fn hold_leftovers(words: [u32], pass: RecordedPass) -> Bool {
   bitmap.all_below(words, words_for(pass.page_count))
     and every page in pass.left().writes { words.has(page / 64) }
 }
 
 // Searches for what the pass's harvest left, and clears it. Returns the words that it was in.
-pub fn Station.find_leftovers(edit self, pass: Pass) -> List<u32> {
+pub fn Station.find_leftovers(edit self, pass: RecordedPass) -> List<u32> {
   proved require @page_count == pass.page_count, @tracker.holds(pass.left())
   claim @tracker.is_clean() and hold_leftovers(result, pass)
 
@@ -110,7 +110,7 @@ pub fn Station.find_leftovers(edit self, pass: Pass) -> List<u32> {
 }
 
 // Clears it again, with no search.
-pub fn Station.clear_leftovers(edit self, pass: Pass, words: [u32]) {
+pub fn Station.clear_leftovers(edit self, pass: RecordedPass, words: [u32]) {
   proved require @page_count == pass.page_count, @tracker.holds(pass.left())
   proved require hold_leftovers(words, pass)
   claim @tracker.is_clean()
