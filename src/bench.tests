@@ -25,12 +25,12 @@ test "a row counts dirty pages and not writes, and has a case for each tracker" 
 test "leftovers count as dirty in both tables, and a harvest's form decides its table" {
   var recorder = Recorder(100, 2)
   recorder.add_writes([1, 2, 3, 4])
-  recorder.end_partial_pass(:portion(Portion { first: 0, last: 99, limit: 1 }))
-  recorder.end_partial_pass(:portion(Portion { first: 3, last: 9, limit: 9 }))
+  recorder.end_pass(:portion(Portion { first: 0, last: 99, limit: 1 }))
+  recorder.end_pass(:portion(Portion { first: 3, last: 9, limit: 9 }))
   recorder.add_writes([2, 50])
-  recorder.end_pass()
+  recorder.end_pass(none)
   recorder.add_writes([7])
-  recorder.end_partial_pass(:portion(Portion { first: 0, last: 99, limit: 9 }))
+  recorder.end_pass(:portion(Portion { first: 0, last: 99, limit: 9 }))
 
   tables = measure(recorder.finish(), 1ms)
   expect tables.plain.map(row => (row.dirty_pages, row.pass_count)) == [(2.0, 1)]
@@ -45,9 +45,9 @@ test "trackers that take the same time tie, even on a machine whose speed drifts
   var recorder = Recorder(100, 2)
   recorder.add_writes([1, 2, 3])
   if each(false, true) {
-    recorder.end_partial_pass(:portion(Portion { first: 0, last: 99, limit: 9 }))
+    recorder.end_pass(:portion(Portion { first: 0, last: 99, limit: 9 }))
   } else {
-    recorder.end_pass()
+    recorder.end_pass(none)
   }
 
   tables = measure(recorder.finish(), 1us)

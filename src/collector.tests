@@ -20,9 +20,8 @@ pub Collector is Listener {
   }
 
   fn add_writes(edit self, writes: [Page]) { @writes.extend(writes) }
-  fn end_pass(edit self) { @script.steps.push(Step { writes: @writes.take() }) }
 
-  fn end_partial_pass(edit self, request: Request) {
+  fn end_pass(edit self, request: Request?) {
     @script.steps.push(Step { writes: @writes.take(), request })
   }
 }

@@ -352,14 +352,14 @@ proof fn only_one_circuit(pages: [Int], writes: [Page], circuit: Circuit, place:
 }
 
 // The dirty pages are those that a harvest takes and those that it leaves.
-pub proof fn counts_left(writes: [Page], request: Request, place: Page) {
+pub proof fn counts_left(writes: [Page], request: Request?, place: Page) {
   claim harvest_of(left_by(writes, request, place)).size
     == harvest_of(writes).size - taken_by(writes, request, place).size
 
   counts_without(writes, taken_by(writes, request, place))
 }
 
-pub proof fn leaves_nothing(writes: [Page], request: Request, place: Page) {
+pub proof fn leaves_nothing(writes: [Page], request: Request?, place: Page) {
   spec left = left_by(writes, request, place)
   claim left.is_empty() == (taken_by(writes, request, place).size >= harvest_of(writes).size)
 

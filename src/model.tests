@@ -17,10 +17,7 @@ pub fn Script.of(trace: Trace) -> Script {
 pub fn tell<L: Listener>(steps: [Step], edit listener: L) {
   for step in steps {
     listener.add_writes(step.writes)
-    match step.request {
-      some(request) => listener.end_partial_pass(request)
-      none => listener.end_pass()
-    }
+    listener.end_pass(step.request)
   }
 }
 

@@ -70,52 +70,14 @@ pub Recorder is Listener {
     @told = proof_only(@told.with_writes(writes))
   }
 
-  fn end_pass(edit self) {
-    claim never panics
-    claim terminates
-
-    (earlier, latest) = @ring.take_contents()
-    var pass = RecordedPass {
-      page_count: @recording.page_count,
-      ring_slots: @recording.ring_slots,
-      leftovers: proof_only(backlog_after(@told.passes, @recording.ring_slots)),
-      writes: proof_only(@told.pending),
-      request: none,
-      place: @place,
-      continues: @has_leftovers,
-      dirty_count: @written.count,
-      taken_count: @written.count,
-      earlier,
-      latest,
-    }
-
-    if pass.continues { pass = pass.with_leftovers(edit @trackers) }
-    for kind in Kind.all {
-      edit tracker = @trackers[Int(kind)]
-      pass.mark(edit tracker)
-      tracker.harvest(edit @pages)
-      proof history.only_one_harvest(@pages, @written.writes)
-      if not @written.matches(@pages) { panic("the {kind.name} tracker returned the wrong pages") }
-    }
-
-    @written.clear(@pages)
-    @has_leftovers = false
-    @recording.passes.push(pass)
-    @told = proof_only(@told.with_harvest(none))
-  }
-
-  fn end_partial_pass(edit self, request: Request) {
+  fn end_pass(edit self, request: Request?) {
     claim never panics
     claim terminates
 
     (earlier, latest) = @ring.take_contents()
     (dirty_count, start) = (@written.count, @place)
-    expected = match request {
-      :portion(portion) => @written.remove(portion)
-      :next(circuit) => @written.remove_next(circuit, edit @place)
-    }
-
-    pass = RecordedPass {
+    answer = @written.start_harvest(request, edit @place)
+    var pass = RecordedPass {
       page_count: @recording.page_count,
       ring_slots: @recording.ring_slots,
       leftovers: proof_only(backlog_after(@told.passes, @recording.ring_slots)),
@@ -124,11 +86,13 @@ pub Recorder is Listener {
       place: start,
       continues: @has_leftovers,
       dirty_count,
-      taken_count: expected.size,
+      taken_count: answer.count,
       earlier,
       latest,
     }
 
+    // A plain harvest is timed apart from the passes before it, so it has to bring its leftovers.
+    if request is none and pass.continues { pass = pass.with_leftovers(edit @trackers) }
     for kind in Kind.all {
       edit tracker = @trackers[Int(kind)]
       pass.mark(edit tracker)
@@ -136,10 +100,14 @@ pub Recorder is Listener {
       spec marked = tracker
       tracker.harvest_request(request, edit place, edit @pages)
       proof after_request(marked, tracker, pass.backlog(), request, start, place, @pages)
-      if @pages != expected { panic("the {kind.name} tracker returned the wrong pages") }
+      if not @written.accepts(answer, @pages) {
+        panic("the {kind.name} tracker returned the wrong pages")
+      }
+
       if place != @place { panic("the {kind.name} tracker stopped at the wrong place") }
     }
 
+    @written.finish_harvest(answer, @pages)
     proof history.leaves_nothing(pass.backlog().writes, request, start)
     proof history.counts_left(pass.backlog().writes, request, start)
     @has_leftovers = @written.count > 0

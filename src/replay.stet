@@ -7,7 +7,7 @@ import ./packed { listed }
 import ./portions { Request }
 import ./ring { SlotCount }
 import ./traces { Listener }
-import ./tracker { Kind, Tracker }
+import ./tracker { Kind, Tracker, gives_answer }
 
 pub type Replay {
   tracker: Tracker,
@@ -41,22 +41,13 @@ pub Replay is Listener {
     @told = proof_only(@told.with_writes(writes))
   }
 
-  fn end_pass(edit self) {
-    claim never panics
-    claim terminates
-
-    parts = @tracker.harvest_packed()
-    proof history.only_one_harvest(listed(parts), @told.unharvested())
-    @harvests.push(parts)
-    @told = proof_only(@told.with_harvest(none))
-  }
-
-  fn end_partial_pass(edit self, request: Request) {
+  fn end_pass(edit self, request: Request?) {
     claim never panics
     claim terminates
 
     parts = @tracker.take_request(request, edit @place)
-    proof history.only_one_answer(listed(parts), @told.unharvested(), request, old @place, @place)
+    spec writes = @told.unharvested()
+    proof gives_answer(old @tracker, @tracker, writes, request, old @place, @place, listed(parts))
     @harvests.push(parts)
     @told = proof_only(@told.with_harvest(request))
   }

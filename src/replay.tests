@@ -7,7 +7,7 @@ fn printed(kind: Kind, page_count: PageCount, passes: [List<Page>]) -> List<u8> 
   for writes in passes {
     replay.add_writes(writes[..writes.size / 2])
     replay.add_writes(writes[writes.size / 2..])
-    replay.end_pass()
+    replay.end_pass(none)
   }
 
   _ = replay.write(bytes => text.extend(bytes))

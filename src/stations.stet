@@ -85,14 +85,10 @@ pub inline fn Station.harvest(edit self, pass: RecordedPass) {
   claim @pages == history.taken_by(pass.backlog().writes, pass.request, pass.place)
   claim @tracker.holds(pass.left())
 
-  if pass.request is some(request) {
-    var place = pass.place
-    @tracker.harvest_request(request, edit place, edit @pages)
-    proof after_request(old @tracker, @tracker, pass.backlog(), request, pass.place, place, @pages)
-  } else {
-    @tracker.harvest(edit @pages)
-    proof history.only_one_harvest(@pages, pass.backlog().writes)
-  }
+  var place = pass.place
+  @tracker.harvest_request(pass.request, edit place, edit @pages)
+  spec backlog = pass.backlog()
+  proof after_request(old @tracker, @tracker, backlog, pass.request, pass.place, place, @pages)
 }
 
 // Whether these are words of memory's bitmap, and have all of the pass's leftovers.

@@ -26,12 +26,9 @@ pub trait Listener {
     claim @history() == (old self).history().with_writes(writes)
     claim @page_count() == (old self).page_count()
 
-  end_pass(edit self)
-    claim @history() == (old self).history().with_harvest(none)
-    claim @page_count() == (old self).page_count()
-
-  end_partial_pass(edit self, request: Request)
-    proved require request.fits(@page_count())
+  // A plain harvest has no request.
+  end_pass(edit self, request: Request?)
+    proved require request is not some(partial) or partial.fits(@page_count())
     claim @history() == (old self).history().with_harvest(request)
     claim @page_count() == (old self).page_count()
 }
@@ -266,11 +263,7 @@ pub fn Parser.add<L: Listener>(edit self, block: Block) {
 
     @listener.add_writes(block.writes[start..end])
     prove block.requests[pass] == told.passes[pass].request
-    match block.requests[pass] {
-      some(request) => @listener.end_partial_pass(request)
-      none => @listener.end_pass()
-    }
-
+    @listener.end_pass(block.requests[pass])
     @unfinished_line = none
     start = end
   }
@@ -318,7 +311,7 @@ pub fn Trace.tell<L: Listener>(self, edit listener: L) {
     invariant listener.history() == (old listener).history().with_passes(@plain_passes()[..done])
 
     listener.add_writes(writes)
-    listener.end_pass()
+    listener.end_pass(none)
   }
 }
 

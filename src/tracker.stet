@@ -150,10 +150,11 @@ pub fn Tracker.harvest_packed(edit self) -> List<Packed> {
   }
 }
 
-// Replaces what `pages` holds with the dirty pages that are asked for. The others stay dirty.
+// Replaces what `pages` holds with the dirty pages that are asked for. The others stay dirty. With
+// no request, it's a plain harvest.
 pub inline fn Tracker.harvest_request(
   edit self,
-  request: Request,
+  request: Request?,
   edit place: Page,
   edit pages: List<Page>,
 ) {
@@ -161,26 +162,29 @@ pub inline fn Tracker.harvest_request(
   claim serves(old self, self, request, old place, place, pages)
 
   match request {
-    :portion(portion) => @harvest_portion(portion, edit pages)
-    :next(circuit) => @harvest_next(circuit, edit place, edit pages)
+    none => @harvest(edit pages)
+    some(:portion(portion)) => @harvest_portion(portion, edit pages)
+    some(:next(circuit)) => @harvest_next(circuit, edit place, edit pages)
   }
 }
 
-// A partial harvest that leaves its pages packed.
-pub inline fn Tracker.take_request(edit self, request: Request, edit place: Page) -> List<Packed> {
+// The same, but it leaves its pages packed.
+pub inline fn Tracker.take_request(edit self, request: Request?, edit place: Page) -> List<Packed> {
   proved require @can_serve(request, place)
   claim serves(old self, self, request, old place, place, listed(result))
 
   match request {
-    :portion(portion) => @take_portion(portion)
-    :next(circuit) => @take_next(circuit, edit place)
+    none => @harvest_packed()
+    some(:portion(portion)) => @take_portion(portion)
+    some(:next(circuit)) => @take_next(circuit, edit place)
   }
 }
 
-pub spec fn Tracker.can_serve(self, request: Request, place: Page) -> Bool {
+pub spec fn Tracker.can_serve(self, request: Request?, place: Page) -> Bool {
   match request {
-    :portion(portion) => portion.last < @word_count() * 64
-    :next(circuit) => place < circuit.page_count <= @word_count() * 64
+    none => true
+    some(:portion(portion)) => portion.last < @word_count() * 64
+    some(:next(circuit)) => place < circuit.page_count <= @word_count() * 64
   }
 }
 
@@ -209,7 +213,7 @@ fn Tracker.take_portion(edit self, portion: Portion) -> List<Packed> {
 // The pages come out sorted, so those from below the place are first.
 fn Tracker.harvest_next(edit self, circuit: Circuit, edit place: Page, edit pages: List<Page>) {
   proved require place < circuit.page_count <= @word_count() * 64
-  claim serves(old self, self, :next(circuit), old place, place, pages)
+  claim gives_part(old self, self, :next(circuit), old place, place, pages)
 
   // Only a ring's slots give a list directly. It mustn't be timed packing and unpacking that.
   if self is not :ring(inner) or inner.has_overflowed {
@@ -229,7 +233,7 @@ fn Tracker.harvest_next(edit self, circuit: Circuit, edit place: Page, edit page
 
 fn Tracker.take_next(edit self, circuit: Circuit, edit place: Page) -> List<Packed> {
   proved require place < circuit.page_count <= @word_count() * 64
-  claim serves(old self, self, :next(circuit), old place, place, listed(result))
+  claim gives_part(old self, self, :next(circuit), old place, place, listed(result))
   claim result.size <= 2 * bitmap.max_words
 
   upper = @take_portion(circuit.upper(place))
@@ -252,6 +256,27 @@ fn Tracker.take_next(edit self, circuit: Circuit, edit place: Page) -> List<Pack
 pub spec fn serves(
   before: Tracker,
   after: Tracker,
+  request: Request?,
+  place: Page,
+  new_place: Page,
+  pages: [Int],
+) -> Bool {
+  match request {
+    none => gives_all(before, after, pages) and new_place == place
+    some(partial) => gives_part(before, after, partial, place, new_place, pages)
+  }
+}
+
+spec fn gives_all(before: Tracker, after: Tracker, pages: [Int]) -> Bool {
+  is_ascending(pages)
+    and (every page: Page { pages.has(page) == before.is_dirty(page) })
+    and after.is_clean()
+    and after.shape() == before.shape()
+}
+
+spec fn gives_part(
+  before: Tracker,
+  after: Tracker,
   request: Request,
   place: Page,
   new_place: Page,
@@ -268,7 +293,7 @@ pub spec fn serves(
 
 // A portion doesn't depend on the place.
 spec fn gives_portion(before: Tracker, after: Tracker, portion: Portion, pages: [Int]) -> Bool {
-  serves(before, after, :portion(portion), 0, 0, pages)
+  gives_part(before, after, :portion(portion), 0, 0, pages)
 }
 
 spec fn removes(before: Tracker, after: Tracker, pages: [Int]) -> Bool {
@@ -301,7 +326,7 @@ proof fn goes_round(
   }
 
   spec last = (lower.last() else upper.last()).map(page => Page(page))
-  claim serves(
+  claim gives_part(
     before,
     after,
     :next(circuit),
@@ -319,18 +344,45 @@ proof fn goes_round(
   }
 }
 
-// A partial harvest returns the right answer, and leaves a tracker with just the other writes.
+// A harvest returns the right answer for the writes that the tracker had, and moves to the right
+// place.
+pub proof fn gives_answer(
+  before: Tracker,
+  after: Tracker,
+  writes: [Page],
+  request: Request?,
+  place: Page,
+  new_place: Page,
+  pages: [Int],
+) {
+  require every page: Page { before.is_dirty(page) == writes.has(page) }
+  require serves(before, after, request, place, new_place, pages)
+  require every page in pages { 0 <= page < bitmap.max_pages }
+  require if request is some(:next(circuit)) {
+    every page in writes { page < circuit.page_count }
+  }
+
+  claim pages == history.taken_by(writes, request, place)
+  claim new_place == history.moved_by(writes, request, place)
+
+  match request {
+    none => history.only_one_harvest(pages, writes)
+    some(partial) => history.only_one_answer(pages, writes, partial, place, new_place)
+  }
+}
+
+// It also leaves the tracker with just the other writes.
 pub proof fn after_request(
   before: Tracker,
   after: Tracker,
   backlog: Backlog,
-  request: Request,
+  request: Request?,
   place: Page,
   new_place: Page,
   pages: [Page],
 ) {
   require before.holds(backlog), serves(before, after, request, place, new_place, pages)
-  require if request is :next(circuit) {
+  require if request is some(:next(circuit)) {
     every page in backlog.writes { page < circuit.page_count }
   }
 
@@ -338,8 +390,8 @@ pub proof fn after_request(
   claim new_place == history.moved_by(backlog.writes, request, place)
   claim after.holds(backlog.with_harvest(request, place))
 
-  history.only_one_answer(pages, backlog.writes, request, place, new_place)
-  if before is :ring(old_ring) and after is :ring(new_ring) {
-    ring.after_request(old_ring, new_ring, backlog, request, place, pages)
+  gives_answer(before, after, backlog.writes, request, place, new_place, pages)
+  if request is some(partial) and before is :ring(old_ring) and after is :ring(new_ring) {
+    ring.after_request(old_ring, new_ring, backlog, partial, place, pages)
   }
 }

@@ -56,11 +56,7 @@ test "every tracker matches the model on any mix of harvests" (ring_slots: Small
     var place: Page = 0
     harvests = steps.map(step => {
       tracker.mark_all(step.writes)
-      match step.request {
-        some(request) => tracker.harvest_request(request, edit place, edit pages)
-        none => tracker.harvest(edit pages)
-      }
-
+      tracker.harvest_request(step.request, edit place, edit pages)
       copy pages
     })
 

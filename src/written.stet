@@ -43,11 +43,59 @@ pub simd fn Written.add(edit self, writes: [Page]) {
   @writes = proof_only(@writes + writes)
 }
 
+// What a harvest has to return. A plain one's pages aren't listed, since they may be most of
+// memory. They're all that's written, and stay so until the harvest is finished.
+pub data Answer { count: Size, pages: List<Page>? }
+
+pub spec fn Written.due(self, answer: Answer) -> [Int] {
+  if answer.pages is some(pages) { pages } else { harvest_of(@writes) }
+}
+
+pub spec fn Written.left(self, answer: Answer) -> [Page] {
+  if answer.pages is none { [] } else { @writes }
+}
+
+pub fn Written.start_harvest(edit self, request: Request?, edit place: Page) -> Answer {
+  proved require if request is some(:portion(portion)) { portion.last < @bits.size * 32 }
+  proved require if request is some(:next(circuit)) {
+    place < circuit.page_count <= @bits.size * 32
+      and every page in @writes { page < circuit.page_count }
+  }
+
+  claim @due(result) == taken_by(old @writes, request, old place)
+  claim result.count == @due(result).size
+  claim @left(result) == left_by(old @writes, request, old place)
+  claim place == moved_by(old @writes, request, old place)
+
+  pages = match request {
+    none => return Answer { count: @count, pages: none }
+    some(:portion(portion)) => @remove(portion)
+    some(:next(circuit)) => @remove_next(circuit, edit place)
+  }
+
+  Answer { count: pages.size, pages }
+}
+
+pub fn Written.accepts(self, answer: Answer, pages: [Page]) -> Bool {
+  proved require every page in pages { page < @bits.size * 32 }
+  claim if pages == @due(answer) { result }
+
+  if answer.pages is some(expected) { pages == expected } else { @matches(pages) }
+}
+
+// `pages` is a list that it accepted.
+pub fn Written.finish_harvest(edit self, answer: Answer, pages: [Page]) {
+  proved require pages == @due(answer)
+  claim @writes == (old self).left(answer)
+
+  if answer.pages is none { @clear(pages) }
+}
+
 const pages_per_job = 1 << 16
 
 // Whether these are the written pages, in order. If they ascend they're all different, and so with
 // the right count none can be missing.
-pub fn Written.matches(self, pages: [Page]) -> Bool {
+fn Written.matches(self, pages: [Page]) -> Bool {
   proved require every page in pages { page < @bits.size * 32 }
   claim if pages == harvest_of(@writes) { result }
 
@@ -73,7 +121,7 @@ simd fn Written.has_ascending(self, pages: [Page]) -> Bool {
   is_in_order and found == 1
 }
 
-pub fn Written.clear(edit self, pages: [Page]) {
+fn Written.clear(edit self, pages: [Page]) {
   proved require pages == harvest_of(@writes)
   claim @writes == []
 
@@ -106,7 +154,7 @@ inline fn is_all_zero(words: [u32]) -> Bool {
 }
 
 // A partial harvest, made a page at a time.
-pub simd fn Written.remove(edit self, portion: Portion) -> List<Page> {
+simd fn Written.remove(edit self, portion: Portion) -> List<Page> {
   proved require portion.last < @bits.size * 32
   claim result == history.portion_of(old @writes, portion)
   claim is_ascending(result) and result.size <= portion.limit
@@ -148,7 +196,7 @@ pub simd fn Written.remove(edit self, portion: Portion) -> List<Page> {
   pages
 }
 
-pub fn Written.remove_next(edit self, circuit: Circuit, edit place: Page) -> List<Page> {
+fn Written.remove_next(edit self, circuit: Circuit, edit place: Page) -> List<Page> {
   proved require place < circuit.page_count <= @bits.size * 32
   proved require every page in @writes { page < circuit.page_count }
   spec request = Request.next(circuit)

@@ -1,9 +1,12 @@
 test "the check notices a page that's missing, wrong, repeated or out of order" {
   var written = Written(128)
   written.add([70, 3, 70, 9])
-  expect written.matches([3, 9, 70])
+  var place: Page = 0
+  lowest_three = Request.portion(Portion { first: 0, last: 127, limit: 3 })
+  answer = written.start_harvest(each(none, some(lowest_three)), edit place)
+  expect written.accepts(answer, [3, 9, 70])
   wrong: List<List<Page>> = [[], [3, 9], [3, 9, 71], [3, 9, 9], [3, 70, 9], [3, 9, 70, 71]]
-  for pages in wrong { expect not written.matches(pages) }
+  for pages in wrong { expect not written.accepts(answer, pages) }
 }
 
 test "the check notices two pages that are swapped where its jobs meet" {
