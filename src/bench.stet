@@ -1,8 +1,15 @@
 // Times each tracker's harvest on a trace's passes, grouped by how many pages they dirty.
+//
+// - A band is the passes of one row. This file makes the bands, and the rows from their times.
+// - A lap is one run through the passes that are being timed. plain_timing.stet and
+//   partial_timing.stet each run the laps for one table.
+// - A turn is the laps that one tracker runs at a stretch, and a round is a turn for each tracker.
+//   rounds.stet gives out the turns, and collects each tracker's times as a `timing.Case`.
+// - A station is a tracker that's being timed, and is in stations.stet.
 import extra/timing
-import ./batches
 import ./bitmap
-import ./laps
+import ./partial_timing { time_partial_bands }
+import ./plain_timing { time_plain_band }
 import ./recorder { Recording }
 import ./ring
 import ./stations
@@ -30,12 +37,12 @@ pub fn measure(recorded: Recording, time_per_case: Duration) -> Tables {
 
 fn plain_rows(recorded: Recording, options: timing.Options) -> List<Row> {
   bands = table_bands(recorded, is_partial: false)
-  bands.map(band => row_for(recorded, band, batches.time_band(recorded, band, options)))
+  bands.map(band => row_for(recorded, band, time_plain_band(recorded, band, options)))
 }
 
 fn partial_rows(recorded: Recording, options: timing.Options) -> List<Row> {
   bands = table_bands(recorded, is_partial: true)
-  cases = laps.time_bands(recorded, bands, options)
+  cases = time_partial_bands(recorded, bands, options)
   var rows = List<Row>()
   for at, band in bands { rows.push(row_for(recorded, band, cases[at])) }
   rows

@@ -23,11 +23,11 @@ const orders: [[Kind; 3]; 6] = [
 ]
 
 // Returns a case for each tracker in each row. `turn` runs a tracker for some nanoseconds, and
-// returns its mean time in each row. That includes this many `readings` of the clock.
+// returns its mean time in each row. Each of those includes some readings of the clock.
 pub fn run(
   options: timing.Options,
   row_count: Size,
-  readings: F64,
+  readings_per_harvest: F64,
   turn: fn(Kind, F64) -> List<F64>,
 ) -> List<List<timing.Case>> {
   claim result.size == row_count and every cases in result { cases.size == Kind.all.size }
@@ -59,7 +59,7 @@ pub fn run(
     }
   }
 
-  overhead_ns = readings * clock_overhead()
+  overhead_ns = readings_per_harvest * clock_overhead()
   List.filled_by(row_count, row => Kind.all.map(kind => timing.Case {
     name: kind.name,
     samples_ns: tallies[Int(kind)].turns.map(
@@ -73,7 +73,7 @@ pub fn run(
 type Tally { turns: List<List<F64>> = [], spent: F64 = 0.0 }
 
 // Runs laps for this many nanoseconds, and at least one. Returns how many it ran.
-pub fn repeat(nanoseconds: F64, lap: fn()) -> F64 {
+pub fn run_laps(nanoseconds: F64, lap: fn()) -> F64 {
   var laps = 0.0
   start = FineClock.nanos()
   loop {

@@ -51,6 +51,8 @@ pub fn Station.switch_to(edit self, kind: Kind) {
   proved require @tracker.is_clean()
   claim @tracker.is_clean() and @tracker.shape().kind == kind
 
+  // The old tracker has to be moved out to give up its bitmap, and the field can't be left with no
+  // value. So a flat tracker with no words stands in for it, which allocates nothing.
   (words, summary) = match take replace(edit @tracker, :flat(Flat.of_zeros([]))) {
     :flat(inner) => (inner.into_zeros(), @spare_summary.take())
     :summary(inner) => inner.into_zeros()
@@ -91,24 +93,25 @@ pub inline fn Station.harvest(edit self, pass: RecordedPass) {
   proof after_request(old @tracker, @tracker, backlog, pass.request, pass.place, place, @pages)
 }
 
-// Whether these are words of memory's bitmap, and have all of the pass's leftovers.
-pub spec fn hold_leftovers(words: [u32], pass: RecordedPass) -> Bool {
+// Whether these are words of memory's bitmap, and have all that the pass's harvest leaves.
+pub spec fn cover_abandoned(words: [u32], pass: RecordedPass) -> Bool {
   bitmap.all_below(words, words_for(pass.page_count))
     and every page in pass.left().writes { words.has(page / 64) }
 }
 
-// Searches for what the pass's harvest left, and clears it. Returns the words that it was in.
-pub fn Station.find_leftovers(edit self, pass: RecordedPass) -> List<u32> {
+// Abandons the pages that the pass's harvest left: it searches for them, and clears them. Returns
+// the words that they were in.
+pub fn Station.find_abandoned(edit self, pass: RecordedPass) -> List<u32> {
   proved require @page_count == pass.page_count, @tracker.holds(pass.left())
-  claim @tracker.is_clean() and hold_leftovers(result, pass)
+  claim @tracker.is_clean() and cover_abandoned(result, pass)
 
   packed.word_indexes(@tracker.harvest_packed())
 }
 
-// Clears it again, with no search.
-pub fn Station.clear_leftovers(edit self, pass: RecordedPass, words: [u32]) {
+// Clears them in a later lap, with no search.
+pub fn Station.clear_abandoned(edit self, pass: RecordedPass, words: [u32]) {
   proved require @page_count == pass.page_count, @tracker.holds(pass.left())
-  proved require hold_leftovers(words, pass)
+  proved require cover_abandoned(words, pass)
   claim @tracker.is_clean()
 
   @tracker.clear(words)

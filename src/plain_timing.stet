@@ -7,14 +7,20 @@ import ./stations { Station }
 import ./tracker { Kind }
 
 // Returns a case for each tracker. The band lists the positions of some plain passes.
-pub fn time_band(recorded: Recording, band: [Size], options: timing.Options) -> List<timing.Case> {
+pub fn time_plain_band(
+  recorded: Recording,
+  band: [Size],
+  options: timing.Options,
+) -> List<timing.Case> {
   require not band.is_empty()
   proved require are_plain(recorded, band)
   claim result.size == Kind.all.size
 
-  var runner = Runner(recorded, band)
-  readings = runner.readings_per_harvest()
-  rounds.run(options, 1, readings, (kind, nanoseconds) => [runner.turn(kind, nanoseconds)])[0]
+  var timer = PlainTimer(recorded, band)
+  readings = timer.readings_per_harvest()
+
+  // Each band has rounds of its own, so there's only one row.
+  rounds.run(options, 1, readings, (kind, nanoseconds) => [timer.turn(kind, nanoseconds)])[0]
 }
 
 spec fn are_plain(recorded: Recording, passes: [Size]) -> Bool {
@@ -44,37 +50,45 @@ fn batch_size(recorded: Recording, band: [Size]) -> Size {
   max(min(batch_work / work, batch_bytes / bytes), 1)
 }
 
-// A pass comes to the same station in every lap, so no station grows after the first.
-type Runner { recorded: read Recording, lap: List<Size>, stations: List<Station> }
-  claim are_plain(@recorded, @lap) and not @stations.is_empty()
+// `schedule` lists the passes of a lap. Each comes to the same station in every lap, so no station
+// grows after the first.
+type PlainTimer { recorded: read Recording, schedule: List<Size>, stations: List<Station> }
+  claim are_plain(@recorded, @schedule) and not @stations.is_empty()
   claim every station in @stations { station.suits(@recorded) and station.tracker.is_clean() }
 
-fn Runner.new(recorded: Recording, band: [Size]) -> Runner {
+fn PlainTimer.new(recorded: Recording, band: [Size]) -> PlainTimer {
   require not band.is_empty()
   proved require are_plain(recorded, band)
 
   // A band with only a few passes is repeated to fill a batch.
   size = batch_size(recorded, band)
-  var lap = copy band
-  while lap.size + band.size <= size { lap.extend(band) }
-  Runner { recorded, stations: List.filled_by(min(size, lap.size), _ => Station(recorded)), lap }
+  var schedule = copy band
+  while schedule.size + band.size <= size { schedule.extend(band) }
+  PlainTimer {
+    recorded,
+    stations: List.filled_by(min(size, schedule.size), _ => Station(recorded)),
+    schedule,
+  }
 }
 
-fn Runner.readings_per_harvest(self) -> F64 {
-  F64(@lap.size.ceil_div(@stations.size)) / F64(@lap.size)
+fn PlainTimer.readings_per_harvest(self) -> F64 {
+  F64(@schedule.size.ceil_div(@stations.size)) / F64(@schedule.size)
 }
 
 // Runs laps for this many nanoseconds, and at least one. Returns the mean time of a harvest.
-fn Runner.turn(edit self, kind: Kind, nanoseconds: F64) -> F64 {
+fn PlainTimer.turn(edit self, kind: Kind, nanoseconds: F64) -> F64 {
   for edit station in @stations { station.switch_to(kind) }
   var total = 0.0
-  laps = rounds.repeat(nanoseconds, () => total += @time_lap())
-  total / laps / F64(@lap.size)
+  laps = rounds.run_laps(nanoseconds, () => total += @time_lap())
+  total / laps / F64(@schedule.size)
 }
 
-fn Runner.time_lap(edit self) -> F64 {
+fn PlainTimer.time_lap(edit self) -> F64 {
   var total = 0.0
-  for batch in @lap.chunks(@stations.size) { total += time_batch(@recorded, batch, edit @stations) }
+  for batch in @schedule.chunks(@stations.size) {
+    total += time_batch(@recorded, batch, edit @stations)
+  }
+
   total
 }
 

@@ -1,15 +1,21 @@
 // Times partial harvests. Each starts from what the one before it left, and setting a backlog up
 // afresh would take far longer than harvesting from it. So one station runs laps of the whole
 // recording, and the clock is read around each harvest.
+//
+// A lap skips the plain passes. So the pages that a partial harvest leaves are abandoned if a plain
+// pass or the end of their trace comes next, and the lap has to clear them itself.
 import extra/timing
 import ./history
 import ./recorder { RecordedPass, Recording }
 import ./rounds
-import ./stations { Station, hold_leftovers }
+import ./stations { Station, cover_abandoned }
 import ./tracker { Kind }
 
+// Each harvest is timed by itself, so its time includes a whole reading of the clock.
+const readings_per_harvest = 1.0
+
 // Returns a case for each tracker in each band. A band lists the positions of some partial passes.
-pub fn time_bands(
+pub fn time_partial_bands(
   recorded: Recording,
   bands: [List<Size>],
   options: timing.Options,
@@ -18,8 +24,13 @@ pub fn time_bands(
   claim result.size == bands.size and every cases in result { cases.size == Kind.all.size }
 
   if bands.is_empty() { return [] }
-  var runner = Runner(recorded, bands)
-  rounds.run(options, bands.size, 1.0, (kind, nanoseconds) => runner.turn(kind, nanoseconds))
+  var timer = PartialTimer(recorded, bands)
+  rounds.run(
+    options,
+    bands.size,
+    readings_per_harvest,
+    (kind, nanoseconds) => timer.turn(kind, nanoseconds),
+  )
 }
 
 spec fn are_in(bands: [List<Size>], recorded: Recording) -> Bool {
@@ -28,9 +39,8 @@ spec fn are_in(bands: [List<Size>], recorded: Recording) -> Bool {
   }
 }
 
-// A station that's clean between laps. Where a pass leaves pages that no partial harvest goes on to
-// take, `abandoned` has their words.
-type Runner {
+// The station is clean between laps. `abandoned` has the words of each pass's abandoned pages.
+type PartialTimer {
   recorded: read Recording,
   bands: [List<Size>],
   station: Station,
@@ -45,7 +55,7 @@ spec fn are_abandoned(abandoned: [List<u32>], passes: [RecordedPass]) -> Bool {
   require abandoned.size <= passes.size
 
   every at, words in abandoned {
-    passes[at].request is none or is_continued(passes, at) or hold_leftovers(words, passes[at])
+    passes[at].request is none or is_continued(passes, at) or cover_abandoned(words, passes[at])
   }
 }
 
@@ -62,7 +72,7 @@ spec fn is_ready_for(station: Station, passes: [RecordedPass], at: Int) -> Bool 
 }
 
 // Finds the abandoned words by a lap that isn't timed.
-fn Runner.new(recorded: Recording, bands: [List<Size>]) -> Runner {
+fn PartialTimer.new(recorded: Recording, bands: [List<Size>]) -> PartialTimer {
   proved require are_in(bands, recorded)
 
   passes = recorded.passes
@@ -78,27 +88,27 @@ fn Runner.new(recorded: Recording, bands: [List<Size>]) -> Runner {
       station.harvest(pass)
       proof history.leaves_nothing(pass.backlog().writes, request, pass.place)
       if pass.taken_count < pass.dirty_count and not is_continued(passes, at) {
-        words = station.find_leftovers(pass)
+        words = station.find_abandoned(pass)
       }
     }
 
     abandoned.push(words)
   }
 
-  Runner { recorded, bands, station, abandoned }
+  PartialTimer { recorded, bands, station, abandoned }
 }
 
 // Runs laps for this many nanoseconds, and at least one. Returns the mean time in each band.
-fn Runner.turn(edit self, kind: Kind, nanoseconds: F64) -> List<F64> {
+fn PartialTimer.turn(edit self, kind: Kind, nanoseconds: F64) -> List<F64> {
   @station.switch_to(kind)
   var totals = List.filled(@recorded.passes.size, 0.0)
-  laps = rounds.repeat(nanoseconds, () => @lap(edit totals))
+  laps = rounds.run_laps(nanoseconds, () => @time_lap(edit totals))
   @bands.map(band => band.sum(pass => totals[pass]) / laps / F64(band.size))
 }
 
 // Adds each partial harvest's time to its pass's total. A plain pass needn't be run, since it only
 // leaves the tracker clean.
-fn Runner.lap(edit self, edit totals: [F64]) {
+fn PartialTimer.time_lap(edit self, edit totals: [F64]) {
   proved require totals.size == @recorded.passes.size
 
   passes = @recorded.passes
@@ -110,6 +120,6 @@ fn Runner.lap(edit self, edit totals: [F64]) {
     start = FineClock.nanos()
     @station.harvest(pass)
     totals[at] += rounds.since(start)
-    if not is_continued(passes, at) { @station.clear_leftovers(pass, @abandoned[at]) }
+    if not is_continued(passes, at) { @station.clear_abandoned(pass, @abandoned[at]) }
   }
 }

@@ -48,7 +48,7 @@ test "a case has the mean time of one harvest, and its share of the clock's over
   (pass_count, harvests_per_batch) = each((1, 64.0), (20, 60.0), (100, 50.0))
   recorded = record(List.filled(pass_count, []))
   band = List.filled_by(pass_count, pass => Size(pass))
-  for case in time_band(recorded, band, timing.Options { time_per_case: 200us, rounds: 20 }) {
+  for case in time_plain_band(recorded, band, timing.Options { time_per_case: 200us, rounds: 20 }) {
     expect case.samples_ns == List.filled(20, 1000.0 / harvests_per_batch)
     expect (case.overhead_ns - 1000.0 / harvests_per_batch).abs() < 1e-9
   }

@@ -18,7 +18,7 @@ test "each timed harvest takes what it would in its own trace, whichever tracker
     if step.request is none { continue }
     var recorded = record(first)
     recorded.append(record(second[..=at]))
-    var runner = Runner(recorded, [])
+    var runner = PartialTimer(recorded, [])
     for kind in kinds {
       _ = runner.turn(kind, 0.0)
       expect runner.station.pages == model.harvests(second)[at]
@@ -37,7 +37,7 @@ test "a case has the mean time of one harvest, and slow ones stop after six roun
     overhead_ns: 1000.0,
   })
 
-  expect time_bands(record([step, Step {}, step, step]), [[0, 2], [3]], options)
+  expect time_partial_bands(record([step, Step {}, step, step]), [[0, 2], [3]], options)
     == [expected, expected]
 }
 
@@ -51,5 +51,5 @@ test "only the words of abandoned pages are cleared" {
     Step { writes: [5, 64], request: lowest },
   ])
 
-  expect Runner(recorded, []).abandoned == [[], [3, 140], [], [], [1]]
+  expect PartialTimer(recorded, []).abandoned == [[], [3, 140], [], [], [1]]
 }
