@@ -22,10 +22,7 @@ pub fn Summary.new(page_count: PageCount) -> Summary {
   claim result.words.size == words_for(page_count)
 
   words = bitmap.new(page_count)
-
-  // Every harvest reads the whole summary. A copy is in real memory, which new zeros may not be.
-  zeros = List.filled(words.size / 64, u64(0))
-  Summary { summary: copy zeros, words }
+  Summary { summary: List.filled(words.size / 64, u64(0)), words }
 }
 
 pub fn Summary.of_zeros(take words: List<u64>, take summary: List<u64>) -> Summary {
