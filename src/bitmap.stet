@@ -68,8 +68,8 @@ pub inline fn prefetch_ahead(words: [u64], writes: [Page], at: Int) {
   if ahead < writes.size { words.prefetch(writes[ahead] / 64) }
 }
 
-// Tests one bit at a time. This defines the right answer. `drain_flat` and `drain_with_summary` in
-// scan.stet are proved to give the same list.
+// Tests one bit at a time. This defines the right answer. `flat_harvest_all` and
+// `summary_harvest_all` in scan.stet are proved to give the same list.
 pub fn plain_scan(words: [u64]) -> List<Page> {
   require words.size <= max_words
   claim is_ascending(result)

@@ -76,32 +76,30 @@ pub fn Flat.clear(edit self, dirty_words: [u32]) {
   bitmap.zero(edit @words, dirty_words)
 }
 
-// A harvest that leaves its pages packed.
-pub fn Flat.harvest_packed(edit self) -> List<Packed> {
+pub fn Flat.harvest_all_packed(edit self) -> List<Packed> {
   claim is_ascending(listed(result))
   claim every page: Page { listed(result).has(page) == (old self).is_dirty(page) }
   claim every page: Page { not @is_dirty(page) }
   claim every part in result { part.is_below(@words.size) }
 
-  scan.take_flat(edit @words)
+  scan.flat_harvest_all_packed(edit @words)
 }
 
 // Replaces what `pages` holds with the dirty pages.
-pub fn Flat.harvest(edit self, edit pages: List<Page>) {
+pub fn Flat.harvest_all(edit self, edit pages: List<Page>) {
   claim is_ascending(pages)
   claim every page: Page { pages.has(page) == (old self).is_dirty(page) }
   claim every page: Page {
     @is_dirty(page) == ((old self).is_dirty(page) and not pages.has(page))
   }
 
-  scan.drain_flat(edit @words, edit pages)
+  scan.flat_harvest_all(edit @words, edit pages)
 }
 
-// A partial harvest, which leaves its pages packed.
-pub fn Flat.take_portion(edit self, portion: Portion) -> List<Packed> {
+pub fn Flat.harvest_portion_packed(edit self, portion: Portion) -> List<Packed> {
   proved require portion.last < @words.size * 64
   claim partial_scan.is_taken(listed(result), portion, @words, old @words)
   claim result.size <= bitmap.max_words
 
-  partial_scan.take_flat(edit @words, portion)
+  partial_scan.flat_harvest_portion_packed(edit @words, portion)
 }

@@ -23,7 +23,7 @@ pub spec fn is_taken(pages: [Int], portion: Portion, words: [u64], original: [u6
 }
 
 // Reads every word on its way.
-pub simd fn take_flat(edit words: [u64], portion: Portion) -> List<Packed> {
+pub simd fn flat_harvest_portion_packed(edit words: [u64], portion: Portion) -> List<Packed> {
   proved require is_whole_groups(words), portion.last < words.size * 64
   claim is_taken(listed(result), portion, words, old words)
   claim result.size <= max_words
@@ -48,7 +48,7 @@ pub simd fn take_flat(edit words: [u64], portion: Portion) -> List<Packed> {
 }
 
 // Reads the summary, and skips the empty words.
-pub simd fn take_with_summary(
+pub simd fn summary_harvest_portion_packed(
   edit words: [u64],
   edit summary: [u64],
   edit dirty_groups: Size,

@@ -18,12 +18,12 @@ fn check_both_scans(words: [u64], portion: Portion) {
   for page in expected { left[page / 64] ^= u64(1) << Int(page % 64) }
 
   var flat = copy words, pages = List<Page>()
-  packed.list_all(take_flat(edit flat, portion), edit pages)
+  packed.list_all(flat_harvest_portion_packed(edit flat, portion), edit pages)
   expect pages == expected and flat == left
 
   var summarized = copy words, summary = summary_of(words)
   var dirty_groups: Size = summary.count(mask => mask != 0)
-  parts = take_with_summary(edit summarized, edit summary, edit dirty_groups, portion)
+  parts = summary_harvest_portion_packed(edit summarized, edit summary, edit dirty_groups, portion)
   packed.list_all(parts, edit pages)
   expect pages == expected and summarized == left and summary == summary_of(left)
   expect dirty_groups == summary.count(mask => mask != 0)
@@ -53,5 +53,5 @@ test "a large harvest comes in several parts" {
   var words = List.filled(scan.part_words + 256, u64(0b101))
   portion = Portion { first: 1, last: Page(words.size * 64 - 1), limit: 2 * words.size - 100 }
   check_both_scans(words, portion)
-  expect take_flat(edit words, portion).size == 2
+  expect flat_harvest_portion_packed(edit words, portion).size == 2
 }

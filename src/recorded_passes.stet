@@ -96,7 +96,7 @@ fn RecordedPass.with_leftovers(take self, edit trackers: [Tracker]) -> RecordedP
     else => never
   }
 
-  for kind in Kind.all { _ = trackers[Int(kind)].harvest_packed() }
+  for kind in Kind.all { _ = trackers[Int(kind)].harvest_all_packed() }
   RecordedPass { ..self, continues: false, earlier, latest }
 }
 

@@ -9,7 +9,7 @@ import ./packed { Packed, listed }
 import ./portions { Request }
 import ./ring { Ring, SlotCount }
 import ./traces { Listener }
-import ./tracker { Kind, Tracker, after_request, shape_for }
+import ./tracker { Kind, Tracker, after_harvest, shape_for }
 import ./written { Written }
 
 // A benchmark should see that the trackers are right on the machine that it times. So this checks
@@ -98,8 +98,8 @@ pub Recorder is Listener {
       pass.mark(edit tracker)
       var place = start
       spec marked = tracker
-      tracker.harvest_request(request, edit place, edit @pages)
-      proof after_request(marked, tracker, pass.backlog(), request, start, place, @pages)
+      tracker.harvest(request, edit place, edit @pages)
+      proof after_harvest(marked, tracker, pass.backlog(), request, start, place, @pages)
       if not @written.accepts(answer, @pages) {
         panic("the {kind.name} tracker returned the wrong pages")
       }

@@ -46,14 +46,14 @@ test "and with leftovers, as its whole trace so far would" (kind: Kind) {
     expect_same(restored, marked)
 
     var emptied = copy marked
-    emptied.harvest(edit pages)
+    emptied.harvest_all(edit pages)
     expect pass.dirty_count == pages.size
     expect pass.taken_count == model.harvests(steps)[index].size
     expect pass.request == steps[index].request and pass.place == place
     if pass.request is some(request) {
       var restored_place = pass.place
-      restored.harvest_request(request, edit restored_place, edit pages)
-      marked.harvest_request(request, edit place, edit pages)
+      restored.harvest(request, edit restored_place, edit pages)
+      marked.harvest(request, edit place, edit pages)
     } else {
       expect not pass.continues
       marked = emptied

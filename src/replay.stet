@@ -45,7 +45,7 @@ pub Replay is Listener {
     claim never panics
     claim terminates
 
-    parts = @tracker.take_request(request, edit @place)
+    parts = @tracker.harvest_packed(request, edit @place)
     spec writes = @told.unharvested()
     proof gives_answer(old @tracker, @tracker, writes, request, old @place, @place, listed(parts))
     @harvests.push(parts)

@@ -189,7 +189,7 @@ pub fn Ring.clear(edit self, dirty_words: [u32]) {
 }
 
 // Replaces what `pages` holds with the dirty pages.
-pub fn Ring.harvest(edit self, edit pages: List<Page>) {
+pub fn Ring.harvest_all(edit self, edit pages: List<Page>) {
   claim @holds(Backlog {})
   claim is_ascending(pages)
   claim every page: Page { pages.has(page) == (old self).is_dirty(page) }
@@ -199,7 +199,7 @@ pub fn Ring.harvest(edit self, edit pages: List<Page>) {
 
   if @has_overflowed and edit @overflow is some(overflow) {
     overflow.mark_all(@slots)
-    overflow.harvest(edit pages)
+    overflow.harvest_all(edit pages)
   } else {
     distinct.sort_into(edit @slots, edit pages)
   }
@@ -207,8 +207,7 @@ pub fn Ring.harvest(edit self, edit pages: List<Page>) {
   @empty_slots()
 }
 
-// A harvest that leaves its pages packed.
-pub fn Ring.harvest_packed(edit self) -> List<Packed> {
+pub fn Ring.harvest_all_packed(edit self) -> List<Packed> {
   claim is_ascending(listed(result))
   claim every page: Page { listed(result).has(page) == (old self).is_dirty(page) }
   claim every page: Page { not @is_dirty(page) }
@@ -217,13 +216,13 @@ pub fn Ring.harvest_packed(edit self) -> List<Packed> {
 
   if not @has_overflowed {
     var pages = List<Page>()
-    @harvest(edit pages)
+    @harvest_all(edit pages)
     return [Packed.of(pages)]
   }
 
   edit overflow = @overflow else never
   overflow.mark_all(@slots)
-  parts = overflow.harvest_packed()
+  parts = overflow.harvest_all_packed()
   @empty_slots()
   parts
 }
@@ -257,7 +256,7 @@ pub fn Ring.harvest_portion(edit self, portion: Portion, edit pages: List<Page>)
   claim gives_portion(old self, self, portion, pages)
 
   if @has_overflowed {
-    return packed.list_all(@take_overflowed(portion), edit pages)
+    return packed.list_all(@harvest_overflowed_packed(portion), edit pages)
   }
 
   distinct.select_into(@slots, portion, edit pages)
@@ -273,25 +272,24 @@ pub fn Ring.harvest_portion(edit self, portion: Portion, edit pages: List<Page>)
   }
 }
 
-// A partial harvest that leaves its pages packed.
-pub fn Ring.take_portion(edit self, portion: Portion) -> List<Packed> {
+pub fn Ring.harvest_portion_packed(edit self, portion: Portion) -> List<Packed> {
   proved require portion.last < @word_count() * 64
   claim gives_portion(old self, self, portion, listed(result)) and result.size <= bitmap.max_words
 
-  if @has_overflowed { return @take_overflowed(portion) }
+  if @has_overflowed { return @harvest_overflowed_packed(portion) }
   var pages = List<Page>()
   @harvest_portion(portion, edit pages)
   [Packed.of(pages)]
 }
 
 // The entries stay in the bitmap, so that draining a backlog only marks them once.
-fn Ring.take_overflowed(edit self, portion: Portion) -> List<Packed> {
+fn Ring.harvest_overflowed_packed(edit self, portion: Portion) -> List<Packed> {
   proved require @has_overflowed, portion.last < @word_count() * 64
   claim gives_portion(old self, self, portion, listed(result)) and result.size <= bitmap.max_words
 
   edit overflow = @overflow else never
   overflow.mark_all(@slots)
-  parts = overflow.take_portion(portion)
+  parts = overflow.harvest_portion_packed(portion)
   @has_overflowed = not overflow.is_clean()
   @slots.clear()
   @oldest = 0
@@ -307,7 +305,7 @@ pub fn Ring.take_contents(edit self) -> (List<Packed>, List<Page>) {
   claim result.1 == (old self).entries()
 
   spilled = if @has_overflowed and edit @overflow is some(bits) {
-    bits.harvest_packed()
+    bits.harvest_all_packed()
   } else {
     []
   }

@@ -1,7 +1,7 @@
 fn harvest_after(edit ring: Ring, writes: [Page]) -> List<Page> {
   ring.mark_all(writes)
   var pages: List<Page> = [77]
-  ring.harvest(edit pages)
+  ring.harvest_all(edit pages)
   pages
 }
 
@@ -49,7 +49,7 @@ test "slots that are unused, or left from an earlier pass, aren't returned" {
   expect harvest_after(edit ring, []) == []
 }
 
-fn take_lowest(edit ring: Ring, limit: PageCount) -> List<Page> {
+fn harvest_lowest(edit ring: Ring, limit: PageCount) -> List<Page> {
   var pages: List<Page> = [77]
   ring.harvest_portion(Portion { first: 0, last: 99, limit }, edit pages)
   pages
@@ -58,7 +58,7 @@ fn take_lowest(edit ring: Ring, limit: PageCount) -> List<Page> {
 test "a partial harvest frees every slot of its pages, and keeps the other entries in order" {
   var ring = Ring(100, 6)
   ring.mark_all([9, 3, 8, 3, 9, 5])
-  expect take_lowest(edit ring, 2) == [3, 5]
+  expect harvest_lowest(edit ring, 2) == [3, 5]
   expect ring.slots == [9, 8, 9]
 
   ring.mark_all([1, 2, 4])
@@ -70,11 +70,11 @@ test "a partial harvest frees every slot of its pages, and keeps the other entri
 test "a ring stays overflowed until no dirty page is left, and is then as new" {
   var ring = Ring(100, 2)
   ring.mark_all([1, 2, 3])
-  expect take_lowest(edit ring, 2) == [1, 2] and ring.has_overflowed
+  expect harvest_lowest(edit ring, 2) == [1, 2] and ring.has_overflowed
 
   // All that it first pushed out is gone, and what's left would fit in its slots.
   ring.mark_all([4])
-  expect take_lowest(edit ring, 1) == [3] and ring.has_overflowed
-  expect take_lowest(edit ring, 1) == [4]
+  expect harvest_lowest(edit ring, 1) == [3] and ring.has_overflowed
+  expect harvest_lowest(edit ring, 1) == [4]
   expect ring == Ring { ..Ring(100, 2), overflow: Summary(100) }
 }

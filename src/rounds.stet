@@ -33,10 +33,10 @@ pub fn run(
   claim result.size == row_count and every cases in result { cases.size == Kind.all.size }
 
   // Only the timed call searches for dirty pages. Any other search would empty the cache for it.
+  claim never uses Tracker.harvest_all except [Station.harvest]
+  claim never uses Tracker.harvest_all_packed
   claim never uses Tracker.harvest except [Station.harvest]
   claim never uses Tracker.harvest_packed
-  claim never uses Tracker.harvest_request except [Station.harvest]
-  claim never uses Tracker.take_request
 
   time_per_tracker = options.time_per_case.float_seconds() * 1e9 * F64(row_count)
   for kind in Kind.all { _ = turn(kind, 0.0) }  // This warms them up.

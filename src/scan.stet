@@ -61,16 +61,16 @@ inline fn push_pages(index: Size, word: u64, edit pages: List<Page>) {
 }
 
 // Reads every word.
-pub simd fn drain_flat(edit words: [u64], edit pages: List<Page>) {
+pub simd fn flat_harvest_all(edit words: [u64], edit pages: List<Page>) {
   require words.size <= max_words
   claim pages == plain_scan(old words)
   claim is_clear(words)
 
   simd512.enable()
   if is_short_and_sparse(words) {
-    drain_few(edit words, edit pages)
+    flat_harvest_few(edit words, edit pages)
   } else {
-    parts = take_flat(edit words)
+    parts = flat_harvest_all_packed(edit words)
     proof bits.few_enough(listed(parts), max_pages)
     packed.list_all(parts, edit pages)
   }
@@ -78,14 +78,14 @@ pub simd fn drain_flat(edit words: [u64], edit pages: List<Page>) {
   proof is_the_plain_scan(pages, old words)
 }
 
-inline fn drain_few(edit words: [u64], edit pages: List<Page>) {
+inline fn flat_harvest_few(edit words: [u64], edit pages: List<Page>) {
   require words.size <= max_words
   claim lists_bits(pages, old words, words.size) and is_clear(words)
 
   pages.clear()
   var index: Size = 0
   while words[index..].find_where(word => word != 0) is some(skipped) {
-    invariant index <= words.size and is_drained_below(words, old words, index)
+    invariant index <= words.size and is_cleared_below(words, old words, index)
 
     // The list is the plain scan's, as far as this word.
     invariant lists_bits(pages, old words, index)
@@ -97,8 +97,8 @@ inline fn drain_few(edit words: [u64], edit pages: List<Page>) {
   }
 }
 
-// The first half of `drain_flat`, which leaves the pages packed.
-pub fn take_flat(edit words: [u64]) -> List<Packed> {
+// The first half of `flat_harvest_all`, which leaves the pages packed.
+pub fn flat_harvest_all_packed(edit words: [u64]) -> List<Packed> {
   require words.size <= max_words
   claim lists_bits(listed(result), old words, words.size) and is_clear(words)
   claim result.size <= max_words and every part in result { part.is_below(words.size) }
@@ -130,7 +130,7 @@ pub spec fn summarizes(summary: [u64], words: [u64]) -> Bool {
 }
 
 // Reads the summary, and skips the empty words.
-pub simd fn drain_with_summary(edit words: [u64], edit summary: [u64], edit pages: List<Page>) {
+pub simd fn summary_harvest_all(edit words: [u64], edit summary: [u64], edit pages: List<Page>) {
   require words.size <= max_words, summary.size * 64 == words.size
   proved require summarizes(summary, words)
   claim pages == plain_scan(old words)
@@ -138,9 +138,9 @@ pub simd fn drain_with_summary(edit words: [u64], edit summary: [u64], edit page
 
   simd512.enable()
   if is_short_and_sparse(summary) {
-    drain_few_with_summary(edit words, edit summary, edit pages)
+    summary_harvest_few(edit words, edit summary, edit pages)
   } else {
-    parts = take_with_summary(edit words, edit summary)
+    parts = summary_harvest_all_packed(edit words, edit summary)
     proof bits.few_enough(listed(parts), max_pages)
     packed.list_all(parts, edit pages)
   }
@@ -148,7 +148,7 @@ pub simd fn drain_with_summary(edit words: [u64], edit summary: [u64], edit page
   proof is_the_plain_scan(pages, old words)
 }
 
-inline fn drain_few_with_summary(edit words: [u64], edit summary: [u64], edit pages: List<Page>) {
+inline fn summary_harvest_few(edit words: [u64], edit summary: [u64], edit pages: List<Page>) {
   require words.size <= max_words, summary.size * 64 == words.size
   proved require summarizes(summary, words)
   claim lists_bits(pages, old words, words.size) and is_clear(words) and is_clear(summary)
@@ -156,8 +156,8 @@ inline fn drain_few_with_summary(edit words: [u64], edit summary: [u64], edit pa
   pages.clear()
   var group: Size = 0
   while summary[group..].find_where(word => word != 0) is some(skipped) {
-    invariant group <= summary.size and is_drained_below(summary, old summary, group)
-    invariant is_drained_below(words, old words, group * 64)
+    invariant group <= summary.size and is_cleared_below(summary, old summary, group)
+    invariant is_cleared_below(words, old words, group * 64)
     invariant lists_bits(pages, old words, group * 64)
 
     proof empty_groups(old summary, old words, group, group + skipped)
@@ -166,7 +166,7 @@ inline fn drain_few_with_summary(edit words: [u64], edit summary: [u64], edit pa
     spec var from = group * 64
     while rest != 0 {
       invariant group * 64 <= from <= group * 64 + 64
-      invariant is_drained_below(words, old words, from) and lists_bits(pages, old words, from)
+      invariant is_cleared_below(words, old words, from) and lists_bits(pages, old words, from)
       invariant every bit in 0..64 {
         has_bit(rest, bit) == (group * 64 + bit >= from and (old words)[group * 64 + bit] != 0)
       }
@@ -184,8 +184,8 @@ inline fn drain_few_with_summary(edit words: [u64], edit summary: [u64], edit pa
   proof empty_groups(old summary, old words, group, summary.size)
 }
 
-// The first half of `drain_with_summary`, which leaves the pages packed.
-pub fn take_with_summary(edit words: [u64], edit summary: [u64]) -> List<Packed> {
+// The first half of `summary_harvest_all`, which leaves the pages packed.
+pub fn summary_harvest_all_packed(edit words: [u64], edit summary: [u64]) -> List<Packed> {
   require words.size <= max_words, summary.size * 64 == words.size
   proved require summarizes(summary, words)
   claim lists_bits(listed(result), old words, words.size) and is_clear(words) and is_clear(summary)

@@ -3,7 +3,7 @@ import random
 fn check_both_scans(words: [u64]) {
   expected = plain_scan(words)
   var flat = copy words, pages: List<Page> = [7]
-  drain_flat(edit flat, edit pages)
+  flat_harvest_all(edit flat, edit pages)
   expect pages == expected and flat.all(word => word == 0)
 
   var summarized = copy words, summary = List.filled(words.size / 64, u64(0))
@@ -12,7 +12,7 @@ fn check_both_scans(words: [u64]) {
   }
 
   pages = [7]
-  drain_with_summary(edit summarized, edit summary, edit pages)
+  summary_harvest_all(edit summarized, edit summary, edit pages)
   expect pages == expected and (summarized + summary).all(word => word == 0)
 }
 

@@ -11,7 +11,7 @@ import ./recorder { RecordedPass, Recording }
 import ./ring { Ring, SlotCount }
 import ./scan
 import ./summary { Summary }
-import ./tracker { Kind, Tracker, after_request, shape_for }
+import ./tracker { Kind, Tracker, after_harvest, shape_for }
 
 pub unique type Station {
   pub readonly page_count: PageCount,
@@ -88,9 +88,9 @@ pub inline fn Station.harvest(edit self, pass: RecordedPass) {
   claim @tracker.holds(pass.left())
 
   var place = pass.place
-  @tracker.harvest_request(pass.request, edit place, edit @pages)
+  @tracker.harvest(pass.request, edit place, edit @pages)
   spec backlog = pass.backlog()
-  proof after_request(old @tracker, @tracker, backlog, pass.request, pass.place, place, @pages)
+  proof after_harvest(old @tracker, @tracker, backlog, pass.request, pass.place, place, @pages)
 }
 
 // Whether these are words of memory's bitmap, and have all that the pass's harvest leaves.
@@ -105,7 +105,7 @@ pub fn Station.find_abandoned(edit self, pass: RecordedPass) -> List<u32> {
   proved require @page_count == pass.page_count, @tracker.holds(pass.left())
   claim @tracker.is_clean() and cover_abandoned(result, pass)
 
-  packed.word_indexes(@tracker.harvest_packed())
+  packed.word_indexes(@tracker.harvest_all_packed())
 }
 
 // Clears them in a later lap, with no search.

@@ -131,19 +131,18 @@ pub fn Summary.clear(edit self, dirty_words: [u32]) {
   }
 }
 
-// A harvest that leaves its pages packed.
-pub fn Summary.harvest_packed(edit self) -> List<Packed> {
+pub fn Summary.harvest_all_packed(edit self) -> List<Packed> {
   claim is_ascending(listed(result))
   claim every page: Page { listed(result).has(page) == (old self).is_dirty(page) }
   claim every page: Page { not @is_dirty(page) }
   claim every part in result { part.is_below(@words.size) }
 
   @dirty_groups = 0
-  scan.take_with_summary(edit @words, edit @summary)
+  scan.summary_harvest_all_packed(edit @words, edit @summary)
 }
 
 // Replaces what `pages` holds with the dirty pages.
-pub fn Summary.harvest(edit self, edit pages: List<Page>) {
+pub fn Summary.harvest_all(edit self, edit pages: List<Page>) {
   claim pages == bitmap.plain_scan(old @words)
   claim is_ascending(pages)
   claim every page: Page { pages.has(page) == (old self).is_dirty(page) }
@@ -152,14 +151,18 @@ pub fn Summary.harvest(edit self, edit pages: List<Page>) {
   }
 
   @dirty_groups = 0
-  scan.drain_with_summary(edit @words, edit @summary, edit pages)
+  scan.summary_harvest_all(edit @words, edit @summary, edit pages)
 }
 
-// A partial harvest, which leaves its pages packed.
-pub fn Summary.take_portion(edit self, portion: Portion) -> List<Packed> {
+pub fn Summary.harvest_portion_packed(edit self, portion: Portion) -> List<Packed> {
   proved require portion.last < @words.size * 64
   claim partial_scan.is_taken(listed(result), portion, @words, old @words)
   claim result.size <= bitmap.max_words
 
-  partial_scan.take_with_summary(edit @words, edit @summary, edit @dirty_groups, portion)
+  partial_scan.summary_harvest_portion_packed(
+    edit @words,
+    edit @summary,
+    edit @dirty_groups,
+    portion,
+  )
 }

@@ -3,11 +3,11 @@ test "a write sets its word's summary bit, and a harvest clears both levels" {
   for page in [9999, 64, 0, 63, 64, 4095] { tracker.mark(Page(page)) }
   expect tracker.summary == [(1 << 63) | 0b11, 0, 1 << 28]
 
-  tracker.harvest(edit pages)
+  tracker.harvest_all(edit pages)
   expect pages == [0, 63, 64, 4095, 9999]
   expect tracker == Summary(10_000)
 
-  tracker.harvest(edit pages)
+  tracker.harvest_all(edit pages)
   expect pages == []
 }
 
@@ -19,7 +19,7 @@ test "a harvest gives the plain scan's list" (writes: List<u16>) {
   }
 
   expected = bitmap.plain_scan(tracker.words)
-  tracker.harvest(edit pages)
+  tracker.harvest_all(edit pages)
   expect pages == expected
 }
 

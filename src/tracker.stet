@@ -1,4 +1,9 @@
 // The three trackers behind one interface.
+//
+// Here and in each tracker and scan, a harvest is named for what it takes: `all`, a `portion` or
+// the `next` pages. It lists them in the caller's `pages`, unless its name ends in `packed`, when
+// it returns them in `Packed` parts that follow each other. `harvest` and `harvest_packed` make
+// whichever one a pass asks for.
 import ./bitmap { Page, PageCount, all_fit, is_ascending, words_for }
 import ./flat { Flat }
 import ./history { Backlog }
@@ -118,7 +123,7 @@ pub fn Tracker.clear(edit self, dirty_words: [u32]) {
 
 // Replaces what `pages` holds with the dirty pages. The caller keeps the list from pass to pass, so
 // that a harvest needn't allocate its result.
-pub fn Tracker.harvest(edit self, edit pages: List<Page>) {
+pub fn Tracker.harvest_all(edit self, edit pages: List<Page>) {
   claim @is_clean()
   claim @shape() == (old self).shape()
   claim is_ascending(pages)
@@ -128,14 +133,13 @@ pub fn Tracker.harvest(edit self, edit pages: List<Page>) {
   }
 
   match edit self {
-    :flat(inner) => inner.harvest(edit pages)
-    :summary(inner) => inner.harvest(edit pages)
-    :ring(inner) => inner.harvest(edit pages)
+    :flat(inner) => inner.harvest_all(edit pages)
+    :summary(inner) => inner.harvest_all(edit pages)
+    :ring(inner) => inner.harvest_all(edit pages)
   }
 }
 
-// A harvest that leaves its pages packed, in parts that follow each other.
-pub fn Tracker.harvest_packed(edit self) -> List<Packed> {
+pub fn Tracker.harvest_all_packed(edit self) -> List<Packed> {
   claim is_ascending(listed(result))
   claim every page: Page { listed(result).has(page) == (old self).is_dirty(page) }
   claim every page: Page { not @is_dirty(page) }
@@ -144,15 +148,15 @@ pub fn Tracker.harvest_packed(edit self) -> List<Packed> {
   claim @shape() == (old self).shape()
 
   match edit self {
-    :flat(inner) => inner.harvest_packed()
-    :summary(inner) => inner.harvest_packed()
-    :ring(inner) => inner.harvest_packed()
+    :flat(inner) => inner.harvest_all_packed()
+    :summary(inner) => inner.harvest_all_packed()
+    :ring(inner) => inner.harvest_all_packed()
   }
 }
 
 // Replaces what `pages` holds with the dirty pages that are asked for. The others stay dirty. With
 // no request, it's a plain harvest.
-pub inline fn Tracker.harvest_request(
+pub inline fn Tracker.harvest(
   edit self,
   request: Request?,
   edit place: Page,
@@ -162,21 +166,24 @@ pub inline fn Tracker.harvest_request(
   claim serves(old self, self, request, old place, place, pages)
 
   match request {
-    none => @harvest(edit pages)
+    none => @harvest_all(edit pages)
     some(:portion(portion)) => @harvest_portion(portion, edit pages)
     some(:next(circuit)) => @harvest_next(circuit, edit place, edit pages)
   }
 }
 
-// The same, but it leaves its pages packed.
-pub inline fn Tracker.take_request(edit self, request: Request?, edit place: Page) -> List<Packed> {
+pub inline fn Tracker.harvest_packed(
+  edit self,
+  request: Request?,
+  edit place: Page,
+) -> List<Packed> {
   proved require @can_serve(request, place)
   claim serves(old self, self, request, old place, place, listed(result))
 
   match request {
-    none => @harvest_packed()
-    some(:portion(portion)) => @take_portion(portion)
-    some(:next(circuit)) => @take_next(circuit, edit place)
+    none => @harvest_all_packed()
+    some(:portion(portion)) => @harvest_portion_packed(portion)
+    some(:next(circuit)) => @harvest_next_packed(circuit, edit place)
   }
 }
 
@@ -193,20 +200,20 @@ fn Tracker.harvest_portion(edit self, portion: Portion, edit pages: List<Page>) 
   claim gives_portion(old self, self, portion, pages)
 
   match edit self {
-    :flat(inner) => packed.list_all(inner.take_portion(portion), edit pages)
-    :summary(inner) => packed.list_all(inner.take_portion(portion), edit pages)
+    :flat(inner) => packed.list_all(inner.harvest_portion_packed(portion), edit pages)
+    :summary(inner) => packed.list_all(inner.harvest_portion_packed(portion), edit pages)
     :ring(inner) => inner.harvest_portion(portion, edit pages)
   }
 }
 
-fn Tracker.take_portion(edit self, portion: Portion) -> List<Packed> {
+fn Tracker.harvest_portion_packed(edit self, portion: Portion) -> List<Packed> {
   proved require portion.last < @word_count() * 64
   claim gives_portion(old self, self, portion, listed(result)) and result.size <= bitmap.max_words
 
   match edit self {
-    :flat(inner) => inner.take_portion(portion)
-    :summary(inner) => inner.take_portion(portion)
-    :ring(inner) => inner.take_portion(portion)
+    :flat(inner) => inner.harvest_portion_packed(portion)
+    :summary(inner) => inner.harvest_portion_packed(portion)
+    :ring(inner) => inner.harvest_portion_packed(portion)
   }
 }
 
@@ -217,7 +224,7 @@ fn Tracker.harvest_next(edit self, circuit: Circuit, edit place: Page, edit page
 
   // Only a ring's slots give a list directly. It mustn't be timed packing and unpacking that.
   if self is not :ring(inner) or inner.has_overflowed {
-    return packed.list_all(@take_next(circuit, edit place), edit pages)
+    return packed.list_all(@harvest_next_packed(circuit, edit place), edit pages)
   }
 
   var lower = List<Page>()
@@ -231,12 +238,12 @@ fn Tracker.harvest_next(edit self, circuit: Circuit, edit place: Page, edit page
   pages.rotate_right(lower.size)
 }
 
-fn Tracker.take_next(edit self, circuit: Circuit, edit place: Page) -> List<Packed> {
+fn Tracker.harvest_next_packed(edit self, circuit: Circuit, edit place: Page) -> List<Packed> {
   proved require place < circuit.page_count <= @word_count() * 64
   claim gives_part(old self, self, :next(circuit), old place, place, listed(result))
   claim result.size <= 2 * bitmap.max_words
 
-  upper = @take_portion(circuit.upper(place))
+  upper = @harvest_portion_packed(circuit.upper(place))
   spec between = self
   rest = circuit.lower(place, packed.count_pages(upper)) else {
     proof goes_round(old self, between, self, circuit, place, [], listed(upper))
@@ -244,7 +251,7 @@ fn Tracker.take_next(edit self, circuit: Circuit, edit place: Page) -> List<Pack
     return upper
   }
 
-  var parts = @take_portion(rest)
+  var parts = @harvest_portion_packed(rest)
   proof goes_round(old self, between, self, circuit, place, listed(parts), listed(upper))
   proof packed.listed_join(parts, upper)
   place = circuit.place_after(place, packed.last_page(parts) else packed.last_page(upper))
@@ -372,7 +379,7 @@ pub proof fn gives_answer(
 }
 
 // It also leaves the tracker with just the other writes.
-pub proof fn after_request(
+pub proof fn after_harvest(
   before: Tracker,
   after: Tracker,
   backlog: Backlog,

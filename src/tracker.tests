@@ -15,7 +15,7 @@ fn replay(
   var tracker = Tracker(kind, page_count, ring_slots), pages = List<Page>()
   passes.map(writes => {
     tracker.mark_all(writes)
-    tracker.harvest(edit pages)
+    tracker.harvest_all(edit pages)
     copy pages
   })
 }
@@ -56,7 +56,7 @@ test "every tracker matches the model on any mix of harvests" (ring_slots: Small
     var place: Page = 0
     harvests = steps.map(step => {
       tracker.mark_all(step.writes)
-      tracker.harvest_request(step.request, edit place, edit pages)
+      tracker.harvest(step.request, edit place, edit pages)
       copy pages
     })
 
@@ -77,13 +77,13 @@ test "the next pages from any place, listed or packed" (kind: Kind, ring_slots: 
     var pages: List<Page> = [77]
     tracker.mark_all(writes)
     if is_packed {
-      packed.list_all(tracker.take_next(circuit, edit place), edit pages)
+      packed.list_all(tracker.harvest_next_packed(circuit, edit place), edit pages)
     } else {
       tracker.harvest_next(circuit, edit place, edit pages)
     }
 
     expect pages == expected and place == expected_place
-    tracker.harvest(edit pages)
+    tracker.harvest_all(edit pages)
     expect pages == model(writes).filter(page => not expected.has(page))
   }
 }

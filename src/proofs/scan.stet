@@ -1,7 +1,7 @@
 part of scan
 
 // The words below `end` have been cleared, and the rest haven't been touched.
-spec fn is_drained_below(words: [u64], original: [u64], end: Int) -> Bool {
+spec fn is_cleared_below(words: [u64], original: [u64], end: Int) -> Bool {
   words.size == original.size and every index in 0..words.size {
     words[index] == if index < end { 0 } else { original[index] }
   }
@@ -85,7 +85,7 @@ spec fn hold_parts(parts: [Packed], words: [u64], count: Int) -> Bool {
 
 // The first `count` parts have been moved out of the bitmap.
 spec fn are_taken(parts: [Packed], words: [u64], original: [u64], count: Int) -> Bool {
-  is_drained_below(words, original, count * part_words) and hold_parts(parts, original, count)
+  is_cleared_below(words, original, count * part_words) and hold_parts(parts, original, count)
 }
 
 proof fn lists_parts(parts: [Packed], words: [u64]) {
