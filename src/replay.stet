@@ -1,7 +1,7 @@
 // Runs a trace through one tracker as it's read. Nothing may be printed until the whole trace is
 // known to be good, so the harvests are kept, packed, until then.
 import ./bitmap { Page, PageCount, words_for }
-import ./harvests { Harvests }
+import ./replay_output { ReplayOutput }
 import ./history { History, answers }
 import ./packed { listed }
 import ./portions { Request }
@@ -12,7 +12,7 @@ import ./tracker { Kind, Tracker, gives_answer }
 pub type Replay {
   tracker: Tracker,
   place: Page = 0,
-  harvests: Harvests = Harvests(),
+  output: ReplayOutput = ReplayOutput(),
   memory: ProofOnly<Int>,
   told: ProofOnly<History> = proof_only(History {}),
 }
@@ -20,7 +20,7 @@ pub type Replay {
   claim every page: Page { @tracker.is_dirty(page) == @told.unharvested().has(page) }
   claim every page in @told.unharvested() { page < @memory }
   claim @place == history.place_after(@told.passes) and @place < @memory
-  claim @harvests.all() == answers(@told.passes)
+  claim @output.all() == answers(@told.passes)
 
 pub fn Replay.new(kind: Kind, page_count: PageCount, ring_slots: SlotCount) -> Replay {
   claim result.page_count() == page_count and result.history() == History {}
@@ -48,20 +48,20 @@ pub Replay is Listener {
     parts = @tracker.harvest_packed(request, edit @place)
     spec writes = @told.unharvested()
     proof gives_answer(old @tracker, @tracker, writes, request, old @place, @place, listed(parts))
-    @harvests.push(parts)
+    @output.push(parts)
     @told = proof_only(@told.with_harvest(request))
   }
 }
 
 // Returns the whole text, which only claims can read. That `add` is given it is only tested.
 pub fn Replay.write<E>(self, add: fn([u8]) fails E) -> ProofOnly<List<u8>> fails E {
-  claim if succeeds { result == harvests.lines(answers(@told.passes)) }
+  claim if succeeds { result == replay_output.lines(answers(@told.passes)) }
 
-  @harvests.write(add)
+  @output.write(add)
 }
 
 // Two replays of one trace keep the same lists, whichever trackers they use.
 pub proof fn trackers_agree(a: Replay, b: Replay) {
   require a.history() == b.history()
-  claim a.harvests.all() == b.harvests.all()
+  claim a.output.all() == b.output.all()
 }

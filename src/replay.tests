@@ -1,4 +1,4 @@
-import ./harvests { piece_words, pieces_in_batch }
+import ./replay_output { piece_words, pieces_in_batch }
 import ./model
 
 // Gives each pass's writes in two pieces.

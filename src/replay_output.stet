@@ -1,5 +1,6 @@
-// Keeps harvests as packed words, and prints them.
-part proofs/harvests
+// What `replay` prints. It keeps each harvest as packed words until the trace has ended, and then
+// turns them into text.
+part proofs/replay_output
 
 import parallel
 import cpu/simd512
@@ -10,7 +11,7 @@ import ./packed { Packed, listed }
 import ./unpack
 
 // The words of all the harvests are in one pair of lists, so that a short pass costs little.
-pub type Harvests { indexes: List<u32> = [], words: List<u64> = [], ends: List<Size> = [] }
+pub type ReplayOutput { indexes: List<u32> = [], words: List<u64> = [], ends: List<Size> = [] }
   where indexes.size == words.size
   claim every index in @indexes { index < max_words }
   claim every later in 0..@ends.size {
@@ -19,29 +20,29 @@ pub type Harvests { indexes: List<u32> = [], words: List<u64> = [], ends: List<S
   claim (@ends.last() else 0) == @words.size
 
 // Where a harvest's words begin.
-spec fn Harvests.start(self, harvest: Int) -> Int {
+spec fn ReplayOutput.start(self, harvest: Int) -> Int {
   require 0 <= harvest <= @ends.size
 
   if harvest == 0 { 0 } else { @ends[harvest - 1] }
 }
 
-spec fn Harvests.pages(self, from: Int, to: Int) -> [Int] {
+spec fn ReplayOutput.pages(self, from: Int, to: Int) -> [Int] {
   if 0 <= from <= to <= @words.size { unpacked(@indexes[from..to], @words[from..to]) } else { [] }
 }
 
 // The pages of each harvest.
-pub spec fn Harvests.all(self) -> [[Int]] {
+pub spec fn ReplayOutput.all(self) -> [[Int]] {
   range_list(0, @ends.size).map(harvest => @pages(@start(harvest), @ends[harvest]))
 }
 
-pub fn Harvests.new() -> Harvests {
+pub fn ReplayOutput.new() -> ReplayOutput {
   claim result.all() == []
 
-  Harvests {}
+  ReplayOutput {}
 }
 
 // Adds one harvest.
-pub fn Harvests.push(edit self, parts: [Packed]) {
+pub fn ReplayOutput.push(edit self, parts: [Packed]) {
   claim @all() == (old self).all() + [listed(parts)]
 
   spec start = @words.size
@@ -69,7 +70,7 @@ pub spec fn lines(harvests: [[Int]]) -> [u8] {
 }
 
 // Returns the whole text, which only claims can read. That `add` is given it is only tested.
-pub fn Harvests.write<E>(self, add: fn([u8]) fails E) -> ProofOnly<List<u8>> fails E {
+pub fn ReplayOutput.write<E>(self, add: fn([u8]) fails E) -> ProofOnly<List<u8>> fails E {
   claim if succeeds { result == lines(@all()) }
 
   // The last piece may have no words, and only the ends of harvests.
@@ -93,7 +94,7 @@ pub fn Harvests.write<E>(self, add: fn([u8]) fails E) -> ProofOnly<List<u8>> fai
 }
 
 // The text of the piece that begins at word `from`, with the ends of the lines before its words.
-simd fn Harvests.text(self, from: Size) -> List<u8> {
+simd fn ReplayOutput.text(self, from: Size) -> List<u8> {
   require from <= @words.size
   claim @text_before(from) + result == @text_before(from + piece_words)
   claim never panics

@@ -1,13 +1,13 @@
-part of harvests
+part of replay_output
 
-proof fn keeps_harvests(before: Harvests, after: Harvests) {
+proof fn keeps_harvests(before: ReplayOutput, after: ReplayOutput) {
   require before.indexes.is_prefix_of(after.indexes), before.words.is_prefix_of(after.words)
   require after.ends == before.ends + [after.words.size]
   claim after.all() == before.all() + [after.pages(before.words.size, after.words.size)]
 }
 
 // The lines before `harvest`, and as much of its own as is before word `end`.
-spec fn Harvests.text_up_to(self, harvest: Int, end: Int) -> [u8] {
+spec fn ReplayOutput.text_up_to(self, harvest: Int, end: Int) -> [u8] {
   opaque
 
   require 0 <= harvest <= @ends.size
@@ -17,12 +17,12 @@ spec fn Harvests.text_up_to(self, harvest: Int, end: Int) -> [u8] {
 }
 
 // The text of all the pieces before word `end`.
-spec fn Harvests.text_before(self, end: Int) -> [u8] {
+spec fn ReplayOutput.text_before(self, end: Int) -> [u8] {
   opaque
   @text_up_to(@ends.find_where(each => each >= end) else @ends.size, end)
 }
 
-proof fn is_open_at(all: Harvests, harvest: Int, end: Int) {
+proof fn is_open_at(all: ReplayOutput, harvest: Int, end: Int) {
   require 0 <= harvest <= all.ends.size
   require harvest == 0 or all.ends[harvest - 1] < end,
     harvest == all.ends.size or all.ends[harvest] >= end
@@ -31,12 +31,12 @@ proof fn is_open_at(all: Harvests, harvest: Int, end: Int) {
     or every other: Int { all.text_up_to(harvest, other) == all.text_before(end) }
 }
 
-proof fn text_at_both_ends(all: Harvests, end: Int) {
+proof fn text_at_both_ends(all: ReplayOutput, end: Int) {
   require end > all.words.size
   claim all.text_before(0) == [] and all.text_before(end) == lines(all.all())
 }
 
-proof fn pages_join(all: Harvests, from: Int, middle: Int, to: Int) {
+proof fn pages_join(all: ReplayOutput, from: Int, middle: Int, to: Int) {
   require 0 <= from <= middle <= to <= all.words.size
   claim all.pages(from, to) == all.pages(from, middle) + all.pages(middle, to)
 
@@ -66,7 +66,7 @@ proof fn joins_two(a: [Int], b: [Int]) {
   }
 }
 
-proof fn prints_more(all: Harvests, harvest: Int, at: Int, end: Int) {
+proof fn prints_more(all: ReplayOutput, harvest: Int, at: Int, end: Int) {
   require 0 <= harvest < all.ends.size, all.start(harvest) <= at <= end <= all.words.size
 
   spec more = all.pages(at, end)
@@ -79,7 +79,7 @@ proof fn prints_more(all: Harvests, harvest: Int, at: Int, end: Int) {
   joins_two(all.pages(all.start(harvest), at), more)
 }
 
-proof fn ends_line(all: Harvests, harvest: Int) {
+proof fn ends_line(all: ReplayOutput, harvest: Int) {
   require 0 <= harvest < all.ends.size
   claim all.text_up_to(harvest + 1, all.ends[harvest])
     == all.text_up_to(harvest, all.ends[harvest]) + ['\n']
