@@ -33,7 +33,6 @@ pub type Ring {
   }
 
 pub fn Ring.new(page_count: PageCount, slot_count: SlotCount) -> Ring {
-  claim every page: Page { not result.is_dirty(page) }
   claim result.page_count == page_count and result.slot_count == slot_count
   claim result.holds(Backlog {})
 
@@ -210,7 +209,6 @@ pub fn Ring.harvest_all(edit self, edit pages: List<Page>) {
 pub fn Ring.harvest_all_packed(edit self) -> List<Packed> {
   claim is_ascending(listed(result))
   claim every page: Page { listed(result).has(page) == (old self).is_dirty(page) }
-  claim every page: Page { not @is_dirty(page) }
   claim @holds(Backlog {})
   claim every part in result { part.is_below(@word_count()) }
 

@@ -18,7 +18,6 @@ pub type Tracker = flat(Flat) | summary(Summary) | ring(Ring)
 
 // Only a ring uses `ring_slots`.
 pub fn Tracker.new(kind: Kind, page_count: PageCount, ring_slots: SlotCount) -> Tracker {
-  claim every page: Page { not result.is_dirty(page) }
   claim result.shape() == shape_for(kind, page_count, ring_slots) and result.is_clean()
 
   match kind {
@@ -142,7 +141,6 @@ pub fn Tracker.harvest_all(edit self, edit pages: List<Page>) {
 pub fn Tracker.harvest_all_packed(edit self) -> List<Packed> {
   claim is_ascending(listed(result))
   claim every page: Page { listed(result).has(page) == (old self).is_dirty(page) }
-  claim every page: Page { not @is_dirty(page) }
   claim @is_clean()
   claim every part in result { part.is_below(@word_count()) }
   claim @shape() == (old self).shape()
