@@ -2,12 +2,12 @@ import ./bitmap { Page }
 import ./clocks
 import ./portions { Portion }
 import ./recorder { Recorder }
-import ./traces { Trace }
+import ./sweep { Sweep }
 import ./winners
 
 fn record(passes: List<List<Page>>) -> Recording {
   var recorder = Recorder(100, 2)
-  Trace { page_count: 100, passes }.tell(edit recorder)
+  Sweep { page_count: 100, passes }.tell(edit recorder)
   recorder.finish()
 }
 

@@ -1,9 +1,10 @@
 // A listener that keeps a whole trace, for the tests of what reads one.
 import ./bitmap { Page, PageCount }
 import ./history { History }
+import ./listeners { Listener }
 import ./model { Script, Step }
 import ./portions { Request }
-import ./traces { Listener, ParseError }
+import ./traces { ParseError }
 
 pub data Collector { script: Script, writes: List<Page> = [] }
 

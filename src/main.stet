@@ -7,6 +7,7 @@ import io
 import system
 import ./bench
 import ./bitmap { PageCount }
+import ./listeners { Listener }
 import ./reading
 import ./recorder { Recorder, Recording }
 import ./replay
@@ -14,7 +15,7 @@ import ./report
 import ./ring { SlotCount }
 import ./sweep
 import ./tracker { Kind }
-import ./traces { Listener }
+import ./traces
 
 const default_pages = 1 << 20  // 4 GiB, in pages of 4 KiB
 const default_seed = 1

@@ -1,8 +1,9 @@
 // The ticket's words, with no bitmap, and random traces to try them on.
 import sim
 import ./bitmap { Page, PageCount, max_pages }
+import ./listeners { Listener }
 import ./portions { Circuit, Portion, Request }
-import ./traces { Listener, Trace }
+import ./sweep { Sweep }
 
 // A plain harvest has no request.
 pub data Step { writes: List<Page> = [], request: Request? = none }
@@ -10,8 +11,11 @@ pub data Step { writes: List<Page> = [], request: Request? = none }
 // A whole trace, with any harvests.
 pub data Script { page_count: PageCount, steps: List<Step> }
 
-pub fn Script.of(trace: Trace) -> Script {
-  Script { page_count: trace.page_count, steps: trace.passes.map(writes => Step { writes }) }
+pub fn Script.of(generated: Sweep) -> Script {
+  Script {
+    page_count: generated.page_count,
+    steps: generated.passes.map(writes => Step { writes }),
+  }
 }
 
 pub fn tell<L: Listener>(steps: [Step], edit listener: L) {

@@ -1,11 +1,11 @@
 import ./bitmap { Page, PageCount }
 import ./clocks
 import ./recorder { Recorder }
-import ./traces { Trace }
+import ./sweep { Sweep }
 
 fn record(passes: List<List<Page>>, page_count: PageCount = 100, ring_slots: Int = 2) -> Recording {
   var recorder = Recorder(page_count, ring_slots)
-  Trace { page_count, passes }.tell(edit recorder)
+  Sweep { page_count, passes }.tell(edit recorder)
   recorder.finish()
 }
 

@@ -2,7 +2,8 @@
 import cores
 import io
 import ./bitmap { PageCount }
-import ./traces { Listener, Parser }
+import ./listeners { Listener }
+import ./traces { Parser }
 
 // A block's text and its writes fit in one core's cache.
 const default_block_bytes = 1 << 18

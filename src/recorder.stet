@@ -5,10 +5,10 @@ part recorded_passes
 import ./bitmap { Page, PageCount, words_for }
 import ./bits
 import ./history { Backlog, History, backlog_after, harvest_of, place_after, taken_by }
+import ./listeners { Listener }
 import ./packed { Packed, listed }
 import ./portions { Request }
 import ./ring { Ring, SlotCount }
-import ./traces { Listener }
 import ./tracker { Kind, Tracker, after_harvest, shape_for }
 import ./written { Written }
 

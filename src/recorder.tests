@@ -1,6 +1,6 @@
 import sim
 import ./model
-import ./traces { Trace }
+import ./sweep { Sweep }
 
 fn expect_same(restored: Tracker, marked: Tracker) {
   if (restored, marked) is (:ring(a), :ring(b)) {
@@ -19,7 +19,7 @@ test "a recorded pass leaves each tracker as its writes would" (
 ) {
   passes = numbers.map(writes => writes.map(write => Page(write) * 33))
   var recorder = Recorder(9000, 4)
-  Trace { page_count: 9000, passes }.tell(edit recorder)
+  Sweep { page_count: 9000, passes }.tell(edit recorder)
   recording = recorder.finish()
 
   expect recording.passes.size == passes.size

@@ -1,12 +1,12 @@
 // Runs a trace through one tracker as it's read. Nothing may be printed until the whole trace is
 // known to be good, so the harvests are kept, packed, until then.
 import ./bitmap { Page, PageCount, words_for }
-import ./replay_output { ReplayOutput }
 import ./history { History, answers }
+import ./listeners { Listener }
 import ./packed { listed }
 import ./portions { Request }
+import ./replay_output { ReplayOutput }
 import ./ring { SlotCount }
-import ./traces { Listener }
 import ./tracker { Kind, Tracker, gives_answer }
 
 pub type Replay {

@@ -1,5 +1,5 @@
 import ./recorder { Recorder }
-import ./traces { Trace }
+import ./sweep { Sweep }
 
 fn Station.kind(self) -> Kind {
   match @tracker {
@@ -13,7 +13,7 @@ test "the trackers can take a station over in any order, whether or not the ring
   turns: List<(Kind, Bool)>,
 ) {
   var recorder = Recorder(9000, 2)
-  Trace { page_count: 9000, passes: [[70], [8999, 3, 4096, 3]] }.tell(edit recorder)
+  Sweep { page_count: 9000, passes: [[70], [8999, 3, 4096, 3]] }.tell(edit recorder)
   recorded = recorder.finish()
   harvests: List<List<Page>> = [[70], [3, 4096, 8999]]
   var station = Station(recorded)

@@ -1,37 +1,16 @@
-// A recorded write trace, and its text format, which README.md describes.
+// The parser for a trace's text, whose format README.md describes.
 //
 // The text is parsed in blocks of whole lines. Any core can parse a block, and a `Parser` then puts
-// the blocks together in order. It passes their writes on, so a trace needn't be held in memory.
+// the blocks together in order. It passes their writes and harvests on to a listener.
 part proofs/traces
 
 import ./bitmap { Page, PageCount, max_pages }
-import ./decimal
 import ./grammar { Reading }
 import ./history { History }
 import ./lines { is_whole_lines, lines_of, newline_count }
+import ./listeners { Listener }
 import ./number_lines
 import ./portions { Circuit, Portion, Request }
-
-// A trace with only plain harvests. Each pass holds the writes between two of them, in the order
-// that they happened.
-pub data Trace { page_count: PageCount, passes: List<List<Page>> }
-
-// Is told what a trace holds. A pass's writes may come in any number of pieces.
-pub trait Listener {
-  spec page_count(self) -> Int
-  spec history(self) -> History
-
-  add_writes(edit self, writes: [Page])
-    proved require every page in writes { page < @page_count() }
-    claim @history() == (old self).history().with_writes(writes)
-    claim @page_count() == (old self).page_count()
-
-  // A plain harvest has no request.
-  end_pass(edit self, request: Request?)
-    proved require request is not some(partial) or partial.fits(@page_count())
-    claim @history() == (old self).history().with_harvest(request)
-    claim @page_count() == (old self).page_count()
-}
 
 pub table Problem      | message: LogLine {
   no_header            | "expected `pages N`, with N from 1 to 4294967296"
@@ -293,57 +272,4 @@ pub fn Parser.finish<L: Listener>(take self) -> L {
   // A trace that was cut short in a pass would otherwise lose those writes without a word.
   if @unfinished_line is some(line_number) { fail ParseError { line_number, problem: :unfinished } }
   @listener
-}
-
-spec fn Trace.plain_passes(self) -> [history.Pass] {
-  @passes.map(writes => history.Pass { writes, request: none })
-}
-
-pub fn Trace.tell<L: Listener>(self, edit listener: L) {
-  proved require listener.page_count() == @page_count
-  proved require every writes in @passes {
-    every page in writes { page < @page_count }
-  }
-
-  claim listener.history() == (old listener).history().with_passes(@plain_passes())
-
-  for done, writes in @passes {
-    invariant listener.history() == (old listener).history().with_passes(@plain_passes()[..done])
-
-    listener.add_writes(writes)
-    listener.end_pass(none)
-  }
-}
-
-// With a limit, each pass ends with just enough partial harvests to take all of its pages.
-pub fn Trace.write<E>(self, add: fn([u8]) fails E, limit: PageCount? = none) fails E {
-  proved require every writes in @passes {
-    every page in writes { page < @page_count }
-  }
-
-  add("pages {@page_count}\n")
-  var text = List<u8>()
-  for writes in @passes {
-    for piece in writes.chunks(1 << 14) {
-      text.clear()
-      decimal.append(edit text, piece, '\n')
-      text.push('\n')
-      add(text)
-    }
-
-    if limit is some(most) {
-      line = "harvest limit {most}\n"
-      for _ in 0..count_pages(writes, @page_count).ceil_div(most) { add(line) }
-    } else {
-      add("harvest\n")
-    }
-  }
-}
-
-fn count_pages(writes: [Page], page_count: PageCount) -> Int {
-  proved require every page in writes { page < page_count }
-
-  var words = bitmap.new(page_count)
-  for page in writes { bitmap.set(edit words, page) }
-  words.sum(word => word.count_ones())
 }

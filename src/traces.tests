@@ -2,6 +2,7 @@ import sim
 import ./collector { Collector, Outcome }
 import ./model { Script, Step }
 import ./plain_parser
+import ./sweep { Sweep }
 
 // Parses the lines after the header in blocks of `block_lines`.
 fn parse(text: [u8], block_lines: Size = 1000) -> Script {
@@ -23,12 +24,12 @@ fn parse(text: [u8], block_lines: Size = 1000) -> Script {
 
 test "a trace keeps the order of its writes, its repeats and its empty passes" {
   expect parse("pages 10\n9\n0\n9\nharvest\nharvest\n4\nharvest\n")
-    == Script.of(Trace { page_count: 10, passes: [[9, 0, 9], [], [4]] })
+    == Script { page_count: 10, steps: [Step { writes: [9, 0, 9] }, Step {}, Step { writes: [4] }] }
 }
 
 test "comments, blank lines and CR LF are ignored" {
   expect parse("# boot\r\n\r\npages  10\r\n 3 # stack\r\nharvest")
-    == Script.of(Trace { page_count: 10, passes: [[3]] })
+    == Script { page_count: 10, steps: [Step { writes: [3] }] }
 }
 
 test "the largest memory" {
@@ -138,7 +139,7 @@ test "a trace that's cut short is refused" {
 }
 
 test "a trace that's written reads back the same" (first: List<Page>, rest: List<List<Page>>) {
-  original = Trace { page_count: bitmap.max_pages, passes: [first] + rest }
+  original = Sweep { page_count: bitmap.max_pages, passes: [first] + rest }
   var text = List<u8>()
   original.write(bytes => text.extend(bytes))
   expect parse(text) == Script.of(original)
