@@ -40,7 +40,7 @@ const window_indexes: List<u32> = List.filled_by(max_windows, window => u32(wind
 // and their size in bytes.
 //
 // It stops at the first line that isn't a page inside memory, and some way short of the text's end.
-// So it never refuses a line, but only leaves it to the plain parser.
+// So it never refuses a line, but only leaves it to the slow path of `traces.parse_block`.
 pub fn read(text: [u8], page_count: PageCount, edit pages: [Page]) -> (Size, Size) {
   proved require newline_count(text) <= pages.size
   claim result.0 <= pages.size and (result.1 == 0 or result.1 < text.size)

@@ -32,6 +32,12 @@ pub ParseError is Shown {
 // What's left of a line without its comment and spaces.
 fn content(line: [u8]) -> [u8] { line.cut('#').0.trim() }
 
+// What follows the keyword and one space or tab, or none if the line doesn't begin with those.
+fn after_keyword(line: [u8], keyword: [u8]) -> [u8]? {
+  rest = try line.strip_prefix(keyword)
+  rest.strip_prefix(" ") else rest.strip_prefix("\t")
+}
+
 pub data Header { page_count: PageCount, line_number: Size }
 
 // Reads lines up to the first that isn't blank.
@@ -49,7 +55,7 @@ pub fn read_header<E>(next_line: fn() -> List<u8>? fails E | ParseError) -> Head
 }
 
 fn parse_header(line: [u8]) -> PageCount? {
-  digits = try (line.strip_prefix("pages ") else line.strip_prefix("pages\t"))
+  digits = try after_keyword(line, "pages")
   PageCount.of(try digits.trim().parse_digits(10))
 }
 
@@ -149,14 +155,14 @@ pub fn parse_block(text: [u8], page_count: PageCount) -> Block {
 }
 
 fn is_harvest(line: [u8]) -> Bool {
-  line == "harvest" or line.starts_with("harvest ") or line.starts_with("harvest\t")
+  line == "harvest" or after_keyword(line, "harvest") is not none
 }
 
 // Returns none for a plain harvest.
 fn parse_harvest(line: [u8], page_count: PageCount) -> Request? {
   proved require is_harvest(line)
 
-  if line == "harvest" { none } else { parse_request(line[8..], page_count) }
+  parse_request(try after_keyword(line, "harvest"), page_count)
 }
 
 fn parse_request(text: [u8], page_count: PageCount) -> Request {
