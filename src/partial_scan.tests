@@ -1,14 +1,6 @@
 import random
 import ./bitmap { plain_scan }
-
-fn summary_of(words: [u64]) -> List<u64> {
-  var summary = List.filled(words.size / 64, u64(0))
-  for index, word in words {
-    if word != 0 { bitmap.set(edit summary, Page(index)) }
-  }
-
-  summary
-}
+import ./helpers { summary_of }
 
 fn check_both_scans(words: [u64], portion: Portion) {
   expected = plain_scan(words)

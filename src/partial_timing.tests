@@ -1,13 +1,7 @@
 import ./clocks
+import ./helpers { record }
 import ./model { Step }
 import ./portions { Portion, Request }
-import ./recorder { Recorder }
-
-fn record(steps: [Step]) -> Recording {
-  var recorder = Recorder(9000, 4)
-  model.tell(steps, edit recorder)
-  recorder.finish()
-}
 
 // The list has the lap's last harvest, so each prefix of a trace shows one.
 test "each timed harvest takes what it would in its own trace, whichever tracker went before" (
@@ -16,12 +10,12 @@ test "each timed harvest takes what it would in its own trace, whichever tracker
   (first, second) = (model.some_steps(9000), model.some_steps(9000))
   for at, step in second {
     if step.request is none { continue }
-    var recorded = record(first)
-    recorded.append(record(second[..=at]))
-    var runner = PartialTimer(recorded, [])
+    var recorded = record(first, 9000, 4)
+    recorded.append(record(second[..=at], 9000, 4))
+    var timer = PartialTimer(recorded, [])
     for kind in kinds {
-      _ = runner.turn(kind, 0.0)
-      expect runner.station.pages == model.harvests(second)[at]
+      _ = timer.turn(kind, 0.0)
+      expect timer.station.pages == model.harvests(second)[at]
     }
   }
 }
@@ -37,19 +31,19 @@ test "a case has the mean time of one harvest, and slow ones stop after six roun
     overhead_ns: 1000.0,
   })
 
-  expect time_partial_bands(record([step, Step {}, step, step]), [[0, 2], [3]], options)
-    == [expected, expected]
+  recorded = record([step, Step {}, step, step], 9000, 4)
+  expect time_partial_bands(recorded, [[0, 2], [3]], options) == [expected, expected]
 }
 
 test "only the words of abandoned pages are cleared" {
   lowest = Request.portion(Portion { first: 0, last: 8999, limit: 1 })
-  recorded = record([
+  steps = [
     Step { writes: [1, 70, 200, 8999], request: lowest },
     Step { request: lowest },
     Step { writes: [4096] },
     Step { writes: [5], request: lowest },
     Step { writes: [5, 64], request: lowest },
-  ])
+  ]
 
-  expect PartialTimer(recorded, []).abandoned == [[], [3, 140], [], [], [1]]
+  expect PartialTimer(record(steps, 9000, 4), []).abandoned == [[], [3, 140], [], [], [1]]
 }

@@ -1,16 +1,9 @@
-import ./bitmap { Page, PageCount }
+import ./bitmap { Page }
 import ./clocks
-import ./recorder { Recorder }
-import ./sweep { Sweep }
-
-fn record(passes: List<List<Page>>, page_count: PageCount = 100, ring_slots: Int = 2) -> Recording {
-  var recorder = Recorder(page_count, ring_slots)
-  Sweep { page_count, passes }.tell(edit recorder)
-  recorder.finish()
-}
+import ./helpers { record_plain }
 
 test "the timed call harvests the pass, and leaves a clean tracker" {
-  recorded = record([[9, 3, 9], []])
+  recorded = record_plain([[9, 3, 9], []])
   var stations = [Station(recorded)]
   stations[0].switch_to(each(Kind.all))
   _ = time_batch(recorded, [0], edit stations)
@@ -20,7 +13,7 @@ test "the timed call harvests the pass, and leaves a clean tracker" {
 }
 
 test "the passes of a batch are kept apart, and the next batch uses the same stations" {
-  recorded = record([[9, 3, 9], [50]])
+  recorded = record_plain([[9, 3, 9], [50]])
   kind = each(Kind.all)
   var stations = List.filled_by(2, _ => Station(recorded))
   for edit station in stations { station.switch_to(kind) }
@@ -40,13 +33,13 @@ test "a batch is smaller with more dirty pages, a larger memory or a fuller ring
     (4096, 1, 100_000, 2),
   )
   writes = List.filled_by(write_count, at => Page(at % dirty_count))
-  expect batch_size(record([writes], page_count, 1 << 20), [0]) == size
+  expect batch_size(record_plain([writes], page_count, 1 << 20), [0]) == size
 }
 
 test "a case has the mean time of one harvest, and its share of the clock's overhead"
     with FineClock = clocks.Ticking {} {
   (pass_count, harvests_per_batch) = each((1, 64.0), (20, 60.0), (100, 50.0))
-  recorded = record(List.filled(pass_count, []))
+  recorded = record_plain(List.filled(pass_count, []))
   band = List.filled_by(pass_count, pass => Size(pass))
   for case in time_plain_band(recorded, band, timing.Options { time_per_case: 200us, rounds: 20 }) {
     expect case.samples_ns == List.filled(20, 1000.0 / harvests_per_batch)

@@ -1,6 +1,6 @@
 import sim
+import ./helpers { record, record_plain }
 import ./model
-import ./sweep { Sweep }
 
 fn expect_same(restored: Tracker, marked: Tracker) {
   if (restored, marked) is (:ring(a), :ring(b)) {
@@ -18,10 +18,7 @@ test "a recorded pass leaves each tracker as its writes would" (
   numbers: List<List<u8>>,
 ) {
   passes = numbers.map(writes => writes.map(write => Page(write) * 33))
-  var recorder = Recorder(9000, 4)
-  Sweep { page_count: 9000, passes }.tell(edit recorder)
-  recording = recorder.finish()
-
+  recording = record_plain(passes, 9000, 4)
   expect recording.passes.size == passes.size
   for index, pass in recording.passes {
     var restored = Tracker(kind, 9000, 4), marked = Tracker(kind, 9000, 4)
@@ -35,11 +32,9 @@ test "a recorded pass leaves each tracker as its writes would" (
 test "and with leftovers, as its whole trace so far would" (kind: Kind) {
   steps = model.some_steps(9000)
   ring_slots = sim.one_of([1, 4, 50])
-  var recorder = Recorder(9000, ring_slots)
-  model.tell(steps, edit recorder)
   var restored = Tracker(kind, 9000, ring_slots), marked = Tracker(kind, 9000, ring_slots)
   var pages = List<Page>(), place: Page = 0
-  for index, pass in recorder.finish().passes {
+  for index, pass in record(steps, 9000, ring_slots).passes {
     if not pass.continues { restored = Tracker(kind, 9000, ring_slots) }
     pass.mark(edit restored)
     marked.mark_all(steps[index].writes)

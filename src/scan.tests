@@ -1,4 +1,5 @@
 import random
+import ./helpers { summary_of }
 
 fn check_both_scans(words: [u64]) {
   expected = plain_scan(words)
@@ -6,11 +7,7 @@ fn check_both_scans(words: [u64]) {
   flat_harvest_all(edit flat, edit pages)
   expect pages == expected and flat.all(word => word == 0)
 
-  var summarized = copy words, summary = List.filled(words.size / 64, u64(0))
-  for index, word in words {
-    if word != 0 { bitmap.set(edit summary, Page(index)) }
-  }
-
+  var summarized = copy words, summary = summary_of(words)
   pages = [7]
   summary_harvest_all(edit summarized, edit summary, edit pages)
   expect pages == expected and (summarized + summary).all(word => word == 0)

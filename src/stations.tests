@@ -1,5 +1,4 @@
-import ./recorder { Recorder }
-import ./sweep { Sweep }
+import ./helpers { record_plain }
 
 fn Station.kind(self) -> Kind {
   match @tracker {
@@ -12,9 +11,7 @@ fn Station.kind(self) -> Kind {
 test "the trackers can take a station over in any order, whether or not the ring overflowed" (
   turns: List<(Kind, Bool)>,
 ) {
-  var recorder = Recorder(9000, 2)
-  Sweep { page_count: 9000, passes: [[70], [8999, 3, 4096, 3]] }.tell(edit recorder)
-  recorded = recorder.finish()
+  recorded = record_plain([[70], [8999, 3, 4096, 3]], 9000, 2)
   harvests: List<List<Page>> = [[70], [3, 4096, 8999]]
   var station = Station(recorded)
   for (kind, overflows) in turns {
