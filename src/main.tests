@@ -1,12 +1,10 @@
-// These tests run the real main on a simulated machine.
-import server/scenarios { CommandResult, run_command, write_file }
-import ./model { Script }
-import ./plain_parser
-import ./portions { Portion, Request }
+// Runs the real main on a simulated machine. Each command's tests are in a file of their own:
+// bench_command.tests, generate_command.tests and replay_command.tests.
+import server/scenarios { CommandResult, run_command }
 
-const boot = "pages 10000\n9999\n3\n64\n3\nharvest\nharvest\n3\nharvest\n"
+pub const boot = "pages 10000\n9999\n3\n64\n3\nharvest\nharvest\n3\nharvest\n"
 
-fn with_tool(scene: fn()) {
+pub fn with_tool(scene: fn()) {
   files = [("boot", boot), ("small", "pages 10\nharvest\n"), ("bad", "pages 10\n10\nharvest\n")]
   scenarios.run(
     main,
@@ -17,356 +15,10 @@ fn with_tool(scene: fn()) {
   )
 }
 
-test "replay prints the same harvests with every tracker" with scenarios {
-  expected = CommandResult { stdout: "3 64 9999\n\n3\n" }
-  with_tool(() => {
-    for kind in Kind.all {
-      expect run_command("replay boot --tracker {kind.name}") == expected
-    }
-
-    expect run_command("replay boot --tracker ring --ring-slots 2") == expected
-    expect run_command("replay -", input: boot) == expected
-  })
-}
-
-test "a trace that can't be used exits with 2" with scenarios {
-  with_tool(() => {
-    expect run_command("replay missing")
-      == CommandResult { exit_code: 2, stderr: "harvest: \"missing\": no such file or folder\n" }
-    expect run_command("replay bad") == CommandResult {
-      exit_code: 2,
-      stderr: "harvest: bad: line 2: this page is past the end of memory\n",
-    }
-
-    expect run_command("replay boot --ring-slots 0").exit_code == 2
-  })
-}
-
-test "generate prints a trace that replay accepts" with scenarios {
-  with_tool(() => {
-    generated = run_command("generate --pages 10 --seed 7")
-    expect plain_parser.parse(generated.stdout) == Script.of(sweep.generate(10, 7))
-
-    harvests = run_command("replay -", input: generated.stdout).stdout.lines()
-    expect harvests.map(line => line.words().count()).chunks(32).map(sizes => sizes.sum())
-      == [4 * 32, 8 * 32, 9 * 32]
-  })
-}
-
-test "generate --limit ends each pass with enough harvests to take it all" with scenarios {
-  orders = "021 102 120 201 012 201 102 012 120 021 201 102 102 210 102 021 "
-    + "120 120 021 201 120 102 012 021 021 201 012 201 120 102 021 120"
-  passes = orders.words().map(order => {
-    order.chars.map(page => "{page}\n").join("") + "harvest limit 2\n".repeat(2)
-  })
-
-  with_tool(() => {
-    expect run_command("generate --pages 3 --seed 5 --limit 2")
-      == CommandResult { stdout: "pages 3\n" + passes.join("") }
-  })
-}
-
-test "and no more, after the same writes as without a limit" with scenarios {
-  limit = each(1, 4, 5, 1 << 32)
-  with_tool(() => {
-    steps = plain_parser.parse(run_command("generate --pages 10 --limit {limit}").stdout).steps
-    passes = sweep.generate(10, 1).passes
-    expect steps.map(step => step.writes).filter(writes => not writes.is_empty()) == passes
-    expect steps.all(step => step.request == Request.portion(Portion { first: 0, last: 9, limit }))
-    expect model.harvests(steps) == passes.flat_map(writes => {
-      Set.of(writes).keys().sorted().chunks(limit).map(pages => copy pages)
-    })
-  })
-}
-
-test "a bad limit exits with 2" with scenarios {
-  limit = each("0", "-1", "4294967297", "x")
-  with_tool(() => {
-    refused = run_command("generate --limit {limit}")
-    expect refused.exit_code == 2 and refused.stdout == "" and refused.stderr.contains("--limit")
-  })
-}
-
-// The simulated clock stands still, so every time is 0.
-test "bench puts the passes of all its traces in one table" with scenarios {
-  with_tool(() => {
-    expect run_command("bench boot - --ring-slots 2", input: "pages 10000\n5\nharvest")
-      == CommandResult {
-        stdout: """
-          Median time of one harvest, with 10,000 pages of memory and a ring of 2 slots, on at most 3 cores
-
-          dirty pages  density  passes     flat  summary     ring  fastest
-                    0       0%       1  0.00 us  0.00 us  0.00 us  flat = summary = ring
-                    1   0.010%       2  0.00 us  0.00 us  0.00 us  flat = summary = ring
-                    3   0.030%       1  0.00 us  0.00 us  0.00 us  flat = summary = ring
-
-          flat never wins; it ties at 0% to 0.030%
-          summary never wins; it ties at 0% to 0.030%
-          ring never wins; it ties at 0% to 0.030%
-
-          """,
-      }
-  })
-}
-
-test "bench refuses traces of different memories" with scenarios {
-  with_tool(() => {
-    expect run_command("bench boot small") == CommandResult {
-      exit_code: 2,
-      stderr: "harvest: small and boot have different sizes of memory\n",
-    }
-  })
-}
-
-test "a pass, a line and the count of lines all carry on from block to block" with scenarios {
-  text = "pages 100\n#{"-".repeat(600_000)}\n{"42\n".repeat(100_000)}7\nharvest\n"
-  with_tool(() => {
-    expect run_command("replay -", input: text) == CommandResult { stdout: "7 42\n" }
-    expect run_command("replay -", input: text + "x") == CommandResult {
-      exit_code: 2,
-      stderr: "harvest: -: line 100005: expected a page number or `harvest`\n",
-    }
-  })
-}
-
-test "a range leaves the pages around it" with scenarios {
-  input = "pages 1000\n70\n3\n70\n64\n63\n62\n71\n999\nharvest 63 70\nharvest 63 70\n64\nharvest\n"
-  with_tool(() => {
-    expect run_command("replay - --tracker flat", input)
-      == CommandResult { stdout: "63 64 70\n\n3 62 64 71 999\n" }
-  })
-}
-
-test "a limit leaves the highest pages, even in a ring that overflows" with scenarios {
-  input = "pages 1000\n500\n10\n300\n10\n20\nharvest limit 2\n300\n5\nharvest limit 2\n10\nharvest limit 5\n7\nharvest\n"
-  with_tool(() => {
-    expect run_command("replay - --tracker ring --ring-slots 2", input)
-      == CommandResult { stdout: "10 20\n5 300\n10 500\n7\n" }
-  })
-}
-
-test "a limit counts within its range" with scenarios {
-  input = "pages 10000\n8192\n4095\n4096\n4097\n8190\n8191\n0\nharvest 4096 9999 limit 3\nharvest 4095 4095\nharvest 1 8191 limit 4294967296\nharvest\n"
-  with_tool(() => {
-    expect run_command("replay - --tracker summary", input)
-      == CommandResult { stdout: "4096 4097 8190\n4095\n8191\n0 8192\n" }
-  })
-}
-
-test "a trace may end with pages still dirty, at the top of the largest memory" with scenarios {
-  writes = "4294967295\n9\n4294967295\n9\n4294967294\n12\n"
-  harvests = "harvest\t4294967295  4294967295 # the last page\nharvest 10 4294967295\tlimit 1\n"
-  with_tool(() => {
-    write_file("top.trace", "pages 4294967296\n{writes}{harvests}harvest limit 1\n")
-    expect run_command("replay top.trace --tracker ring")
-      == CommandResult { stdout: "4294967295\n12\n9\n" }
-  })
-}
-
-test "a bad range or limit exits with 2, and prints no harvest" with scenarios {
-  (command, lines, error) = each(
-    ("replay", "harvest 0 9\nharvest 9 8\n", "line 4: this range's first page is above its last"),
-    (
-      "bench",
-      "harvest 0 99\n# one too far\nharvest 0 100 limit 1\n",
-      "line 5: this range goes past the end of memory",
-    ),
-    (
-      "replay",
-      "harvest limit 1\n6\n7\nharvest limit 0\n",
-      "line 6: the limit has to be from 1 to 4294967296",
-    ),
-    (
-      "replay",
-      "harvest next 1\n6\nharvest next 0\n",
-      "line 5: the limit has to be from 1 to 4294967296",
-    ),
-    (
-      "bench",
-      "harvest next 1\nharvest 0 9 next 2\n",
-      "line 4: expected `harvest`, `harvest A B`, `harvest limit N`, `harvest A B limit N` or `harvest next N`",
-    ),
-  )
-  with_tool(() => {
-    expect run_command("{command} -", input: "pages 100\n5\n{lines}")
-      == CommandResult { exit_code: 2, stderr: "harvest: -: {error}\n" }
-  })
-}
-
-test "bench starts each trace clean, whatever the one before it left" with scenarios {
-  input = "pages 10\n1\n2\n3\n4\nharvest limit 1\n"
-  with_tool(() => {
-    write_file("left", input)
-    lines = run_command("bench left - small", input).stdout.lines().map(line => copy line)
-    expect lines[3].words().list()[..3] == ["0", "0%", "1"]
-    expect lines[9].starts_with("Median time of one partial harvest")
-    expect lines[12].words().list()[..4] == ["4", "40%", "2", "1"] and lines.size == 17
-  })
-}
-
-fn expect_replay(input: Str, stdout: Str) {
-  with_tool(() => {
-    for options in ["flat", "summary", "ring", "ring --ring-slots 2"] {
-      expect run_command("replay - --tracker {options}", input) == CommandResult { stdout }
-    }
-  })
-}
-
-test "`harvest next` carries on past pages that were written again" with scenarios {
-  expect_replay(
-    "pages 1000\n900\n2\n500\n1\nharvest next 2\n1\n2\nharvest next 2\nharvest next 2\n",
-    "1 2\n500 900\n1 2\n",
-  )
-}
-
-test "writes and other harvests leave the place alone" with scenarios {
-  expect_replay(
-    "pages 1000\n50\n40\n30\n20\n10\nharvest next 1\nharvest limit 1\n5\n15\nharvest 40 40\n"
-      + "harvest next 1\nharvest\n3\n17\nharvest next 1\nharvest next 1\n",
-    "10\n20\n40\n15\n5 30 50\n17\n3\n",
-  )
-}
-
-test "so does a `harvest next` that takes nothing" with scenarios {
-  expect_replay(
-    "pages 10000\n4095\nharvest next 5\nharvest next 5\n4095\n4096\n0\n8192\n"
-      + "harvest next 2\nharvest next 1\nharvest next 4294967296\n",
-    "4095\n\n4096 8192\n0\n4095\n",
-  )
-}
-
-test "one that goes round is sorted, and stops after the last page that it came to" with scenarios {
-  expect_replay(
-    "pages 100\n50\nharvest next 1\n90\n10\n20\nharvest next 2\n5\n95\nharvest next 1\n",
-    "50\n10 90\n20\n",
-  )
-}
-
-test "the place goes back to 0 after the last page of the largest memory" with scenarios {
-  input = "pages 4294967296\n4294967295\n7\n7\nharvest next 1\n7\n"
-    + "harvest\tnext  1 # the last page\n4294967295\nharvest next 1\n"
-  with_tool(() => {
-    expect run_command("replay - --tracker ring", input)
-      == CommandResult { stdout: "7\n4294967295\n7\n" }
-  })
-}
-
-test "bench puts `harvest next` in the second table, even if it takes everything" with scenarios {
-  input = "pages 10\n1\n2\n3\n4\nharvest next 1\nharvest next 9\nharvest\n"
-  with_tool(() => {
-    lines = run_command("bench -", input).stdout.lines().map(line => copy line)
-    expect lines[3].words().list()[..3] == ["0", "0%", "1"]
-    expect lines[9].starts_with("Median time of one partial harvest")
-    expect lines[12].words().list()[..4] == ["4", "35%", "2", "2"] and lines.size == 17
-  })
-}
-
-test "tabs can separate `pages` from its number" with scenarios {
-  top = "# a guest\r\n\r\npages\t \t4294967296\t# 16 TiB\r\n4294967295\r\n0\r\n"
-    + "harvest\tnext 1\r\nharvest\r\n"
-  with_tool(() => {
-    expect run_command("replay -", input: "pages\t1000\n70\n3\n70\nharvest\n")
-      == CommandResult { stdout: "3 70\n" }
-
-    write_file("top.trace", top)
-    expect run_command("replay top.trace --tracker ring")
-      == CommandResult { stdout: "0\n4294967295\n" }
-  })
-}
-
-test "but there has to be a gap and one number, which still limits the pages" with scenarios {
-  no_header = "expected `pages N`, with N from 1 to 4294967296"
-  (command, input, error): (Str, Str, Text) = each(
-    ("bench", "pages\t100\n5\n100\nharvest\n", "line 3: this page is past the end of memory"),
-    ("replay", "# no gap\npages1000\n5\nharvest\n", "line 2: {no_header}"),
-    ("replay", "\n\npages\t100\t200\n5\nharvest\n", "line 3: {no_header}"),
-  )
+// The command refuses this trace on its standard input, and prints nothing but the error.
+pub fn expect_refused(command: Str, input: Str, error: Str) {
   with_tool(() => {
     expect run_command("{command} -", input)
       == CommandResult { exit_code: 2, stderr: "harvest: -: {error}\n" }
-  })
-}
-
-test "pages far apart in 1 TiB come out of a ring of one slot" with scenarios {
-  passes = ["0 67000001 134000002 201000003", "100003 67100004 134100005 201100006"]
-  input =
-    "pages 268435456\n" + passes.map(pages => pages.replace(" ", "\n") + "\nharvest\n").join("")
-  with_tool(() => {
-    expect run_command("replay - --tracker ring --ring-slots 1", input)
-      == CommandResult { stdout: passes.join("\n") + "\n" }
-  })
-}
-
-test "a page that a range leaves comes out of the next plain harvest" with scenarios {
-  passes = [0, 7].map(first => List.filled_by(16, at => "{first + at * 251}"))
-  input = "pages 268435456\n"
-    + passes.map(pages => pages.join("\n") + "\n9999\nharvest 0 4095\nharvest\n").join("")
-  with_tool(() => {
-    expect run_command("replay - --tracker flat", input)
-      == CommandResult { stdout: passes.map(pages => pages.join(" ") + "\n9999\n").join("") }
-  })
-}
-
-test "`harvest next` keeps its place as a ring overflows and empties again" with scenarios {
-  input = "pages 200\n120\nharvest next 1\n199\n130\n64\n5\n63\nharvest next 4\n62\n150\n"
-    + "harvest next 2\nharvest next 9\n"
-  with_tool(() => {
-    expect run_command("replay - --tracker ring --ring-slots 3", input)
-      == CommandResult { stdout: "120\n5 63 130 199\n64 150\n62\n" }
-  })
-}
-
-test "any number in a trace may have leading zeros" with scenarios {
-  input = "pages 0100\nharvest\n007\n  099 # the last page\n00000000000000000007\n"
-    + "harvest 008 0099 limit 01\nharvest"
-  with_tool(() => {
-    expect run_command("replay - --tracker flat", input) == CommandResult { stdout: "\n99\n7\n" }
-  })
-}
-
-test "generate writes the only page of the smallest memory in each pass" with scenarios {
-  with_tool(() => {
-    expect run_command("generate --pages 1")
-      == CommandResult { stdout: "pages 1\n" + "0\nharvest\n".repeat(32) }
-  })
-}
-
-test "replay blames the last write of a trace that's cut short, and prints nothing" with scenarios {
-  with_tool(() => {
-    expect run_command("replay -", input: "pages 100\n5\nharvest\n6\n7\n\n# cut short\n")
-      == CommandResult {
-        exit_code: 2,
-        stderr: "harvest: -: line 5: the trace has to end with `harvest`\n",
-      }
-  })
-}
-
-test "bench blames the `pages` line of a trace that has no pass" with scenarios {
-  with_tool(() => {
-    expect run_command("bench -", input: "# nothing was recorded\npages 100\n") == CommandResult {
-      exit_code: 2,
-      stderr: "harvest: -: line 2: the trace has to end with `harvest`\n",
-    }
-  })
-}
-
-test "bench refuses a second trace that's missing, or is of one page more" with scenarios {
-  (second, error) = each(
-    ("b.trace", "b.trace and a.trace have different sizes of memory"),
-    ("missing.trace", "\"missing.trace\": no such file or folder"),
-  )
-  with_tool(() => {
-    write_file("a.trace", "pages 100\n5\nharvest\n")
-    write_file("b.trace", "pages 101\n5\nharvest\n")
-    expect run_command("bench a.trace {second}")
-      == CommandResult { exit_code: 2, stderr: "harvest: {error}\n" }
-  })
-}
-
-test "replay refuses a ring of no slots, and names the option" with scenarios {
-  with_tool(() => {
-    refused = run_command("replay - --tracker ring --ring-slots 0", "pages 100\n5\nharvest\n")
-    expect refused.exit_code == 2 and refused.stdout == ""
-    expect refused.stderr.contains("--ring-slots")
   })
 }
