@@ -9,14 +9,14 @@ test "any pages print as they do one at a time" (pages: List<Page>) {
   check(pages.sorted())
 }
 
-test "runs that cross each power of ten, in both directions" {
+test "runs that cross each power of ten print in full, in both directions" {
   power = 10.pow(each(1..10))
   run = List.filled_by(20, offset => Page(power - 10 + offset))
   check(run)
   check(run.reversed())
 }
 
-test "nothing but the longest pages" {
+test "an empty list prints nothing, and the longest pages print in full" {
   check([])
   check([Page.max_value(); 5])
 }

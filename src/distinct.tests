@@ -7,12 +7,12 @@ fn check(entries: [Page]) {
   expect pages == expected
 }
 
-test "any entries, with few repeats or many" (entries: List<Page>) {
+test "any entries come out sorted and distinct, with few repeats or many" (entries: List<Page>) {
   check(entries)
   check(entries.map(page => page % 16))
 }
 
-test "every pattern of repeats in a row of eight" {
+test "every pattern of repeats in a row of eight is removed" {
   for is_new in 0..256 {
     var entries: List<Page> = [0]
     for k in 0..19 { entries.push(entries[k] + Page((is_new >> (k % 8)) & 1)) }
@@ -20,7 +20,9 @@ test "every pattern of repeats in a row of eight" {
   }
 }
 
-test "a portion of many entries, with few repeats or many" (seed: Int) {
+test "a portion has the lowest distinct entries in its range, with few repeats or many" (
+  seed: Int,
+) {
   var rng = random.new(seed), pages: List<Page> = [77]
   spread = 2 << rng.below(14)
   entries = List.filled_by(rng.below(3000), _ => Page(rng.below(spread)))

@@ -1,4 +1,6 @@
-// The ticket's words, with no bitmap, and random traces to try them on.
+// The slow model of every form of harvest, which keeps a set of pages and no bitmap, and random
+// traces to try it on. It states the rules a second time on purpose, so keep it apart from the
+// code.
 import sim
 import ./bitmap { Page, PageCount, max_pages }
 import ./listeners { Listener }

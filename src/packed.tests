@@ -12,7 +12,7 @@ fn check(pages: [Page]) {
 
 test "scattered pages come back as they were" (pages: Set<Page>) { check(pages.keys().sorted()) }
 
-test "so do close ones, at both ends of the largest memory" (offsets: Set<u8>) {
+test "close pages come back as they were, at both ends of the largest memory" (offsets: Set<u8>) {
   first = each(0, bitmap.max_pages - 256)
   check(offsets.keys().sorted().map(offset => Page(first + offset)))
 }

@@ -21,7 +21,7 @@ fn check_both_scans(words: [u64], portion: Portion) {
   expect dirty_groups == summary.count(mask => mask != 0)
 }
 
-test "any range and limit, at any density" (seed: Int) {
+test "both partial scans take just the portion, for any range, limit and density" (seed: Int) {
   var rng = random.new(seed), words = List.filled(192, u64(0))
   for _ in 0..1 << rng.below(15) { bitmap.set(edit words, Page(rng.below(12_288))) }
   (a, b) = (Page(rng.below(12_288)), Page(rng.below(12_288)))
@@ -29,7 +29,7 @@ test "any range and limit, at any density" (seed: Int) {
   check_both_scans(words, Portion { first: min(a, b), last: max(a, b), limit })
 }
 
-test "ranges and limits that end where words and groups do, in a full memory" {
+test "both partial scans stop exactly at the ends of words and groups, in a full memory" {
   first = each(0, 63, 64, 4095, 4096)
   last = first + each(0, 1, 63, 64, 4095)
   limit = each(1, 64, 65, bitmap.max_pages)

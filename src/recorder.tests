@@ -29,7 +29,9 @@ test "a recorded pass leaves each tracker as its writes would" (
   }
 }
 
-test "and with leftovers, as its whole trace so far would" (kind: Kind) {
+test "a recorded pass with leftovers leaves each tracker as its whole trace so far would" (
+  kind: Kind,
+) {
   steps = model.some_steps(9000)
   ring_slots = sim.one_of([1, 4, 50])
   var restored = Tracker(kind, 9000, ring_slots), marked = Tracker(kind, 9000, ring_slots)

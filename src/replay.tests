@@ -36,7 +36,7 @@ test "a line whose first piece has no pages doesn't begin with a space" {
   expect printed(each(Kind.all), 4096 * 64, passes) == plain_text(passes)
 }
 
-test "harvests that end all over their pieces, with empty ones where pieces meet" {
+test "each harvest gets its line wherever in a piece it ends, even an empty one" {
   size = each(0, 1, 3, piece_words)
   passes = List.filled_by(600, pass => {
     List.filled_by(

@@ -16,7 +16,7 @@ test "rows that are a page apart in the largest memory have different densities"
     == ["0.00000002328306437%", "50.00000000%", "50.00000002%"]
 }
 
-test "the whole report" {
+test "a report has a heading, a row for each density and a verdict for each tracker" {
   rows = [
     steady_row(3.6, [2000.0, 300.0, 40.0]),
     steady_row(8.0, [2000.0, 400.0, 80.0]),

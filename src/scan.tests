@@ -26,15 +26,19 @@ fn with_runs(word_count: Size, count: Size, longest: Size, seed: Int) -> List<u6
   words
 }
 
-test "small bitmaps, with scattered pages or runs" (count: u8, has_runs: Bool, seed: Int) {
+test "both scans match the plain scan on small bitmaps, with scattered pages or runs" (
+  count: u8,
+  has_runs: Bool,
+  seed: Int,
+) {
   check_both_scans(with_runs(128, Int(count) * 3, if has_runs { 200 } else { 1 }, seed))
 }
 
-test "a summary with a whole group of its own, and a few words more" {
+test "both scans match the plain scan where the summary is a few words over a whole group" {
   check_both_scans(with_runs(64 * 67, each(0, 3, 2000), 1, 1))
 }
 
-test "a bitmap that's shared among the cores, and ends partway through a part" {
+test "both scans match the plain scan on many cores, where the last part is short" {
   set_time_limit(120s)
   (count, longest) = each((50, 512), (60_000, 1), (300_000, 1))
   check_both_scans(with_runs(min_shared_words + 64, count, longest, 1))

@@ -32,7 +32,7 @@ test "comments, blank lines and CR LF are ignored" {
     == Script { page_count: 10, steps: [Step { writes: [3] }] }
 }
 
-test "the largest memory" {
+test "the last page of the largest memory is accepted" {
   expect parse("pages 4294967296\n4294967295\nharvest").steps == [Step { writes: [4_294_967_295] }]
 }
 
@@ -46,11 +46,11 @@ test "only a space or a tab can end the word `pages`" {
   expect parse("pages{gap}10\nharvest") fails ParseError { line_number: 1, problem: :no_header }
 }
 
-test "but other white space may follow that" {
+test "a CR or a form feed may follow the space after `pages`" {
   expect parse("pages {each("\r", "\x0c")}10\nharvest").page_count == 10
 }
 
-test "any other line is refused" {
+test "a line that's neither a page number nor a harvest is refused" {
   line = each("-1", "+1", "1 2", "0x1", "pages 10", "Harvest", "99999999999999999999")
   expect parse("pages 10\n\n{line}\nharvest") fails ParseError {
     line_number: 3,
@@ -65,7 +65,7 @@ test "a page has to be inside memory" {
   }
 }
 
-test "the three forms of a partial harvest, with any spaces and tabs" {
+test "a range, a limit or both are read, with any spaces and tabs" {
   (line, first, last, limit) = each(
     ("harvest 0 9", 0, 9, 1 << 32),
     ("harvest limit 1", 0, 9, 1),
@@ -77,7 +77,7 @@ test "the three forms of a partial harvest, with any spaces and tabs" {
     == [Step { writes: [1], request: Request.portion(portion) }]
 }
 
-test "`harvest next`, with any spaces and tabs" {
+test "`harvest next` is read, with any spaces and tabs" {
   (line, limit) = each(
     ("harvest next 1", 1),
     ("harvest next 4294967296", 1 << 32),
@@ -189,7 +189,7 @@ test "long traces with odd lines in them parse as the plain parser has it" (size
   check_against_plain(text, sim.one_of([1, 25, 1000]))
 }
 
-test "each odd line, at each place in the fast path's window" {
+test "each odd line parses as the plain parser has it, at each place in the fast path's window" {
   odd = each(odd_lines)
   for place in 0..35 {
     before = "{if place % 2 == 0 { "1" } else { "11" }}\n{"2\n".repeat(place)}"
@@ -205,6 +205,6 @@ test "the fast path takes pages of every length, up to the first that's outside 
   expect pages[..count] == List.filled(40, Page(page_count - 1))
 }
 
-test "any bytes after a header" (bytes: List<u8>) {
+test "any bytes after a header parse as the plain parser has it" (bytes: List<u8>) {
   check_against_plain(concat(["pages 1000\n", bytes, "\nharvest"]), 1000)
 }

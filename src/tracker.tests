@@ -43,7 +43,7 @@ test "every tracker matches the model at each density, in memories of awkward si
   check_all_kinds(page_count, 100, passes)
 }
 
-test "all of memory is dirty, twice over" {
+test "every tracker matches the model when all of memory is dirty, twice over" {
   writes = List.filled_by(8192, index => Page(8191 - index))
   check_all_kinds(8192, each(1, 8192), [writes, writes])
 }
@@ -64,7 +64,10 @@ test "every tracker matches the model on any mix of harvests" (ring_slots: Small
   }
 }
 
-test "the next pages from any place, listed or packed" (kind: Kind, ring_slots: SmallRing) {
+test "`harvest next` matches the model from any place, listed or packed" (
+  kind: Kind,
+  ring_slots: SmallRing,
+) {
   page_count = sim.one_of([1, 65, 4096, 12_345])
   writes = plain.some_steps(page_count).flat_map(step => step.writes)
   start = sim.one_of(writes + [0, Page(page_count - 1), Page(Sim.below(page_count))])

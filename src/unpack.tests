@@ -36,7 +36,7 @@ test "any word gives the plain scan's pages" (a: u64, b: u64, c: u64) {
   for word in [a, a | b, a & b, a & b & c] { check_word(word) }
 }
 
-test "every number of set bits, at either end of the word" {
+test "a word unpacks with any number of set bits, at either end" {
   check_word(0)
   for shift in 0..64 {
     check_word(u64.max_value() >> shift)
@@ -44,30 +44,30 @@ test "every number of set bits, at either end of the word" {
   }
 }
 
-test "every byte, in a dense word" {
+test "a dense word unpacks with any byte in it" {
   for byte in 0..256 {
     check([0xff00_0000_0000_00ff | (u64(byte) << 24), u64.max_value()])
   }
 }
 
-test "the last words of the largest memory" (word: u64) {
+test "the last words of the largest memory unpack to their pages" (word: u64) {
   check([word], max_words - 1)
   check([word, word], max_words - 2)
   check_word(word, max_words - 74)
 }
 
-test "a word with one bit, in each position" {
+test "a word with one bit unpacks to its page, in each position" {
   for bit in 0..64 { check_word(u64(1) << bit) }
 }
 
-test "every mix of eight words with one bit and two" {
+test "every mix of eight words with one bit and two unpacks to its pages" {
   for has_two in 0..256 {
     eight = List.filled_by(8, k => (u64(1) << k) | (u64((has_two >> k) & 1) << (63 - k)))
     check(eight + List.filled(40, u64(1)))
   }
 }
 
-test "several batches of words, at each density" {
+test "several batches of words unpack to their pages, at each density" {
   bits_in_16_words = each(8, 16, 24, 50, 150, 400, 4000)
   var rng = random.new(bits_in_16_words), words = List.filled(2 * batch_words + 5, u64(0))
   for _ in 0..words.size * bits_in_16_words / 16 {
