@@ -77,12 +77,17 @@ fn density_bands(dirty_counts: [Size], is_wanted: fn(Size) -> Bool) -> List<List
     not band.is_empty() and every pass in band { pass < dirty_counts.size and is_wanted(pass) }
   }
 
-  List
-    .filled_by(dirty_counts.size, pass => Size(pass))
-    .filter(is_wanted)
-    .sorted_by(pass => band_of(dirty_counts[pass]))
-    .chunks_by(pass => band_of(dirty_counts[pass]))
-    .map(band => copy band)
+  // Don't sort the passes by band. The library's sorts by a key have a claim that's only assumed,
+  // and the timers' types rest on the claim above, so most proofs would count as assuming it too.
+  var bands = List<List<Size>>()
+  for pass, dirty_count in dirty_counts {
+    if not is_wanted(pass) { continue }
+    band = band_of(dirty_count)
+    bands.grow_to(band + 1, [])
+    bands[band].push(pass)
+  }
+
+  bands.filter(band => not band.is_empty())
 }
 
 fn band_of(dirty_count: Size) -> Int {
