@@ -14,8 +14,8 @@ None.
 6. A trace is read as just the writes and harvests that its lines spell, and none is outside memory.
 7. No trace makes the program panic.
 8. A timed harvest starts from what its whole trace so far would leave in that tracker.
-9. A tracker is only named as the winner if it was clearly faster than the others, and a clear win is
-   named. By default, the ring wins from 4 to 256 dirty pages, and the summary at 4,096.
+9. A tracker is only named as the winner if it was clearly faster than the others, and a clear win
+   is named. By default, the ring wins from 4 to 256 dirty pages, and the summary at 4,096.
 10. A longer `--time` costs time, and next to no more memory.
 
 ## Other rules
@@ -23,10 +23,10 @@ None.
 ### The trackers
 - A page that's written twice takes two slots of the ring. So a trace with a few very hot pages can
   overflow the ring at a low density.
-- Until a ring overflows, a partial harvest reads all of its entries, however few it takes. So a ring
-  that holds a whole backlog drains it slowly: with 4 million slots, the trace from `generate --limit
-  256` takes 4 seconds to replay, and far longer to benchmark. Once it has overflowed, each harvest
-  first moves what's in the slots to the bitmap, which is part of its time.
+- Until a ring overflows, a partial harvest reads all of its entries, however few it takes. So a
+  ring that holds a whole backlog drains it slowly: with 4 million slots, the trace from `generate
+  --limit 256` takes 4 seconds to replay, and far longer to benchmark. Once it has overflowed, each
+  harvest first moves what's in the slots to the bitmap, which is part of its time.
 - A partial harvest of a bitmap scans only about as far as its range or limit needs. A plain
   harvest's summary scan takes the whole of any part of memory in which over seven eighths of the
   words are dirty.
@@ -65,7 +65,8 @@ None.
   16 GiB, or 500 dirty pages, it's one harvest. A small memory's bitmap is then in the processor's
   cache, unless setting it up pushed it out: that replays the writes that the ring would hold, which
   may be millions.
-- Partial harvests are timed one at a time, as a tracker runs through all of them in order, again and
-  again. So all of their rows share one span of time, which is `--time` for each row. Leftovers that
-  no partial harvest takes are cleared between them. That isn't timed, and only touches the words
-  that they're in, but thousands of scattered ones can still push other words out of the cache.
+- Partial harvests are timed one at a time, as a tracker runs through all of them in order, again
+  and again. So all of their rows share one span of time, which is `--time` for each row. Leftovers
+  that no partial harvest takes are cleared between them. That isn't timed, and only touches the
+  words that they're in, but thousands of scattered ones can still push other words out of the
+  cache.
